@@ -1,0 +1,32 @@
+# Notes
+
+## Open questions about the spec
+- **Does an inspection change a stack?** It's taken to, since a driver chooses where to put a container by what's ready there. So a new mark, a correction or a new height limit refuses an older move, just as a lift does.
+- **When is a screen "loaded", if the board is live?** The driver's screen for a move holds still from the moment that it opens. It's loaded again after a refusal.
+- **May a container that isn't ready leave?** Yes, for repair, back to its line, or because it was entered by mistake. It can't be *released*.
+- **What about a container whose painted number has a wrong check digit?** It's refused, since a slip of the thumb is far likelier.
+
+## Rules that must always hold
+### The yard
+1. A container is in one position, and no position holds two.
+2. A container leaves only from the top of its stack, and goes only onto the top of one.
+3. A container's digging count is exactly the number of containers above it.
+4. A driver's move is refused if either stack changed after the screen was loaded, even if it has changed back.
+5. No stack is higher than its limit, and a closed stack is empty.
+6. A container arrives unchecked, and moving it never changes its mark.
+7. Only a ready container is released, and a truck gets one container, of the line and size that it came for.
+8. Nobody's mark replaces one that they haven't seen.
+9. The board counts each ready container once, under its own line and size, as either on top or buried.
+10. Inspectors see every unchecked container, with those above the most ready ones first.
+11. Every lift and every mark is in the history, which is never altered.
+
+### Who may see and do what
+Nobody gets in without the manager's invitation, and a visitor sees nothing but the sign-in form.
+
+| Role | Sees | Does |
+|-|-|-|
+| Viewer, such as a screen on a wall | The board, the yard, the trucks and the inspection list | Nothing |
+| Lift driver | Those, and the history | Puts containers on stacks, moves them and takes them off |
+| Inspector | The same | Marks containers, and corrects their line and size |
+| Gate clerk | The same | Checks trucks in, and cancels them |
+| Manager | The same, and people's email addresses | All of that. Sets up stacks and lines, invites people, gives roles and disables accounts |
