@@ -1,0 +1,44 @@
+// Container numbers, as ISO 6346 has them: four letters, six digits and a check digit. They're kept
+// in capitals with no spaces, so that one container can't go by two spellings.
+
+pub type NumberProblem = malformed | wrong_check_digit
+
+// Reads a number as someone might type it, such as "csqu 305438-3".
+pub fn parse(typed: Str) -> Text {
+  number = compact(typed)
+  if not is_well_formed(number) { fail NumberProblem.malformed }
+  if with_check_digit(number.first_bytes(10)) != number { fail NumberProblem.wrong_check_digit }
+  number
+}
+
+pub fn compact(typed: Str) -> Text { typed.trim().replace(" ", "").replace("-", "").upper_ascii() }
+
+// Spaces a number as it's painted on the doors.
+pub fn spaced(number: Str) -> Text {
+  if not is_well_formed(number) { return number }
+  "{number[..4]} {number[4..10]} {number[10..]}"
+}
+
+fn is_well_formed(number: [u8]) -> Bool {
+  number.size == 11
+    and number[..4].all(it => it is 'A'..='Z')
+    and number[4..].all(it => it.is_digit())
+}
+
+// `start` is a number's four letters and six digits.
+pub fn with_check_digit(start: Str) -> Text {
+  var sum = 0
+  for _, character in reverse start.bytes { sum = (sum * 2 + value_of(character)) % 11 }
+  "{start}{sum % 10}"
+}
+
+// The letters count up from 10, skipping the multiples of 11.
+fn value_of(character: u8) -> Int {
+  match character {
+    'A' => 10
+    'B'..='K' => Int(character - 'B') + 12
+    'L'..='U' => Int(character - 'L') + 23
+    'V'..='Z' => Int(character - 'V') + 34
+    else => Int(character - '0')
+  }
+}
