@@ -4,6 +4,7 @@ import server/members
 import server/saved_state
 import server/store
 import ./roles { Role }
+import ./stack { Container, Stack }
 
 // A form shows the message that follows each `where`.
 pub type UserName = Text
@@ -12,13 +13,28 @@ pub type UserName = Text
 pub type LineName = Text
   where not it.is_blank() and it.char_count() <= 40, "Enter a name of up to 40 characters."
 
+pub data StackIndexes { container: store.Index<Text> }
+
+// The store refuses any change that would leave one number in two stacks.
+pub StackIndexes is store.Indexes<Text, Stack> {
+  fn add_keys(edit self, _code: Text, stack: Stack) {
+    for container in stack.containers { @container.add_unique(container.number) }
+  }
+}
+
 pub type State {
   // By user id. Show these to others, and not email addresses.
   pub names: store.Table<Text, UserName> = store.Table(),
-  pub lines: store.Table<Text, LineName> = store.Table(),  // by code
+  pub lines: store.Table<Text, LineName> = store.Table(),                              // by code
+  pub stacks: store.Table<Text, Stack, store.InMemory, StackIndexes> = store.Table(),  // by code
 }
 
 pub State is store.Tables
+
+// Returns the stack that a container is in, and that stack's code.
+pub fn State.stack_with(self, number: Str) -> (Text, Stack)? {
+  @stacks.find(it => it.container, number)
+}
 
 pub const database = saved_state.Database<State>.new()
 
@@ -40,7 +56,7 @@ pub State is saved_state.Stored {
   // This runs after every change, whichever mutation, job or sign-up made it. If a rule is broken,
   // nothing is saved. state.tests breaks each rule on purpose.
   fn rules(before: State, after: State, edit tx: saved_state.Tx) {
-    State { names, lines } = after
+    State { names, lines, stacks } = after
 
     only_own_name = names.all_changes(before.names, (member_id, _, _) => member_id == tx.user_id)
     tx.guard_rule(
@@ -50,5 +66,56 @@ pub State is saved_state.Stored {
 
     lines_are_kept = lines.all_changes(before.lines, (_, _, _) => roles.may(tx.role, :manage))
     tx.guard_rule("only a manager changes the shipping lines", lines_are_kept)
+
+    only_from_the_top = stacks.all_changes(before.stacks, (_, old_stack, new_stack) => {
+      earlier = old_stack else return true
+      new_stack is some(later) and later.follows_from(earlier)
+    })
+
+    kept_order =
+      tx.keeps_rule("a container leaves only from the top of its stack", only_from_the_top)
+    proved require kept_order
+
+    // A stack is never removed, or one that took its code would begin again from the same
+    // revisions.
+    revisions_rise = stacks.all_changes(before.stacks, (_, old_stack, new_stack) => {
+      earlier = old_stack else return true
+      new_stack is some(later) and later.revision > earlier.revision
+    })
+
+    kept_revisions = tx.keeps_rule("every change to a stack can be noticed", revisions_rise)
+    proved require kept_revisions
+
+    only_drivers_lift = stacks.all_changes(before.stacks, (_, old_stack, new_stack) => {
+      height_of(old_stack) == height_of(new_stack) or roles.may(tx.role, :lift)
+    })
+
+    kept_lifts = tx.keeps_rule("only a driver reports a lift", only_drivers_lift)
+    proved require kept_lifts
+
+    only_inspectors_mark = roles.may(tx.role, :inspect)
+      or stacks.all_changes(before.stacks, (_, _, new_stack) => {
+        later = new_stack else return true
+        later.containers.all(container => before.is_unaltered(container))
+      })
+
+    tx.guard_rule("only an inspector marks or corrects a container", only_inspectors_mark)
   }
+
+  // These are also tested on all the saved rows when a new release starts.
+  fn invariants(before: State, after: State, edit checks: saved_state.Checks) {
+    no_repeats = after.stacks.all_changes(before.stacks, (_, _, new_stack) => {
+      new_stack?.has_no_repeats() else true
+    })
+
+    checks.guard_rule("a container isn't in its stack twice", no_repeats)
+  }
+}
+
+fn height_of(stack: Stack?) -> Int { stack?.containers.size else 0 }
+
+// Whether a container is just as it is in this State, or else is new to the yard and unchecked.
+fn State.is_unaltered(self, container: Container) -> Bool {
+  (_, stack) = @stack_with(container.number) else return container.mark.condition is :unchecked
+  stack.containers.has(container)
 }

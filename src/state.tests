@@ -1,13 +1,30 @@
 // These tests break each rule in `State.rules` on purpose. The mutations never do, so nothing else
 // would notice if a rule were weakened or removed.
+import ../share/containers { Kind }
 
-// Returns whether the rules let `user_id` make this edit.
+// Returns whether the rules let `user_id` make this edit to a yard where stack A01 has "low" under
+// "high", and A02 is empty.
 fn is_allowed(user_id: Str, role: Int = 0, make_edit: fn(edit State)) -> Bool {
-  before = State {}
+  var before = State {}
+  before.lines.put("NOR", "Norvik Line")
+  before.stacks.put("A01", Stack { limit: 4, containers: [unchecked("low"), unchecked("high")] })
+  before.stacks.put("A02", Stack { limit: 4 })
   var after = copy before, tx = saved_state.fake_tx(user_id, Moment.epoch(), role)
   make_edit(edit after)
   saved_state.run_rules(before, after, edit tx)
   tx.broken_rule is none  // It's an Error, whose text() is the rule's message, or else its name.
+}
+
+fn role_may(role: Role, make_edit: fn(edit State)) -> Bool {
+  is_allowed("ann", role.rank(), make_edit)
+}
+
+fn unchecked(number: Str) -> Container {
+  Container.arriving(number, Kind { line: "NOR", size: :dry_20 }, Moment.epoch())
+}
+
+fn restack(edit db: State, code: Str, numbers: [Str]) {
+  db.stacks.put(code, Stack { limit: 4, containers: numbers.map(unchecked), revision: 1 })
 }
 
 test "only a manager can set someone else's name" {
@@ -18,5 +35,55 @@ test "only a manager can set someone else's name" {
 
 test "only a manager changes the shipping lines" {
   role = each(Role.all)
-  expect is_allowed("ann", role.rank(), db => db.lines.put("NOR", "Norvik")) == (role is :manager)
+  expect role_may(role, db => db.lines.put("NOR", "Norvik")) == (role is :manager)
+}
+
+test "a container leaves only from the top of its stack, and goes only onto the top" {
+  expect role_may(:manager, db => restack(edit db, "A01", ["low"]))
+  expect role_may(:manager, db => restack(edit db, "A01", ["low", "high", "new"]))
+  expect not role_may(:manager, db => restack(edit db, "A01", ["high"]))
+  expect not role_may(:manager, db => restack(edit db, "A01", []))
+  expect not role_may(:manager, db => restack(edit db, "A01", ["high", "low"]))
+  expect not role_may(:manager, db => restack(edit db, "A01", ["low", "new", "high"]))
+}
+
+test "every change to a stack can be noticed" {
+  expect role_may(:manager, db => db.stacks.put("A02", Stack { limit: 2, revision: 1 }))
+  expect not role_may(:manager, db => db.stacks.put("A02", Stack { limit: 2 }))
+  expect not role_may(:manager, db => db.stacks.remove("A02"))
+}
+
+test "only a driver reports a lift" {
+  role = each(Role.all)
+  may_move = role_may(role, db => {
+    restack(edit db, "A01", ["low"])
+    restack(edit db, "A02", ["high"])
+  })
+
+  expect may_move == (role is :driver | :manager)
+}
+
+test "only an inspector marks a container, even one that's moving or arriving" {
+  role = each(Role.all)
+  var passed = unchecked("high")
+  passed.mark.condition = :ready
+  marked = Stack { limit: 4, containers: [unchecked("low"), passed], revision: 1 }
+  expect role_may(role, db => db.stacks.put("A01", marked)) == (role is :inspector | :manager)
+
+  placed = Container { ..passed, number: each("high", "new") }
+  expect not role_may(:driver, db => {
+    restack(edit db, "A01", ["low"])
+    db.stacks.put("A02", Stack { limit: 4, containers: [placed], revision: 1 })
+  })
+}
+
+test "a container is in one position" {
+  expect not role_may(:manager, db => restack(edit db, "A01", ["low", "high", "low"]))
+
+  var db = State {}
+  restack(edit db, "A01", ["low", "high"])
+  expect db.stacks.has_conflict("A02", Stack {
+    limit: 4,
+    containers: [unchecked(each("low", "high"))],
+  })
 }
