@@ -1,9 +1,10 @@
 import server/access_test { Customer }
-import server/scenarios { anonymous }
+import server/scenarios { TestClient, anonymous }
 import server/two_worlds
 import ./account { joined, signed_in }
 import ./main { play }
 import ./people { invited }
+import ./ground
 
 // The crew share one yard, so this tests their roles. It finds each export by itself.
 test "each role is refused everything that isn't its job" with scenarios {
@@ -23,16 +24,27 @@ test "only a manager can tell what someone's email address is" with scenarios {
       () => admin.post_call(Server.people.invite("Ann", "ann@example.com", :viewer)),
       () => admin.post_call(Server.people.invite("Ann", "amy@example.com", :viewer)),
     )
+    for outsider in [bo, anonymous()] { try_everything(outsider) }
   })
 }
+
+// These calls have arguments that the test above can't make up.
+fn try_everything(outsider: TestClient) {
+  _ = outsider.post_call(Server.ground.add_stacks("A", 2, 3))
+}
+
+// What a role may use is listed after `except`, so an export that's added later is refused too.
+const all_but_looking = """
+  /_calls/* except /_calls/account/* /_calls/reset/* /_calls/session /_calls/sign_out
+  /_calls/lines/list
+  """
 
 fn set_up_users(name: Str) -> Customer {
   (viewer, signed_out, manager) = (joined(name), joined("old-{name}"), signed_in("admin"))
   expect signed_out.post("/_calls/sign_out", "").status() == 204
+  manager.send(Server.ground.add_stacks("A", 2, 3))
   Customer {
-    people: [viewer],
-    staff: [manager],
-    staff_only: ["/_calls/people/*"],
-    refused: [(signed_out, "/_calls/account/me")],
+    people: [manager, copy viewer],
+    refused: [(signed_out, "/_calls/account/me"), (viewer, all_but_looking)],
   }
 }

@@ -13,12 +13,15 @@ pub type UserName = Text
 pub type LineName = Text
   where not it.is_blank() and it.char_count() <= 40, "Enter a name of up to 40 characters."
 
-pub data StackIndexes { container: store.Index<Text> }
+pub data StackIndexes { container: store.Index<Text>, line: store.Index<Text> }
 
 // The store refuses any change that would leave one number in two stacks.
 pub StackIndexes is store.Indexes<Text, Stack> {
   fn add_keys(edit self, _code: Text, stack: Stack) {
-    for container in stack.containers { @container.add_unique(container.number) }
+    for container in stack.containers {
+      @container.add_unique(container.number)
+      @line.add(container.kind.line)
+    }
   }
 }
 
@@ -35,6 +38,8 @@ pub State is store.Tables
 pub fn State.stack_with(self, number: Str) -> (Text, Stack)? {
   @stacks.find(it => it.container, number)
 }
+
+pub fn State.is_line_in_use(self, code: Str) -> Bool { @stacks.count_by(it => it.line, code) > 0 }
 
 pub const database = saved_state.Database<State>.new()
 
@@ -86,6 +91,12 @@ pub State is saved_state.Stored {
     kept_revisions = tx.keeps_rule("every change to a stack can be noticed", revisions_rise)
     proved require kept_revisions
 
+    only_managers_lay_out =
+      stacks.all_new_values(before.stacks, stack => stack.limit, _ => roles.may(tx.role, :manage))
+    kept_layout =
+      tx.keeps_rule("only a manager adds a stack or sets its limit", only_managers_lay_out)
+    proved require kept_layout
+
     only_drivers_lift = stacks.all_changes(before.stacks, (_, old_stack, new_stack) => {
       height_of(old_stack) == height_of(new_stack) or roles.may(tx.role, :lift)
     })
@@ -109,6 +120,16 @@ pub State is saved_state.Stored {
     })
 
     checks.guard_rule("a container isn't in its stack twice", no_repeats)
+
+    lines_exist = after.stacks.all_changes(before.stacks, (_, _, new_stack) => {
+      new_stack?.containers.all(container => after.lines.has(container.kind.line)) else true
+    })
+
+    lines_stay = after.lines.all_changes(before.lines, (code, _, name) => {
+      name is not none or not after.is_line_in_use(code)
+    })
+
+    checks.guard_rule("every container belongs to a listed line", lines_exist and lines_stay)
   }
 }
 

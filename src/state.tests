@@ -87,3 +87,21 @@ test "a container is in one position" {
     containers: [unchecked(each("low", "high"))],
   })
 }
+
+test "only a manager adds a stack or sets its limit" {
+  (role, code) = (each(Role.all), each("A02", "A03"))
+  expect role_may(role, db => db.stacks.put(code, Stack { limit: 2, revision: 1 }))
+    == (role is :manager)
+}
+
+test "every container belongs to a listed line" {
+  expect not role_may(:manager, db => db.lines.remove("NOR"))
+
+  var stray = unchecked("new")
+  stray.kind.line = "AZM"
+  expect not role_may(:manager, db => db.stacks.put("A02", Stack {
+    limit: 4,
+    containers: [stray],
+    revision: 1,
+  }))
+}
