@@ -3,6 +3,8 @@
 import calls
 import server/backend { User }
 import ./roles { Duty }
+import ./state { State }
+import ./survey { ShownStack, survey }
 
 pub fn duties_of(user: User) -> List<Duty> { Duty.all.filter(duty => roles.may(user.role, duty)) }
 
@@ -18,4 +20,12 @@ table refusal(duty: Duty) -> Str {
   :run_gate     => "Only the gate clerk can check a truck in, or cancel one."
   :read_history => "Only the depot's crew can read the history."
   :manage       => "Only a manager can set up the depot."
+}
+
+pub fn stacks(db: State, _user: User) -> List<ShownStack> {
+  db.stacks.all().to_list().map(((code, stack)) => survey(code, stack))
+}
+
+pub fn stack_with(db: State, _user: User, number: Str) -> ShownStack? {
+  db.stack_with(number).map(((code, stack)) => survey(code, stack))
 }

@@ -36,7 +36,7 @@ fn try_everything(outsider: TestClient) {
 // What a role may use is listed after `except`, so an export that's added later is refused too.
 const all_but_looking = """
   /_calls/* except /_calls/account/* /_calls/reset/* /_calls/session /_calls/sign_out
-  /_calls/lines/list
+  /_calls/lines/list /_calls/yard/stacks /_calls/yard/stack_with
   """
 
 fn set_up_users(name: Str) -> Customer {

@@ -1,0 +1,63 @@
+// A made-up yard, for trying the app.
+import calls
+import random
+import server/backend { Tx }
+import ../share/container_numbers { with_check_digit }
+import ../share/containers { ContainerSize, Kind }
+import ./access
+import ./stack { Container, Mark, Stack, code_for }
+import ./state { LineName, State }
+
+const sample_lines: List<(Text, LineName)> = [
+  ("AZM", "Azul Mar"), ("HAN", "Hanse Container"), ("KES", "Kestrel Ocean"), ("NOR", "Norvik Line"),
+  ("TAI", "Taiyo Pacific"),
+]
+
+// The commoner sizes are listed twice.
+const sizes: List<ContainerSize> = [
+  :dry_20, :dry_20, :dry_40, :high_cube_40, :high_cube_40, :reefer_40,
+]
+
+const damages: List<Text> = [
+  "Hole in the roof",
+  "Left door won't seal",
+  "Oil on the floor",
+  "Corner post is bent",
+]
+
+export mutation load(edit db: State, edit tx: Tx) {
+  access.permit(tx.role, :manage)
+  if db.stacks.size() > 0 or db.lines.size() > 0 {
+    fail calls.invalid("The sample can only go into a depot that hasn't been set up.")
+  }
+
+  for (code, name) in sample_lines { db.lines.insert(code, name) }
+  for (code, stack) in made_up_stacks(tx.now) { db.stacks.insert(code, stack) }
+}
+
+fn made_up_stacks(now: Moment) -> List<(Text, Stack)> {
+  var stacks = List<(Text, Stack)>(), dice = random.new(7)
+  for (block, limit) in [("A", 5), ("B", 5), ("C", 4)] {
+    for number in 1..=10 {
+      height = limit - min(dice.below(limit + 1), dice.below(limit + 2))
+      containers =
+        List.filled_by(height, tier => made_up_container(edit dice, now - 50h * (height - tier)))
+      stacks.push((code_for(block, number), Stack { limit, containers }))
+    }
+  }
+
+  stacks
+}
+
+fn made_up_container(edit dice: random.Rng, about: Moment) -> Container {
+  line = sample_lines[dice.below(sample_lines.size)].0
+  arrived = about + 1m * dice.below(2_400)
+  mark = match dice.below(10) {
+    0 => Mark { condition: :damaged, note: damages[dice.below(damages.size)], at: arrived + 3h }
+    1..=3 => Mark { condition: :unchecked, note: "", at: arrived }
+    else => Mark { condition: :ready, note: "", at: arrived + 3h }
+  }
+
+  number = with_check_digit("{line}U{100_000 + dice.below(900_000)}")
+  Container { number, kind: Kind { line, size: sizes[dice.below(sizes.size)] }, mark, arrived }
+}

@@ -1,0 +1,54 @@
+// Works out where each container lies. Every figure on every screen comes from here. None is saved,
+// so none can fall out of step with the stacks.
+import fields
+import ../share/containers { Kind }
+import ./stack { Container, Mark, Stack }
+
+// `lifts` is the digging count.
+pub data Placed {
+  key number: Text,
+  kind: Kind,
+  mark: Mark,
+  arrived: Moment,
+  stack: Text,
+  lifts: Size,
+  ready_below: Size,
+}
+
+pub Placed is fields.Fields
+
+pub fn Placed.is_ready(self) -> Bool { @mark.condition is :ready }
+
+// `containers` goes from the ground up.
+pub data ShownStack { key code: Text, limit: Int, revision: Int, containers: List<Placed> }
+
+pub fn survey(code: Str, stack: Stack) -> ShownStack {
+  claim result.code == code and result.revision == stack.revision
+  claim result.containers.size == stack.containers.size
+  claim every tier, placed in result.containers {
+    saved = stack.containers[tier]
+    placed.number == saved.number
+      and placed.kind == saved.kind
+      and placed.mark == saved.mark
+      and placed.stack == code
+  }
+
+  // A container's digging count is exactly the number of containers above it.
+  claim every tier, placed in result.containers {
+    placed.lifts == stack.containers[tier + 1..].size
+  }
+
+  claim every tier, placed in result.containers {
+    placed.ready_below == stack.containers[..tier].count(it => it.mark.condition is :ready)
+  }
+
+  containers = List.filled_by(stack.containers.size, tier => place(code, stack.containers, tier))
+  ShownStack { code, limit: stack.limit, revision: stack.revision, containers }
+}
+
+fn place(code: Str, containers: [Container], tier: Int) -> Placed {
+  Container { number, kind, mark, arrived } = containers[tier]
+  lifts = containers.size - 1 - tier
+  ready_below = containers[..tier].count(it => it.mark.condition is :ready)
+  Placed { number, kind, mark, arrived, stack: code, lifts, ready_below }
+}
