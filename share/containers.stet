@@ -1,12 +1,12 @@
 // What the server and the page both know about containers.
 
-pub table ContainerSize | label: Str      | short: Str {
-  dry_20                | "20′ dry"       | "20DV"
-  dry_40                | "40′ dry"       | "40DV"
-  high_cube_40          | "40′ high cube" | "40HC"
-  high_cube_45          | "45′ high cube" | "45HC"
-  reefer_20             | "20′ reefer"    | "20RF"
-  reefer_40             | "40′ reefer"    | "40RF"
+pub table ContainerSize | label: Str      | short: Str | feet: Int {
+  dry_20                | "20′ dry"       | "20DV"     | 20
+  dry_40                | "40′ dry"       | "40DV"     | 40
+  high_cube_40          | "40′ high cube" | "40HC"     | 40
+  high_cube_45          | "45′ high cube" | "45HC"     | 45
+  reefer_20             | "20′ reefer"    | "20RF"     | 20
+  reefer_40             | "40′ reefer"    | "40RF"     | 40
 }
 
 pub table Condition | label: Str {

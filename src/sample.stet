@@ -13,10 +13,8 @@ const sample_lines: List<(Text, LineName)> = [
   ("TAI", "Taiyo Pacific"),
 ]
 
-// The commoner sizes are listed twice.
-const sizes: List<ContainerSize> = [
-  :dry_20, :dry_20, :dry_40, :high_cube_40, :high_cube_40, :reefer_40,
-]
+// High cubes are the commonest, so they're listed twice.
+const long_sizes: List<ContainerSize> = [:dry_40, :high_cube_40, :high_cube_40, :reefer_40]
 
 const damages: List<Text> = [
   "Hole in the roof",
@@ -40,8 +38,14 @@ fn made_up_stacks(now: Moment) -> List<(Text, Stack)> {
   for (block, limit) in [("A", 5), ("B", 5), ("C", 4)] {
     for number in 1..=10 {
       height = limit - min(dice.below(limit + 1), dice.below(limit + 2))
-      containers =
-        List.filled_by(height, tier => made_up_container(edit dice, now - 50h * (height - tier)))
+      containers = List.filled_by(
+        height,
+        tier => made_up_container(
+          edit dice,
+          is_long: number > 3,
+          about: now - 50h * (height - tier),
+        ),
+      )
       stacks.push((code_for(block, number), Stack { limit, containers }))
     }
   }
@@ -49,7 +53,7 @@ fn made_up_stacks(now: Moment) -> List<(Text, Stack)> {
   stacks
 }
 
-fn made_up_container(edit dice: random.Rng, about: Moment) -> Container {
+fn made_up_container(edit dice: random.Rng, is_long: Bool, about: Moment) -> Container {
   line = sample_lines[dice.below(sample_lines.size)].0
   arrived = about + 1m * dice.below(2_400)
   mark = match dice.below(10) {
@@ -58,6 +62,7 @@ fn made_up_container(edit dice: random.Rng, about: Moment) -> Container {
     else => Mark { condition: :ready, note: "", at: arrived + 3h }
   }
 
+  size = if is_long { long_sizes[dice.below(long_sizes.size)] } else { :dry_20 }
   number = with_check_digit("{line}U{100_000 + dice.below(900_000)}")
-  Container { number, kind: Kind { line, size: sizes[dice.below(sizes.size)] }, mark, arrived }
+  Container { number, kind: Kind { line, size }, mark, arrived }
 }

@@ -13,10 +13,11 @@ pub view Shell(children: view()) in Layout {
   task live { await Server.follow_changes() }
 
   <div class="shell">
-    <header>
+    <header class="dark">
       <Brand/>
       <nav>
         <NavLink section=""><Icon name={icons.layout_grid}/>"Board"</NavLink>
+        <NavLink section="yard"><Icon name={icons.container}/>"Yard"</NavLink>
         if @me.duties.has(:manage) {
           <NavLink section="setup"><Icon name={icons.settings}/>"Setup"</NavLink>
           <NavLink section="people"><Icon name={icons.users}/>"People"</NavLink>

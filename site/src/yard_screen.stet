@@ -1,0 +1,94 @@
+// Every stack, with a search that lights up the containers that match.
+import widgets/dialog
+import ../../share/container_numbers { compact }
+import ../../share/containers { Condition, ContainerSize }
+import ../../src/account
+import ../../src/lines
+import ../../src/sample
+import ../../src/yard
+import ./drawing { Blocks, Legend, StackDrawing }
+import ./shell { Shell }
+
+view YardScreen(
+  edit number: Text = "",
+  edit line: Text = "",
+  edit size: ContainerSize? = none,
+  edit condition: Condition? = none,
+) at "/yard" in Shell {
+  live stacks = await Server.yard.stacks()
+  live shipping_lines = await Server.lines.list()
+  live everything = @stacks.flat_map(it => it.containers)
+  live digits = compact(@number)
+  live is_searching = @digits != "" or @line != "" or @size is not none or @condition is not none
+  live found = @everything.filter(it => {
+    it.number.contains(@digits)
+      and (@line == "" or @line == it.kind.line)
+      and (@size is none or @size == it.kind.size)
+      and (@condition is none or @condition == it.mark.condition)
+  })
+
+  live lit = Set.of(@found.map(it => it.number))
+  live shown =
+    @stacks.filter(stack => not @is_searching or stack.containers.any(it => @lit.has(it.number)))
+
+  <title>"Yard"</title>
+  <header>
+    <hgroup>
+      <h1>"Yard"</h1>
+      <p role="status">
+        if @is_searching { "{@found.size} of " }
+        "{@everything.size.with_noun("container", "containers")}, in {@shown.size.with_noun("stack", "stacks")}"
+      </p>
+    </hgroup>
+  </header>
+  if @stacks.is_empty() {
+    <NoStacks/>
+    return
+  }
+  <div class="filters" role="search">
+    <input type="search" aria-label="Number" placeholder="Find a number" value={edit @number}/>
+    <select aria-label="Line" value={edit @line}>
+      <option value="">"Any line"</option>
+      for choice in @shipping_lines { <option value={choice.code}>{choice.name}</option> }
+    </select>
+    <select aria-label="Size" value={edit @size}>
+      <option value="">"Any size"</option>
+      for choice in ContainerSize.all { <option value={choice.name}>{choice.label}</option> }
+    </select>
+    <select aria-label="Mark" value={edit @condition}>
+      <option value="">"Any mark"</option>
+      for choice in Condition.all { <option value={choice.name}>{choice.label}</option> }
+    </select>
+  </div>
+  <Legend/>
+  if @shown.is_empty() { <p class="empty">"No container in the yard matches."</p> }
+  <Blocks stacks={@shown}>
+    view stack(stack) { <StackDrawing stack={stack} lit={@lit}/> }
+  </Blocks>
+}
+
+pub view NoStacks() {
+  live me = Server.account.me()
+
+  <div class="empty">
+    <h2>"The yard has no stacks yet"</h2>
+    if @me?.duties.has(:manage) == true {
+      <p>"Lay out your own, or look around a made-up depot."</p>
+      <div class="row">
+        <a class="button primary" href="/setup">"Set up the depot"</a>
+        <button
+          on.click={
+            warning = "Its stacks can't be deleted afterwards, so only do this on a server that's for trying the app."
+            if await dialog.confirm("Load a sample yard?", warning, accept: "Load it") {
+              await Server.sample.load()
+            }
+          }
+        >
+          "Load a sample yard"
+        </button>
+      </div>
+    } else {
+      <p>"They'll appear here once a manager has laid them out."</p>
+    }
+  </div>
+}
