@@ -1,7 +1,10 @@
 // Container numbers, as ISO 6346 has them: four letters, six digits and a check digit. They're kept
 // in capitals with no spaces, so that one container can't go by two spellings.
 
-pub type NumberProblem = malformed | wrong_check_digit
+pub table NumberProblem | advice: Str {
+  malformed             | "Enter four letters and seven digits, as in CSQU 305438 3."
+  wrong_check_digit     | "The last digit doesn't fit the rest. Read the number off the doors again."
+}
 
 // Reads a number as someone might type it, such as "csqu 305438-3".
 pub fn parse(typed: Str) -> Text {

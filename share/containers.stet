@@ -15,6 +15,14 @@ pub table Condition | label: Str {
   ready             | "Ready"
 }
 
+// Why a container left the yard.
+pub table Exit | label: Str {
+  released     | "Released"
+  repair       | "Sent for repair"
+  returned     | "Returned to its line"
+  mistake      | "Entered by mistake"
+}
+
 // A truck comes for a kind of container, and any ready one of that kind will do.
 pub data Kind { line: Text, size: ContainerSize }
 

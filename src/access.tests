@@ -1,10 +1,14 @@
 import server/access_test { Customer }
 import server/scenarios { TestClient, anonymous }
 import server/two_worlds
+import ../share/containers { Kind }
 import ./account { joined, signed_in }
 import ./main { play }
 import ./people { invited }
+import ./depot { arrive, box, hired, norvik_20, seen, shift }
 import ./ground
+import ./lifts { SeenStack }
+import ./lines
 
 // The crew share one yard, so this tests their roles. It finds each export by itself.
 test "each role is refused everything that isn't its job" with scenarios {
@@ -31,6 +35,10 @@ test "only a manager can tell what someone's email address is" with scenarios {
 // These calls have arguments that the test above can't make up.
 fn try_everything(outsider: TestClient) {
   _ = outsider.post_call(Server.ground.add_stacks("A", 2, 3))
+  _ = outsider.post_call(Server.lifts.put_on(box(1), norvik_20, SeenStack {
+    code: "A01",
+    revision: 0,
+  }))
 }
 
 // What a role may use is listed after `except`, so an export that's added later is refused too.
@@ -41,10 +49,28 @@ const all_but_looking = """
 
 fn set_up_users(name: Str) -> Customer {
   (viewer, signed_out, manager) = (joined(name), joined("old-{name}"), signed_in("admin"))
+  driver = hired("driver-{name}", :driver)
   expect signed_out.post("/_calls/sign_out", "").status() == 204
-  manager.send(Server.ground.add_stacks("A", 2, 3))
+  work_a_shift(manager, name)
   Customer {
-    people: [manager, copy viewer],
-    refused: [(signed_out, "/_calls/account/me"), (viewer, all_but_looking)],
+    people: [manager, copy driver, copy viewer],
+    refused: [
+      (signed_out, "/_calls/account/me"),
+      (viewer, all_but_looking),
+      (driver, "{all_but_looking} /_calls/lifts/*"),
+    ],
   }
+}
+
+// The test copies these calls, since it can't make up a container's number or a stack's revision.
+// It sets up two users, so each gets a line, a block and containers of their own.
+fn work_a_shift(manager: TestClient, name: Str) {
+  (line, block) = (name.first_bytes(3).upper_ascii(), name.first_bytes(1).upper_ascii())
+  (first, second, nth) = ("{block}01", "{block}02", Int(block[0]) * 10)
+  kind = Kind { line, size: :dry_20 }
+  manager.send(Server.lines.add(line, name))
+  manager.send(Server.ground.add_stacks(block, 2, 4))
+  for more in [2, 1, 0] { arrive(manager, nth + more, first, kind) }
+  shift(manager, nth, first, second)
+  manager.send(Server.lifts.take_off(box(nth), seen(manager, second), :repair))
 }

@@ -34,3 +34,9 @@ export mutation remove(edit db: State, edit tx: Tx, code: Text) {
 
   db.lines.remove(code)
 }
+
+pub fn check_listed(db: State, code: Str) {
+  if not db.lines.has(code) {
+    fail calls.invalid("Choose one of the depot's lines.", field: "line")
+  }
+}

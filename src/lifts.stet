@@ -1,0 +1,106 @@
+// What lift drivers report: a container put on a stack, moved to another, or taken off.
+import calls
+import server/backend { Tx }
+import ../share/container_numbers { spaced }
+import ../share/containers { Exit, Kind }
+import ./access
+import ./lines
+import ./stack { Container, Stack }
+import ./state { State }
+
+// A stack as it was when the driver's screen was loaded.
+pub data SeenStack { code: Text, revision: Int }
+
+spec fn is_current(db: State, seen: SeenStack) -> Bool {
+  db.stacks.row(seen.code)?.revision == seen.revision
+}
+
+spec fn held(db: State, seen: SeenStack) -> [Container] {
+  if db.stacks.row(seen.code) is some(stack) { stack.containers } else { [] }
+}
+
+export mutation put_on(edit db: State, edit tx: Tx, number: Text, kind: Kind, onto: SeenStack) {
+  claim if succeeds { is_current(old db, onto) }
+  claim if succeeds { held(db, onto).last()?.mark.condition == :unchecked }
+
+  access.permit(tx.role, :lift)
+  container = Container.arriving(new_number(db, number), kind, tx.now)
+  lines.check_listed(db, kind.line)
+  target = stack_with_room(db, onto)
+  db.stacks.put(onto.code, target.with_on_top(container))
+}
+
+export mutation move(edit db: State, edit tx: Tx, number: Text, from: SeenStack, onto: SeenStack) {
+  // A move is refused if either stack changed after the screen was loaded.
+  claim if succeeds { is_current(old db, from) and is_current(old db, onto) }
+
+  // No container is lost, doubled or altered on the way.
+  claim if succeeds {
+    held(old db, from).last() is some(lifted)
+      and lifted.number == number
+      and held(db, from) + [lifted] == held(old db, from)
+      and held(db, onto) == held(old db, onto) + [lifted]
+  }
+
+  access.permit(tx.role, :lift)
+  (source, container) = topped_by(db, from, number)
+  if from.code == onto.code { fail calls.invalid("It's already on stack {onto.code}.") }
+  target = stack_with_room(db, onto)
+  db.stacks.put(from.code, source.without_top())
+  db.stacks.put(onto.code, target.with_on_top(container))
+}
+
+export mutation take_off(edit db: State, edit tx: Tx, number: Text, from: SeenStack, exit: Exit) {
+  claim if succeeds {
+    is_current(old db, from)
+      and held(old db, from).last() is some(lifted)
+      and lifted.number == number
+      and held(db, from) + [lifted] == held(old db, from)
+      and (exit is not :released or lifted.mark.condition is :ready)
+  }
+
+  access.permit(tx.role, :lift)
+  (source, container) = topped_by(db, from, number)
+  condition = container.mark.condition
+  if exit is :released and condition is not :ready {
+    fail calls.invalid("{spaced(number)} is {condition.name}, so it can't be released.")
+  }
+
+  db.stacks.put(from.code, source.without_top())
+}
+
+fn new_number(db: State, typed: Str) -> Text {
+  number = container_numbers.parse(typed) catch problem {
+    fail calls.invalid(problem.advice, field: "number")
+  }
+
+  if db.stack_with(number) is some((code, _)) {
+    fail calls.invalid("{spaced(number)} is already in stack {code}.", field: "number")
+  }
+
+  number
+}
+
+fn unchanged_stack(db: State, seen: SeenStack) -> Stack {
+  stack = db.stacks.get(seen.code) else fail calls.not_found("There's no such stack.")
+  if stack.revision != seen.revision {
+    fail calls.invalid(
+      "Stack {seen.code} changed after your screen was loaded, so nothing was saved. Check it, and try again."
+    ).with_code("stack_changed")
+  }
+
+  stack
+}
+
+fn stack_with_room(db: State, seen: SeenStack) -> Stack {
+  stack = unchanged_stack(db, seen)
+  if stack.limit == 0 { fail calls.invalid("Stack {seen.code} is closed.") }
+  if not stack.has_room() { fail calls.invalid("Stack {seen.code} is full.") }
+  stack
+}
+
+fn topped_by(db: State, seen: SeenStack, number: Str) -> (Stack, Container) {
+  stack = unchanged_stack(db, seen)
+  if stack.containers.last() is some(top) and top.number == number { return (stack, top) }
+  fail calls.invalid("{spaced(number)} isn't on top of stack {seen.code}.")
+}
