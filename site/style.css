@@ -49,6 +49,17 @@
 .box > small { grid-column: 1 / -1; color: inherit; font-size: inherit; font-variant-numeric: tabular-nums }
 .box > .lifts { font-weight: 700 }
 
+.serial { font-weight: 600; font-variant-numeric: tabular-nums; text-decoration: none; white-space: nowrap }
+.two-lines > small { display: block; color: var(--muted-foreground); font-weight: 400 }
+.figure { font-size: 1.5rem; font-weight: 700; font-variant-numeric: tabular-nums }
+.figure.nil { color: var(--muted-foreground); font-weight: 400 }
+
+.position, .verdict { display: flex; align-items: center; gap: .6rem }
+.mini-pile { display: grid; gap: 1px; justify-items: center; width: 2.6rem }
+.mini-pile > i { width: 1.9rem; height: .45rem; border: 1px solid var(--edge); border-radius: 1px; background: var(--fill) }
+.mini-pile > .this { width: 100%; background: #f0b429 }
+td dialog { text-align: start; white-space: normal }
+
 .lobby { padding-top: 12vh; max-width: 28rem }
 .lobby > .brand { display: flex; align-items: center; gap: .6rem; font-size: 1.4rem; font-weight: 700; color: inherit; text-decoration: none }
 .sign-in { width: 100%; max-width: 24rem; margin-inline: auto }

@@ -5,7 +5,7 @@ import ../share/containers { Kind }
 import ./account { joined, signed_in }
 import ./main { play }
 import ./people { invited }
-import ./depot { arrive, box, hired, norvik_20, seen, shift }
+import ./depot { arrive, box, hired, inspect, norvik_20, seen, shift }
 import ./ground
 import ./lifts { SeenStack }
 import ./lines
@@ -44,20 +44,21 @@ fn try_everything(outsider: TestClient) {
 // What a role may use is listed after `except`, so an export that's added later is refused too.
 const all_but_looking = """
   /_calls/* except /_calls/account/* /_calls/reset/* /_calls/session /_calls/sign_out
-  /_calls/lines/list /_calls/yard/stacks /_calls/yard/stack_with
+  /_calls/lines/list /_calls/yard/stacks /_calls/yard/stack_with /_calls/inspections/to_check
   """
 
 fn set_up_users(name: Str) -> Customer {
   (viewer, signed_out, manager) = (joined(name), joined("old-{name}"), signed_in("admin"))
-  driver = hired("driver-{name}", :driver)
+  (driver, inspector) = (hired("driver-{name}", :driver), hired("inspector-{name}", :inspector))
   expect signed_out.post("/_calls/sign_out", "").status() == 204
   work_a_shift(manager, name)
   Customer {
-    people: [manager, copy driver, copy viewer],
+    people: [manager, copy driver, copy inspector, copy viewer],
     refused: [
       (signed_out, "/_calls/account/me"),
       (viewer, all_but_looking),
       (driver, "{all_but_looking} /_calls/lifts/*"),
+      (inspector, "{all_but_looking} /_calls/inspections/*"),
     ],
   }
 }
@@ -71,6 +72,7 @@ fn work_a_shift(manager: TestClient, name: Str) {
   manager.send(Server.lines.add(line, name))
   manager.send(Server.ground.add_stacks(block, 2, 4))
   for more in [2, 1, 0] { arrive(manager, nth + more, first, kind) }
+  inspect(manager, nth, :ready)
   shift(manager, nth, first, second)
   manager.send(Server.lifts.take_off(box(nth), seen(manager, second), :repair))
 }

@@ -1,9 +1,11 @@
 // What the scenes share: a small depot, and short ways to work in it.
+import calls { Seen }
 import server/scenarios { TestClient }
-import ../share/container_numbers { with_check_digit }
-import ../share/containers { Kind }
+import ../share/container_numbers { spaced, with_check_digit }
+import ../share/containers { Condition, Kind }
 import ./account { signed_in }
 import ./ground
+import ./inspections { Marked }
 import ./lifts { SeenStack }
 import ./lines
 import ./people { invited }
@@ -12,6 +14,8 @@ import ./survey { ShownStack }
 import ./yard
 
 pub const norvik_20 = Kind { line: "NOR", size: :dry_20 }
+pub const norvik_40 = Kind { line: "NOR", size: :high_cube_40 }
+pub const azul_20 = Kind { line: "AZM", size: :dry_20 }
 
 // Sets up two lines, and the empty stacks A01 to A04, which may be four high. Returns the manager.
 pub fn empty_depot() -> TestClient {
@@ -26,6 +30,8 @@ pub fn hired(name: Str, role: Role) -> TestClient { invited(name, role).0 }
 
 // The number of a scene's nth container.
 pub fn box(nth: Int) -> Text { with_check_digit("TSTU{nth.zero_pad(6)}") }
+
+pub fn painted(nth: Int) -> Text { spaced(box(nth)) }
 
 pub fn shown(client: TestClient, code: Str) -> ShownStack {
   client.send(Server.yard.stacks()).first_where(it => it.code == code) else panic("no such stack")
@@ -47,4 +53,44 @@ pub fn arrive(driver: TestClient, nth: Int, code: Str, kind: Kind = norvik_20) {
 
 pub fn shift(driver: TestClient, nth: Int, from: Str, onto: Str) {
   driver.send(Server.lifts.move(box(nth), seen(driver, from), seen(driver, onto)))
+}
+
+pub fn mark_on(client: TestClient, nth: Int) -> Seen<Marked> {
+  stack = client.send(Server.yard.stack_with(box(nth))) else panic("it isn't in the yard")
+  placed = stack.containers.first_where(it => it.number == box(nth)) else panic("it's in its stack")
+  Seen.of(Marked { number: placed.number, mark: placed.mark })
+}
+
+pub fn inspect(inspector: TestClient, nth: Int, condition: Condition) {
+  _ = inspector.send(Server.inspections.mark(mark_on(inspector, nth), condition, ""))
+}
+
+// Fills the empty depot like this, and returns its manager. A04 stays empty.
+//
+//     4 NOR 20 unchecked
+//     3 AZM 20 ready       7 NOR 20 ready       10 NOR 40 damaged
+//     2 NOR 20 ready       6 AZM 20 unchecked    9 NOR 40 ready
+//     1 NOR 20 ready       5 NOR 20 ready        8 NOR 40 unchecked
+//     A01                  A02                  A03
+pub fn stocked_depot() -> TestClient {
+  stock: List<(Text, Kind, Condition)> = [
+    ("A01", norvik_20, :ready),
+    ("A01", norvik_20, :ready),
+    ("A01", azul_20, :ready),
+    ("A01", norvik_20, :unchecked),
+    ("A02", norvik_20, :ready),
+    ("A02", azul_20, :unchecked),
+    ("A02", norvik_20, :ready),
+    ("A03", norvik_40, :unchecked),
+    ("A03", norvik_40, :ready),
+    ("A03", norvik_40, :damaged),
+  ]
+
+  manager = empty_depot()
+  for index, (code, kind, condition) in stock {
+    arrive(manager, index + 1, code, kind)
+    if condition is not :unchecked { inspect(manager, index + 1, condition) }
+  }
+
+  manager
 }

@@ -4,6 +4,7 @@ import server/http
 import ./account
 import ./account_mail
 import ./ground
+import ./inspections
 import ./lifts
 import ./lines
 import ./people
@@ -23,6 +24,7 @@ pub fn config() -> http.Config {
 pub fn add(edit router: backend.Router) {
   account.add_routes(edit router)
   ground.add_routes(edit router)
+  inspections.add_routes(edit router)
   lifts.add_routes(edit router)
   lines.add_routes(edit router)
   people.add_routes(edit router)

@@ -29,6 +29,15 @@ pub fn Stack.without_top(self) -> Stack {
   Stack { limit: @limit, containers: @containers[..@containers.size - 1], revision: @revision + 1 }
 }
 
+// Changes what's recorded about a container, which stays where it is.
+pub fn Stack.with_updated(self, tier: Int, container: Container) -> Stack {
+  require 0 <= tier < @containers.size and @containers[tier].number == container.number
+
+  var containers = @containers
+  containers[tier] = container
+  Stack { limit: @limit, containers, revision: @revision + 1 }
+}
+
 pub fn Stack.with_limit(self, limit: Limit) -> Stack {
   require @containers.size <= limit
 

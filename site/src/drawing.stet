@@ -77,3 +77,7 @@ pub view Legend() {
     <li class="muted">"↓2 means two containers above it"</li>
   </ul>
 }
+
+pub view ContainerLink(number: Str) {
+  <a class="serial" href="/containers/{number}">{spaced(number)}</a>
+}

@@ -18,6 +18,7 @@ pub view Shell(children: view()) in Layout {
       <nav>
         <NavLink section=""><Icon name={icons.layout_grid}/>"Board"</NavLink>
         <NavLink section="yard"><Icon name={icons.container}/>"Yard"</NavLink>
+        <NavLink section="inspect"><Icon name={icons.clipboard_check}/>"Inspect"</NavLink>
         if @me.duties.has(:manage) {
           <NavLink section="setup"><Icon name={icons.settings}/>"Setup"</NavLink>
           <NavLink section="people"><Icon name={icons.users}/>"People"</NavLink>

@@ -1,0 +1,122 @@
+// The inspector's list of unchecked containers.
+import calls { Seen }
+import icons { Icon }
+import extra/data_table
+import widgets/dialog
+import widgets/relative_time { RelativeTime }
+import widgets/toasts
+import ../../share/container_numbers { spaced }
+import ../../share/containers { Condition, Note }
+import ../../src/account
+import ../../src/inspections { Candidate, Marked }
+import ./drawing { ContainerLink }
+import ./layout { Field }
+import ./shell { Shell }
+import ./wording
+
+view InspectScreen() at "/inspect" in Shell {
+  live me = await Server.account.me()
+  live candidates = await Server.inspections.to_check()
+  live in_the_way = @candidates.count(it => it.placed.ready_below > 0)
+  live columns = [
+    data_table.column("placed.number", "Container", also_shows: ["placed.kind.line"]),
+    data_table.column("placed.ready_below", "Ready beneath it", cell_class: "beneath"),
+    data_table.column("placed.stack", "Position"),
+    data_table.column("placed.arrived", "Arrived", cell_class: "wide-only"),
+    data_table.actions_column("Mark", width: 250),
+  ]
+  live table = data_table.table(@candidates, it => it.placed.number, @columns)
+
+  <title>"To inspect"</title>
+  <header>
+    <hgroup>
+      <h1>"To inspect"</h1>
+      <p>"{@candidates.size} unchecked, {@in_the_way} of them above ready containers"</p>
+    </hgroup>
+    <data_table.Search table={@table}/>
+  </header>
+  <data_table.Table
+    table={@table}
+    label="Unchecked containers"
+    class="queue"
+    empty="Every container in the yard has been checked."
+  >
+    view cell(candidate, field) {
+      placed = candidate.placed
+      match field {
+        "placed.number" => <div class="two-lines">
+          <ContainerLink number={placed.number}/><small>{placed.kind.label()}</small>
+        </div>
+        "placed.ready_below" => <span class="figure" class.nil={placed.ready_below == 0}>
+          "{placed.ready_below}"
+        </span>
+        "placed.stack" => <Position candidate={candidate}/>
+        "placed.arrived" => <RelativeTime at={placed.arrived} is_past={true}/>
+        else => if @me.duties.has(:inspect) {
+          <Verdict marked={Marked { number: placed.number, mark: placed.mark }}/>
+        }
+      }
+    }
+  </data_table.Table>
+  <data_table.Footer table={@table}/>
+}
+
+view Position(candidate: Candidate) {
+  live placed = candidate.placed
+
+  <div class="position">
+    <span class="mini-pile" aria-hidden="true">
+      for lifts, condition in candidate.pile.reversed() key lifts {
+        <i
+          class="{condition.name}"
+          class.buried={lifts > 0}
+          class.this={lifts == @placed.lifts}
+        ></i>
+      }
+    </span>
+    <span><b>{@placed.stack}</b> ", {wording.depth(@placed.lifts)}"</span>
+  </div>
+}
+
+view Verdict(marked: Marked) {
+  live decision = calls.deciding_on(marked)
+  live number = spaced(marked.number)
+  var is_describing = false
+
+  <div class="verdict">
+    <button aria-label="Mark {@number} ready" on.click={await save(@decision.seen, :ready, "")}>
+      <Icon name={icons.check} class="success"/>"Ready"
+    </button>
+    <button aria-label="Mark {@number} damaged" on.click={@is_describing = true}>
+      <Icon name={icons.triangle_alert} class="danger"/>"Damaged"
+    </button>
+  </div>
+  if @is_describing {
+    <dialog.Dialog aria-label="Damage to {@number}" on.close={@is_describing = false}>
+      <form on.submit={await save(@decision.seen, :damaged, form)}>
+        <h2>{@number}</h2>
+        <Field label="What's wrong with it?" name="note" autocomplete="off" autofocus/>
+        <footer>
+          <button type="button" on.click={@is_describing = false}>"Cancel"</button>
+          <button class="danger">"Mark damaged"</button>
+        </footer>
+      </form>
+    </dialog.Dialog>
+  }
+}
+
+fn save(seen: Seen<Marked>, condition: Condition, note: Note) {
+  saved = await Server.inspections.mark(seen, condition, note)
+  offer_undo(seen.value, saved)
+}
+
+// A marked container leaves the list, so a slip of the thumb would otherwise be hard to find.
+action offer_undo(earlier: Marked, saved: Marked) {
+  overlap if running
+
+  news = "{spaced(saved.number)} is {saved.mark.condition.name}."
+  if await toasts.show_with_button(news, "Undo") {
+    // allow(unchecked-edit): This is the mark that they saved, which no refresh changes.
+    _ = await Server.inspections.mark(Seen.of(saved), earlier.mark.condition, earlier.mark.note)
+  }
+}

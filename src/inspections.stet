@@ -1,0 +1,71 @@
+// What inspectors see and record.
+import calls { Seen }
+import fields
+import server/backend { Tx, User }
+import ../share/container_numbers { spaced }
+import ../share/containers { Condition, Note }
+import ./access
+import ./stack { Container, Mark, Stack }
+import ./state { State }
+import ./survey { Placed, ShownStack }
+
+// `pile` is the condition of each container in its stack, from the ground up.
+pub data Candidate { placed: Placed, pile: List<Condition> }
+
+pub Candidate is fields.Fields
+
+// A container and the mark that the inspector saw on it.
+pub data Marked { number: Text, mark: Mark }
+
+export query to_check(user: User, db: State) -> List<Candidate> {
+  worst_first(access.stacks(db, user).flat_map(candidates_in))
+}
+
+fn candidates_in(stack: ShownStack) -> List<Candidate> {
+  pile = stack.containers.map(it => it.mark.condition)
+  stack.containers.map(placed => Candidate { placed, pile })
+}
+
+// A tie goes to the one that's easier to reach, and then to the one that has waited longer.
+fn worst_first(candidates: [Candidate]) -> List<Candidate> {
+  claim is_permutation(result, candidates.filter(it => it.placed.mark.condition is :unchecked))
+  claim every i in 1..result.size {
+    result[i - 1].placed.ready_below >= result[i].placed.ready_below
+  }
+
+  var unchecked = candidates.filter(it => it.placed.mark.condition is :unchecked)
+  unchecked.sort_by(it => (-it.placed.ready_below, it.placed.lifts, it.placed.arrived.ms()))
+  unchecked
+}
+
+// Returns the new mark, with which the page can undo it.
+export mutation mark(
+  edit db: State,
+  edit tx: Tx,
+  seen: Seen<Marked>,
+  condition: Condition,
+  note: Note,
+) -> Marked {
+  access.permit(tx.role, :inspect)
+  number = seen.value.number
+  Found { code, stack, tier, container } = find(db, number)
+  seen.check_unchanged(
+    Marked { number, mark: container.mark },
+    message: "{spaced(number)} has been marked {container.mark.condition.name} since you saw it, so your mark wasn't saved.",
+  )
+
+  new_mark = Mark { condition, note, at: tx.now }
+  db.stacks.put(code, stack.with_updated(tier, Container { ..container, mark: new_mark }))
+  Marked { number, mark: new_mark }
+}
+
+data Found { code: Text, stack: Stack, tier: Int, container: Container }
+
+fn find(db: State, number: Str) -> Found {
+  (code, stack) =
+    db.stack_with(number) else fail calls.invalid("{spaced(number)} has left the yard.")
+  tier =
+    stack.containers.find_where(it => it.number == number) else panic("the index lists it here")
+  container = stack.containers[tier]
+  Found { code, stack, tier, container }
+}

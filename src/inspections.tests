@@ -1,0 +1,93 @@
+import test_tabs { css }
+import server/scenarios { becomes_true, wait }
+import ./depot {
+  box, empty_depot, hired, inspect, mark_on, norvik_20, painted, seen, shift, stocked_depot,
+}
+import ./lifts
+import ./main { play }
+import ./survey { surveyed }
+
+test "a tie goes to the container that's nearer the top" {
+  ready = (norvik_20, Condition.ready)
+  unchecked = (norvik_20, Condition.unchecked)
+  stacks = [
+    surveyed("A01", [ready, unchecked, ready]),
+    surveyed("A02", [ready, unchecked]),
+    surveyed("A03", [ready, ready, unchecked, ready, ready]),
+  ]
+  expect worst_first(stacks.flat_map(candidates_in)).map(it => it.placed.number)
+    == ["A03/3", "A02/2", "A01/2"]
+}
+
+test "the list begins with what sits above the most ready containers, and follows the lifts"
+    with scenarios, test_tabs {
+  play(() => {
+    (manager, tab) = (stocked_depot(), hired("ines", :inspector).open_tab("/inspect"))
+    expect tab.is_visible("3 unchecked, 2 of them above ready containers")
+    expect tab.texts(css("td .serial")) == [4, 6, 8].map(painted)
+    expect tab.texts(css("td .figure")) == ["3", "1", "0"]
+    expect tab.texts(css(".position")) == ["A01, on top", "A02, 1 lift down", "A03, 2 lifts down"]
+
+    shift(manager, 4, "A01", "A04")
+    expect becomes_true(2s, () => tab.texts(css("td .serial")) == [6, 4, 8].map(painted))
+    expect tab.texts(css("td .figure")) == ["1", "0", "0"]
+  })
+}
+
+test "an inspector passes one container by mistake, undoes that, and fails another"
+    with scenarios, test_tabs {
+  play(() => {
+    (manager, tab) = (stocked_depot(), hired("ines", :inspector).open_tab("/inspect"))
+    tab.click("Mark {painted(4)} ready")
+    expect mark_on(manager, 4).value.mark.condition is :ready
+    tab.click("Undo")
+    wait(1s)
+    tab.click("Mark {painted(6)} damaged")
+    tab.type("What's wrong with it?", "Hole in the roof")
+    tab.click("Mark damaged")
+    saved = mark_on(manager, 6).value.mark
+    expect saved.condition is :damaged and saved.note == "Hole in the roof"
+    expect tab.texts(css("td .serial")) == [4, 8].map(painted)
+  })
+}
+
+test "a driver sees the list, but can't mark anything" with scenarios, test_tabs {
+  play(() => {
+    (_, dev) = (stocked_depot(), hired("dev", :driver))
+    tab = dev.open_tab("/inspect")
+    expect tab.count(css("td .serial")) == 3 and tab.count(css("td button")) == 0
+    expect inspect(dev, 4, :ready) fails e and e.kind is :forbidden
+  })
+}
+
+test "an empty list says so" with scenarios, test_tabs {
+  play(() => {
+    expect empty_depot()
+      .open_tab("/inspect")
+      .is_visible("Every container in the yard has been checked.")
+  })
+}
+
+test "nobody's mark replaces one that they haven't seen" with scenarios {
+  play(() => {
+    (manager, ines) = (stocked_depot(), hired("ines", :inspector))
+    passing = Server.inspections.mark(mark_on(ines, 4), :ready, "")
+    inspect(manager, 4, :damaged)
+    expect ines.send(passing) fails e
+      and e.message.contains("has been marked damaged since you saw it")
+    inspect(manager, 4, :unchecked)
+    expect ines.send(passing) fails e and e.code == "changed_elsewhere"
+    manager.send(Server.lifts.take_off(box(4), seen(manager, "A01"), :returned))
+    expect ines.send(passing) fails e and e.message == "{painted(4)} has left the yard."
+  })
+}
+
+test "a container that has just been marked damaged isn't released from an older screen"
+    with scenarios {
+  play(() => {
+    manager = stocked_depot()
+    releasing = Server.lifts.take_off(box(7), seen(manager, "A02"), :released)
+    inspect(manager, 7, :damaged)
+    expect manager.send(releasing) fails e and e.code == "stack_changed"
+  })
+}
