@@ -60,6 +60,21 @@
 .mini-pile > .this { width: 100%; background: #f0b429 }
 td dialog { text-align: start; white-space: normal }
 
+.close-up { display: flex; flex-wrap: wrap; align-items: start; gap: 1.5rem 2.5rem }
+.close-up > .pile { flex: 0 0 10rem }
+.close-up > .pile > ol { grid-auto-rows: 3.2rem }
+.close-up .box { font-size: .875rem }
+.close-up > :not(.pile) { flex: 1 1 8rem }
+.close-up > .card { flex: 0 1 30rem }
+.facts { display: block; margin: 0 }
+.facts > dt { color: var(--muted-foreground); font-size: .8125rem }
+.facts > dd { margin: 0 0 .85rem; font-size: 1rem }
+
+/* These are large enough to press with a glove on. */
+.choices { display: flex; flex-flow: row wrap; gap: .5rem }
+.choices > label { flex: 1 1 auto; padding: .7rem .75rem; border: 1px solid var(--input); border-radius: var(--radius) }
+.choices > label:has(:checked) { border-color: var(--ring); background: var(--selected) }
+
 .lobby { padding-top: 12vh; max-width: 28rem }
 .lobby > .brand { display: flex; align-items: center; gap: .6rem; font-size: 1.4rem; font-weight: 700; color: inherit; text-decoration: none }
 .sign-in { width: 100%; max-width: 24rem; margin-inline: auto }

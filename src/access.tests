@@ -1,3 +1,4 @@
+import calls { Edit, Seen }
 import server/access_test { Customer }
 import server/scenarios { TestClient, anonymous }
 import server/two_worlds
@@ -5,8 +6,10 @@ import ../share/containers { Kind }
 import ./account { joined, signed_in }
 import ./main { play }
 import ./people { invited }
+import ./stack { Mark }
 import ./depot { arrive, box, hired, inspect, norvik_20, seen, shift }
 import ./ground
+import ./inspections { Marked }
 import ./lifts { SeenStack }
 import ./lines
 
@@ -34,6 +37,9 @@ test "only a manager can tell what someone's email address is" with scenarios {
 
 // These calls have arguments that the test above can't make up.
 fn try_everything(outsider: TestClient) {
+  marked = Marked { number: box(1), mark: Mark { condition: :ready, note: "", at: Moment.epoch() } }
+  _ = outsider.post_call(Server.inspections.mark(Seen.of(marked), :damaged, ""))
+  _ = outsider.post_call(Server.inspections.correct(box(1), Edit.of(norvik_20, norvik_20)))
   _ = outsider.post_call(Server.ground.add_stacks("A", 2, 3))
   _ = outsider.post_call(Server.lifts.put_on(box(1), norvik_20, SeenStack {
     code: "A01",

@@ -1,10 +1,11 @@
 // What inspectors see and record.
-import calls { Seen }
+import calls { Edit, Seen }
 import fields
 import server/backend { Tx, User }
 import ../share/container_numbers { spaced }
-import ../share/containers { Condition, Note }
+import ../share/containers { Condition, Kind, Note }
 import ./access
+import ./lines
 import ./stack { Container, Mark, Stack }
 import ./state { State }
 import ./survey { Placed, ShownStack }
@@ -57,6 +58,17 @@ export mutation mark(
   new_mark = Mark { condition, note, at: tx.now }
   db.stacks.put(code, stack.with_updated(tier, Container { ..container, mark: new_mark }))
   Marked { number, mark: new_mark }
+}
+
+// A driver's slip can be put right without digging the container out.
+export mutation correct(edit db: State, edit tx: Tx, number: Text, change: Edit<Kind>) -> Kind {
+  access.permit(tx.role, :inspect)
+  Found { code, stack, tier, container } = find(db, number)
+  kind = change.over(container.kind)
+  if kind == container.kind { return kind }
+  lines.check_listed(db, kind.line)
+  db.stacks.put(code, stack.with_updated(tier, Container { ..container, kind }))
+  kind
 }
 
 data Found { code: Text, stack: Stack, tier: Int, container: Container }

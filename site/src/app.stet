@@ -4,6 +4,7 @@ import site
 import ./layout { Centered, Layout }
 import ./account_screen
 import ./board_screen
+import ./container_screen
 import ./inspect_screen
 import ./people_screen
 import ./reset_screens

@@ -7,6 +7,7 @@ import ../../src/lines
 import ../../src/sample
 import ../../src/yard
 import ./drawing { Blocks, Legend, StackDrawing }
+import ./kind_fields { LineOptions, SizeOptions }
 import ./shell { Shell }
 
 view YardScreen(
@@ -49,11 +50,11 @@ view YardScreen(
     <input type="search" aria-label="Number" placeholder="Find a number" value={edit @number}/>
     <select aria-label="Line" value={edit @line}>
       <option value="">"Any line"</option>
-      for choice in @shipping_lines { <option value={choice.code}>{choice.name}</option> }
+      <LineOptions shipping_lines={@shipping_lines}/>
     </select>
     <select aria-label="Size" value={edit @size}>
       <option value="">"Any size"</option>
-      for choice in ContainerSize.all { <option value={choice.name}>{choice.label}</option> }
+      <SizeOptions/>
     </select>
     <select aria-label="Mark" value={edit @condition}>
       <option value="">"Any mark"</option>
