@@ -75,6 +75,20 @@ td dialog { text-align: start; white-space: normal }
 .choices > label { flex: 1 1 auto; padding: .7rem .75rem; border: 1px solid var(--input); border-radius: var(--radius) }
 .choices > label:has(:checked) { border-color: var(--ring); background: var(--selected) }
 
+.totals { display: grid; grid-template-columns: repeat(auto-fit, minmax(9rem, 1fr)); gap: .6rem }
+.totals > div { padding: .6rem 1rem; border: 1px solid var(--edge); border-inline-width: 5px; border-radius: 4px; color: var(--ink) }
+.totals > div { background: repeating-linear-gradient(90deg, transparent 0 12px, rgb(0 0 0 / .04) 12px 19px), var(--fill) }
+.totals dt { color: inherit; font-weight: 600 }
+.totals dd { margin: 0; font-size: 2.25rem; font-weight: 700; line-height: 1.15 }
+
+.tally { display: grid; grid-template-columns: 1fr 1fr; gap: 3px; max-width: 15rem; padding-block: .3rem; color: inherit; text-decoration: none }
+.tally > small { grid-column: 1 / -1; color: var(--muted-foreground); white-space: normal }
+.count { padding: .15rem .6rem; border-radius: 4px; background: var(--fill); color: var(--ink); white-space: nowrap; print-color-adjust: exact }
+.count > b { font-size: 1.5rem; font-variant-numeric: tabular-nums }
+.count.nil { background: var(--secondary); color: var(--muted-foreground) }
+.count.nil > b { font-weight: 400 }
+.tally:hover > .count { outline: 1px solid var(--ring) }
+
 .lobby { padding-top: 12vh; max-width: 28rem }
 .lobby > .brand { display: flex; align-items: center; gap: .6rem; font-size: 1.4rem; font-weight: 700; color: inherit; text-decoration: none }
 .sign-in { width: 100%; max-width: 24rem; margin-inline: auto }

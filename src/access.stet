@@ -4,7 +4,7 @@ import calls
 import server/backend { User }
 import ./roles { Duty }
 import ./state { State }
-import ./survey { ShownStack, survey }
+import ./survey { Placed, ShownStack, survey }
 
 pub fn duties_of(user: User) -> List<Duty> { Duty.all.filter(duty => roles.may(user.role, duty)) }
 
@@ -24,6 +24,10 @@ table refusal(duty: Duty) -> Str {
 
 pub fn stacks(db: State, _user: User) -> List<ShownStack> {
   db.stacks.all().to_list().map(((code, stack)) => survey(code, stack))
+}
+
+pub fn containers(db: State, user: User) -> List<Placed> {
+  stacks(db, user).flat_map(it => it.containers)
 }
 
 pub fn stack_with(db: State, _user: User, number: Str) -> ShownStack? {

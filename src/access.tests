@@ -51,6 +51,7 @@ fn try_everything(outsider: TestClient) {
 const all_but_looking = """
   /_calls/* except /_calls/account/* /_calls/reset/* /_calls/session /_calls/sign_out
   /_calls/lines/list /_calls/yard/stacks /_calls/yard/stack_with /_calls/inspections/to_check
+  /_calls/board/rows
   """
 
 fn set_up_users(name: Str) -> Customer {

@@ -8,7 +8,7 @@ test "an empty yard offers its manager the sample, which everyone then sees"
     with scenarios, test_tabs {
   play(() => {
     (office, wall) = (signed_in("admin").open_tab("/yard"), joined("wall").open_tab("/yard"))
-    expect wall.is_visible("The yard has no stacks yet")
+    expect wall.is_visible("The depot isn't set up yet")
       and not wall.is_visible("Load a sample yard")
     office.click("Load a sample yard")
     office.click("Load it")

@@ -1,17 +1,88 @@
-// The gate's board.
-import ../../src/account
-import ../../src/lines
-import ./layout { Layout }
+// The gate's board, with a row for each shipping line and a column for each size.
+import extra/data_table
+import ../../share/containers { ContainerSize }
+import ../../src/board { BoardRow, Tally }
+import ./first_steps { FirstSteps }
+import ./shell { Shell }
+import ./wording
 
-view BoardScreen() at "/" in Layout {
-  live shipping_lines = await Server.lines.list()
+view BoardScreen() at "/" in Shell {
+  live rows = await Server.board.rows()
 
+  <title>"Gate board"</title>
   <header>
-    <h1>"Gate board"</h1>
-    <button on.click={Server.sign_out("/")}>"Sign out"</button>
+    <hgroup>
+      <h1>"Gate board"</h1>
+      <p>"What's fit to release, by shipping line and size"</p>
+    </hgroup>
   </header>
-  if @shipping_lines.is_empty() { <p class="empty">"There are no shipping lines yet."</p> }
-  <ul class="list">
-    for line in @shipping_lines { <li>{line.name}</li> }
-  </ul>
+  if @rows.is_empty() {
+    <FirstSteps/>
+  } else {
+    <Totals tallies={@rows.flat_map(it => it.tallies)}/>
+    <Grid rows={@rows}/>
+  }
+}
+
+view Totals(tallies: List<Tally>) {
+  <dl class="totals">
+    <div class="ready"><dt>"Ready on top"</dt><dd>"{tallies.sum(it => it.on_top)}"</dd></div>
+    <div class="ready buried">
+      <dt>"Ready but buried"</dt><dd>"{tallies.sum(it => it.buried)}"</dd>
+    </div>
+    <div class="unchecked"><dt>"Unchecked"</dt><dd>"{tallies.sum(it => it.unchecked)}"</dd></div>
+    <div class="damaged"><dt>"Damaged"</dt><dd>"{tallies.sum(it => it.damaged)}"</dd></div>
+  </dl>
+}
+
+// A size gets a column only while the yard has a container of that size.
+fn columns_for(rows: [BoardRow]) -> List<data_table.Column> {
+  stocked = rows
+    .flat_map(it => it.tallies)
+    .filter(it => it.on_top + it.buried + it.unchecked + it.damaged > 0)
+  sizes = ContainerSize.all.filter(size => stocked.any(it => it.kind.size == size))
+  [data_table.column("line.name", "Shipping line")]
+    + sizes.map(size => data_table.column(size.name, size.label, has_data: false))
+}
+
+view Grid(rows: List<BoardRow>) {
+  live columns = columns_for(rows)
+  live table = data_table.table(rows, row => row.line.code, @columns, default_sort: "line.name")
+
+  if @columns.size == 1 {
+    <p class="empty">"The yard is empty. Containers appear here as drivers put them on stacks."</p>
+    return
+  }
+  <data_table.Table table={@table} label="Ready containers" class="board">
+    view cell(row, field) {
+      if row.tallies.first_where(it => it.kind.size.name == field) is some(tally) {
+        <TallyCell tally={tally}/>
+      } else {
+        <div class="two-lines"><b>{row.line.name}</b><small>{row.line.code}</small></div>
+      }
+    }
+  </data_table.Table>
+  if @table.page_count > 1 { <data_table.Footer table={@table}/> }
+}
+
+view TallyCell(tally: Tally) {
+  <a class="tally" href="/stock/{tally.kind.line}/{tally.kind.size.name}">
+    <span class="count ready" class.nil={tally.on_top == 0}><b>"{tally.on_top}"</b>" on top"</span>
+    <span class="count ready buried" class.nil={tally.buried == 0}>
+      <b>"{tally.buried}"</b>" buried"
+    </span>
+    <small>{remarks(tally).join(" · ")}</small>
+  </a>
+}
+
+fn remarks(tally: Tally) -> List<Text> {
+  var said = List<Text>()
+  match tally.fewest_lifts {
+    none => said.push("None ready")
+    some(0) => said.push("No digging")
+    some(lifts) => said.push("Nearest is {wording.depth(lifts)}")
+  }
+
+  if tally.unchecked > 0 { said.push("{tally.unchecked} unchecked") }
+  said
 }

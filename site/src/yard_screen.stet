@@ -1,12 +1,10 @@
 // Every stack, with a search that lights up the containers that match.
-import widgets/dialog
 import ../../share/container_numbers { compact }
 import ../../share/containers { Condition, ContainerSize }
-import ../../src/account
 import ../../src/lines
-import ../../src/sample
 import ../../src/yard
 import ./drawing { Blocks, Legend, StackDrawing }
+import ./first_steps { FirstSteps }
 import ./kind_fields { LineOptions, SizeOptions }
 import ./shell { Shell }
 
@@ -43,7 +41,7 @@ view YardScreen(
     </hgroup>
   </header>
   if @stacks.is_empty() {
-    <NoStacks/>
+    <FirstSteps/>
     return
   }
   <div class="filters" role="search">
@@ -66,30 +64,4 @@ view YardScreen(
   <Blocks stacks={@shown}>
     view stack(stack) { <StackDrawing stack={stack} lit={@lit}/> }
   </Blocks>
-}
-
-pub view NoStacks() {
-  live me = Server.account.me()
-
-  <div class="empty">
-    <h2>"The yard has no stacks yet"</h2>
-    if @me?.duties.has(:manage) == true {
-      <p>"Lay out your own, or look around a made-up depot."</p>
-      <div class="row">
-        <a class="button primary" href="/setup">"Set up the depot"</a>
-        <button
-          on.click={
-            warning = "Its stacks can't be deleted afterwards, so only do this on a server that's for trying the app."
-            if await dialog.confirm("Load a sample yard?", warning, accept: "Load it") {
-              await Server.sample.load()
-            }
-          }
-        >
-          "Load a sample yard"
-        </button>
-      </div>
-    } else {
-      <p>"They'll appear here once a manager has laid them out."</p>
-    }
-  </div>
 }

@@ -1,0 +1,53 @@
+// The ready containers behind one of the board's cells.
+import ../../share/containers { ContainerSize, Kind }
+import ../../src/lines
+import ../../src/yard
+import ./drawing { ContainerLink, StackDrawing }
+import ./shell { Shell }
+import ./wording
+
+view StockScreen(line: Text, size: ContainerSize) at "/stock/{line}/{size}" in Shell {
+  live stacks = await Server.yard.stacks()
+  live shipping_lines = await Server.lines.list()
+  live kind = Kind { line, size }
+  live name = wording.kind_name(@kind, @shipping_lines)
+  live ready = @stacks
+    .flat_map(it => it.containers)
+    .filter(it => it.kind == @kind and it.mark.condition is :ready)
+    .sorted_by(it => it.lifts)
+  live lit = Set.of(@ready.map(it => it.number))
+
+  <title>{@name}</title>
+  <header>
+    <hgroup>
+      <h1>{@name}</h1>
+      <p>"{@ready.size} ready, with the easiest to reach first"</p>
+    </hgroup>
+  </header>
+  if @ready.is_empty() {
+    <div class="empty">
+      <p>"None is ready."</p>
+      <a href="/yard?line={line}&size={size.name}">"Look for others in the yard"</a>
+    </div>
+    return
+  }
+  <div class="columns">
+    <ol class="list stock">
+      for placed in @ready {
+        <li>
+          <div><ContainerLink number={placed.number}/><small>"Stack {placed.stack}"</small></div>
+          <span class="tag ready" class.buried={placed.lifts > 0}>
+            {wording.depth(placed.lifts)}
+          </span>
+        </li>
+      }
+    </ol>
+    <div class="wide">
+      <div class="piles">
+        for stack in @stacks if stack.containers.any(it => @lit.has(it.number)) {
+          <StackDrawing stack={stack} lit={@lit}/>
+        }
+      </div>
+    </div>
+  </div>
+}

@@ -1,0 +1,62 @@
+// The figures here are worked out from the drawing above `stocked_depot`.
+import test_tabs { BrowserTab, css }
+import server/scenarios { becomes_true }
+import ./account { joined }
+import ./depot { empty_depot, inspect, painted, shift, stocked_depot }
+import ./main { play }
+
+with scenarios
+
+fn cell(tab: BrowserTab, kind: Str) -> List<Text> { tab.texts(css("[href='/stock/{kind}'] > *")) }
+
+test "the board counts what's ready on top and what's buried, for each line and size"
+    with test_tabs {
+  play(() => {
+    (_, tab) = (stocked_depot(), joined("wall").open_tab("/"))
+    expect tab.texts(css(".totals dd")) == ["1", "5", "3", "1"]
+    expect tab.texts(css("thead th")) == ["Shipping line", "20′ dry", "40′ high cube"]
+    expect tab.texts(css("tbody b"))
+      == ["Azul Mar", "0", "1", "0", "0", "Norvik Line", "1", "3", "0", "1"]
+    expect cell(tab, "NOR/dry_20") == ["1 on top", "3 buried", "No digging · 1 unchecked"]
+    expect cell(tab, "NOR/high_cube_40")
+      == ["0 on top", "1 buried", "Nearest is 1 lift down · 1 unchecked"]
+    expect cell(tab, "AZM/high_cube_40") == ["0 on top", "0 buried", "None ready"]
+  })
+}
+
+test "the board follows marks and lifts as they're reported" with test_tabs {
+  play(() => {
+    (manager, tab) = (stocked_depot(), joined("wall").open_tab("/"))
+    inspect(manager, 7, :damaged)
+    expect becomes_true(
+      2s,
+      () => cell(tab, "NOR/dry_20")
+        == ["0 on top", "3 buried", "Nearest is 2 lifts down · 1 unchecked"],
+    )
+    shift(manager, 4, "A01", "A04")
+    expect becomes_true(2s, () => cell(tab, "AZM/dry_20")[..2] == ["1 on top", "0 buried"])
+    expect tab.texts(css(".totals dd")) == ["1", "4", "3", "2"]
+  })
+}
+
+test "a cell leads to its ready containers, with the easiest first" with test_tabs {
+  play(() => {
+    tab = stocked_depot().open_tab("/")
+    tab.click(css("[href='/stock/NOR/dry_20']"))
+    expect tab.texts(css("h1")) == ["Norvik Line 20′ dry"]
+    expect tab.texts(css(".stock .serial")) == [7, 2, 5, 1].map(painted)
+    expect tab.texts(css(".stock .tag"))
+      == ["on top", "2 lifts down", "2 lifts down", "3 lifts down"]
+    expect tab.texts(css("figcaption")) == ["A01", "A02"]
+    tab.visit("/stock/AZM/high_cube_40")
+    expect tab.is_visible("None is ready.")
+  })
+}
+
+test "the board of an empty yard says so" with test_tabs {
+  play(() => {
+    tab = empty_depot().open_tab("/")
+    expect tab.texts(css(".totals dd")) == ["0", "0", "0", "0"]
+    expect tab.has_text(css(".empty"), "The yard is empty.")
+  })
+}
