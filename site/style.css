@@ -89,6 +89,24 @@ td dialog { text-align: start; white-space: normal }
 .count.nil > b { font-weight: 400 }
 .tally:hover > .count { outline: 1px solid var(--ring) }
 
+form.lift { display: flex; flex-direction: column; align-items: stretch; gap: 1.25rem; max-width: none }
+.lift > .block { margin: 0; padding: 0 }
+.suggestions { display: flex; flex-wrap: wrap; gap: .5rem }
+.suggestions > h2 { flex-basis: 100%; font-size: 1rem }
+.suggestions > button, .report-bar > button { min-height: 3rem; padding-inline: 1rem }
+.lift [aria-pressed=true] { background: var(--primary); color: var(--primary-foreground) }
+
+/* A tap anywhere on a stack presses its button. */
+.pile:has(.pick) { position: relative; border-radius: 3px }
+.pile .pick { position: static; transform: none; scale: none; translate: none }
+.pick::after { content: ""; position: absolute; inset: 0 }
+.pile:has(.pick[aria-pressed=true]) { outline: 3px solid var(--ring); outline-offset: 2px; background: var(--selected) }
+
+.report-bar { position: sticky; bottom: .75rem; display: flex; flex-wrap: wrap; align-items: center; gap: .5rem 1rem; padding: .6rem .6rem .6rem 1rem; border: 1px solid var(--input); border-radius: 10px; background: var(--popover); box-shadow: 0 6px 24px rgb(0 0 0 / .2) }
+.report-bar > p { flex: 1 1 7rem; margin: 0; font-size: 1rem }
+.report-bar > .changed { flex-basis: 100% }
+.changed { display: flex; flex-wrap: wrap; gap: .25rem .75rem }
+
 .lobby { padding-top: 12vh; max-width: 28rem }
 .lobby > .brand { display: flex; align-items: center; gap: .6rem; font-size: 1.4rem; font-weight: 700; color: inherit; text-decoration: none }
 .sign-in { width: 100%; max-width: 24rem; margin-inline: auto }

@@ -1,12 +1,13 @@
 // What lift drivers report: a container put on a stack, moved to another, or taken off.
 import calls
-import server/backend { Tx }
+import server/backend { Tx, User }
 import ../share/container_numbers { spaced }
 import ../share/containers { Exit, Kind }
 import ./access
 import ./lines
 import ./stack { Container, Stack }
 import ./state { State }
+import ./survey { ShownStack }
 
 // A stack as it was when the driver's screen was loaded.
 pub data SeenStack { code: Text, revision: Int }
@@ -17,6 +18,12 @@ spec fn is_current(db: State, seen: SeenStack) -> Bool {
 
 spec fn held(db: State, seen: SeenStack) -> [Container] {
   if db.stacks.row(seen.code) is some(stack) { stack.containers } else { [] }
+}
+
+// The drivers' screens load this, so anyone else is turned away before they fill one in.
+export query stacks(user: User, db: State) -> List<ShownStack> {
+  access.permit(user.role, :lift)
+  access.stacks(db, user)
 }
 
 export mutation put_on(edit db: State, edit tx: Tx, number: Text, kind: Kind, onto: SeenStack) {

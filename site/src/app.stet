@@ -3,6 +3,7 @@ import calls { CallError }
 import site
 import ./layout { Centered, Layout }
 import ./account_screen
+import ./arrival_screen
 import ./board_screen
 import ./container_screen
 import ./inspect_screen

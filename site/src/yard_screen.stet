@@ -1,6 +1,8 @@
 // Every stack, with a search that lights up the containers that match.
+import icons { Icon }
 import ../../share/container_numbers { compact }
 import ../../share/containers { Condition, ContainerSize }
+import ../../src/account
 import ../../src/lines
 import ../../src/yard
 import ./drawing { Blocks, Legend, StackDrawing }
@@ -14,6 +16,7 @@ view YardScreen(
   edit size: ContainerSize? = none,
   edit condition: Condition? = none,
 ) at "/yard" in Shell {
+  live me = await Server.account.me()
   live stacks = await Server.yard.stacks()
   live shipping_lines = await Server.lines.list()
   live everything = @stacks.flat_map(it => it.containers)
@@ -39,6 +42,9 @@ view YardScreen(
         "{@everything.size.with_noun("container", "containers")}, in {@shown.size.with_noun("stack", "stacks")}"
       </p>
     </hgroup>
+    if @me.duties.has(:lift) and not @stacks.is_empty() {
+      <a class="button primary" href="/yard/arrival"><Icon name={icons.plus}/>"New arrival"</a>
+    }
   </header>
   if @stacks.is_empty() {
     <FirstSteps/>

@@ -1,0 +1,78 @@
+// Where a driver reports a container that's new to the yard.
+import router
+import widgets/toasts
+import ../../share/container_numbers { compact, spaced }
+import ../../share/containers { ContainerSize, Kind }
+import ../../src/lifts
+import ../../src/lines
+import ./kind_fields { LineOptions, SizeOptions }
+import ./layout { Field }
+import ./placing { as_seen, has_room }
+import ./shell { Shell }
+import ./stack_picker { ChangeWarning, StackPicker, burying }
+
+view ArrivalScreen() at "/yard/arrival" in Shell {
+  live current = await Server.lifts.stacks()
+  live shipping_lines = await Server.lines.list()
+
+  // The drawing holds still, so the report is about the stack that the driver saw.
+  var loaded = @current
+  var chosen = ""
+  var size: ContainerSize? = none
+  live target = @loaded.first_where(it => it.code == @chosen and has_room(it))
+
+  action report(number: Text, kind: Kind) {
+    skip if running
+
+    onto = as_seen(@target else return)
+    await Server.lifts.put_on(number, kind, onto) catch refusal {
+      if refusal.code == "stack_changed" { @loaded = @current }
+      fail refusal
+    }
+
+    toasts.show("{spaced(compact(number))} is on {onto.code}.", kind: :success)
+    router.replace("/yard")
+  }
+
+  <title>"New arrival"</title>
+  <hgroup><h1>"New arrival"</h1><p>"It stays unchecked until an inspector has seen it."</p></hgroup>
+  <form class="lift" on.submit={report(form)}>
+    <div class="card form-row">
+      <Field
+        label="Container number"
+        name="number"
+        required
+        autocomplete="off"
+        autocapitalize="characters"
+        spellcheck="false"
+        placeholder="CSQU 305438 3"
+      />
+      <div>
+        <label>
+          "Line"
+          <select name="line" required>
+            <option value="">"Choose…"</option><LineOptions shipping_lines={@shipping_lines}/>
+          </select>
+        </label>
+      </div>
+      <div>
+        <label>
+          "Size"
+          <select name="size" required on.change={@size = ContainerSize.from_name(value)}>
+            <option value="">"Choose…"</option><SizeOptions/>
+          </select>
+        </label>
+      </div>
+    </div>
+    <StackPicker stacks={@loaded} size={@size} chosen={edit @chosen}/>
+    <div class="report-bar">
+      if @target is some(target) {
+        <ChangeWarning loaded={target} current={@current} on.reload={@loaded = @current}/>
+        <p><b>"Onto {target.code}"</b> ", which {burying(target)}"</p>
+      } else {
+        <p class="muted">"Tap the stack that it goes on."</p>
+      }
+      <button class="primary" disabled={@target is none}>"Report the arrival"</button>
+    </div>
+  </form>
+}

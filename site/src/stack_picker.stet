@@ -1,0 +1,52 @@
+// What the drivers' screens share.
+import ../../share/containers { ContainerSize }
+import ../../src/survey { ShownStack }
+import ./drawing { Blocks, StackDrawing }
+import ./placing { best_stacks, has_room, ready_in }
+
+// Lets a driver say which stack a container went onto. `chosen` is that stack's code.
+pub view StackPicker(stacks: List<ShownStack>, size: ContainerSize?, edit chosen: Text) {
+  live best = if size is some(known) { best_stacks(stacks, known) } else { [] }
+
+  if not @best.is_empty() {
+    <div class="suggestions" role="group" aria-label="Best places">
+      <h2>"Best places"</h2>
+      for stack in @best {
+        <button type="button" aria-pressed={@chosen == stack.code} on.click={@chosen = stack.code}>
+          <b>{stack.code}</b> " {burying(stack)}"
+        </button>
+      }
+    </div>
+  }
+  <Blocks stacks={stacks}>
+    view stack(stack) {
+      <StackDrawing stack={stack} has_links={false}>
+        if has_room(stack) {
+          <button
+            type="button"
+            class="small pick"
+            aria-label="Onto {stack.code}, which {burying(stack)}"
+            aria-pressed={@chosen == stack.code}
+            on.click={@chosen = stack.code}
+          >
+            "Buries {ready_in(stack)}"
+          </button>
+        } else {
+          <span class="muted">"Full"</span>
+        }
+      </StackDrawing>
+    }
+  </Blocks>
+}
+
+pub fn burying(stack: ShownStack) -> Text { "buries {ready_in(stack)} ready" }
+
+// Warns a driver, before they report a lift, that the server is going to refuse it.
+pub view ChangeWarning(loaded: ShownStack, current: List<ShownStack>, on.reload) {
+  if current.any(it => it.code == loaded.code and it.revision != loaded.revision) {
+    <p class="alert warning changed" role="status">
+      <span>"Stack {loaded.code} has changed since this screen was loaded."</span>
+      <button type="button" class="link" on.click={on.reload()}>"Show it as it is now"</button>
+    </p>
+  }
+}

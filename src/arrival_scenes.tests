@@ -1,0 +1,52 @@
+// A driver reports arrivals through the page.
+import test_tabs { BrowserTab, css }
+import server/scenarios { wait }
+import ./depot { arrive, box, hired, norvik_20, numbers_in, painted, shown, stocked_depot }
+import ./main { play }
+
+with scenarios
+
+fn filled_in(number: Str) -> BrowserTab {
+  tab = hired("dev", :driver).open_tab("/yard")
+  tab.click("New arrival")
+  tab.type("Container number", number)
+  tab.type("Line", "Norvik Line")
+  tab.type("Size", "20′ dry")
+  tab
+}
+
+test "a driver is steered to a stack that fits and buries little, and their slip is caught"
+    with test_tabs {
+  play(() => {
+    (manager, tab) = (stocked_depot(), filled_in("csqu 305483 3"))
+    expect tab.texts(css(".suggestions button")) == ["A04 buries 0 ready", "A02 buries 2 ready"]
+    expect tab.texts(css("figcaption > :last-child"))
+      == ["Full", "Buries 2", "Buries 1", "Buries 0"]
+    expect tab.is_disabled("Report the arrival")
+
+    tab.click("A04 buries 0 ready")
+    tab.click("Report the arrival")
+    expect tab.has_text(css(".field-error"), "The last digit doesn't fit the rest.")
+    tab.type("Container number", "csqu 305438 3")
+    tab.click("Report the arrival")
+    expect tab.address() == "/yard" and tab.is_visible("CSQU 305438 3 is on A04.")
+    expect shown(manager, "A04").containers.map(it => it.kind) == [norvik_20]
+  })
+}
+
+test "an arrival onto a stack that has changed is refused, and can be sent again as typed"
+    with test_tabs {
+  play(() => {
+    (manager, tab) = (stocked_depot(), filled_in(box(12)))
+    tab.click("A04 buries 0 ready")
+    arrive(manager, 11, "A04")
+    wait(2s)
+    expect tab.is_visible("Stack A04 has changed since this screen was loaded.")
+    tab.click("Report the arrival")
+    expect tab.has_text(css("body"), "Stack A04 changed after your screen was loaded")
+    expect tab.texts(css("[data-stack=A04] small")) == [painted(11)]
+    wait(1s)
+    tab.click("Report the arrival")
+    expect numbers_in(manager, "A04") == [box(11), box(12)]
+  })
+}
