@@ -73,6 +73,7 @@ td dialog { text-align: start; white-space: normal }
 /* These are large enough to press with a glove on. */
 .choices { display: flex; flex-flow: row wrap; gap: .5rem }
 .choices > label { flex: 1 1 auto; padding: .7rem .75rem; border: 1px solid var(--input); border-radius: var(--radius) }
+.choices.one-a-line > label { flex-basis: 100% }
 .choices > label:has(:checked) { border-color: var(--ring); background: var(--selected) }
 
 .totals { display: grid; grid-template-columns: repeat(auto-fit, minmax(9rem, 1fr)); gap: .6rem }
@@ -89,6 +90,8 @@ td dialog { text-align: start; white-space: normal }
 .count.nil > b { font-weight: 400 }
 .tally:hover > .count { outline: 1px solid var(--ring) }
 
+.lifting { display: grid; gap: 1rem 2.5rem }
+@media (width >= 48rem) { .lifting { grid-template-columns: 10rem minmax(0, 1fr); align-items: start } }
 form.lift { display: flex; flex-direction: column; align-items: stretch; gap: 1.25rem; max-width: none }
 .lift > .block { margin: 0; padding: 0 }
 .suggestions { display: flex; flex-wrap: wrap; gap: .5rem }

@@ -7,6 +7,7 @@ import ./arrival_screen
 import ./board_screen
 import ./container_screen
 import ./inspect_screen
+import ./lift_screen
 import ./people_screen
 import ./reset_screens
 import ./setup_screen

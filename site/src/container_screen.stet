@@ -1,4 +1,5 @@
 // One container: where it lies, and what's known about it.
+import icons { Icon }
 import widgets/relative_time { RelativeTime }
 import ../../share/container_numbers { spaced }
 import ../../src/account
@@ -20,6 +21,11 @@ view ContainerScreen(number: Text) at "/containers/{number}" in Shell {
   <title>{spaced(number)}</title>
   <header>
     <h1>{spaced(number)}</h1>
+    if @me.duties.has(:lift) and @placed?.lifts == 0 {
+      <a class="button" href="/yard/lift/{number}">
+        <Icon name={icons.arrow_up_from_line}/>"Lift it"
+      </a>
+    }
   </header>
   if @stack is some(stack) and @placed is some(placed) {
     <div class="close-up">

@@ -68,6 +68,18 @@ view YardScreen(
   <Legend/>
   if @shown.is_empty() { <p class="empty">"No container in the yard matches."</p> }
   <Blocks stacks={@shown}>
-    view stack(stack) { <StackDrawing stack={stack} lit={@lit}/> }
+    view stack(stack) {
+      <StackDrawing stack={stack} lit={@lit}>
+        if @me.duties.has(:lift) and stack.containers.last() is some(top) {
+          <a
+            class="button small"
+            href="/yard/lift/{top.number}"
+            aria-label="Lift from {stack.code}"
+          >
+            <Icon name={icons.arrow_up_from_line}/>"Lift"
+          </a>
+        }
+      </StackDrawing>
+    }
   </Blocks>
 }

@@ -1,0 +1,70 @@
+// The two reports that a driver can make about `top`, which is on top of `source`. Each gives
+// `on.done` the end of a sentence about it.
+import ../../share/containers { Exit }
+import ../../src/lifts
+import ../../src/survey { Placed, ShownStack }
+import ./placing { as_seen, has_room }
+import ./stack_picker { ChangeWarning, StackPicker, burying }
+
+pub view MoveForm(
+  top: Placed,
+  source: ShownStack,
+  loaded: List<ShownStack>,
+  current: List<ShownStack>,
+  on.reload,
+  on.done: Text,
+) {
+  var chosen = ""
+  live others = loaded.filter(it => it.code != source.code)
+  live target = @others.first_where(it => it.code == @chosen and has_room(it))
+
+  <form
+    class="lift"
+    on.submit={
+      onto = as_seen(@target else return)
+      await Server.lifts.move(top.number, as_seen(source), onto) catch refusal {
+        if refusal.code == "stack_changed" { await on.reload() }
+        fail refusal
+      }
+
+      await on.done("is on {onto.code}")
+    }
+  >
+    <StackPicker stacks={@others} size={top.kind.size} chosen={edit @chosen}/>
+    <div class="report-bar">
+      if @target is some(target) {
+        <ChangeWarning loaded={target} current={current} on.reload={on.reload()}/>
+        <p><b>"{source.code} → {target.code}"</b> ", which {burying(target)}"</p>
+      } else {
+        <p class="muted">"Tap the stack that it goes on."</p>
+      }
+      <button class="primary" disabled={@target is none}>"Report the move"</button>
+    </div>
+  </form>
+}
+
+pub view ExitForm(top: Placed, source: ShownStack, on.reload, on.done: Text) {
+  live is_ready = top.mark.condition is :ready
+
+  <form
+    on.submit={
+      await Server.lifts.take_off(top.number, as_seen(source), form) catch refusal {
+        if refusal.code == "stack_changed" { await on.reload() }
+        fail refusal
+      }
+
+      await on.done("has left the yard")
+    }
+  >
+    <fieldset name="exit" class="choices one-a-line">
+      <legend>"Why is it leaving?"</legend>
+      for exit in Exit.all if @is_ready or exit is not :released {
+        <label><input type="radio" name="exit" value={exit.name} required/>{exit.label}</label>
+      }
+    </fieldset>
+    if not @is_ready {
+      <p class="muted">"It's {top.mark.condition.name}, so it can't be released."</p>
+    }
+    <button class="primary">"Report that it left"</button>
+  </form>
+}

@@ -1,0 +1,84 @@
+// Drivers move containers and take them off, through the page.
+import test_tabs { BrowserTab, css }
+import server/scenarios { wait }
+import ./depot { box, hired, inspect, numbers_in, painted, shift, stocked_depot }
+import ./main { play }
+
+with scenarios
+
+// The driver is about to report that container 7 went from A02 to A04.
+fn about_to_move() -> BrowserTab {
+  tab = hired("dev", :driver).open_tab("/yard")
+  tab.click("Lift from A02")
+  tab.click("Onto A04, which buries 0 ready")
+  tab
+}
+
+test "a move is saved once, whatever the network does" with test_tabs {
+  play(() => {
+    (manager, tab) = (stocked_depot(), about_to_move())
+    tab.set_network(each(:ok, :lost_request(1), :lost_reply(1), :repeat(5s)))
+    tab.click("Report the move")
+    wait(45s)
+    expect numbers_in(manager, "A02") == [box(5), box(6)] and numbers_in(manager, "A04") == [box(7)]
+    expect tab.address() == "/yard" and not tab.has_text(css("body"), "nothing was saved")
+  })
+}
+
+test "a move is refused if either stack changed after the screen was loaded" with test_tabs {
+  play(() => {
+    (manager, tab, changed) = (stocked_depot(), about_to_move(), each("A02", "A04"))
+    shift(manager, 4, "A01", changed)
+    shift(manager, 4, changed, "A01")
+
+    // The page has the news by now, and a driver who looks away and back refreshes it again.
+    wait(5s)
+    tab.hide()
+    tab.show()
+    tab.click("Report the move")
+    expect tab.has_text(css("body"), "Stack {changed} changed after your screen was loaded")
+    expect numbers_in(manager, "A04").is_empty()
+
+    wait(1s)
+    tab.click("Report the move")
+    expect numbers_in(manager, "A04") == [box(7)]
+  })
+}
+
+test "a driver whose container is buried while their report is on its way is told" with test_tabs {
+  play(() => {
+    (manager, tab) = (stocked_depot(), about_to_move())
+    tab.set_network(:late_request(2s))
+    tab.click("Report the move")
+    shift(manager, 4, "A01", "A02")
+    wait(10s)
+    expect tab.has_text(css("body"), "Stack A02 changed after your screen was loaded")
+    expect tab.is_visible("Lift {painted(4)} first") and not tab.is_visible("Report the move")
+  })
+}
+
+test "a driver sends a damaged container for repair, and releases the ready one beneath"
+    with test_tabs {
+  play(() => {
+    (manager, tab) = (stocked_depot(), hired("dev", :driver).open_tab("/yard"))
+    for reason in ["Sent for repair", "Released"] {
+      wait(1s)
+      tab.click("Lift from A03")
+      tab.click("Out of the yard")
+      expect tab.is_visible("Released") == (reason == "Released")
+      tab.click(reason)
+      tab.click("Report that it left")
+    }
+
+    expect numbers_in(manager, "A03") == [box(8)]
+  })
+}
+
+test "an inspector is offered no lifts" with test_tabs {
+  play(() => {
+    (_, tab) = (stocked_depot(), hired("ines", :inspector).open_tab("/yard"))
+    expect not tab.is_visible("Lift from A02") and not tab.is_visible("New arrival")
+    tab.visit("/yard/lift/{box(7)}")
+    expect tab.is_visible("Only a lift driver can report a lift.")
+  })
+}
