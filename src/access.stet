@@ -3,7 +3,7 @@
 import calls
 import server/backend { User }
 import ./roles { Duty }
-import ./state { State }
+import ./state { State, Truck }
 import ./survey { Placed, ShownStack, survey }
 
 pub fn duties_of(user: User) -> List<Duty> { Duty.all.filter(duty => roles.may(user.role, duty)) }
@@ -33,3 +33,5 @@ pub fn containers(db: State, user: User) -> List<Placed> {
 pub fn stack_with(db: State, _user: User, number: Str) -> ShownStack? {
   db.stack_with(number).map(((code, stack)) => survey(code, stack))
 }
+
+pub fn trucks(db: State, _user: User) -> List<(Text, Truck)> { db.trucks.all().to_list() }

@@ -7,7 +7,8 @@ import ./account { joined, signed_in }
 import ./main { play }
 import ./people { invited }
 import ./stack { Mark }
-import ./depot { arrive, box, hired, inspect, norvik_20, seen, shift }
+import ./trucks
+import ./depot { arrive, box, check_in, hired, inspect, norvik_20, seen, shift }
 import ./ground
 import ./inspections { Marked }
 import ./lifts { SeenStack }
@@ -40,6 +41,8 @@ fn try_everything(outsider: TestClient) {
   marked = Marked { number: box(1), mark: Mark { condition: :ready, note: "", at: Moment.epoch() } }
   _ = outsider.post_call(Server.inspections.mark(Seen.of(marked), :damaged, ""))
   _ = outsider.post_call(Server.inspections.correct(box(1), Edit.of(norvik_20, norvik_20)))
+  _ = outsider.post_call(Server.trucks.check_in("T1", norvik_20))
+  _ = outsider.post_call(Server.trucks.cancel("t1"))
   _ = outsider.post_call(Server.ground.add_stacks("A", 2, 3))
   _ = outsider.post_call(Server.lifts.put_on(box(1), norvik_20, SeenStack {
     code: "A01",
@@ -51,21 +54,23 @@ fn try_everything(outsider: TestClient) {
 const all_but_looking = """
   /_calls/* except /_calls/account/* /_calls/reset/* /_calls/session /_calls/sign_out
   /_calls/lines/list /_calls/yard/stacks /_calls/yard/stack_with /_calls/inspections/to_check
-  /_calls/board/rows
+  /_calls/board/rows /_calls/trucks/waiting
   """
 
 fn set_up_users(name: Str) -> Customer {
   (viewer, signed_out, manager) = (joined(name), joined("old-{name}"), signed_in("admin"))
   (driver, inspector) = (hired("driver-{name}", :driver), hired("inspector-{name}", :inspector))
+  clerk = hired("clerk-{name}", :clerk)
   expect signed_out.post("/_calls/sign_out", "").status() == 204
   work_a_shift(manager, name)
   Customer {
-    people: [manager, copy driver, copy inspector, copy viewer],
+    people: [manager, copy driver, copy inspector, copy clerk, copy viewer],
     refused: [
       (signed_out, "/_calls/account/me"),
       (viewer, all_but_looking),
       (driver, "{all_but_looking} /_calls/lifts/*"),
       (inspector, "{all_but_looking} /_calls/inspections/*"),
+      (clerk, "{all_but_looking} /_calls/trucks/*"),
     ],
   }
 }
@@ -82,4 +87,8 @@ fn work_a_shift(manager: TestClient, name: Str) {
   inspect(manager, nth, :ready)
   shift(manager, nth, first, second)
   manager.send(Server.lifts.take_off(box(nth), seen(manager, second), :repair))
+  inspect(manager, nth + 1, :ready)
+  truck_id = check_in(manager, name, kind)
+  manager.send(Server.lifts.load_truck(box(nth + 1), seen(manager, first), truck_id))
+  _ = check_in(manager, name, kind)
 }

@@ -11,6 +11,7 @@ import ./lines
 import ./people { invited }
 import ./roles { Role }
 import ./survey { ShownStack }
+import ./trucks
 import ./yard
 
 pub const norvik_20 = Kind { line: "NOR", size: :dry_20 }
@@ -63,6 +64,12 @@ pub fn mark_on(client: TestClient, nth: Int) -> Seen<Marked> {
 
 pub fn inspect(inspector: TestClient, nth: Int, condition: Condition) {
   _ = inspector.send(Server.inspections.mark(mark_on(inspector, nth), condition, ""))
+}
+
+// Returns the truck's id.
+pub fn check_in(clerk: TestClient, plate: Str, wants: Kind) -> Text {
+  clerk.send(Server.trucks.check_in(plate, wants))
+  clerk.send(Server.trucks.waiting()).last()?.id else panic("it isn't waiting")
 }
 
 // Fills the empty depot like this, and returns its manager. A04 stays empty.

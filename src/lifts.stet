@@ -8,6 +8,7 @@ import ./lines
 import ./stack { Container, Stack }
 import ./state { State }
 import ./survey { ShownStack }
+import ./trucks
 
 // A stack as it was when the driver's screen was loaded.
 pub data SeenStack { code: Text, revision: Int }
@@ -18,6 +19,13 @@ spec fn is_current(db: State, seen: SeenStack) -> Bool {
 
 spec fn held(db: State, seen: SeenStack) -> [Container] {
   if db.stacks.row(seen.code) is some(stack) { stack.containers } else { [] }
+}
+
+// Whether that container was on top, and is all that the stack has lost.
+spec fn was_lifted(number: Str, from: SeenStack, before: State, after: State) -> Bool {
+  held(before, from).last() is some(top)
+    and top.number == number
+    and held(after, from) + [top] == held(before, from)
 }
 
 // The drivers' screens load this, so anyone else is turned away before they fill one in.
@@ -59,21 +67,55 @@ export mutation move(edit db: State, edit tx: Tx, number: Text, from: SeenStack,
 
 export mutation take_off(edit db: State, edit tx: Tx, number: Text, from: SeenStack, exit: Exit) {
   claim if succeeds {
-    is_current(old db, from)
-      and held(old db, from).last() is some(lifted)
-      and lifted.number == number
-      and held(db, from) + [lifted] == held(old db, from)
-      and (exit is not :released or lifted.mark.condition is :ready)
+    is_current(old db, from) and was_lifted(number, from, old db, db)
+  }
+
+  claim if succeeds and exit is :released { held(old db, from).last()?.mark.condition == :ready }
+
+  access.permit(tx.role, :lift)
+  (source, container) = topped_by(db, from, number)
+  if exit is :released { check_ready(container) }
+  db.stacks.put(from.code, source.without_top())
+}
+
+export mutation load_truck(
+  edit db: State,
+  edit tx: Tx,
+  number: Text,
+  from: SeenStack,
+  truck_id: Text,
+) {
+  claim if succeeds {
+    is_current(old db, from) and was_lifted(number, from, old db, db)
+  }
+
+  // A truck gets a ready container of the kind that it came for, and then waits for no other.
+  claim if succeeds {
+    held(old db, from).last() is some(lifted)
+      and lifted.mark.condition is :ready
+      and (old db).trucks.row(truck_id)?.wants == lifted.kind
+      and db.trucks.row(truck_id) is none
   }
 
   access.permit(tx.role, :lift)
   (source, container) = topped_by(db, from, number)
-  condition = container.mark.condition
-  if exit is :released and condition is not :ready {
-    fail calls.invalid("{spaced(number)} is {condition.name}, so it can't be released.")
+  check_ready(container)
+  truck = trucks.still_waiting(db, truck_id)
+  if truck.wants != container.kind {
+    fail calls.invalid(
+      "{truck.plate} came for {truck.wants.label()}, and this is {container.kind.label()}."
+    )
   }
 
   db.stacks.put(from.code, source.without_top())
+  db.trucks.remove(truck_id)
+}
+
+fn check_ready(container: Container) {
+  condition = container.mark.condition
+  if condition is not :ready {
+    fail calls.invalid("{spaced(container.number)} is {condition.name}, so it can't be released.")
+  }
 }
 
 fn new_number(db: State, typed: Str) -> Text {

@@ -29,7 +29,7 @@ export mutation add(edit db: State, edit tx: Tx, code: LineCode, name: LineName)
 export mutation remove(edit db: State, edit tx: Tx, code: Text) {
   access.permit(tx.role, :manage)
   if db.is_line_in_use(code) {
-    fail calls.invalid("That line still has containers in the yard.")
+    fail calls.invalid("That line still has containers in the yard, or a truck waiting.")
   }
 
   db.lines.remove(code)

@@ -12,6 +12,7 @@ import ./people
 import ./reset
 import ./sample
 import ./state { database }
+import ./trucks
 import ./yard
 
 // To keep one user from filling the server, add `calls_per_tenant` (`stet doc OVERLOAD`).
@@ -32,6 +33,7 @@ pub fn add(edit router: backend.Router) {
   people.add_routes(edit router)
   reset.add_routes(edit router)
   sample.add_routes(edit router)
+  trucks.add_routes(edit router)
   yard.add_routes(edit router)
   backend.add_sign_out(edit router, database)
   router.background(() => account_mail.send_codes(database))

@@ -3,6 +3,7 @@
 import server/members
 import server/saved_state
 import server/store
+import ../share/containers { Kind }
 import ./roles { Role }
 import ./stack { Container, Stack }
 
@@ -12,6 +13,11 @@ pub type UserName = Text
 
 pub type LineName = Text
   where not it.is_blank() and it.char_count() <= 40, "Enter a name of up to 40 characters."
+
+pub type Plate = Text
+  where not it.is_blank() and it.char_count() <= 20, "Enter a plate of up to 20 characters."
+
+pub data Truck { plate: Plate, wants: Kind, since: Moment }
 
 pub data StackIndexes { container: store.Index<Text>, line: store.Index<Text> }
 
@@ -28,8 +34,9 @@ pub StackIndexes is store.Indexes<Text, Stack> {
 pub type State {
   // By user id. Show these to others, and not email addresses.
   pub names: store.Table<Text, UserName> = store.Table(),
-  pub lines: store.Table<Text, LineName> = store.Table(),                              // by code
+  pub lines: store.Table<Text, LineName> = store.Table(),  // by code
   pub stacks: store.Table<Text, Stack, store.InMemory, StackIndexes> = store.Table(),  // by code
+  pub trucks: store.Table<Text, Truck> = store.Table(),  // by id, while they wait
 }
 
 pub State is store.Tables
@@ -39,7 +46,10 @@ pub fn State.stack_with(self, number: Str) -> (Text, Stack)? {
   @stacks.find(it => it.container, number)
 }
 
-pub fn State.is_line_in_use(self, code: Str) -> Bool { @stacks.count_by(it => it.line, code) > 0 }
+pub fn State.is_line_in_use(self, code: Str) -> Bool {
+  @stacks.count_by(it => it.line, code) > 0
+    or @trucks.all().values().any(it => it.wants.line == code)
+}
 
 pub const database = saved_state.Database<State>.new()
 
@@ -61,7 +71,7 @@ pub State is saved_state.Stored {
   // This runs after every change, whichever mutation, job or sign-up made it. If a rule is broken,
   // nothing is saved. state.tests breaks each rule on purpose.
   fn rules(before: State, after: State, edit tx: saved_state.Tx) {
-    State { names, lines, stacks } = after
+    State { names, lines, stacks, trucks } = after
 
     only_own_name = names.all_changes(before.names, (member_id, _, _) => member_id == tx.user_id)
     tx.guard_rule(
@@ -111,6 +121,16 @@ pub State is saved_state.Stored {
       })
 
     tx.guard_rule("only an inspector marks or corrects a container", only_inspectors_mark)
+
+    only_clerks_check_in = trucks.all_changes(before.trucks, (_, _, truck) => {
+      roles.may(tx.role, :run_gate) or (truck is none and roles.may(tx.role, :lift))
+    })
+
+    kept_gate = tx.keeps_rule(
+      "only the clerk checks a truck in, and only they or a driver see it off",
+      only_clerks_check_in,
+    )
+    proved require kept_gate
   }
 
   // These are also tested on all the saved rows when a new release starts.

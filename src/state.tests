@@ -1,14 +1,20 @@
 // These tests break each rule in `State.rules` on purpose. The mutations never do, so nothing else
 // would notice if a rule were weakened or removed.
-import ../share/containers { Kind }
+
+const truck = Truck {
+  plate: "T1",
+  wants: Kind { line: "KES", size: :dry_20 },
+  since: Moment.epoch(),
+}
 
 // Returns whether the rules let `user_id` make this edit to a yard where stack A01 has "low" under
-// "high", and A02 is empty.
+// "high", A02 is empty, and a truck is waiting.
 fn is_allowed(user_id: Str, role: Int = 0, make_edit: fn(edit State)) -> Bool {
   var before = State {}
   before.lines.put("NOR", "Norvik Line")
   before.stacks.put("A01", Stack { limit: 4, containers: [unchecked("low"), unchecked("high")] })
   before.stacks.put("A02", Stack { limit: 4 })
+  before.trucks.put("1", truck)
   var after = copy before, tx = saved_state.fake_tx(user_id, Moment.epoch(), role)
   make_edit(edit after)
   saved_state.run_rules(before, after, edit tx)
@@ -104,4 +110,10 @@ test "every container belongs to a listed line" {
     containers: [stray],
     revision: 1,
   }))
+}
+
+test "only the clerk checks a truck in, and only they or a driver see it off" {
+  role = each(Role.all)
+  expect role_may(role, db => db.trucks.put("2", truck)) == (role is :clerk | :manager)
+  expect role_may(role, db => db.trucks.remove("1")) == (role is :clerk | :driver | :manager)
 }

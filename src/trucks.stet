@@ -1,0 +1,79 @@
+// The trucks that are waiting for a container. None is reserved for a truck, since the easiest one
+// to reach changes with every lift.
+import calls
+import server/backend { Tx, User }
+import ../share/containers { Kind }
+import ./access
+import ./lines
+import ./state { State, Truck }
+import ./survey { Placed, ShownStack }
+
+pub type Plate = state.Plate
+
+// `suggested` is the container to dig for, and `stack` is the one that it's in.
+pub data WaitingTruck {
+  key id: Text,
+  plate: Text,
+  wants: Kind,
+  since: Moment,
+  suggested: Placed?,
+  stack: ShownStack?,
+}
+
+// The truck that came first is first.
+export query waiting(user: User, db: State) -> List<WaitingTruck> {
+  yard = access.containers(db, user)
+  var queue = List<WaitingTruck>()
+  for (id, truck) in access.trucks(db, user) {
+    suggested = easiest(yard, truck.wants, taken: queue.filter_map(it => it.suggested?.number))
+    stack = if suggested is some(placed) {
+      access.stack_with(db, user, placed.number)
+    } else {
+      none
+    }
+
+    queue.push(WaitingTruck {
+      id,
+      plate: truck.plate,
+      wants: truck.wants,
+      since: truck.since,
+      suggested,
+      stack,
+    })
+  }
+
+  queue
+}
+
+// Of two that are as easy to reach, the one that has been here longer goes first.
+fn easiest(yard: [Placed], kind: Kind, taken: [Text]) -> Placed? {
+  claim if result is some(best) {
+    best.kind == kind and best.mark.condition is :ready and not taken.has(best.number)
+  }
+
+  claim every other in yard {
+    if other.kind == kind and other.mark.condition is :ready and not taken.has(other.number) {
+      result is some(best) and best.lifts <= other.lifts
+    }
+  }
+
+  free = yard.filter(it => it.kind == kind and it.is_ready() and not taken.has(it.number))
+  free.min_by(it => (it.lifts, it.arrived.ms()))
+}
+
+export mutation check_in(edit db: State, edit tx: Tx, plate: Plate, wants: Kind) {
+  access.permit(tx.role, :run_gate)
+  lines.check_listed(db, wants.line)
+  db.trucks.insert(tx.new_id(), Truck { plate, wants, since: tx.now })
+}
+
+// A truck is never edited, so its id says all that the clerk saw.
+export mutation cancel(edit db: State, edit tx: Tx, id: Text) {
+  access.permit(tx.role, :run_gate)
+  _ = still_waiting(db, id)
+  db.trucks.remove(id)
+}
+
+pub fn still_waiting(db: State, id: Str) -> Truck {
+  db.trucks.get(id) else fail calls.invalid("That truck has already been loaded or canceled.")
+}
