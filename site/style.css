@@ -84,6 +84,7 @@ td dialog { text-align: start; white-space: normal }
 
 .tally { display: grid; grid-template-columns: 1fr 1fr; gap: 3px; max-width: 15rem; padding-block: .3rem; color: inherit; text-decoration: none }
 .tally > small { grid-column: 1 / -1; color: var(--muted-foreground); white-space: normal }
+.tally > .badge { grid-column: 1 / -1; justify-self: start }
 .count { padding: .15rem .6rem; border-radius: 4px; background: var(--fill); color: var(--ink); white-space: nowrap; print-color-adjust: exact }
 .count > b { font-size: 1.5rem; font-variant-numeric: tabular-nums }
 .count.nil { background: var(--secondary); color: var(--muted-foreground) }
@@ -109,6 +110,12 @@ form.lift { display: flex; flex-direction: column; align-items: stretch; gap: 1.
 .report-bar > p { flex: 1 1 7rem; margin: 0; font-size: 1rem }
 .report-bar > .changed { flex-basis: 100% }
 .changed { display: flex; flex-wrap: wrap; gap: .25rem .75rem }
+
+.trucks { display: grid; grid-template-columns: repeat(auto-fill, minmax(min(22rem, 100%), 1fr)); gap: 1rem; max-width: none; padding: 0; list-style: none }
+.trucks > li { display: flex; align-items: start; gap: 1rem; margin: 0 }
+.trucks > li > .stack { flex: 1; min-width: 0 }
+.trucks .pile { flex: 0 0 7.25rem }
+.trucks h2 { display: flex; align-items: center; gap: .5rem; font-size: 1.25rem; overflow-wrap: anywhere }
 
 .lobby { padding-top: 12vh; max-width: 28rem }
 .lobby > .brand { display: flex; align-items: center; gap: .6rem; font-size: 1.4rem; font-weight: 700; color: inherit; text-decoration: none }

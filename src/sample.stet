@@ -6,11 +6,16 @@ import ../share/container_numbers { with_check_digit }
 import ../share/containers { ContainerSize, Kind }
 import ./access
 import ./stack { Container, Mark, Stack, code_for }
-import ./state { LineName, State }
+import ./state { LineName, Plate, State, Truck }
 
 const sample_lines: List<(Text, LineName)> = [
   ("AZM", "Azul Mar"), ("HAN", "Hanse Container"), ("KES", "Kestrel Ocean"), ("NOR", "Norvik Line"),
   ("TAI", "Taiyo Pacific"),
+]
+
+const sample_trucks: List<(Plate, Kind, Duration)> = [
+  ("KX71 TRD", Kind { line: "HAN", size: :high_cube_40 }, 14m),
+  ("BN23 OLF", Kind { line: "NOR", size: :dry_20 }, 6m),
 ]
 
 // High cubes are the commonest, so they're listed twice.
@@ -31,6 +36,9 @@ export mutation load(edit db: State, edit tx: Tx) {
 
   for (code, name) in sample_lines { db.lines.insert(code, name) }
   for (code, stack) in made_up_stacks(tx.now) { db.stacks.insert(code, stack) }
+  for (plate, wants, waited) in sample_trucks {
+    db.trucks.insert(tx.new_id(), Truck { plate, wants, since: tx.now - waited })
+  }
 }
 
 fn made_up_stacks(now: Moment) -> List<(Text, Stack)> {

@@ -13,6 +13,7 @@ import ./reset_screens
 import ./setup_screen
 import ./sign_in { SignInForm }
 import ./stock_screen
+import ./trucks_screen
 import ./yard_screen
 
 // The page's settings, which an ordinary app leaves as they are.

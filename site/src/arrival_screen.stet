@@ -5,7 +5,7 @@ import ../../share/container_numbers { compact, spaced }
 import ../../share/containers { ContainerSize, Kind }
 import ../../src/lifts
 import ../../src/lines
-import ./kind_fields { LineOptions, SizeOptions }
+import ./kind_fields { KindFields }
 import ./layout { Field }
 import ./placing { as_seen, has_room }
 import ./shell { Shell }
@@ -47,22 +47,7 @@ view ArrivalScreen() at "/yard/arrival" in Shell {
         spellcheck="false"
         placeholder="CSQU 305438 3"
       />
-      <div>
-        <label>
-          "Line"
-          <select name="line" required>
-            <option value="">"Choose…"</option><LineOptions shipping_lines={@shipping_lines}/>
-          </select>
-        </label>
-      </div>
-      <div>
-        <label>
-          "Size"
-          <select name="size" required on.change={@size = ContainerSize.from_name(value)}>
-            <option value="">"Choose…"</option><SizeOptions/>
-          </select>
-        </label>
-      </div>
+      <KindFields shipping_lines={@shipping_lines} on.size={@size = value}/>
     </div>
     <StackPicker stacks={@loaded} size={@size} chosen={edit @chosen}/>
     <div class="report-bar">

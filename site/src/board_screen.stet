@@ -1,13 +1,15 @@
 // The gate's board, with a row for each shipping line and a column for each size.
 import extra/data_table
-import ../../share/containers { ContainerSize }
+import ../../share/containers { ContainerSize, Kind }
 import ../../src/board { BoardRow, Tally }
+import ../../src/trucks
 import ./first_steps { FirstSteps }
 import ./shell { Shell }
 import ./wording
 
 view BoardScreen() at "/" in Shell {
   live rows = await Server.board.rows()
+  live waiting = await Server.trucks.waiting()
 
   <title>"Gate board"</title>
   <header>
@@ -20,7 +22,7 @@ view BoardScreen() at "/" in Shell {
     <FirstSteps/>
   } else {
     <Totals tallies={@rows.flat_map(it => it.tallies)}/>
-    <Grid rows={@rows}/>
+    <Grid rows={@rows} wanted={@waiting.map(it => it.wants)}/>
   }
 }
 
@@ -45,7 +47,8 @@ fn columns_for(rows: [BoardRow]) -> List<data_table.Column> {
     + sizes.map(size => data_table.column(size.name, size.label, has_data: false))
 }
 
-view Grid(rows: List<BoardRow>) {
+// `wanted` is what each waiting truck came for.
+view Grid(rows: List<BoardRow>, wanted: List<Kind>) {
   live columns = columns_for(rows)
   live table = data_table.table(rows, row => row.line.code, @columns, default_sort: "line.name")
 
@@ -56,7 +59,7 @@ view Grid(rows: List<BoardRow>) {
   <data_table.Table table={@table} label="Ready containers" class="board">
     view cell(row, field) {
       if row.tallies.first_where(it => it.kind.size.name == field) is some(tally) {
-        <TallyCell tally={tally}/>
+        <TallyCell tally={tally} waiting={wanted.count(it => it == tally.kind)}/>
       } else {
         <div class="two-lines"><b>{row.line.name}</b><small>{row.line.code}</small></div>
       }
@@ -65,13 +68,16 @@ view Grid(rows: List<BoardRow>) {
   if @table.page_count > 1 { <data_table.Footer table={@table}/> }
 }
 
-view TallyCell(tally: Tally) {
+view TallyCell(tally: Tally, waiting: Int) {
   <a class="tally" href="/stock/{tally.kind.line}/{tally.kind.size.name}">
     <span class="count ready" class.nil={tally.on_top == 0}><b>"{tally.on_top}"</b>" on top"</span>
     <span class="count ready buried" class.nil={tally.buried == 0}>
       <b>"{tally.buried}"</b>" buried"
     </span>
     <small>{remarks(tally).join(" · ")}</small>
+    if waiting > 0 {
+      <span class="badge primary">"{waiting.with_noun("truck", "trucks")} waiting"</span>
+    }
   </a>
 }
 

@@ -1,8 +1,9 @@
-// The two reports that a driver can make about `top`, which is on top of `source`. Each gives
+// The reports that a driver can make about `top`, which is on top of `source`. Each gives
 // `on.done` the end of a sentence about it.
 import ../../share/containers { Exit }
 import ../../src/lifts
 import ../../src/survey { Placed, ShownStack }
+import ../../src/trucks { WaitingTruck }
 import ./placing { as_seen, has_room }
 import ./stack_picker { ChangeWarning, StackPicker, burying }
 
@@ -40,6 +41,48 @@ pub view MoveForm(
       }
       <button class="primary" disabled={@target is none}>"Report the move"</button>
     </div>
+  </form>
+}
+
+// `waiting` are the trucks that could take it, and `expected` is the id of the likeliest.
+pub view TruckForm(
+  top: Placed,
+  source: ShownStack,
+  waiting: List<WaitingTruck>,
+  expected: Text?,
+  on.reload,
+  on.done: Text,
+) {
+  if waiting.is_empty() {
+    <p class="empty">"No waiting truck can take this container."</p>
+    return
+  }
+  <form
+    on.submit={
+      await Server.lifts.load_truck(top.number, as_seen(source), form) catch refusal {
+        if refusal.code == "stack_changed" { await on.reload() }
+        fail refusal
+      }
+
+      await on.done("has been released")
+    }
+  >
+    <fieldset name="truck_id" class="choices one-a-line">
+      <legend>"Which truck?"</legend>
+      for truck in waiting {
+        <label>
+          <input
+            type="radio"
+            name="truck_id"
+            value={truck.id}
+            checked={truck.id == expected}
+            required
+          />
+          {truck.plate}
+        </label>
+      }
+    </fieldset>
+    <button class="primary">"Report it loaded"</button>
   </form>
 }
 

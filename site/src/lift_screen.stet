@@ -5,25 +5,33 @@ import widgets/toasts
 import ../../share/container_numbers { spaced }
 import ../../src/lifts
 import ../../src/survey { ShownStack }
+import ../../src/trucks
 import ./drawing { StackDrawing }
-import ./lift_forms { ExitForm, MoveForm }
+import ./lift_forms { ExitForm, MoveForm, TruckForm }
 import ./shell { Shell }
 import ./stack_picker { ChangeWarning }
 
 table Destination | label: Str {
-  stack           | "Onto another stack"
+  stack           | "Onto a stack"
+  truck           | "Onto a truck"
   out             | "Out of the yard"
 }
 
-view LiftScreen(number: Text, edit to: Destination = :stack) at "/yard/lift/{number}" in Shell {
+// `truck` is the id of the one that the driver is working for, if they came from that list.
+view LiftScreen(
+  number: Text,
+  edit to: Destination = :stack,
+  truck: Text? = none,
+) at "/yard/lift/{number}" in Shell {
   live current = await Server.lifts.stacks()
+  live waiting = await Server.trucks.waiting()
 
   // The drawing holds still, so the report is about the stacks that the driver saw.
   var loaded = @current
 
   fn finish(news: Str) {
     toasts.show("{spaced(number)} {news}.", kind: :success)
-    router.replace("/yard")
+    if truck is none { router.replace("/yard") } else { router.replace("/trucks") }
   }
 
   <title>"Lift {spaced(number)}"</title>
@@ -50,6 +58,16 @@ view LiftScreen(number: Text, edit to: Destination = :stack) at "/yard/lift/{num
                 source={source}
                 loaded={@loaded}
                 current={@current}
+                on.reload={@loaded = @current}
+                on.done={finish(value)}
+              />
+              :truck => <TruckForm
+                top={top}
+                source={source}
+                waiting={@waiting.filter(
+                  it => it.wants == top.kind and top.mark.condition is :ready
+                )}
+                expected={truck}
                 on.reload={@loaded = @current}
                 on.done={finish(value)}
               />

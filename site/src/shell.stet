@@ -16,12 +16,13 @@ pub view Shell(children: view()) in Layout {
     <header class="dark">
       <Brand/>
       <nav>
-        <NavLink section=""><Icon name={icons.layout_grid}/>"Board"</NavLink>
-        <NavLink section="yard"><Icon name={icons.container}/>"Yard"</NavLink>
-        <NavLink section="inspect"><Icon name={icons.clipboard_check}/>"Inspect"</NavLink>
+        <NavLink href="/"><Icon name={icons.layout_grid}/>"Board"</NavLink>
+        <NavLink href="/trucks"><Icon name={icons.truck}/>"Trucks"</NavLink>
+        <NavLink href="/yard"><Icon name={icons.container}/>"Yard"</NavLink>
+        <NavLink href="/inspect"><Icon name={icons.clipboard_check}/>"Inspect"</NavLink>
         if @me.duties.has(:manage) {
-          <NavLink section="setup"><Icon name={icons.settings}/>"Setup"</NavLink>
-          <NavLink section="people"><Icon name={icons.users}/>"People"</NavLink>
+          <NavLink href="/setup"><Icon name={icons.settings}/>"Setup"</NavLink>
+          <NavLink href="/people"><Icon name={icons.users}/>"People"</NavLink>
         }
       </nav>
       <div class="row">
@@ -45,10 +46,10 @@ pub view Shell(children: view()) in Layout {
   <toasts.ToastList/>
 }
 
-view NavLink(section: Str, children: view()) {
-  live is_current = (router.segments().first() else "") == section
+view NavLink(href: Href, children: view()) {
+  live section: Text = "/{router.segments().first() else ""}"
 
-  <a href="/{section}" aria-current={if @is_current { "page" }}>
+  <a href={href} aria-current={if @section == "{href}" { "page" }}>
     children()
   </a>
 }

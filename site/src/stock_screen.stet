@@ -1,12 +1,15 @@
 // The ready containers behind one of the board's cells.
 import ../../share/containers { ContainerSize, Kind }
+import ../../src/account
 import ../../src/lines
 import ../../src/yard
 import ./drawing { ContainerLink, StackDrawing }
 import ./shell { Shell }
+import ./trucks_screen { CheckInForm }
 import ./wording
 
 view StockScreen(line: Text, size: ContainerSize) at "/stock/{line}/{size}" in Shell {
+  live me = await Server.account.me()
   live stacks = await Server.yard.stacks()
   live shipping_lines = await Server.lines.list()
   live kind = Kind { line, size }
@@ -24,6 +27,9 @@ view StockScreen(line: Text, size: ContainerSize) at "/stock/{line}/{size}" in S
       <p>"{@ready.size} ready, with the easiest to reach first"</p>
     </hgroup>
   </header>
+  if @me.duties.has(:run_gate) {
+    <CheckInForm shipping_lines={@shipping_lines} kind={@kind}/>
+  }
   if @ready.is_empty() {
     <div class="empty">
       <p>"None is ready."</p>

@@ -1,0 +1,130 @@
+// The trucks that are waiting, which the clerk adds to and the drivers work through.
+import icons { Icon }
+import widgets/dialog
+import widgets/relative_time { RelativeTime }
+import widgets/toasts
+import ../../share/containers { Kind }
+import ../../src/account
+import ../../src/lines { Line }
+import ../../src/roles { Duty }
+import ../../src/trucks { WaitingTruck }
+import ./drawing { ContainerLink, StackDrawing }
+import ./kind_fields { KindFields }
+import ./layout { Field }
+import ./shell { Shell }
+import ./wording
+
+view TrucksScreen() at "/trucks" in Shell {
+  live me = await Server.account.me()
+  live shipping_lines = await Server.lines.list()
+  live waiting = await Server.trucks.waiting()
+
+  <title>"Trucks"</title>
+  <hgroup>
+    <h1>"Trucks"</h1>
+    <p>"{@waiting.size} waiting, in the order that they came"</p>
+  </hgroup>
+  if @me.duties.has(:run_gate) { <CheckInForm shipping_lines={@shipping_lines}/> }
+  if @waiting.is_empty() {
+    <p class="empty">"Trucks appear here when the gate clerk checks them in."</p>
+  }
+  <ol class="trucks" tabindex="-1">
+    for truck in @waiting {
+      <TruckCard truck={truck} shipping_lines={@shipping_lines} duties={@me.duties}/>
+    }
+  </ol>
+}
+
+pub view CheckInForm(shipping_lines: List<Line>, kind: Kind? = none) {
+  <form
+    class="card form-row"
+    on.submit={
+      await Server.trucks.check_in(form)
+      form.reset()
+      toasts.show("The truck is on the drivers' list.", kind: :success)
+    }
+  >
+    <Field
+      label="Truck's plate"
+      name="plate"
+      required
+      autocomplete="off"
+      autocapitalize="characters"
+    />
+    <KindFields shipping_lines={shipping_lines} initial={kind}/>
+    <button class="primary">"Check it in"</button>
+  </form>
+}
+
+view TruckCard(truck: WaitingTruck, shipping_lines: List<Line>, duties: List<Duty>) {
+  <li class="card">
+    <div class="stack">
+      <div class="two-lines">
+        <h2><Icon name={icons.truck}/>{truck.plate}</h2>
+        <p class="wants">{wording.kind_name(truck.wants, shipping_lines)}</p>
+        <small>"Came " <RelativeTime at={truck.since} is_past={true}/></small>
+      </div>
+      if truck.suggested is some(placed) {
+        <p class="row">
+          <ContainerLink number={placed.number}/>
+          <span class="tag ready" class.buried={placed.lifts > 0}>
+            {wording.depth(placed.lifts)}
+          </span>
+        </p>
+      } else {
+        <p class="alert warning">"No ready container is left for it."</p>
+        <a href="/yard?line={truck.wants.line}&size={truck.wants.size.name}&condition=unchecked">
+          "Look for one to inspect"
+        </a>
+      }
+      <div class="row">
+        if duties.has(:lift) { <NextLift truck={truck}/> }
+        if duties.has(:run_gate) { <CancelButton truck={truck}/> }
+      </div>
+    </div>
+    if truck.stack is some(stack) and truck.suggested is some(placed) {
+      <StackDrawing stack={stack} lit={Set.of([placed.number])}/>
+    }
+  </li>
+}
+
+view NextLift(truck: WaitingTruck) {
+  top = truck.stack?.containers.last() else return
+
+  if top.number == truck.suggested?.number {
+    <a
+      class="button primary"
+      aria-label="Load {truck.plate}"
+      href="/yard/lift/{top.number}?to=truck&truck={truck.id}"
+    >
+      "Load"
+    </a>
+  } else {
+    <a
+      class="button primary"
+      aria-label="Dig for {truck.plate}"
+      href="/yard/lift/{top.number}?truck={truck.id}"
+    >
+      "Dig"
+    </a>
+  }
+}
+
+view CancelButton(truck: WaitingTruck) {
+  <button
+    aria-label="Cancel {truck.plate}"
+    on.click={
+      question = "Take {truck.plate} off the list?"
+      if await dialog.confirm(
+        question,
+        accept: "Take it off",
+        decline: "Keep it",
+        is_destructive: true,
+      ) {
+        await Server.trucks.cancel(truck.id)
+      }
+    }
+  >
+    "Cancel"
+  </button>
+}
