@@ -2,6 +2,8 @@
 // by asking `permit`.
 import calls
 import server/backend { User }
+import server/private_rows { Private }
+import ./events { Event, crew }
 import ./roles { Duty }
 import ./state { State, Truck }
 import ./survey { Placed, ShownStack, survey }
@@ -35,3 +37,12 @@ pub fn stack_with(db: State, _user: User, number: Str) -> ShownStack? {
 }
 
 pub fn trucks(db: State, _user: User) -> List<(Text, Truck)> { db.trucks.all().to_list() }
+
+pub fn event(user: User, stored: Private<Event>) -> read Event? {
+  from stored
+
+  claim if result is not none { roles.with_rank(user.role) is not :viewer }
+
+  if not roles.may(user.role, :read_history) { return none }
+  stored.read(private_rows.read_as(crew))
+}

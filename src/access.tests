@@ -8,7 +8,7 @@ import ./main { play }
 import ./people { invited }
 import ./stack { Mark }
 import ./trucks
-import ./depot { arrive, box, check_in, hired, inspect, norvik_20, seen, shift }
+import ./depot { arrive, box, check_in, empty_depot, hired, inspect, norvik_20, seen, shift }
 import ./ground
 import ./inspections { Marked }
 import ./lifts { SeenStack }
@@ -36,7 +36,22 @@ test "only a manager can tell what someone's email address is" with scenarios {
   })
 }
 
-// These calls have arguments that the test above can't make up.
+test "a viewer can't tell who reported a lift" with scenarios {
+  set_time_limit(5m)
+  two_worlds.run(play, worlds => {
+    (manager, dev, wall) = (empty_depot(), hired("dev", :driver), joined("wall"))
+    arriving = Server.lifts.put_on(box(1), norvik_20, seen(dev, "A01"))
+    _ = worlds.secretly_either(
+      owner: manager,
+      outsiders: [wall, anonymous()],
+      () => manager.post_call(arriving),
+      () => dev.post_call(arriving),
+    )
+    for outsider in [wall, anonymous()] { try_everything(outsider) }
+  })
+}
+
+// These calls have arguments that the tests above can't make up.
 fn try_everything(outsider: TestClient) {
   marked = Marked { number: box(1), mark: Mark { condition: :ready, note: "", at: Moment.epoch() } }
   _ = outsider.post_call(Server.inspections.mark(Seen.of(marked), :damaged, ""))
@@ -68,9 +83,9 @@ fn set_up_users(name: Str) -> Customer {
     refused: [
       (signed_out, "/_calls/account/me"),
       (viewer, all_but_looking),
-      (driver, "{all_but_looking} /_calls/lifts/*"),
-      (inspector, "{all_but_looking} /_calls/inspections/*"),
-      (clerk, "{all_but_looking} /_calls/trucks/*"),
+      (driver, "{all_but_looking} /_calls/history/* /_calls/lifts/*"),
+      (inspector, "{all_but_looking} /_calls/history/* /_calls/inspections/*"),
+      (clerk, "{all_but_looking} /_calls/history/* /_calls/trucks/*"),
     ],
   }
 }

@@ -5,6 +5,7 @@ import server/backend { Tx, User }
 import ../share/container_numbers { spaced }
 import ../share/containers { Condition, Kind, Note }
 import ./access
+import ./history
 import ./lines
 import ./stack { Container, Mark, Stack }
 import ./state { State }
@@ -57,6 +58,7 @@ export mutation mark(
 
   new_mark = Mark { condition, note, at: tx.now }
   db.stacks.put(code, stack.with_updated(tier, Container { ..container, mark: new_mark }))
+  history.record(edit db, edit tx, container, :marked(condition, note))
   Marked { number, mark: new_mark }
 }
 
@@ -67,7 +69,9 @@ export mutation correct(edit db: State, edit tx: Tx, number: Text, change: Edit<
   kind = change.over(container.kind)
   if kind == container.kind { return kind }
   lines.check_listed(db, kind.line)
-  db.stacks.put(code, stack.with_updated(tier, Container { ..container, kind }))
+  corrected = Container { ..container, kind }
+  db.stacks.put(code, stack.with_updated(tier, corrected))
+  history.record(edit db, edit tx, corrected, :corrected(container.kind))
   kind
 }
 

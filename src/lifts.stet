@@ -4,6 +4,7 @@ import server/backend { Tx, User }
 import ../share/container_numbers { spaced }
 import ../share/containers { Exit, Kind }
 import ./access
+import ./history
 import ./lines
 import ./stack { Container, Stack }
 import ./state { State }
@@ -43,6 +44,7 @@ export mutation put_on(edit db: State, edit tx: Tx, number: Text, kind: Kind, on
   lines.check_listed(db, kind.line)
   target = stack_with_room(db, onto)
   db.stacks.put(onto.code, target.with_on_top(container))
+  history.record(edit db, edit tx, container, :arrived(onto.code))
 }
 
 export mutation move(edit db: State, edit tx: Tx, number: Text, from: SeenStack, onto: SeenStack) {
@@ -63,6 +65,7 @@ export mutation move(edit db: State, edit tx: Tx, number: Text, from: SeenStack,
   target = stack_with_room(db, onto)
   db.stacks.put(from.code, source.without_top())
   db.stacks.put(onto.code, target.with_on_top(container))
+  history.record(edit db, edit tx, container, :moved(from.code, onto.code))
 }
 
 export mutation take_off(edit db: State, edit tx: Tx, number: Text, from: SeenStack, exit: Exit) {
@@ -76,6 +79,7 @@ export mutation take_off(edit db: State, edit tx: Tx, number: Text, from: SeenSt
   (source, container) = topped_by(db, from, number)
   if exit is :released { check_ready(container) }
   db.stacks.put(from.code, source.without_top())
+  history.record(edit db, edit tx, container, :left(from.code, exit))
 }
 
 export mutation load_truck(
@@ -109,6 +113,7 @@ export mutation load_truck(
 
   db.stacks.put(from.code, source.without_top())
   db.trucks.remove(truck_id)
+  history.record(edit db, edit tx, container, :loaded(from.code, truck.plate))
 }
 
 fn check_ready(container: Container) {

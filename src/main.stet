@@ -10,10 +10,16 @@ import server/compression
 import server/config
 import server/earlier_pages
 import server/http
+import server/private_rows
 import server/saved_state
+import server/saved_state_disk
+import ./access
 import ./people
 import ./routes
 import ./state { database }
+
+// Only access.event can look inside the history.
+claim never uses private_rows.read_as except [access.event]
 
 fn main() {
   system.private_file_modes()  // so that this machine's other users can't read what it saves
@@ -21,7 +27,7 @@ fn main() {
   port = settings.port("PORT") else 8080
   routes.config().validate(host)  // so that a bad setting stops it before it upgrades the data
   var page = built_page.load()
-  with saved_state.Store = database.open(state.store_options) {
+  with saved_state.Store = saved_state_disk.open(database, state.store_options) {
     // After a deploy, a returning visitor then downloads only what has changed in the scripts.
     earlier_pages.remember(edit page, database.upload_folder().path)
     people.add_first_manager()

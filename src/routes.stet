@@ -5,6 +5,7 @@ import ./account
 import ./account_mail
 import ./board
 import ./ground
+import ./history
 import ./inspections
 import ./lifts
 import ./lines
@@ -27,6 +28,7 @@ pub fn add(edit router: backend.Router) {
   account.add_routes(edit router)
   board.add_routes(edit router)
   ground.add_routes(edit router)
+  history.add_routes(edit router)
   inspections.add_routes(edit router)
   lifts.add_routes(edit router)
   lines.add_routes(edit router)

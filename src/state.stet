@@ -1,9 +1,11 @@
-// What the server saves, and the rules that it follows. Rows are held in memory, and each change is
+// What the server saves, and the rules that it follows. Each change is
 // synced to a log on disk before the reply is sent.
 import server/members
+import server/private_rows { Private }
 import server/saved_state
 import server/store
 import ../share/containers { Kind }
+import ./events { Event, EventIndexes }
 import ./roles { Role }
 import ./stack { Container, Stack }
 
@@ -37,6 +39,9 @@ pub type State {
   pub lines: store.Table<Text, LineName> = store.Table(),  // by code
   pub stacks: store.Table<Text, Stack, store.InMemory, StackIndexes> = store.Table(),  // by code
   pub trucks: store.Table<Text, Truck> = store.Table(),  // by id, while they wait
+
+  // This only grows, so it's kept on disk.
+  pub history: store.Table<Text, Private<Event>, store.OnDisk, EventIndexes> = store.Table(),
 }
 
 pub State is store.Tables
@@ -71,7 +76,7 @@ pub State is saved_state.Stored {
   // This runs after every change, whichever mutation, job or sign-up made it. If a rule is broken,
   // nothing is saved. state.tests breaks each rule on purpose.
   fn rules(before: State, after: State, edit tx: saved_state.Tx) {
-    State { names, lines, stacks, trucks } = after
+    State { names, lines, stacks, trucks, history } = after
 
     only_own_name = names.all_changes(before.names, (member_id, _, _) => member_id == tx.user_id)
     tx.guard_rule(
@@ -131,6 +136,21 @@ pub State is saved_state.Stored {
       only_clerks_check_in,
     )
     proved require kept_gate
+
+    // A new stack is left out, since the sample's come already filled.
+    is_recorded = history.size() > before.history.size()
+      or stacks.all_changes(before.stacks, (_, old_stack, new_stack) => {
+        old_stack is none or old_stack?.containers == new_stack?.containers
+      })
+
+    kept_records = tx.keeps_rule("every lift and every mark adds to the history", is_recorded)
+    proved require kept_records
+
+    kept_history = tx.keeps_rule(
+      "the history is never altered",
+      history.all_old_rows(before.history, _ => false),
+    )
+    proved require kept_history
   }
 
   // These are also tested on all the saved rows when a new release starts.

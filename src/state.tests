@@ -8,17 +8,31 @@ const truck = Truck {
 }
 
 // Returns whether the rules let `user_id` make this edit to a yard where stack A01 has "low" under
-// "high", A02 is empty, and a truck is waiting.
+// "high", A02 is empty, and a truck is waiting. The edit comes with a second entry for the history.
 fn is_allowed(user_id: Str, role: Int = 0, make_edit: fn(edit State)) -> Bool {
   var before = State {}
   before.lines.put("NOR", "Norvik Line")
   before.stacks.put("A01", Stack { limit: 4, containers: [unchecked("low"), unchecked("high")] })
   before.stacks.put("A02", Stack { limit: 4 })
   before.trucks.put("1", truck)
+  record(edit before, "1")
   var after = copy before, tx = saved_state.fake_tx(user_id, Moment.epoch(), role)
+  record(edit after, "2")
   make_edit(edit after)
   saved_state.run_rules(before, after, edit tx)
   tx.broken_rule is none  // It's an Error, whose text() is the rule's message, or else its name.
+}
+
+fn record(edit db: State, id: Str, number: Str = "low") {
+  event = Event {
+    number,
+    kind: truck.wants,
+    happening: :arrived("A01"),
+    user_id: "ann",
+    at: Moment.epoch(),
+  }
+
+  db.history.put(id, Private(events.crew, event))
 }
 
 fn role_may(role: Role, make_edit: fn(edit State)) -> Bool {
@@ -116,4 +130,14 @@ test "only the clerk checks a truck in, and only they or a driver see it off" {
   role = each(Role.all)
   expect role_may(role, db => db.trucks.put("2", truck)) == (role is :clerk | :manager)
   expect role_may(role, db => db.trucks.remove("1")) == (role is :clerk | :driver | :manager)
+}
+
+test "every lift adds to the history, which is never altered" {
+  expect not role_may(:manager, db => {
+    restack(edit db, "A01", ["low"])
+    db.history.remove("2")
+  })
+
+  expect not role_may(:manager, db => db.history.remove("1"))
+  expect not role_may(:manager, db => record(edit db, "1", "high"))
 }

@@ -6,6 +6,7 @@ import ./account_screen
 import ./arrival_screen
 import ./board_screen
 import ./container_screen
+import ./history_screen
 import ./inspect_screen
 import ./lift_screen
 import ./people_screen

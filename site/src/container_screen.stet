@@ -8,6 +8,7 @@ import ../../src/lines { Line }
 import ../../src/survey { Placed }
 import ../../src/yard
 import ./drawing { StackDrawing }
+import ./history_screen { ContainerHistory }
 import ./inspection_forms { KindForm, MarkForm }
 import ./shell { Shell }
 import ./wording
@@ -41,6 +42,7 @@ view ContainerScreen(number: Text) at "/containers/{number}" in Shell {
   } else {
     <p class="empty">"This container isn't in the yard."</p>
   }
+  if @me.duties.has(:read_history) { <ContainerHistory number={number}/> }
 }
 
 view Facts(placed: Placed, shipping_lines: List<Line>) {

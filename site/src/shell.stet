@@ -20,6 +20,9 @@ pub view Shell(children: view()) in Layout {
         <NavLink href="/trucks"><Icon name={icons.truck}/>"Trucks"</NavLink>
         <NavLink href="/yard"><Icon name={icons.container}/>"Yard"</NavLink>
         <NavLink href="/inspect"><Icon name={icons.clipboard_check}/>"Inspect"</NavLink>
+        if @me.duties.has(:read_history) {
+          <NavLink href="/history"><Icon name={icons.history}/>"History"</NavLink>
+        }
         if @me.duties.has(:manage) {
           <NavLink href="/setup"><Icon name={icons.settings}/>"Setup"</NavLink>
           <NavLink href="/people"><Icon name={icons.users}/>"People"</NavLink>
