@@ -6,6 +6,7 @@ import ../share/containers { Kind }
 import ./account { joined, signed_in }
 import ./main { play }
 import ./people { invited }
+import ./sample
 import ./stack { Mark }
 import ./trucks
 import ./depot { arrive, box, check_in, empty_depot, hired, inspect, norvik_20, seen, shift }
@@ -58,6 +59,7 @@ fn try_everything(outsider: TestClient) {
   _ = outsider.post_call(Server.inspections.correct(box(1), Edit.of(norvik_20, norvik_20)))
   _ = outsider.post_call(Server.trucks.check_in("T1", norvik_20))
   _ = outsider.post_call(Server.trucks.cancel("t1"))
+  _ = outsider.post_call(Server.sample.load())
   _ = outsider.post_call(Server.ground.add_stacks("A", 2, 3))
   _ = outsider.post_call(Server.lifts.put_on(box(1), norvik_20, SeenStack {
     code: "A01",

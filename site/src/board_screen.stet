@@ -56,7 +56,7 @@ view Grid(rows: List<BoardRow>, wanted: List<Kind>) {
     <p class="empty">"The yard is empty. Containers appear here as drivers put them on stacks."</p>
     return
   }
-  <data_table.Table table={@table} label="Ready containers" class="board">
+  <data_table.Table table={@table} label="Ready containers" class="board pin-first">
     view cell(row, field) {
       if row.tallies.first_where(it => it.kind.size.name == field) is some(tally) {
         <TallyCell tally={tally} waiting={wanted.count(it => it == tally.kind)}/>

@@ -20,7 +20,7 @@ view InspectScreen() at "/inspect" in Shell {
   live in_the_way = @candidates.count(it => it.placed.ready_below > 0)
   live columns = [
     data_table.column("placed.number", "Container", also_shows: ["placed.kind.line"]),
-    data_table.column("placed.ready_below", "Ready beneath it", cell_class: "beneath"),
+    data_table.column("placed.ready_below", "Ready beneath it"),
     data_table.column("placed.stack", "Position"),
     data_table.column("placed.arrived", "Arrived", cell_class: "wide-only"),
     data_table.actions_column("Mark", width: 250),
@@ -38,7 +38,6 @@ view InspectScreen() at "/inspect" in Shell {
   <data_table.Table
     table={@table}
     label="Unchecked containers"
-    class="queue"
     empty="Every container in the yard has been checked."
   >
     view cell(candidate, field) {

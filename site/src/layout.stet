@@ -25,13 +25,13 @@ pub view Centered(children: view()) {
 
 // The mark is a ready container under two others.
 pub view Brand() {
-  <a class="brand" href="/">
+  <a class="brand" href="/" aria-label="Ready but Buried">
     <svg viewBox="0 0 24 24" width="24" height="24" aria-hidden="true">
       <rect x="2" y="1" width="20" height="6" rx="1" fill="#94a3b8"/>
       <rect x="2" y="9" width="20" height="6" rx="1" fill="#f0b429"/>
       <rect x="2" y="17" width="20" height="6" rx="1" fill="#1f9d5b"/>
     </svg>
-    "Ready but Buried"
+    <span>"Ready but Buried"</span>
   </a>
 }
 

@@ -62,7 +62,7 @@ view TruckCard(truck: WaitingTruck, shipping_lines: List<Line>, duties: List<Dut
       <div class="two-lines">
         <h2><Icon name={icons.truck}/>{truck.plate}</h2>
         <p class="wants">{wording.kind_name(truck.wants, shipping_lines)}</p>
-        <small>"Came " <RelativeTime at={truck.since} is_past={true}/></small>
+        <small>"Checked in " <RelativeTime at={truck.since} is_past={true}/></small>
       </div>
       if truck.suggested is some(placed) {
         <p class="row">
