@@ -59,6 +59,7 @@ pub view TruckForm(
   }
   <form
     on.submit={
+      // allow(unchecked-edit): The ticked truck is only a suggestion, and replaces nothing.
       await Server.lifts.load_truck(top.number, as_seen(source), form) catch refusal {
         if refusal.code == "stack_changed" { await on.reload() }
         fail refusal

@@ -39,6 +39,7 @@ pub view CheckInForm(shipping_lines: List<Line>, kind: Kind? = none) {
   <form
     class="card form-row"
     on.submit={
+      // allow(unchecked-edit): This adds a truck, and only suggests its line and size.
       await Server.trucks.check_in(form)
       form.reset()
       toasts.show("The truck is on the drivers' list.", kind: :success)
