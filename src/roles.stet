@@ -40,4 +40,17 @@ pub table has_duty(role: Role, duty: Duty) -> Bool {
   _          | _             => false
 }
 
-pub fn may(rank: Int, duty: Duty) -> Bool { has_duty(with_rank(rank), duty) }
+pub fn may(rank: Int, duty: Duty) -> Bool {
+  // The rules and the mutations both ask this, so no other claim would notice a mistake in it.
+  claim if result and rank != Role.manager.rank() {
+    match duty {
+      :lift => rank == Role.driver.rank()
+      :inspect => rank == Role.inspector.rank()
+      :run_gate => rank == Role.clerk.rank()
+      :read_history => rank != Role.viewer.rank()
+      :manage => false
+    }
+  }
+
+  has_duty(with_rank(rank), duty)
+}
