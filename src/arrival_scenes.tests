@@ -1,8 +1,9 @@
 // A driver reports arrivals through the page.
-import test_tabs { BrowserTab, css }
+import test_tabs { BrowserTab, css, role }
 import server/scenarios { wait }
 import ./depot { arrive, box, hired, norvik_20, numbers_in, painted, shown, stocked_depot }
 import ./main { play }
+import ./ground
 
 with scenarios
 
@@ -48,5 +49,20 @@ test "an arrival onto a stack that has changed is refused, and can be sent again
     wait(1s)
     tab.click("Report the arrival")
     expect numbers_in(manager, "A04") == [box(11), box(12)]
+  })
+}
+
+test "a large yard is shown a block at a time" with test_tabs {
+  play(() => {
+    manager = stocked_depot()
+    manager.send(Server.ground.add_stacks("B", 57, 2))
+    tab = filled_in(box(11))
+    expect tab.count(css(".pile")) == 4
+    tab.click("Onto A04, which buries 0 ready")
+    tab.click(role(:tab, "Block B"))
+    expect tab.count(css(".pile")) == 57
+    tab.click("Onto B57, which buries 0 ready")
+    tab.click("Report the arrival")
+    expect numbers_in(manager, "B57") == [box(11)]
   })
 }

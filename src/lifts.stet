@@ -51,11 +51,14 @@ export mutation put_on(edit db: State, edit tx: Tx, number: Text, kind: Kind, on
 export mutation move(edit db: State, edit tx: Tx, number: Text, from: SeenStack, onto: SeenStack) {
   // A move is refused if either stack changed after the screen was loaded, and a driver's move
   // that's possible is never refused otherwise.
-  claim succeeds == (is_current(old db, from) and is_current(old db, onto)
-    and roles.may(old tx.role, :lift)
-    and from.code != onto.code
-    and held(old db, from).last()?.number == number
-    and (old db).stacks.row(onto.code) is some(below) and below.containers.size < below.limit)
+  claim succeeds
+    == (is_current(old db, from)
+      and is_current(old db, onto)
+      and roles.may(old tx.role, :lift)
+      and from.code != onto.code
+      and held(old db, from).last()?.number == number
+      and (old db).stacks.row(onto.code) is some(below)
+      and below.containers.size < below.limit)
 
   // No container is lost, doubled or altered on the way.
   claim if succeeds {

@@ -1,14 +1,35 @@
 // Draws the stacks from the side, as a driver sees them.
 import icons { Icon }
+import widgets/tabs
 import ../../share/container_numbers { spaced }
 import ../../share/containers { Condition }
 import ../../src/survey { Placed, ShownStack }
 import ./wording
 
-// Draws each stack with `stack`, under its block's heading. The stacks are in order of their codes.
-pub view Blocks(stacks: List<ShownStack>, stack: view(ShownStack)) {
-  live blocks = Set.of(stacks.map(it => Text(it.code.first_bytes(1))))
+// More stacks than this are slow to draw and to scroll through, so they're shown a block at a time.
+const most_at_once = 60
 
+// Draws each stack with `stack`, grouped by block. The stacks are in order of their codes.
+pub view Blocks(stacks: List<ShownStack>, stack: view(ShownStack)) {
+  var chosen = ""
+  live blocks = Set.of(stacks.map(it => Text(it.code.first_bytes(1)))).keys()
+  live open_block = @blocks.first_where(it => it == @chosen) else @blocks.first() else ""
+
+  if stacks.size > most_at_once {
+    <tabs.Tabs
+      id="blocks"
+      aria-label="Blocks"
+      items={@blocks}
+      selected={@open_block}
+      on.select={@chosen = value}
+    >
+      view label(block) { "Block {block}" }
+    </tabs.Tabs>
+    <tabs.Panel id="blocks" class="piles">
+      for shown in stacks if shown.code.starts_with(@open_block) { stack(shown) }
+    </tabs.Panel>
+    return
+  }
   for block in @blocks {
     <section class="block">
       <h2>"Block {block}"</h2>

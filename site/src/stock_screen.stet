@@ -8,6 +8,8 @@ import ./shell { Shell }
 import ./trucks_screen { CheckInForm }
 import ./wording
 
+const most_listed = 25
+
 view StockScreen(line: Text, size: ContainerSize) at "/stock/{line}/{size}" in Shell {
   live me = await Server.account.me()
   live stacks = await Server.yard.stacks()
@@ -18,13 +20,17 @@ view StockScreen(line: Text, size: ContainerSize) at "/stock/{line}/{size}" in S
     .flat_map(it => it.containers)
     .filter(it => it.kind == @kind and it.mark.condition is :ready)
     .sorted_by(it => it.lifts)
+  live easiest = @ready[..min(@ready.size, most_listed)]
   live lit = Set.of(@ready.map(it => it.number))
 
   <title>{@name}</title>
   <header>
     <hgroup>
       <h1>{@name}</h1>
-      <p>"{@ready.size} ready, with the easiest to reach first"</p>
+      <p>
+        "{@ready.size} ready, with the easiest to reach first"
+        if @ready.size > most_listed { ". Only {most_listed} are listed here." }
+      </p>
     </hgroup>
   </header>
   if @me.duties.has(:run_gate) {
@@ -39,7 +45,7 @@ view StockScreen(line: Text, size: ContainerSize) at "/stock/{line}/{size}" in S
   }
   <div class="columns">
     <ol class="list stock">
-      for placed in @ready {
+      for placed in @easiest {
         <li>
           <div><ContainerLink number={placed.number}/><small>"Stack {placed.stack}"</small></div>
           <span class="tag ready" class.buried={placed.lifts > 0}>
@@ -50,7 +56,7 @@ view StockScreen(line: Text, size: ContainerSize) at "/stock/{line}/{size}" in S
     </ol>
     <div class="wide">
       <div class="piles">
-        for stack in @stacks if stack.containers.any(it => @lit.has(it.number)) {
+        for stack in @stacks if @easiest.any(it => it.stack == stack.code) {
           <StackDrawing stack={stack} lit={@lit}/>
         }
       </div>
