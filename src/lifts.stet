@@ -38,7 +38,15 @@ export query stacks(user: User, db: State) -> List<ShownStack> {
 
 export mutation put_on(edit db: State, edit tx: Tx, number: Text, kind: Kind, onto: SeenStack) {
   claim if succeeds { is_current(old db, onto) }
-  claim if succeeds { held(db, onto).last()?.mark.condition == :unchecked }
+
+  // It's unchecked, and wasn't in any stack before.
+  claim if succeeds {
+    held(db, onto).last() is some(added)
+      and added.mark.condition is :unchecked
+      and every code: Text {
+        (old db).stacks.row(code)?.containers.any(it => it.number == added.number) != true
+      }
+  }
 
   access.permit(tx.role, :lift)
   container = Container.arriving(new_number(db, number), kind, tx.now)

@@ -26,6 +26,11 @@ pub data StackIndexes { container: store.Index<Text>, line: store.Index<Text> }
 // The store refuses any change that would leave one number in two stacks.
 pub StackIndexes is store.Indexes<Text, Stack> {
   fn add_keys(edit self, _code: Text, stack: Stack) {
+    claim every number: Text {
+      @container.has(number)
+        == ((old @container).has(number) or stack.containers.any(it => it.number == number))
+    }
+
     for container in stack.containers {
       @container.add_unique(container.number)
       @line.add(container.kind.line)
@@ -84,8 +89,9 @@ pub State is saved_state.Stored {
       only_own_name or tx.role >= Role.manager.rank(),
     )
 
-    lines_are_kept = lines.all_changes(before.lines, (_, _, _) => roles.may(tx.role, :manage))
-    tx.guard_rule("only a manager changes the shipping lines", lines_are_kept)
+    only_managers_list = lines.all_changes(before.lines, (_, _, _) => roles.may(tx.role, :manage))
+    kept_lines = tx.keeps_rule("only a manager changes the shipping lines", only_managers_list)
+    proved require kept_lines
 
     only_from_the_top = stacks.all_changes(before.stacks, (_, old_stack, new_stack) => {
       earlier = old_stack else return true
@@ -125,7 +131,9 @@ pub State is saved_state.Stored {
         later.containers.all(container => before.is_unaltered(container))
       })
 
-    tx.guard_rule("only an inspector marks or corrects a container", only_inspectors_mark)
+    kept_marks =
+      tx.keeps_rule("only an inspector marks or corrects a container", only_inspectors_mark)
+    proved require kept_marks
 
     only_clerks_check_in = trucks.all_changes(before.trucks, (_, _, truck) => {
       roles.may(tx.role, :run_gate) or (truck is none and roles.may(tx.role, :lift))
