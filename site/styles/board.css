@@ -36,3 +36,5 @@
 .count.nil > b { font-weight: 400 }
 @media (48rem <= width < 64rem) { .count > b { display: block } }
 .tally:hover > .count { outline: 1px solid var(--ring) }
+
+.columns > .stock { min-width: 15rem }
