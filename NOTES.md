@@ -30,3 +30,17 @@ Nobody gets in without the manager's invitation, and a visitor sees nothing but 
 | Inspector | The same | Marks containers, and corrects their line and size |
 | Gate clerk | The same | Checks trucks in, and cancels them |
 | Manager | The same, and people's email addresses | All of that. Sets up stacks and lines, invites people, gives roles and disables accounts |
+
+## Other rules that a user would notice
+- A stack is named by its block's letter and a number up to 99, and may be up to 8 high. It can be closed when it's empty, but never deleted or renamed.
+- A container's number follows ISO 6346. Its case, spaces and hyphens don't matter.
+- A container that comes back starts unchecked again, and keeps its history.
+- An inspector may mark a container at any depth, and may give it any mark. Undo is a new mark, so the history shows both.
+- In the inspection list, a tie goes to the container that's nearer the top, and then to the one that arrived first.
+- Drivers are offered the three stacks where a container would bury the fewest ready ones, among those that are empty or topped by one of its length. They may report any stack that has room, even with lengths mixed.
+- Nothing is reserved for a truck, so the board's counts include what waiting trucks will take. Each truck in turn is matched with the easiest ready container that's left, the oldest first, and a driver may load any other of that line and size.
+- A truck can be checked in when nothing is ready for it. One that takes two containers is checked in twice.
+- A container can be released without a truck on the list. That takes no truck off the list.
+- A line can be removed only while it has no containers and no trucks.
+- The sample yard only goes into a depot that has no lines or stacks. It has no history, and its stacks stay.
+- A manager can demote or disable any other manager, but not themselves.
