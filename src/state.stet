@@ -1,13 +1,14 @@
-// What the server saves, and the rules that it follows. Each change is
-// synced to a log on disk before the reply is sent.
+// What the server saves, and the rules that it follows. Each change is synced to a log on disk
+// before the reply is sent.
 import server/members
 import server/private_rows { Private }
 import server/saved_state
 import server/store
 import ../share/containers { Kind }
+import ./depot_rules
 import ./events { Event, EventIndexes }
 import ./roles { Role }
-import ./stack { Container, Stack }
+import ./stack { Stack }
 
 // A form shows the message that follows each `where`.
 pub type UserName = Text
@@ -81,83 +82,57 @@ pub State is saved_state.Stored {
   // This runs after every change, whichever mutation, job or sign-up made it. If a rule is broken,
   // nothing is saved. state.tests breaks each rule on purpose.
   fn rules(before: State, after: State, edit tx: saved_state.Tx) {
-    State { names, lines, stacks, trucks, history } = after
-
-    only_own_name = names.all_changes(before.names, (member_id, _, _) => member_id == tx.user_id)
+    only_own_name =
+      after.names.all_changes(before.names, (member_id, _, _) => member_id == tx.user_id)
     tx.guard_rule(
       "only a manager can set someone else's name",
       only_own_name or tx.role >= Role.manager.rank(),
     )
 
-    only_managers_list = lines.all_changes(before.lines, (_, _, _) => roles.may(tx.role, :manage))
-    kept_lines = tx.keeps_rule("only a manager changes the shipping lines", only_managers_list)
-    proved require kept_lines
-
-    only_from_the_top = stacks.all_changes(before.stacks, (_, old_stack, new_stack) => {
-      earlier = old_stack else return true
-      new_stack is some(later) and later.follows_from(earlier)
-    })
-
-    kept_order =
-      tx.keeps_rule("a container leaves only from the top of its stack", only_from_the_top)
+    kept_order = tx.keeps_rule(
+      "a container leaves only from the top of its stack",
+      depot_rules.lifts_only_at_the_top(before, after),
+    )
     proved require kept_order
 
-    // A stack is never removed, or one that took its code would begin again from the same
-    // revisions.
-    revisions_rise = stacks.all_changes(before.stacks, (_, old_stack, new_stack) => {
-      earlier = old_stack else return true
-      new_stack is some(later) and later.revision > earlier.revision
-    })
-
-    kept_revisions = tx.keeps_rule("every change to a stack can be noticed", revisions_rise)
+    kept_revisions = tx.keeps_rule(
+      "every change to a stack can be noticed",
+      depot_rules.revisions_rise(before, after),
+    )
     proved require kept_revisions
 
-    only_managers_lay_out =
-      stacks.all_new_values(before.stacks, stack => stack.limit, _ => roles.may(tx.role, :manage))
-    kept_layout =
-      tx.keeps_rule("only a manager adds a stack or sets its limit", only_managers_lay_out)
-    proved require kept_layout
-
-    only_drivers_lift = stacks.all_changes(before.stacks, (_, old_stack, new_stack) => {
-      height_of(old_stack) == height_of(new_stack) or roles.may(tx.role, :lift)
-    })
-
-    kept_lifts = tx.keeps_rule("only a driver reports a lift", only_drivers_lift)
+    kept_lifts = tx.keeps_rule(
+      "only a driver reports a lift",
+      depot_rules.only_drivers_lift(before, after, tx.role),
+    )
     proved require kept_lifts
 
-    only_inspectors_mark = roles.may(tx.role, :inspect)
-      or stacks.all_changes(before.stacks, (_, _, new_stack) => {
-        later = new_stack else return true
-        later.containers.all(container => before.is_unaltered(container))
-      })
-
-    kept_marks =
-      tx.keeps_rule("only an inspector marks or corrects a container", only_inspectors_mark)
+    kept_marks = tx.keeps_rule(
+      "only an inspector marks or corrects a container",
+      depot_rules.only_inspectors_mark(before, after, tx.role),
+    )
     proved require kept_marks
 
-    only_clerks_check_in = trucks.all_changes(before.trucks, (_, _, truck) => {
-      roles.may(tx.role, :run_gate) or (truck is none and roles.may(tx.role, :lift))
-    })
-
     kept_gate = tx.keeps_rule(
-      "only the clerk checks a truck in, and only they or a driver see it off",
-      only_clerks_check_in,
+      "only the clerk checks a truck in",
+      depot_rules.only_clerks_check_in(before, after, tx.role),
     )
     proved require kept_gate
 
-    // A new stack is left out, since the sample's come already filled.
-    is_recorded = history.size() > before.history.size()
-      or stacks.all_changes(before.stacks, (_, old_stack, new_stack) => {
-        old_stack is none or old_stack?.containers == new_stack?.containers
-      })
+    kept_setup = tx.keeps_rule(
+      "only a manager sets up lines and stacks",
+      depot_rules.only_managers_set_up(before, after, tx.role),
+    )
+    proved require kept_setup
 
-    kept_records = tx.keeps_rule("every lift and every mark adds to the history", is_recorded)
+    kept_records = tx.keeps_rule(
+      "every lift and every mark adds to the history",
+      depot_rules.is_recorded(before, after),
+    )
     proved require kept_records
 
-    kept_history = tx.keeps_rule(
-      "the history is never altered",
-      history.all_old_rows(before.history, _ => false),
-    )
+    kept_history =
+      tx.keeps_rule("the history is never altered", depot_rules.history_is_fixed(before, after))
     proved require kept_history
   }
 
@@ -179,12 +154,4 @@ pub State is saved_state.Stored {
 
     checks.guard_rule("every container belongs to a listed line", lines_exist and lines_stay)
   }
-}
-
-fn height_of(stack: Stack?) -> Int { stack?.containers.size else 0 }
-
-// Whether a container is just as it is in this State, or else is new to the yard and unchecked.
-fn State.is_unaltered(self, container: Container) -> Bool {
-  (_, stack) = @stack_with(container.number) else return container.mark.condition is :unchecked
-  stack.containers.has(container)
 }

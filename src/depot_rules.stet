@@ -1,0 +1,66 @@
+// The conditions that `State.rules` puts on every change. `rank` is the role of whoever made it.
+import ./roles
+import ./stack { Container, Stack }
+import ./state { State }
+
+pub fn lifts_only_at_the_top(before: State, after: State) -> Bool {
+  after.stacks.all_changes(before.stacks, (_, old_stack, new_stack) => {
+    earlier = old_stack else return true
+    new_stack is some(later) and later.follows_from(earlier)
+  })
+}
+
+// A stack is never removed, or one that took its code would begin again from the same revisions.
+pub fn revisions_rise(before: State, after: State) -> Bool {
+  after.stacks.all_changes(before.stacks, (_, old_stack, new_stack) => {
+    earlier = old_stack else return true
+    new_stack is some(later) and later.revision > earlier.revision
+  })
+}
+
+pub fn only_drivers_lift(before: State, after: State, rank: Int) -> Bool {
+  roles.may(rank, :lift) or after.stacks.all_changes(before.stacks, (_, old_stack, new_stack) => {
+    height_of(old_stack) == height_of(new_stack)
+  })
+}
+
+fn height_of(stack: Stack?) -> Int { stack?.containers.size else 0 }
+
+pub fn only_inspectors_mark(before: State, after: State, rank: Int) -> Bool {
+  roles.may(rank, :inspect) or after.stacks.all_changes(before.stacks, (_, _, new_stack) => {
+    later = new_stack else return true
+    later.containers.all(container => is_unaltered(before, container))
+  })
+}
+
+// Whether a container is just as it was before, or else is new to the yard and unchecked.
+fn is_unaltered(before: State, container: Container) -> Bool {
+  (_, stack) =
+    before.stack_with(container.number) else return container.mark.condition is :unchecked
+  stack.containers.has(container)
+}
+
+// A driver takes a truck off the list by loading it.
+pub fn only_clerks_check_in(before: State, after: State, rank: Int) -> Bool {
+  after.trucks.all_changes(before.trucks, (_, _, truck) => {
+    roles.may(rank, :run_gate) or (truck is none and roles.may(rank, :lift))
+  })
+}
+
+pub fn only_managers_set_up(before: State, after: State, rank: Int) -> Bool {
+  is_manager = roles.may(rank, :manage)
+  after.lines.all_changes(before.lines, (_, _, _) => is_manager)
+    and after.stacks.all_new_values(before.stacks, stack => stack.limit, _ => is_manager)
+}
+
+// A new stack is left out, since the sample's come already filled.
+pub fn is_recorded(before: State, after: State) -> Bool {
+  after.history.size() > before.history.size()
+    or after.stacks.all_changes(before.stacks, (_, old_stack, new_stack) => {
+      old_stack is none or old_stack?.containers == new_stack?.containers
+    })
+}
+
+pub fn history_is_fixed(before: State, after: State) -> Bool {
+  after.history.all_old_rows(before.history, _ => false)
+}
