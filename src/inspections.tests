@@ -27,6 +27,7 @@ test "the list begins with what sits above the most ready containers, and follow
     expect tab.texts(css("td .serial")) == [4, 6, 8].map(painted)
     expect tab.texts(css("td .figure")) == ["3", "1", "0"]
     expect tab.texts(css(".position")) == ["A01, on top", "A02, 1 lift down", "A03, 2 lifts down"]
+    expect tab.count(css(".mini-pile > .this.unchecked")) == 3
 
     shift(manager, 4, "A01", "A04")
     expect becomes_true(2s, () => tab.texts(css("td .serial")) == [6, 4, 8].map(painted))
@@ -48,6 +49,20 @@ test "an inspector passes one container by mistake, undoes that, and fails anoth
     saved = mark_on(manager, 6).value.mark
     expect saved.condition is :damaged and saved.note == "Hole in the roof"
     expect tab.texts(css("td .serial")) == [4, 8].map(painted)
+  })
+}
+
+test "a report of damage stays with its container while the list is reordered"
+    with scenarios, test_tabs {
+  play(() => {
+    (manager, tab) = (stocked_depot(), hired("ines", :inspector).open_tab("/inspect"))
+    tab.click("Mark {painted(4)} damaged")
+    tab.type("What's wrong with it?", "Bent door")
+    shift(manager, 4, "A01", "A04")
+    wait(3s)
+    tab.click("Mark damaged")
+    expect mark_on(manager, 4).value.mark.note == "Bent door"
+    expect tab.texts(css("td .serial")) == [6, 8].map(painted)
   })
 }
 

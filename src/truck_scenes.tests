@@ -58,12 +58,14 @@ test "a driver can load any truck that came for the container's kind" with test_
       _ = check_in(manager, plate, kind)
     }
 
-    cab = manager.open_tab("/yard/lift/{box(7)}")
-    cab.click("Onto a truck")
+    cab = manager.open_tab("/trucks")
+    cab.click("Load T1")
     expect cab.texts(css(".choices label")) == ["T1", "T3"]
     cab.click("T3")
+    _ = check_in(manager, "T4", norvik_20)
+    wait(3s)
     cab.click("Report it loaded")
     cab.click("Trucks")
-    expect cab.texts(css(".trucks h2")) == ["T1", "T2"]
+    expect cab.texts(css(".trucks h2")) == ["T1", "T2", "T4"]
   })
 }

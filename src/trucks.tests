@@ -21,6 +21,20 @@ test "each truck in turn is matched with the easiest container that's left" {
   })
 }
 
+test "of two containers that are as easy to reach, the one that has been here longer goes first" {
+  play(() => {
+    manager = empty_depot()
+    for (nth, code) in [(1, "A02"), (2, "A01")] {
+      depot.arrive(manager, nth, code)
+      depot.inspect(manager, nth, :ready)
+      scenarios.wait(1m)
+    }
+
+    _ = depot.check_in(manager, "T1", norvik_20)
+    expect manager.send(Server.trucks.waiting())[0].suggested?.number == box(1)
+  })
+}
+
 test "a truck only gets a ready container of the kind that it came for" {
   play(() => {
     manager = stocked_depot()
