@@ -1,7 +1,7 @@
 // A driver reports arrivals through the page.
 import test_tabs { BrowserTab, css, role }
 import server/scenarios { wait }
-import ./depot { arrive, box, hired, norvik_20, numbers_in, painted, shown, stocked_depot }
+import ./depot { arrive, box, hired, inspect, norvik_20, numbers_in, painted, shown, stocked_depot }
 import ./main { play }
 import ./ground
 
@@ -32,6 +32,18 @@ test "a driver is steered to a stack that fits and buries little, and their slip
     tab.click("Report the arrival")
     expect tab.address() == "/yard" and tab.is_visible("CSQU 305438 3 is on A04.")
     expect shown(manager, "A04").containers.map(it => it.kind) == [norvik_20]
+  })
+}
+
+test "a high stack with nothing ready is a better place than a low one that has some"
+    with test_tabs {
+  play(() => {
+    manager = stocked_depot()
+    for nth in [5, 7] { inspect(manager, nth, :damaged) }
+    arrive(manager, 11, "A04")
+    inspect(manager, 11, :ready)
+    expect filled_in(box(12)).texts(css(".suggestions button"))
+      == ["A02 buries 0 ready", "A04 buries 1 ready"]
   })
 }
 
