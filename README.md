@@ -10,7 +10,7 @@ NOTES.md has the rules and who may do what. In src/, start with stack.stet, lift
 
 ## What's proved, and what's tested
 `stet prove --thorough` proves these, taking Stet's store on trust.
-- **Of every mutation:** a container leaves only from the top of its stack, and goes only onto the top. Any change to a stack raises its revision. Lifts, marks, trucks and the setup are changed only by the roles whose job that is. A lift or a mark adds an entry to the history, and no entry is ever altered.
+- **Of every mutation:** a container leaves only from the top of its stack, and goes only onto the top. Any change to a stack raises its revision. Lifts, marks, trucks and the setup are changed only by the roles whose job that is. A lift or a mark adds an entry to the history, though loading the sample doesn't, and no entry is ever altered.
 - **Of a driver's report:** it's refused unless each stack is still at the revision that it names. A move that's possible is never refused otherwise, and it takes the container across unaltered. An arrival is unchecked, and wasn't already in a stack. Only a ready container is released, and a truck gets the line and size that it came for.
 - **Of the functions that work out the figures:** a digging count is exactly the number of containers above. Each ready container of a line and size is counted once, as on top or buried. The inspection list has just the unchecked ones, with those above the most ready ones first. The container suggested for a truck is the easiest ready one of those that are left.
 - **Of the history:** one function can look inside its entries, and that shows a viewer nothing.
