@@ -1,8 +1,11 @@
 // Drivers move containers and take them off, through the page.
 import test_tabs { BrowserTab, css }
 import server/scenarios { wait }
-import ./depot { box, hired, inspect, numbers_in, painted, shift, stocked_depot }
+import ./depot {
+  box, check_in, hired, inspect, norvik_20, numbers_in, painted, shift, stocked_depot,
+}
 import ./main { play }
+import ./trucks
 
 with scenarios
 
@@ -42,6 +45,60 @@ test "a move is refused if either stack changed after the screen was loaded" wit
     wait(1s)
     tab.click("Report the move")
     expect numbers_in(manager, "A04") == [box(7)]
+  })
+}
+
+table Departure | form: Str         | choice: Str | button: Str {
+  by_truck      | "Onto a truck"    | "T1"        | "Report it loaded"
+  by_exit       | "Out of the yard" | "Released"  | "Report that it left"
+}
+
+fn Departure.fill_in(self, tab: BrowserTab) {
+  tab.click(@form)
+  tab.click(@choice)
+}
+
+test "a departure is refused if its stack changed after the screen was loaded" with test_tabs {
+  play(() => {
+    (manager, tab) = (stocked_depot(), hired("dev", :driver).open_tab("/yard"))
+    (departure, is_filled_in_first) = (each(Departure.all), each(true, false))
+    _ = check_in(manager, "T1", norvik_20)
+    tab.click("Lift from A02")
+    if is_filled_in_first { departure.fill_in(tab) }
+    shift(manager, 4, "A01", "A02")
+    shift(manager, 4, "A02", "A01")
+
+    // Neither the news, nor looking away and back, nor opening the form counts as loading it again.
+    wait(5s)
+    tab.hide()
+    tab.show()
+    if not is_filled_in_first { departure.fill_in(tab) }
+    expect tab.is_visible("Stack A02 has changed since this screen was loaded.")
+    tab.click(departure.button)
+    expect tab.has_text(css("body"), "Stack A02 changed after your screen was loaded")
+    expect numbers_in(manager, "A02") == [5, 6, 7].map(box)
+    expect manager.send(Server.trucks.waiting()).size == 1
+
+    wait(1s)
+    tab.click(departure.button)
+    expect numbers_in(manager, "A02") == [5, 6].map(box)
+    expect manager.send(Server.trucks.waiting()).is_empty() == (departure is :by_truck)
+  })
+}
+
+test "a driver who was about to release a container that's now damaged is no longer offered that"
+    with test_tabs {
+  play(() => {
+    (manager, departure) = (stocked_depot(), each(Departure.all))
+    _ = check_in(manager, "T1", norvik_20)
+    tab = hired("dev", :driver).open_tab("/yard/lift/{box(7)}")
+    departure.fill_in(tab)
+    inspect(manager, 7, :damaged)
+    wait(5s)
+    tab.click(departure.button)
+    expect tab.has_text(css("body"), "Stack A02 changed after your screen was loaded")
+    expect not tab.is_visible(departure.choice)
+    expect numbers_in(manager, "A02") == [5, 6, 7].map(box)
   })
 }
 
