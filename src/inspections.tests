@@ -106,3 +106,42 @@ test "a container that has just been marked damaged isn't released from an older
     expect manager.send(releasing) fails e and e.code == "stack_changed"
   })
 }
+
+test "a mark that's made while an inspector's form is open stops their next press"
+    with scenarios, test_tabs {
+  play(() => {
+    (manager, tab) = (stocked_depot(), hired("ines", :inspector).open_tab("/containers/{box(4)}"))
+    tab.click("Ready")
+    inspect(manager, 4, :damaged)
+    wait(each(0s, 5s))
+    tab.click("Save the mark")
+    expect mark_on(manager, 4).value.mark.condition is :damaged
+
+    wait(5s)
+    tab.click("Save the mark")
+    expect mark_on(manager, 4).value.mark.condition is :ready
+  })
+}
+
+test "Undo doesn't replace a mark that someone else has made since" with scenarios, test_tabs {
+  play(() => {
+    (manager, tab) = (stocked_depot(), hired("ines", :inspector).open_tab("/inspect"))
+    tab.click("Mark {painted(4)} ready")
+    inspect(manager, 4, :damaged)
+    wait(2s)
+    tab.click("Undo")
+    expect tab.has_text(css("body"), "has been marked damaged since you saw it")
+    expect mark_on(manager, 4).value.mark.condition is :damaged
+  })
+}
+
+test "the list shows the note that a new mark would replace" with scenarios, test_tabs {
+  play(() => {
+    (manager, tab) = (stocked_depot(), hired("ines", :inspector).open_tab("/inspect"))
+    _ = manager.send(Server.inspections.mark(mark_on(manager, 4), :unchecked, "Smells of solvent"))
+    wait(5s)
+    tab.click("Mark {painted(4)} ready")
+    expect mark_on(manager, 4).value.mark.condition is :unchecked
+    expect tab.is_visible("Smells of solvent")
+  })
+}

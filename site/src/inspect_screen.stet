@@ -45,6 +45,8 @@ view InspectScreen() at "/inspect" in Shell {
       match field {
         "placed.number" => <div class="two-lines">
           <ContainerLink number={placed.number}/><small>{placed.kind.label()}</small>
+          // A new mark replaces the note too, so the inspector has to have seen it.
+          if not placed.mark.note.is_blank() { <p class="mark-note">{placed.mark.note}</p> }
         </div>
         "placed.ready_below" => <span class="figure" class.nil={placed.ready_below == 0}>
           "{placed.ready_below}"

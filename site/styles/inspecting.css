@@ -8,6 +8,7 @@
   background: var(--fill);
 }
 .mini-pile > .this { width: 100%; background: #f0b429 }
+.mark-note { max-width: 20rem; margin: .25rem 0 0; white-space: normal; overflow-wrap: anywhere }
 td dialog { text-align: start; white-space: normal }
 
 .close-up { display: flex; flex-wrap: wrap; align-items: start; gap: 1.5rem 2.5rem }
