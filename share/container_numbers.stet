@@ -8,10 +8,20 @@ pub table NumberProblem | advice: Str {
 
 // Reads a number as someone might type it, such as "csqu 305438-3".
 pub fn parse(typed: Str) -> Text {
+  claim succeeds == is_valid(compact(typed))
+  claim if succeeds { result == compact(typed) }
+
   number = compact(typed)
   if not is_well_formed(number) { fail NumberProblem.malformed }
   if with_check_digit(number.first_bytes(10)) != number { fail NumberProblem.wrong_check_digit }
   number
+}
+
+pub spec fn is_valid(number: Str) -> Bool {
+  number.size == 11
+    and number.bytes[..4].all(it => it is 'A'..='Z')
+    and number.bytes[4..].all(it => it is '0'..='9')
+    and with_check_digit(number.first_bytes(10)) == number
 }
 
 pub fn compact(typed: Str) -> Text { typed.trim().replace(" ", "").replace("-", "").upper_ascii() }

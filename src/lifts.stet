@@ -1,7 +1,7 @@
 // What lift drivers report: a container put on a stack, moved to another, or taken off.
 import calls
 import server/backend { Tx, User }
-import ../share/container_numbers { spaced }
+import ../share/container_numbers { compact, spaced }
 import ../share/containers { Exit, Kind }
 import ./access
 import ./history
@@ -19,15 +19,21 @@ spec fn is_current(db: State, seen: SeenStack) -> Bool {
   db.stacks.row(seen.code)?.revision == seen.revision
 }
 
-spec fn held(db: State, seen: SeenStack) -> [Container] {
-  if db.stacks.row(seen.code) is some(stack) { stack.containers } else { [] }
+spec fn can_lift(db: State, number: Str, from: SeenStack) -> Bool {
+  is_current(db, from) and db.held(from.code).last()?.number == number
+}
+
+spec fn can_set_down(db: State, onto: SeenStack) -> Bool {
+  is_current(db, onto)
+    and db.stacks.row(onto.code) is some(stack)
+    and stack.containers.size < stack.limit
 }
 
 // Whether that container was on top, and is all that the stack has lost.
 spec fn was_lifted(number: Str, from: SeenStack, before: State, after: State) -> Bool {
-  held(before, from).last() is some(top)
+  before.held(from.code).last() is some(top)
     and top.number == number
-    and held(after, from) + [top] == held(before, from)
+    and after.held(from.code) + [top] == before.held(from.code)
 }
 
 // The drivers' screens load this, so anyone else is turned away before they fill one in.
@@ -37,16 +43,25 @@ export query stacks(user: User, db: State) -> List<ShownStack> {
 }
 
 export mutation put_on(edit db: State, edit tx: Tx, number: Text, kind: Kind, onto: SeenStack) {
-  claim if succeeds { is_current(old db, onto) }
+  // An arrival is refused from an old screen, or if that container is already in some stack.
+  claim succeeds
+    == (roles.may(old tx.role, :lift)
+      and container_numbers.is_valid(compact(number))
+      and not (old db).has_container(compact(number))
+      and (old db).lines.row(kind.line) is not none
+      and can_set_down(old db, onto))
 
-  // It's unchecked, and wasn't in any stack before.
+  // The container that was reported goes on top, unchecked, and nothing else changes.
   claim if succeeds {
-    held(db, onto).last() is some(added)
+    db.held(onto.code).last() is some(added)
+      and added.number == compact(number)
+      and added.kind == kind
       and added.mark.condition is :unchecked
-      and every code: Text {
-        (old db).stacks.row(code)?.containers.any(it => it.number == added.number) != true
-      }
+      and added.arrived == old tx.now
+      and db.held(onto.code) == (old db).held(onto.code) + [added]
   }
+
+  claim db.differs_only_in(old db, [onto.code]) and identical(db.trucks, old db.trucks)
 
   access.permit(tx.role, :lift)
   container = Container.arriving(new_number(db, number), kind, tx.now)
@@ -60,21 +75,19 @@ export mutation move(edit db: State, edit tx: Tx, number: Text, from: SeenStack,
   // A move is refused if either stack changed after the screen was loaded, and a driver's move
   // that's possible is never refused otherwise.
   claim succeeds
-    == (is_current(old db, from)
-      and is_current(old db, onto)
-      and roles.may(old tx.role, :lift)
+    == (roles.may(old tx.role, :lift)
       and from.code != onto.code
-      and held(old db, from).last()?.number == number
-      and (old db).stacks.row(onto.code) is some(below)
-      and below.containers.size < below.limit)
+      and can_lift(old db, number, from)
+      and can_set_down(old db, onto))
 
   // No container is lost, doubled or altered on the way.
   claim if succeeds {
-    held(old db, from).last() is some(lifted)
-      and lifted.number == number
-      and held(db, from) + [lifted] == held(old db, from)
-      and held(db, onto) == held(old db, onto) + [lifted]
+    was_lifted(number, from, old db, db)
+      and (old db).held(from.code).last() is some(lifted)
+      and db.held(onto.code) == (old db).held(onto.code) + [lifted]
   }
+
+  claim db.differs_only_in(old db, [from.code, onto.code]) and identical(db.trucks, old db.trucks)
 
   access.permit(tx.role, :lift)
   (source, container) = topped_by(db, from, number)
@@ -86,11 +99,14 @@ export mutation move(edit db: State, edit tx: Tx, number: Text, from: SeenStack,
 }
 
 export mutation take_off(edit db: State, edit tx: Tx, number: Text, from: SeenStack, exit: Exit) {
-  claim if succeeds {
-    is_current(old db, from) and was_lifted(number, from, old db, db)
-  }
+  // Any container on top may leave, but only a ready one is released.
+  claim succeeds
+    == (roles.may(old tx.role, :lift)
+      and can_lift(old db, number, from)
+      and (exit is not :released or (old db).held(from.code).last()?.mark.condition == :ready))
 
-  claim if succeeds and exit is :released { held(old db, from).last()?.mark.condition == :ready }
+  claim if succeeds { was_lifted(number, from, old db, db) }
+  claim db.differs_only_in(old db, [from.code]) and identical(db.trucks, old db.trucks)
 
   access.permit(tx.role, :lift)
   (source, container) = topped_by(db, from, number)
@@ -106,16 +122,22 @@ export mutation load_truck(
   from: SeenStack,
   truck_id: Text,
 ) {
+  // A truck gets a ready container of the kind that it came for, and any of those will do.
+  claim succeeds
+    == (roles.may(old tx.role, :lift)
+      and can_lift(old db, number, from)
+      and (old db).held(from.code).last() is some(lifted)
+      and lifted.mark.condition is :ready
+      and (old db).trucks.row(truck_id)?.wants == lifted.kind)
+
+  // It then waits for no other, and the rest of the trucks go on waiting.
   claim if succeeds {
-    is_current(old db, from) and was_lifted(number, from, old db, db)
+    was_lifted(number, from, old db, db) and db.trucks.row(truck_id) is none
   }
 
-  // A truck gets a ready container of the kind that it came for, and then waits for no other.
-  claim if succeeds {
-    held(old db, from).last() is some(lifted)
-      and lifted.mark.condition is :ready
-      and (old db).trucks.row(truck_id)?.wants == lifted.kind
-      and db.trucks.row(truck_id) is none
+  claim db.differs_only_in(old db, [from.code])
+  claim every id: Text {
+    id == truck_id or db.trucks.row(id) == (old db).trucks.row(id)
   }
 
   access.permit(tx.role, :lift)

@@ -52,5 +52,11 @@ pub fn may(rank: Int, duty: Duty) -> Bool {
     }
   }
 
+  // Nor is anyone refused their own job.
+  claim if rank == Role.manager.rank() { result }
+  claim if rank == Role.driver.rank() and duty is :lift | :read_history { result }
+  claim if rank == Role.inspector.rank() and duty is :inspect | :read_history { result }
+  claim if rank == Role.clerk.rank() and duty is :run_gate | :read_history { result }
+
   has_duty(with_rank(rank), duty)
 }

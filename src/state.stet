@@ -8,7 +8,7 @@ import ../share/containers { Kind }
 import ./depot_rules
 import ./events { Event, EventIndexes }
 import ./roles { Role }
-import ./stack { Stack }
+import ./stack { Container, Stack }
 
 // A form shows the message that follows each `where`.
 pub type UserName = Text
@@ -60,6 +60,23 @@ pub fn State.stack_with(self, number: Str) -> (Text, Stack)? {
 pub fn State.is_line_in_use(self, code: Str) -> Bool {
   @stacks.count_by(it => it.line, code) > 0
     or @trucks.all().values().any(it => it.wants.line == code)
+}
+
+// The containers in a stack, from the ground up.
+pub spec fn State.held(self, code: Str) -> [Container] {
+  if @stacks.row(code) is some(stack) { stack.containers } else { [] }
+}
+
+pub spec fn State.has_container(self, number: Str) -> Bool {
+  any code: Text { @held(code).any(it => it.number == number) }
+}
+
+// Whether the stacks are as they were `before`, apart from what's in those that `codes` names.
+pub spec fn State.differs_only_in(self, before: State, codes: [Text]) -> Bool {
+  every code: Text {
+    @stacks.row(code)?.limit == before.stacks.row(code)?.limit
+      and (codes.has(code) or @stacks.row(code) == before.stacks.row(code))
+  }
 }
 
 pub const database = saved_state.Database<State>.new()
