@@ -7,6 +7,7 @@ import ../share/containers { Condition, Kind, Note }
 import ./access
 import ./history
 import ./lines
+import ./roles
 import ./stack { Container, Mark, Stack }
 import ./state { State }
 import ./survey { Placed, ShownStack }
@@ -40,6 +41,19 @@ fn worst_first(candidates: [Candidate]) -> List<Candidate> {
   unchecked
 }
 
+// Whether all that changed in the stacks is that the record at this position became `updated`.
+spec fn was_updated(
+  code: Text,
+  tier: Int,
+  updated: Container,
+  before: State,
+  after: State,
+) -> Bool {
+  0 <= tier < before.held(code).size
+    and after.held(code) == before.held(code).with_item_at(tier, updated)
+    and after.differs_only_in(before, [code])
+}
+
 // Returns the new mark, with which the page can undo it.
 export mutation mark(
   edit db: State,
@@ -48,6 +62,32 @@ export mutation mark(
   condition: Condition,
   note: Note,
 ) -> Marked {
+  // Only the named container's mark changes, and only if it's the one that the inspector saw.
+  claim if succeeds {
+    any code: Text {
+      any tier, was in (old db).held(code) {
+        was.number == seen.value.number
+          and was.mark == seen.value.mark
+          and was_updated(code, tier, Container { ..was, mark: result.mark }, old db, db)
+      }
+    }
+  }
+
+  claim if succeeds {
+    result == Marked { number: seen.value.number, mark: Mark { condition, note, at: old tx.now } }
+  }
+
+  // An inspector is refused only if it has left or has another mark, however deep it lies.
+  claim if fails
+      and roles.may(old tx.role, :inspect)
+      and (old db).has_container(seen.value.number) {
+    any code: Text {
+      any was in (old db).held(code) {
+        was.number == seen.value.number and was.mark != seen.value.mark
+      }
+    }
+  }
+
   access.permit(tx.role, :inspect)
   number = seen.value.number
   Found { code, stack, tier, container } = find(db, number)
@@ -62,8 +102,37 @@ export mutation mark(
   Marked { number, mark: new_mark }
 }
 
+// Whether the form showed `was`, and the inspector made it `now`.
+spec fn asks_for(change: Edit<Kind>, was: Kind, now: Kind) -> Bool {
+  every shown: Kind {
+    if change.over(shown) returns wanted { shown == was and wanted == now }
+  }
+}
+
 // A driver's slip can be put right without digging the container out.
 export mutation correct(edit db: State, edit tx: Tx, number: Text, change: Edit<Kind>) -> Kind {
+  // Only the named container's line and size change, so it keeps its mark and its position.
+  claim if succeeds {
+    any code: Text {
+      any tier, was in (old db).held(code) {
+        was.number == number
+          and asks_for(change, was.kind, result)
+          and was_updated(code, tier, Container { ..was, kind: result }, old db, db)
+      }
+    }
+  }
+
+  // An inspector is refused only if it has left, their form is out of date, or the line isn't
+  // listed.
+  claim if fails and roles.may(old tx.role, :inspect) and (old db).has_container(number) {
+    any code: Text {
+      any was in (old db).held(code) {
+        was.number == number
+          and if change.over(was.kind) returns wanted { (old db).lines.row(wanted.line) is none }
+      }
+    }
+  }
+
   access.permit(tx.role, :inspect)
   Found { code, stack, tier, container } = find(db, number)
   kind = change.over(container.kind)

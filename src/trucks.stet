@@ -5,6 +5,7 @@ import server/backend { Tx, User }
 import ../share/containers { Kind }
 import ./access
 import ./lines
+import ./roles
 import ./state { State, Truck }
 import ./survey { Placed, ShownStack }
 
@@ -62,6 +63,16 @@ fn easiest(yard: [Placed], kind: Kind, taken: [Text]) -> Placed? {
 }
 
 export mutation check_in(edit db: State, edit tx: Tx, plate: Plate, wants: Kind) {
+  claim succeeds
+    == (roles.may(old tx.role, :run_gate) and (old db).lines.row(wants.line) is not none)
+  claim if succeeds {
+    any id: Text {
+      (old db).trucks.row(id) is none
+        and db.trucks.row(id) == Truck { plate, wants, since: old tx.now }
+        and db.trucks.differs_only_at(old db.trucks, id)
+    }
+  }
+
   access.permit(tx.role, :run_gate)
   lines.check_listed(db, wants.line)
   db.trucks.insert(tx.new_id(), Truck { plate, wants, since: tx.now })
@@ -69,6 +80,11 @@ export mutation check_in(edit db: State, edit tx: Tx, plate: Plate, wants: Kind)
 
 // A truck is never edited, so its id says all that the clerk saw.
 export mutation cancel(edit db: State, edit tx: Tx, id: Text) {
+  claim succeeds == (roles.may(old tx.role, :run_gate) and (old db).trucks.row(id) is not none)
+  claim if succeeds {
+    db.trucks.row(id) is none and db.trucks.differs_only_at(old db.trucks, id)
+  }
+
   access.permit(tx.role, :run_gate)
   _ = still_waiting(db, id)
   db.trucks.remove(id)
