@@ -40,10 +40,11 @@ fn is_unaltered(before: State, container: Container) -> Bool {
   stack.containers.has(container)
 }
 
-// A driver takes a truck off the list by loading it.
+// A driver takes a truck off the list by loading it, which the history's new entry has to say.
 pub fn only_clerks_check_in(before: State, after: State, rank: Int) -> Bool {
+  is_lift = roles.may(rank, :lift) and after.history.size() > before.history.size()
   after.trucks.all_changes(before.trucks, (_, _, truck) => {
-    roles.may(rank, :run_gate) or (truck is none and roles.may(rank, :lift))
+    roles.may(rank, :run_gate) or (truck is none and is_lift)
   })
 }
 
@@ -51,16 +52,4 @@ pub fn only_managers_set_up(before: State, after: State, rank: Int) -> Bool {
   is_manager = roles.may(rank, :manage)
   after.lines.all_changes(before.lines, (_, _, _) => is_manager)
     and after.stacks.all_new_values(before.stacks, stack => stack.limit, _ => is_manager)
-}
-
-// A new stack is left out, since the sample's come already filled.
-pub fn is_recorded(before: State, after: State) -> Bool {
-  after.history.size() > before.history.size()
-    or after.stacks.all_changes(before.stacks, (_, old_stack, new_stack) => {
-      old_stack is none or old_stack?.containers == new_stack?.containers
-    })
-}
-
-pub fn history_is_fixed(before: State, after: State) -> Bool {
-  after.history.all_old_rows(before.history, _ => false)
 }

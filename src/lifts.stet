@@ -108,6 +108,9 @@ export mutation take_off(edit db: State, edit tx: Tx, number: Text, from: SeenSt
   claim if succeeds { was_lifted(number, from, old db, db) }
   claim db.differs_only_in(old db, [from.code]) and identical(db.trucks, old db.trucks)
 
+  // The rules check the rest of its entry, but they can't know which reason the driver gave.
+  claim before history.record(_, _, _, happening) { happening == :left(from.code, exit) }
+
   access.permit(tx.role, :lift)
   (source, container) = topped_by(db, from, number)
   if exit is :released { check_ready(container) }

@@ -18,8 +18,8 @@ import ./people
 import ./routes
 import ./state { database }
 
-// Only access.event can look inside the history.
-claim never uses private_rows.read_as except [access.event]
+// Only access.event can show what's in the history. The rules look at a new entry to check it.
+claim never uses private_rows.read_as except [access.event, state.State.rules]
 
 fn main() {
   system.private_file_modes()  // so that this machine's other users can't read what it saves

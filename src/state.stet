@@ -7,6 +7,7 @@ import server/store
 import ../share/containers { Kind }
 import ./depot_rules
 import ./events { Event, EventIndexes }
+import ./history_rules
 import ./roles { Role }
 import ./stack { Container, Stack }
 
@@ -142,15 +143,30 @@ pub State is saved_state.Stored {
     )
     proved require kept_setup
 
+    kept_history =
+      tx.keeps_rule("the history is never altered", history_rules.is_fixed(before, after))
+    proved require kept_history
+
     kept_records = tx.keeps_rule(
-      "every lift and every mark adds to the history",
-      depot_rules.is_recorded(before, after),
+      "every lift and every mark adds one entry to the history",
+      history_rules.is_recorded(before, after),
     )
     proved require kept_records
 
-    kept_history =
-      tx.keeps_rule("the history is never altered", depot_rules.history_is_fixed(before, after))
-    proved require kept_history
+    reader = private_rows.read_as(events.crew)
+    kept_signed = tx.keeps_rule(
+      "an entry says who made the change, and when",
+      history_rules.is_signed(before, after, reader, tx.user_id, tx.now),
+    )
+    proved require kept_signed
+
+    kept_true =
+      tx.keeps_rule("an entry says what happened", history_rules.is_true(before, after, reader))
+    proved require kept_true
+
+    kept_complete =
+      tx.keeps_rule("an entry leaves nothing out", history_rules.is_complete(before, after, reader))
+    proved require kept_complete
   }
 
   // These are also tested on all the saved rows when a new release starts.

@@ -1,0 +1,103 @@
+// The conditions that `State.rules` puts on the history. A change that moves or alters a container
+// adds one entry, and that entry is true and leaves nothing out. These don't call the methods that
+// the mutations use, or one slip would be in both.
+import server/private_rows { Reader }
+import ./events { Event }
+import ./stack { Container, Mark, Stack }
+import ./state { State }
+
+pub fn is_fixed(before: State, after: State) -> Bool {
+  after.history.all_old_rows(before.history, _ => false)
+}
+
+// The yard's first stacks are left out, since the sample's come already filled.
+pub fn is_recorded(before: State, after: State) -> Bool {
+  added = Int(after.history.size()) - before.history.size()
+  if added != 0 { return added == 1 }
+  before.stacks.size() == 0
+    or after.stacks.all_changes(before.stacks, (_, old_stack, new_stack) => {
+      contents(old_stack) == contents(new_stack)
+    })
+}
+
+pub fn is_signed(before: State, after: State, reader: Reader, user_id: Str, now: Moment) -> Bool {
+  after.history.all_changes(before.history, (_, _, stored) => {
+    entry = stored else return true
+    entry.read(reader) is some(event) and event.user_id == user_id and event.at == now
+  })
+}
+
+pub fn is_true(before: State, after: State, reader: Reader) -> Bool {
+  after.history.all_changes(before.history, (_, _, stored) => {
+    entry = stored else return true
+    entry.read(reader) is some(event) and has_happened(event, before, after)
+  })
+}
+
+pub fn is_complete(before: State, after: State, reader: Reader) -> Bool {
+  after.history.all_changes(before.history, (_, _, stored) => {
+    entry = stored else return true
+    event = entry.read(reader) else return false
+    after.stacks.all_changes(before.stacks, (code, _, _) => is_about(event, code, before))
+      and after.trucks.all_changes(before.trucks, (_, _, _) => event.happening is :loaded(_, _))
+  })
+}
+
+fn is_about(event: Event, code: Str, before: State) -> Bool {
+  match event.happening {
+    :arrived(named) | :left(named, _) | :loaded(named, _) => code == named
+    :moved(from, onto) => code == from or code == onto
+    :marked(_, _) | :corrected(_) =>
+      before.stack_with(event.number) is some((own, _)) and code == own
+  }
+}
+
+fn has_happened(event: Event, before: State, after: State) -> Bool {
+  Event { number, kind, at, .. } = event
+  match event.happening {
+    :arrived(onto) => {
+      mark = Mark { condition: :unchecked, note: "", at }
+      was_set_down(Container { number, kind, mark, arrived: at }, onto, before, after)
+    }
+    :moved(from, onto) =>
+      lifted(event, from, before, after) is some(top) and was_set_down(top, onto, before, after)
+    :left(from, exit) => lifted(event, from, before, after) is some(top)
+      and (exit is not :released or top.mark.condition is :ready)
+    :loaded(from, plate) => lifted(event, from, before, after)?.mark.condition == :ready
+      and after.trucks.size() + 1 == before.trucks.size()
+      and after.trucks.all_changes(before.trucks, (_, old_truck, new_truck) => {
+        old_truck is some(truck)
+          and truck.plate == plate
+          and truck.wants == kind
+          and new_truck is none
+      })
+    :marked(condition, note) => updated(event, before, after) is some((was, now))
+      and now == Container { ..was, mark: Mark { condition, note, at } }
+    :corrected(old_kind) => updated(event, before, after) is some((was, now))
+      and was == Container { ..now, kind: old_kind }
+  }
+}
+
+fn was_set_down(container: Container, onto: Str, before: State, after: State) -> Bool {
+  contents(after.stacks.get(onto)) == contents(before.stacks.get(onto)) + [container]
+}
+
+// Returns the entry's container, if it was on top and is all that the stack has lost.
+fn lifted(event: Event, from: Str, before: State, after: State) -> Container? {
+  earlier = contents(before.stacks.get(from))
+  top = try earlier.last()
+  is_named = top.number == event.number and top.kind == event.kind
+  if is_named and contents(after.stacks.get(from)) + [top] == earlier { top } else { none }
+}
+
+// Returns the entry's container as it was and as it is, if the rest of its stack is unchanged.
+fn updated(event: Event, before: State, after: State) -> (Container, Container)? {
+  (code, stack) = try before.stack_with(event.number)
+  (earlier, later) = (stack.containers, contents(after.stacks.get(code)))
+  tier = try earlier.find_where(it => it.number == event.number)
+  now = try later.get(tier)
+  is_alone = later[..tier] == earlier[..tier] and later[tier + 1..] == earlier[tier + 1..]
+  if is_alone and now.kind == event.kind { (earlier[tier], now) } else { none }
+}
+
+fn contents(stack: Stack?) -> List<Container> { stack?.containers else [] }
