@@ -6,7 +6,7 @@ import server/private_rows { Private }
 import ./events { Event, crew }
 import ./roles { Duty }
 import ./state { State, Truck }
-import ./survey { Placed, ShownStack, survey }
+import ./survey { Placed, ShownStack, shows_every_stack, survey, whole_yard }
 
 pub fn duties_of(user: User) -> List<Duty> { Duty.all.filter(duty => roles.may(user.role, duty)) }
 
@@ -25,10 +25,14 @@ table refusal(duty: Duty) -> Str {
 }
 
 pub fn stacks(db: State, _user: User) -> List<ShownStack> {
+  claim shows_every_stack(result, db)
+
   db.stacks.all().to_list().map(((code, stack)) => survey(code, stack))
 }
 
 pub fn containers(db: State, user: User) -> List<Placed> {
+  claim result == whole_yard(db)
+
   stacks(db, user).flat_map(it => it.containers)
 }
 

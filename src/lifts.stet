@@ -9,7 +9,7 @@ import ./lines
 import ./roles
 import ./stack { Container, Stack }
 import ./state { State }
-import ./survey { ShownStack }
+import ./survey { ShownStack, shows_every_stack }
 import ./trucks
 
 // A stack as it was when the driver's screen was loaded.
@@ -38,6 +38,9 @@ spec fn was_lifted(number: Str, from: SeenStack, before: State, after: State) ->
 
 // The drivers' screens load this, so anyone else is turned away before they fill one in.
 export query stacks(user: User, db: State) -> List<ShownStack> {
+  claim succeeds == roles.may(user.role, :lift)
+  claim if succeeds { shows_every_stack(result, db) }
+
   access.permit(user.role, :lift)
   access.stacks(db, user)
 }

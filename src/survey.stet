@@ -3,6 +3,7 @@
 import fields
 import ../share/containers { Kind }
 import ./stack { Container, Mark, Stack }
+import ./state { State }
 
 // `lifts` is the digging count.
 pub data Placed {
@@ -22,7 +23,37 @@ pub fn Placed.is_ready(self) -> Bool { @mark.condition is :ready }
 // `containers` goes from the ground up.
 pub data ShownStack { key code: Text, limit: Int, revision: Int, containers: List<Placed> }
 
+// What the screens should say of each container in a stack. The queries' claims rest on this.
+pub spec fn placed_in(code: Text, stack: Stack) -> List<Placed> {
+  range_list(0, stack.containers.size).map(tier => Placed {
+    number: stack.containers[tier].number,
+    kind: stack.containers[tier].kind,
+    mark: stack.containers[tier].mark,
+    arrived: stack.containers[tier].arrived,
+    stack: code,
+    lifts: stack.containers[tier + 1..].size,
+    ready_below: stack.containers[..tier].count(it => it.mark.condition is :ready),
+  })
+}
+
+pub spec fn whole_yard(db: State) -> List<Placed> {
+  db.stacks.entries().flat_map(((code, stack)) => placed_in(code, stack))
+}
+
+pub spec fn ShownStack.shows(self, code: Text, stack: Stack) -> Bool {
+  @code == code
+    and @limit == stack.limit
+    and @revision == stack.revision
+    and @containers == placed_in(code, stack)
+}
+
+pub spec fn shows_every_stack(shown: [ShownStack], db: State) -> Bool {
+  shown.size == db.stacks.entries().size
+    and every i, (code, stack) in db.stacks.entries() { shown[i].shows(code, stack) }
+}
+
 pub fn survey(code: Str, stack: Stack) -> ShownStack {
+  claim result.shows(code, stack)
   claim result.code == code and result.revision == stack.revision
   claim result.containers.size == stack.containers.size
   claim every tier, placed in result.containers {
