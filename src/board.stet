@@ -5,7 +5,7 @@ import ../share/containers { ContainerSize, Kind }
 import ./access
 import ./lines { Line }
 import ./state { State }
-import ./survey { Placed }
+import ./survey { Placed, whole_yard }
 
 // `on_top` and `buried` count only ready containers. `fewest_lifts` is none if there's no ready
 // one.
@@ -22,28 +22,62 @@ pub data BoardRow { line: Line, tallies: List<Tally> }
 
 pub BoardRow is fields.Fields
 
+spec fn is_offered(placed: Placed, kind: Kind) -> Bool {
+  placed.kind == kind and placed.mark.condition is :ready
+}
+
+// No ready container is hidden from the clerk, or offered twice.
+spec fn Tally.counts(self, yard: [Placed]) -> Bool {
+  @on_top == yard.count(it => is_offered(it, @kind) and it.lifts == 0)
+    and @buried == yard.count(it => is_offered(it, @kind) and it.lifts >= 1)
+    and @on_top + @buried == yard.count(it => is_offered(it, @kind))
+    and @unchecked == yard.count(it => it.kind == @kind and it.mark.condition is :unchecked)
+    and @damaged == yard.count(it => it.kind == @kind and it.mark.condition is :damaged)
+}
+
+// Digging that far reaches a ready container, and digging less doesn't.
+spec fn Tally.has_nearest(self, yard: [Placed]) -> Bool {
+  fewest = @fewest_lifts else return not yard.any(it => is_offered(it, @kind))
+  yard.any(it => is_offered(it, @kind) and it.lifts == fewest)
+    and not yard.any(it => is_offered(it, @kind) and it.lifts < fewest)
+}
+
+spec fn BoardRow.covers(self, yard: [Placed]) -> Bool {
+  @tallies.map(it => it.kind) == ContainerSize.all.map(size => Kind { line: @line.code, size })
+    and every cell in @tallies { cell.counts(yard) and cell.has_nearest(yard) }
+}
+
 export query rows(user: User, db: State) -> List<BoardRow> {
+  claim succeeds
+    and result.map(it => it.line) == db.lines.entries().map(((code, name)) => Line { code, name })
+  claim succeeds and every row in result { row.covers(whole_yard(db)) }
+
   yard = access.containers(db, user)
   lines.list(user, db).map(line => row_for(line, yard))
 }
 
 fn row_for(line: Line, yard: [Placed]) -> BoardRow {
+  claim result.line == line and result.covers(yard)
+
   own = yard.filter(it => it.kind.line == line.code)
+  prove every cell: Tally {
+    if cell.kind.line == line.code and cell.counts(own) { cell.counts(yard) }
+  } by {
+    other_lines_are_ignored(cell, yard)
+  }
+
   BoardRow {
     line,
     tallies: ContainerSize.all.map(size => tally(Kind { line: line.code, size }, own)),
   }
 }
 
-fn tally(kind: Kind, yard: [Placed]) -> Tally {
-  claim result.on_top
-    == yard.count(it => it.kind == kind and it.mark.condition is :ready and it.lifts == 0)
-  claim result.buried
-    == yard.count(it => it.kind == kind and it.mark.condition is :ready and it.lifts >= 1)
+proof fn other_lines_are_ignored(cell: Tally, yard: [Placed]) {
+  claim if cell.counts(yard.filter(it => it.kind.line == cell.kind.line)) { cell.counts(yard) }
+}
 
-  // No ready container is hidden from the clerk, or offered twice.
-  claim result.on_top + result.buried
-    == yard.count(it => it.kind == kind and it.mark.condition is :ready)
+fn tally(kind: Kind, yard: [Placed]) -> Tally {
+  claim result.kind == kind and result.counts(yard) and result.has_nearest(yard)
 
   ready = yard.filter(it => it.kind == kind and it.is_ready())
   Tally {

@@ -10,7 +10,7 @@ import ./lines
 import ./roles
 import ./stack { Container, Mark, Stack }
 import ./state { State }
-import ./survey { Placed, ShownStack }
+import ./survey { Placed, ShownStack, whole_yard }
 
 // `pile` is the condition of each container in its stack, from the ground up.
 pub data Candidate { placed: Placed, pile: List<Condition> }
@@ -20,11 +20,35 @@ pub Candidate is fields.Fields
 // A container and the mark that the inspector saw on it.
 pub data Marked { number: Text, mark: Mark }
 
+spec fn may_precede(first: Placed, second: Placed) -> Bool {
+  if first.ready_below != second.ready_below { return first.ready_below > second.ready_below }
+  if first.lifts != second.lifts { return first.lifts < second.lifts }
+  first.arrived.ms() <= second.arrived.ms()
+}
+
 export query to_check(user: User, db: State) -> List<Candidate> {
-  worst_first(access.stacks(db, user).flat_map(candidates_in))
+  claim succeeds
+    and is_permutation(
+      result.map(it => it.placed),
+      whole_yard(db).filter(it => it.mark.condition is :unchecked),
+    )
+  claim succeeds
+    and every i in 1..result.size { may_precede(result[i - 1].placed, result[i].placed) }
+
+  worst_first(all_candidates(user, db))
+}
+
+fn all_candidates(user: User, db: State) -> List<Candidate> {
+  claim result.map(it => it.placed) == whole_yard(db)
+
+  stacks = access.stacks(db, user)
+  prove stacks.flat_map(it => it.containers) == whole_yard(db)
+  stacks.flat_map(candidates_in)
 }
 
 fn candidates_in(stack: ShownStack) -> List<Candidate> {
+  claim result.map(it => it.placed) == stack.containers
+
   pile = stack.containers.map(it => it.mark.condition)
   stack.containers.map(placed => Candidate { placed, pile })
 }
@@ -32,9 +56,11 @@ fn candidates_in(stack: ShownStack) -> List<Candidate> {
 // A tie goes to the one that's easier to reach, and then to the one that has waited longer.
 fn worst_first(candidates: [Candidate]) -> List<Candidate> {
   claim is_permutation(result, candidates.filter(it => it.placed.mark.condition is :unchecked))
-  claim every i in 1..result.size {
-    result[i - 1].placed.ready_below >= result[i].placed.ready_below
-  }
+  claim is_permutation(
+    result.map(it => it.placed),
+    candidates.map(it => it.placed).filter(it => it.mark.condition is :unchecked),
+  )
+  claim every i in 1..result.size { may_precede(result[i - 1].placed, result[i].placed) }
 
   var unchecked = candidates.filter(it => it.placed.mark.condition is :unchecked)
   unchecked.sort_by(it => (-it.placed.ready_below, it.placed.lifts, it.placed.arrived.ms()))

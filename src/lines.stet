@@ -13,7 +13,9 @@ pub type LineCode = Text
 pub data Line { key code: Text, name: Text }
 
 export query list(_user: User, db: State) -> List<Line> {
-  db.lines.all().map(row => Line { code: row.key(), name: row.value() })
+  claim succeeds and result == db.lines.entries().map(((code, name)) => Line { code, name })
+
+  db.lines.all().to_list().map(((code, name)) => Line { code, name })
 }
 
 export mutation add(edit db: State, edit tx: Tx, code: LineCode, name: LineName) {

@@ -7,7 +7,7 @@ import ./access
 import ./lines
 import ./roles
 import ./state { State, Truck }
-import ./survey { Placed, ShownStack }
+import ./survey { Placed, ShownStack, whole_yard }
 
 pub type Plate = state.Plate
 
@@ -21,8 +21,48 @@ pub data WaitingTruck {
   stack: ShownStack?,
 }
 
+spec fn is_free(placed: Placed, kind: Kind, taken: [Text]) -> Bool {
+  placed.kind == kind and placed.mark.condition is :ready and not taken.has(placed.number)
+}
+
+spec fn is_easiest(suggested: Placed?, yard: [Placed], kind: Kind, taken: [Text]) -> Bool {
+  best = suggested else return not yard.any(it => is_free(it, kind, taken))
+  yard.has(best) and is_free(best, kind, taken) and every other in yard {
+    if is_free(other, kind, taken) {
+      best.lifts < other.lifts
+        or (best.lifts == other.lifts and best.arrived.ms() <= other.arrived.ms())
+    }
+  }
+}
+
+// Each truck has the easiest container that the trucks ahead of it have left.
+spec fn is_matched(queue: [WaitingTruck], yard: [Placed]) -> Bool {
+  every i, truck in queue {
+    is_easiest(
+      truck.suggested,
+      yard,
+      truck.wants,
+      queue[..i].filter_map(it => it.suggested?.number),
+    )
+  }
+}
+
 // The truck that came first is first.
 export query waiting(user: User, db: State) -> List<WaitingTruck> {
+  claim succeeds and result.size == db.trucks.entries().size
+  claim succeeds and every i, (id, truck) in db.trucks.entries() {
+    result[i].id == id and result[i].plate == truck.plate and result[i].wants == truck.wants
+  }
+
+  claim succeeds and is_matched(result, whole_yard(db))
+
+  // Two drivers are never sent to dig for the same container.
+  claim succeeds and every i, truck in result {
+    every ahead in result[..i] {
+      truck.suggested is none or truck.suggested?.number != ahead.suggested?.number
+    }
+  }
+
   yard = access.containers(db, user)
   var queue = List<WaitingTruck>()
   for (id, truck) in access.trucks(db, user) {
@@ -48,15 +88,7 @@ export query waiting(user: User, db: State) -> List<WaitingTruck> {
 
 // Of two that are as easy to reach, the one that has been here longer goes first.
 fn easiest(yard: [Placed], kind: Kind, taken: [Text]) -> Placed? {
-  claim if result is some(best) {
-    best.kind == kind and best.mark.condition is :ready and not taken.has(best.number)
-  }
-
-  claim every other in yard {
-    if other.kind == kind and other.mark.condition is :ready and not taken.has(other.number) {
-      result is some(best) and best.lifts <= other.lifts
-    }
-  }
+  claim is_easiest(result, yard, kind, taken)
 
   free = yard.filter(it => it.kind == kind and it.is_ready() and not taken.has(it.number))
   free.min_by(it => (it.lifts, it.arrived.ms()))
