@@ -72,6 +72,18 @@ pub spec fn State.has_container(self, number: Str) -> Bool {
   any code: Text { @held(code).any(it => it.number == number) }
 }
 
+spec fn State.has_no_doubles(self) -> Bool {
+  every code: Text {
+    every other_code: Text {
+      every tier, container in @held(code) {
+        every other_tier, other in @held(other_code) {
+          if container.number == other.number { code == other_code and tier == other_tier }
+        }
+      }
+    }
+  }
+}
+
 // Whether the stacks are as they were `before`, apart from what's in those that `codes` names.
 pub spec fn State.differs_only_in(self, before: State, codes: [Text]) -> Bool {
   every code: Text {
@@ -167,6 +179,12 @@ pub State is saved_state.Stored {
     kept_complete =
       tx.keeps_rule("an entry leaves nothing out", history_rules.is_complete(before, after, reader))
     proved require kept_complete
+
+    // No change puts a container in two positions. This leaves out the yard's first stacks, since
+    // the sample's numbers are random. The index and the invariants below check those.
+    proved require if before.stacks.size() > 0 and before.has_no_doubles() {
+      after.has_no_doubles()
+    }
   }
 
   // These are also tested on all the saved rows when a new release starts.
