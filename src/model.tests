@@ -1,34 +1,73 @@
 // Plays random shifts against the real server, and against a plain model that gives each container
 // a position and counts what's above it. Many of the steps should be refused.
-import calls { ExportCall }
+import calls { Edit, ExportCall, Seen }
 import random
-import server/scenarios { TestClient }
-import ../share/containers { Condition, Kind }
+import server/scenarios { TestClient, kill, start, wait }
+import ../share/containers { Condition, Exit, Kind, Limit }
 import ./board
-import ./depot { azul_20, box, empty_depot, inspect, norvik_20, norvik_40, seen }
-import ./inspections
+import ./depot { azul_20, box, check_in, empty_depot, hired, norvik_20, norvik_40 }
+import ./ground
+import ./history
+import ./inspections { Marked }
 import ./lifts { SeenStack }
 import ./main { play }
+import ./survey { Placed, ShownStack }
+import ./trucks
 import ./yard
 
 const codes: List<Text> = ["A01", "A02", "A03"]
 const kinds: List<Kind> = [norvik_20, norvik_40, azul_20]
 
-data Spot { nth: Int, stack: Int, tier: Int, condition: Condition = :unchecked }
+// `arrived` is the step in which it came.
+data Spot {
+  number: Text,
+  kind: Kind,
+  arrived: Int,
+  stack: Int,
+  tier: Int,
+  condition: Condition = :unchecked,
+}
 
-// `screen` is what the driver last loaded, and `changed` has the stacks that were touched since.
-data Model { screen: List<SeenStack>, spots: List<Spot> = [], changed: List<Int> = [] }
+data Visit { id: Text, plate: Text, wants: Kind, is_waiting: Bool = true }
+data Crew { manager: TestClient, driver: TestClient, inspector: TestClient, clerk: TestClient }
+
+type Job = arrive | move | take_off | load | mark | correct | set_limit | cancel
+
+// `screen` is what the crew last loaded, and only fills in their reports. `changed` has the stacks
+// that were touched since, and `remarked` the containers that got a new mark.
+data Model {
+  crew: Crew,
+  screen: List<ShownStack> = [],
+  changed: List<Int> = [],
+  remarked: List<Text> = [],
+  spots: List<Spot> = [],
+  limits: List<Int> = [4, 4, 4],
+  visits: List<Visit> = [],
+  // The container, its kind, what happened and who said so.
+  log: List<(Text, Kind, Text, Text)> = [],
+  steps: Int = 0,
+  aim: (Int, Int) = (0, 0),  // The throws that chose the latest container, and its job.
+  outcomes: Set<(Job, Bool)> = Set(),
+}
 
 fn Model.above(self, spot: Spot) -> Int {
   @spots.count(it => it.stack == spot.stack and it.tier > spot.tier)
 }
 
+fn Model.ready_below(self, spot: Spot) -> Int {
+  @spots.count(it => it.stack == spot.stack and it.tier < spot.tier and it.condition is :ready)
+}
+
 fn Model.height(self, stack: Int) -> Int { @spots.count(it => it.stack == stack) }
-fn Model.can_fill(self, stack: Int) -> Bool { @height(stack) < 4 and not @changed.has(stack) }
+
+fn Model.can_fill(self, stack: Int) -> Bool {
+  @height(stack) < @limits[stack] and not @changed.has(stack)
+}
+
 fn Model.can_lift(self, spot: Spot) -> Bool { @above(spot) == 0 and not @changed.has(spot.stack) }
 
 fn Model.lift(edit self, spot: Spot) {
-  @spots.retain(it => it.nth != spot.nth)
+  @spots.retain(it => it.number != spot.number)
   @changed.push(spot.stack)
 }
 
@@ -37,87 +76,262 @@ fn Model.set_down(edit self, spot: Spot) {
   @changed.push(spot.stack)
 }
 
-fn is_accepted(client: TestClient, call: ExportCall<()>, expected: Bool) -> Bool {
-  expect client.post_call(call).status() == if expected { 200 } else { 400 }
-  expected
+fn Model.reload(edit self) {
+  @screen = @crew.driver.send(Server.lifts.stacks())
+  @changed.clear()
+  @remarked.clear()
 }
 
-fn Model.step(edit self, client: TestClient, edit dice: random.Rng) {
-  (nth, stack) = (dice.below(12), dice.below(codes.size))
-  if @spots.first_where(it => it.nth == nth) is some(spot) {
-    return @handle(client, copy spot, stack, edit dice)
+fn Model.seen(self, stack: Int) -> SeenStack {
+  SeenStack { code: codes[stack], revision: @screen[stack].revision }
+}
+
+fn Model.on_screen(self, spot: Spot) -> Placed? {
+  @screen.flat_map(it => it.containers).first_where(it => it.number == spot.number)
+}
+
+// Has the right person send the call, and returns whether it was accepted.
+fn Model.report<T: Owned>(
+  edit self,
+  job: Job,
+  call: ExportCall<T>,
+  is_possible: Bool,
+  is_outdated: Bool = false,
+) -> Bool {
+  reply = match job {
+    :arrive | :move | :take_off | :load => @crew.driver.post_call(call)
+    :mark | :correct => @crew.inspector.post_call(call)
+    :set_limit => @crew.manager.post_call(call)
+    :cancel => @crew.clerk.post_call(call)
   }
 
-  if is_accepted(
-    client,
-    Server.lifts.put_on(box(nth), kinds[nth % 3], @screen[stack]),
-    @can_fill(stack),
-  ) {
-    @set_down(Spot { nth, stack, tier: @height(stack) })
+  expect reply.status() == if is_possible and not is_outdated { 200 } else { 400 }
+  expect reply.contains("changed_elsewhere") == is_outdated
+  @outcomes.add((job, reply.status() == 200))
+  reply.status() == 200
+}
+
+fn Model.step(edit self, edit dice: random.Rng) {
+  @steps += 1
+
+  // Two people often do the same job on the same container, the second from an old screen.
+  if @changed.is_empty() or dice.below(2) == 0 { @aim = (dice.below(12), dice.below(10)) }
+  (number, stack, kind) = (box(@aim.0), dice.below(codes.size), kinds[dice.below(kinds.size)])
+  match dice.below(16) {
+    0 => @set_limit(stack, [0, 2, 4, 5, 8][dice.below(5)])
+    1 => @admit(kind)
+    2 => if not @visits.is_empty() { @cancel(dice.below(@visits.size)) }
+    else => if @spots.first_where(it => it.number == number) is some(spot) {
+      @handle(copy spot, stack, kind, edit dice)
+    } else {
+      @arrive(Spot { number, kind, arrived: @steps, stack, tier: @height(stack) })
+    }
   }
 }
 
-fn Model.handle(edit self, client: TestClient, spot: Spot, stack: Int, edit dice: random.Rng) {
-  (number, from) = (box(spot.nth), copy @screen[spot.stack])
-  match dice.below(5) {
-    0 | 1 => {
-      is_possible = @can_lift(spot) and @can_fill(stack) and stack != spot.stack
-      if not is_accepted(client, Server.lifts.move(number, from, @screen[stack]), is_possible) {
-        return
-      }
-
-      @lift(spot)
-      @set_down(Spot { ..spot, stack, tier: @height(stack) })
+fn Model.handle(edit self, spot: Spot, stack: Int, kind: Kind, edit dice: random.Rng) {
+  match @aim.1 {
+    0 | 1 => @move(spot, stack)
+    2 => @take_off(spot, if dice.below(2) == 0 { :released } else { Exit.all[dice.below(4)] })
+    3..=5 => {
+      // A truck that's picked at random would seldom fit.
+      if @visits.is_empty() or dice.below(2) == 0 { @admit(spot.kind) }
+      @load(spot, if dice.below(3) == 0 { dice.below(@visits.size) } else { @visits.size - 1 })
     }
-    2 => {
-      is_possible = @can_lift(spot) and spot.condition is :ready
-      if is_accepted(client, Server.lifts.take_off(number, from, :released), is_possible) {
-        @lift(spot)
-      }
-    }
-    else => {
-      condition = [Condition.ready, :ready, :damaged, :unchecked][dice.below(4)]
-      inspect(client, spot.nth, condition)
-      @lift(spot)
-      @set_down(Spot { ..spot, condition })
-    }
+    6 => @correct(spot, kind)
+    else => @mark(spot, [Condition.ready, :ready, :ready, :damaged, :unchecked][dice.below(5)])
   }
 }
 
-fn Model.compare(self, client: TestClient) {
-  drawn = client.send(Server.yard.stacks()).flat_map(it => it.containers)
-  expect drawn.map(it => (it.number, it.stack, Int(it.lifts))).sorted()
-    == @spots.map(it => (box(it.nth), codes[it.stack], @above(it))).sorted()
+fn Model.arrive(edit self, spot: Spot) {
+  call = Server.lifts.put_on(spot.number, spot.kind, @seen(spot.stack))
+  if not @report(:arrive, call, @can_fill(spot.stack)) { return }
+  @set_down(spot)
+  @remarked.push(spot.number)
+  @log.push((spot.number, spot.kind, "Arrived on {codes[spot.stack]}", "dev"))
+}
 
-  for tally in client.send(Server.board.rows()).flat_map(it => it.tallies) {
-    depths = @spots
-      .filter(it => kinds[it.nth % 3] == tally.kind and it.condition is :ready)
-      .map(it => @above(it))
+fn Model.move(edit self, spot: Spot, stack: Int) {
+  call = Server.lifts.move(spot.number, @seen(spot.stack), @seen(stack))
+  if not @report(:move, call, @can_lift(spot) and @can_fill(stack) and stack != spot.stack) {
+    return
+  }
+
+  @lift(spot)
+  @set_down(Spot { ..spot, stack, tier: @height(stack) })
+  @log.push((spot.number, spot.kind, "Moved from {codes[spot.stack]} to {codes[stack]}", "dev"))
+}
+
+fn Model.take_off(edit self, spot: Spot, exit: Exit) {
+  call = Server.lifts.take_off(spot.number, @seen(spot.stack), exit)
+  may_leave = spot.condition is :ready or exit is not :released
+  if not @report(:take_off, call, @can_lift(spot) and may_leave) { return }
+  @lift(spot)
+  @log.push((spot.number, spot.kind, "{exit.label}, and taken off {codes[spot.stack]}", "dev"))
+}
+
+fn Model.load(edit self, spot: Spot, nth: Int) {
+  Visit { id, plate, wants, is_waiting } = copy @visits[nth]
+  call = Server.lifts.load_truck(spot.number, @seen(spot.stack), id)
+  fits = is_waiting and wants == spot.kind and spot.condition is :ready
+  if not @report(:load, call, @can_lift(spot) and fits) { return }
+  @lift(spot)
+  @visits[nth].is_waiting = false
+  @log.push((spot.number, spot.kind, "Released from {codes[spot.stack]} onto truck {plate}", "dev"))
+}
+
+fn Model.mark(edit self, spot: Spot, condition: Condition) {
+  shown = @on_screen(spot) else return
+  call = Server.inspections.mark(
+    Seen.of(Marked { number: spot.number, mark: shown.mark }),
+    condition,
+    "",
+  )
+  if not @report(:mark, call, true, is_outdated: @remarked.has(spot.number)) { return }
+  @lift(spot)
+  @set_down(Spot { ..spot, condition })
+  @remarked.push(spot.number)
+  @log.push((spot.number, spot.kind, "Marked {condition.name}", "ines"))
+}
+
+fn Model.correct(edit self, spot: Spot, kind: Kind) {
+  shown = @on_screen(spot) else return
+  call = Server.inspections.correct(spot.number, Edit.of(shown.kind, kind))
+  if not @report(:correct, call, true, is_outdated: shown.kind != spot.kind) { return }
+  if kind == spot.kind { return }
+  @lift(spot)
+  @set_down(Spot { ..spot, kind })
+  @log.push((spot.number, kind, "Corrected from {spot.kind.label()}", "ines"))
+}
+
+fn Model.set_limit(edit self, stack: Int, limit: Limit) {
+  shown = Limit(@screen[stack].limit)
+  call = Server.ground.set_limit(codes[stack], Edit.of(shown, limit))
+  if not @report(:set_limit, call, @height(stack) <= limit, is_outdated: shown != @limits[stack]) {
+    return
+  }
+
+  if limit != shown { @changed.push(stack) }
+  @limits[stack] = limit
+}
+
+fn Model.admit(edit self, wants: Kind) {
+  plate: Text = "T{@visits.size}"
+  @visits.push(Visit { id: check_in(@crew.clerk, plate, wants), plate, wants })
+}
+
+fn Model.cancel(edit self, nth: Int) {
+  _ = @report(:cancel, Server.trucks.cancel(@visits[nth].id), @visits[nth].is_waiting)
+  @visits[nth].is_waiting = false
+}
+
+fn Model.compare_yard(self) {
+  stacks = @crew.manager.send(Server.yard.stacks())
+  expect stacks[..codes.size].map(it => it.limit) == @limits
+  expect stacks
+      .flat_map(it => it.containers)
+      .map(it => (it.number, it.kind, it.mark.condition, it.stack, Int(it.lifts)))
+    == @spots
+      .sorted_by(it => (it.stack, it.tier))
+      .map(it => (it.number, it.kind, it.condition, codes[it.stack], @above(it)))
+}
+
+fn Model.compare_board(self) {
+  tallies = @crew.clerk.send(Server.board.rows()).flat_map(it => it.tallies)
+  expect kinds.all(kind => tallies.count(it => it.kind == kind) == 1)
+  for tally in tallies {
+    own = @spots.filter(it => it.kind == tally.kind)
+    depths = own.filter(it => it.condition is :ready).map(it => @above(it))
     expect tally.on_top == depths.count(it => it == 0)
       and tally.buried == depths.count(it => it != 0)
     expect tally.fewest_lifts == depths.min()
+    expect tally.unchecked == own.count(it => it.condition is :unchecked)
+    expect tally.damaged == own.count(it => it.condition is :damaged)
+  }
+}
+
+fn Model.compare_inspections(self) {
+  due = @spots
+    .filter(it => it.condition is :unchecked)
+    .sorted_by(it => (-@ready_below(it), @above(it), it.arrived))
+  listed = @crew.inspector.send(Server.inspections.to_check())
+  expect listed.map(it => (it.placed.number, Int(it.placed.ready_below)))
+    == due.map(it => (it.number, @ready_below(it)))
+  for i, spot in due {
+    pile = @spots.filter(it => it.stack == spot.stack).sorted_by(it => it.tier)
+    expect listed[i].pile == pile.map(it => it.condition)
+  }
+}
+
+fn Model.compare_trucks(self) {
+  (listed, waiting) =
+    (@crew.driver.send(Server.trucks.waiting()), @visits.filter(it => it.is_waiting))
+  expect listed.map(it => (it.plate, it.wants)) == waiting.map(it => (it.plate, it.wants))
+  var left = @spots.filter(it => it.condition is :ready).sorted_by(it => (@above(it), it.arrived))
+  for truck in listed {
+    best = copy left.first_where(it => it.kind == truck.wants)
+    expect truck.suggested?.number == best?.number
+    expect truck.stack?.code == best.map(it => codes[it.stack])
+    left.retain(it => it.number != best?.number)
+  }
+}
+
+fn Model.compare(self) {
+  @compare_yard()
+  @compare_board()
+  @compare_inspections()
+  @compare_trucks()
+}
+
+fn whole_history(client: TestClient, number: Text?) -> List<(Text, Kind, Text, Text)> {
+  var entries = List<history.Entry>(), before: Text? = none
+  loop {
+    page = client.send(Server.history.latest(number, before))
+    entries += page.entries
+    before = page.next
+    if before is none {
+      return entries.reversed().map(it => (it.number, it.kind, it.what, it.who))
+    }
+  }
+}
+
+// Returns which jobs were accepted, and which were refused.
+fn work_a_shift(seed: u16, steps: Int) -> Set<(Job, Bool)> {
+  crew = Crew {
+    manager: empty_depot(),
+    driver: hired("dev", :driver),
+    inspector: hired("ines", :inspector),
+    clerk: hired("gus", :clerk),
   }
 
-  blocked = @spots.filter(it => it.condition is :unchecked).map(spot => {
-    @spots.count(it => it.stack == spot.stack and it.tier < spot.tier and it.condition is :ready)
-  })
+  var model = Model { crew }, dice = random.new(seed)
+  model.reload()
+  for _ in 0..steps {
+    wait(1s)
+    model.step(edit dice)
+    model.compare()
+    if dice.below(3) != 0 { model.reload() }
+  }
 
-  listed = client.send(Server.inspections.to_check()).map(it => Int(it.placed.ready_below))
-  expect listed == blocked.sorted().reversed()
+  kill()
+  start([])
+  model.compare()
+  expect whole_history(model.crew.clerk, none) == model.log
+  expect whole_history(model.crew.clerk, box(1)) == model.log.filter(it => it.0 == box(1))
+  model.outcomes
 }
 
 test "the server accepts and shows just what a plain model does" with scenarios {
   set_time_limit(2m)
+  play(() => { _ = work_a_shift(each(1, 2, 3, 4, 5, 6), 240) })
+}
+
+// Otherwise a change to the odds could leave the shifts testing next to nothing.
+test "in a long shift, each job is both accepted and refused" with scenarios {
+  set_time_limit(5m)
   play(() => {
-    manager = empty_depot()
-    var dice = random.new(each(1, 2, 3, 4, 5, 6))
-    var model = Model { screen: codes.map(code => seen(manager, code)) }
-    for _ in 0..120 {
-      model.step(manager, edit dice)
-      model.compare(manager)
-      if dice.below(4) == 0 { continue }
-      model.screen = codes.map(code => seen(manager, code))
-      model.changed.clear()
-    }
+    outcomes = work_a_shift(7, 600)
+    expect Job.all.filter(job => outcomes.has((job, true)) and outcomes.has((job, false)))
+      == Job.all
   })
 }
