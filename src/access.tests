@@ -52,6 +52,22 @@ test "a viewer can't tell who reported a lift" with scenarios {
   })
 }
 
+test "a viewer can't tell why a container left" with scenarios {
+  set_time_limit(5m)
+  two_worlds.run(play, worlds => {
+    (manager, wall) = (empty_depot(), joined("wall"))
+    arrive(manager, 1, "A01")
+    from = seen(manager, "A01")
+    _ = worlds.secretly_either(
+      owner: manager,
+      outsiders: [wall, anonymous()],
+      () => manager.post_call(Server.lifts.take_off(box(1), from, :repair)),
+      () => manager.post_call(Server.lifts.take_off(box(1), from, :mistake)),
+    )
+    for outsider in [wall, anonymous()] { try_everything(outsider) }
+  })
+}
+
 // These calls have arguments that the tests above can't make up.
 fn try_everything(outsider: TestClient) {
   marked = Marked { number: box(1), mark: Mark { condition: :ready, note: "", at: Moment.epoch() } }

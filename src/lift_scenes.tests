@@ -5,6 +5,7 @@ import ./depot {
   box, check_in, hired, inspect, norvik_20, numbers_in, painted, shift, stocked_depot,
 }
 import ./main { play }
+import ./people { invited }
 import ./trucks
 
 with scenarios
@@ -137,5 +138,19 @@ test "an inspector is offered no lifts" with test_tabs {
     expect not tab.is_visible("Lift from A02") and not tab.is_visible("New arrival")
     tab.visit("/yard/lift/{box(7)}")
     expect tab.is_visible("Only a lift driver can report a lift.")
+  })
+}
+
+test "a driver who has lost that role can't report from a screen that's still open" with test_tabs {
+  play(() => {
+    (manager, (dev, id)) = (stocked_depot(), invited("dev", :driver))
+    tab = dev.open_tab("/yard/lift/{box(7)}")
+    tab.click("Onto A04, which buries 0 ready")
+    tab.set_network(:late_request(2s))
+    tab.click("Report the move")
+    manager.send(Server.people.set_role(id, :clerk))
+    wait(10s)
+    expect tab.has_text(css("body"), "Only a lift driver can report a lift.")
+    expect numbers_in(manager, "A04").is_empty()
   })
 }

@@ -1,5 +1,5 @@
 import test_tabs { open_tab }
-import server/scenarios { TestClient, anonymous, checkpoint }
+import server/scenarios { TestClient, anonymous, checkpoint, wait }
 import ./account { mailed_code, signed_in }
 import ./main { play }
 import ./people
@@ -58,5 +58,27 @@ test "a manager can disable another, even the first, but not themselves" with sc
     ann.send(Server.people.set_disabled(id_of(ann, "admin"), true))
     expect first.send(Server.people.list()) fails e and e.kind is :signed_out
     expect ann.send(Server.people.set_disabled(ann_id, true)) fails e and e.kind is :forbidden
+  })
+}
+
+test "a manager can't demote themselves, even by inviting their own address" with scenarios {
+  play(() => {
+    (ann, ann_id) = invited("ann", :manager)
+    expect ann.send(Server.people.set_role(ann_id, :viewer)) fails e and e.kind is :forbidden
+    expect ann.send(Server.people.invite("ann", "ann@example.com", :viewer)) fails e
+      and e.kind is :invalid
+    expect ann.send(Server.account.me()).role is :manager
+  })
+}
+
+// The other scenes follow `anyone_may_join`, so they'd all pass if it were turned on.
+test "nobody gets in without an invitation" with scenarios {
+  play(() => {
+    (stranger, since) = (anonymous(), checkpoint())
+    expect stranger.send(Server.account.join("eve", "eve@example.com", "a-password", none)) fails e
+      and e.message == "You need an invitation to join."
+    stranger.send(Server.reset.send_link("eve@example.com"))
+    wait(1m)
+    expect since.outgoing_calls("MAIL eve@example.com").is_empty()
   })
 }
