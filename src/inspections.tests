@@ -1,3 +1,4 @@
+import tasks
 import test_tabs { css }
 import server/scenarios { becomes_true, wait }
 import ./depot {
@@ -143,5 +144,40 @@ test "the list shows the note that a new mark would replace" with scenarios, tes
     tab.click("Mark {painted(4)} ready")
     expect mark_on(manager, 4).value.mark.condition is :unchecked
     expect tab.is_visible("Smells of solvent")
+  })
+}
+
+test "of three inspectors who mark one container at once, one succeeds, and theirs is the mark"
+    with scenarios {
+  play(() => {
+    (manager, names) = (stocked_depot(), ["ines", "jo", "kim"])
+    inspectors = names.map(name => hired(name, :inspector))
+    reports = names.map(name => Server.inspections.mark(mark_on(manager, 4), :damaged, name))
+    simulate(only: [], () => {
+      statuses = tasks.map_index(3, i => inspectors[i].post_call(reports[i]).status())
+      expect statuses.sorted() == [200, 400, 400]
+      winner = names[statuses.find(200) else panic("one succeeded")]
+      expect mark_on(manager, 4).value.mark.note == winner
+      entries = manager.send(Server.history.latest(box(4), none)).entries
+      expect entries.size == 2 and entries[0].who == winner
+    })
+  })
+}
+
+test "a container that's marked damaged just as it's loaded either stays, or has left unmarked"
+    with scenarios {
+  play(() => {
+    (manager, ines, dev) = (stocked_depot(), hired("ines", :inspector), hired("dev", :driver))
+    marking = Server.inspections.mark(mark_on(ines, 7), :damaged, "")
+    loading =
+      Server.lifts.load_truck(box(7), seen(dev, "A02"), depot.check_in(manager, "T1", norvik_20))
+    simulate(only: [], () => {
+      statuses = tasks.map_index(2, i => {
+        if i == 0 { ines.post_call(marking).status() } else { dev.post_call(loading).status() }
+      })
+
+      is_still_here = depot.numbers_in(manager, "A02").has(box(7))
+      expect statuses == if is_still_here { [200, 400] } else { [400, 200] }
+    })
   })
 }
