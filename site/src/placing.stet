@@ -14,10 +14,25 @@ pub fn ready_in(stack: ShownStack) -> Int {
   stack.containers.count(it => it.mark.condition is :ready)
 }
 
+spec fn suits(stack: ShownStack, size: ContainerSize) -> Bool {
+  stack.containers.size < stack.limit
+    and if stack.containers.last() is some(top) { top.kind.size.feet == size.feet }
+}
+
+spec fn would_bury(stack: ShownStack) -> Int {
+  stack.containers.count(it => it.mark.condition is :ready)
+}
+
 // The three stacks where it would bury the fewest ready containers, and of those the lowest.
 // They're empty or topped by one of its own length, so that the corners meet.
 pub fn best_stacks(stacks: [ShownStack], size: ContainerSize) -> List<ShownStack> {
-  claim every stack in result { stack.containers.size < stack.limit }
+  claim every stack in result { stacks.has(stack) and suits(stack, size) }
+  claim result.size == min(3, stacks.count(it => suits(it, size)))
+  claim every other in stacks {
+    if suits(other, size) and not result.has(other) {
+      every stack in result { would_bury(stack) <= would_bury(other) }
+    }
+  }
 
   var suitable = stacks.filter(
     it => has_room(it) and (it.containers.last()?.kind.size.feet else size.feet) == size.feet
