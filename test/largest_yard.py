@@ -9,6 +9,7 @@ import time
 from concurrent.futures import ThreadPoolExecutor
 
 BLOCKS, STACKS, HEIGHT = string.ascii_uppercase, 99, 8
+TRUCKS = 100
 KIND = {"line": "NOR", "size": "dry_20"}
 MANAGER = {"email": "manager@example.com", "password": "a-long-test-password"}
 headers = {"content-type": "application/json", "origin": os.environ["URL"]}
@@ -52,6 +53,13 @@ def fill(block):
         call(connection, "lifts/put_on", number=number, kind=KIND, onto=onto)
 
 
+def pass_all(containers):
+    connection = connect()
+    for placed in containers:
+        seen = {"number": placed["number"], "mark": placed["mark"]}
+        call(connection, "inspections/mark", seen=seen, condition="ready", note="")
+
+
 def timed(name):
     start = time.monotonic()
     result = call(connect(), name)
@@ -67,10 +75,31 @@ def check_largest_yard():
         list(drivers.map(fill, BLOCKS))
 
     count = len(BLOCKS) * STACKS
-    lifts = [[it["lifts"] for it in stack["containers"]] for stack in timed("yard/stacks")]
+    stacks = [stack["containers"] for stack in timed("yard/stacks")]
+    lifts = [[it["lifts"] for it in stack] for stack in stacks]
     assert lifts == [[7, 6, 5, 4, 3, 2, 1, 0]] * count
     assert timed("board/rows")[0]["tallies"][0]["unchecked"] == count * HEIGHT
     assert len(timed("inspections/to_check")) == count * HEIGHT
+    check_busy_gate(stacks)
+
+
+def check_busy_gate(stacks):
+    """Each stack's lowest container is passed, and so is the one that arrived last in Z99."""
+    ready = [stack[0] for stack in stacks] + [stacks[-1][-1]]
+    with ThreadPoolExecutor(13) as inspectors:
+        list(inspectors.map(pass_all, [ready[first::13] for first in range(13)]))
+    clerk = connect()
+    for nth in range(TRUCKS):
+        call(clerk, "trucks/check_in", plate=f"T{nth}", wants=KIND)
+
+    tally = timed("board/rows")[0]["tallies"][0]
+    assert (tally["on_top"], tally["buried"], tally["fewest_lifts"]) == (1, len(stacks), 0)
+    beneath = [it["placed"]["ready_below"] for it in timed("inspections/to_check")]
+    assert beneath == [1] * (len(stacks) * HEIGHT - len(ready))
+    waiting = timed("trucks/waiting")
+    assert [it["plate"] for it in waiting] == [f"T{nth}" for nth in range(TRUCKS)]
+    assert [it["suggested"]["lifts"] for it in waiting] == [0] + [7] * (TRUCKS - 1)
+    assert len({it["suggested"]["number"] for it in waiting}) == TRUCKS
 
 
 settings = {"ADMIN_EMAIL": MANAGER["email"], "ADMIN_PASSWORD": MANAGER["password"]}
