@@ -41,9 +41,7 @@ export query to_check(user: User, db: State) -> List<Candidate> {
 fn all_candidates(user: User, db: State) -> List<Candidate> {
   claim result.map(it => it.placed) == whole_yard(db)
 
-  stacks = access.stacks(db, user)
-  prove stacks.flat_map(it => it.containers) == whole_yard(db)
-  stacks.flat_map(candidates_in)
+  access.stacks(db, user).flat_map(candidates_in)
 }
 
 fn candidates_in(stack: ShownStack) -> List<Candidate> {
