@@ -6,18 +6,44 @@ A live status board for an empty container depot. Lift drivers report each conta
 
 Open http://127.0.0.1:8081 and sign in with those, as the manager. Set up the depot or load the sample yard, and invite the crew on the People screen. `stet run` prints the mail that it would send. It needs Node 22.15 or later, and so do the tests.
 
-NOTES.md has the rules and who may do what. In src/, start with stack.stet, lifts.stet, survey.stet and depot_rules.stet. The screens are in site/src/.
+NOTES.md has the rules and who may do what. In src/, start with stack.stet, lifts.stet, survey.stet, depot_rules.stet and history_rules.stet. The screens are in site/src/.
 
 ## What's proved, and what's tested
-`stet prove --thorough` proves these, taking Stet's store on trust.
-- **Of every mutation:** a container leaves only from the top of its stack, and goes only onto the top. Any change to a stack raises its revision. Lifts, marks, trucks and the setup are changed only by the roles whose job that is. A lift or a mark adds an entry to the history, though loading the sample doesn't, and no entry is ever altered.
-- **Of a driver's report:** it's refused unless each stack is still at the revision that it names. A move that's possible is never refused otherwise, and it takes the container across unaltered. An arrival is unchecked, and wasn't already in a stack. Only a ready container is released, and a truck gets the line and size that it came for.
-- **Of the functions that work out the figures:** a digging count is exactly the number of containers above. Each ready container of a line and size is counted once, as on top or buried. The inspection list has just the unchecked ones, with those above the most ready ones first. The container suggested for a truck is the easiest ready one of those that are left.
-- **Of the history:** one function can look inside its entries, and that shows a viewer nothing.
+`stet prove --thorough` proves what follows, for calls that return. It takes Stet's store and sign-in on trust. The numbers are those of the rules in NOTES.md.
 
-These are checked on every change: a container's number is in one stack, once; no stack is over its limit; and each container's line is listed.
+**Of every change,** including a mutation that's added later:
+- A container leaves only from the top of its stack, and goes only onto the top (2). None ends up in two positions (1).
+- Any change to a stack raises its revision, so one that has changed back still looks changed (4).
+- A container arrives unchecked, and neither a move nor a correction changes its mark (6).
+- Only a ready container is released. A load takes one truck off the list, which came for that line and size (7).
+- A lift, a mark or a correction adds one entry to the history. It names the right container, stacks, truck, mark, person and time, and no other container or truck changes with it. No entry is ever altered (11).
+- Lifts, marks, trucks and the setup are changed only by the roles whose job that is.
 
-The rest is only tested, by `stet test --thorough --scripts`. That includes everything on the screens, that a driver's screen sends the revisions that it was loaded with, that the queries give those functions the whole yard, what a history entry says, and that a mark never replaces an unseen one. The tests compare random shifts with a plain model, race drivers against each other, lose replies, crash the server, and fill the largest yard (20,592 containers) through the built server. No browser has been tried on a yard of that size.
+The change that gives the yard its first stacks is left out of 1, 6 and 11, since the sample's come already filled. Nor do these say anything of rows that an earlier release saved.
+
+**Of each report:**
+- An arrival, a move, a departure and a load are refused unless each stack is still at the revision that the report names (4). Otherwise a driver's is accepted exactly when it's possible. It changes only the stacks that it names, by just that container, and an arrival has the number, line and size that were reported.
+- A mark changes only the named container's mark, and only if that's still the one that the report says was seen (8). A correction changes only the named container's line and size. An inspector is refused only if the container has left, the report is out of date, or the line isn't listed.
+- The clerk can check in a truck for any listed line, and cancel any that's waiting. No other truck changes.
+
+**Of the queries that the screens call,** from the saved stacks to the reply:
+- The yard has every stack and container, and a digging count is exactly the number of containers above (3).
+- The board has every listed line and every size. It counts each of their ready containers once, as on top or buried, and gives the fewest lifts that reach one. Its unchecked and damaged counts are exact too (9).
+- The inspection list has every unchecked container and no other, with those above the most ready ones first, and ties broken as NOTES.md says (10).
+- Each waiting truck is matched with the easiest ready container that the trucks listed before it have left, and no two with the same one.
+
+**Of the rest:** the function that suggests places gives a driver the three suitable stacks that bury the least, or all of them if there are fewer. Apart from the rules and the index by container, one function can look inside the history's entries, and that shows a viewer nothing.
+
+**Checked at run time,** on every change, the sample included: a container's number is in one stack, once (1); no stack is over its limit, so a closed one is empty (5); each container's line is listed, without which the board would miss it; and only a manager sets someone else's name.
+
+**Only tested,** by `stet test --thorough --scripts`:
+- All that the screens draw, including the board's totals, and that they send the revisions and the marks that the person saw. Rules 4 and 8 depend on that.
+- Tidying a typed number, and working out its check digit. The claims call the same two functions as the code.
+- How a history entry is worded, found and paged, and that it's saved with the driver's reason for a departure.
+- That trucks are listed in the order that they came, and the small stacks drawn beside a truck or an unchecked container.
+- What the setup's mutations do, and invitations, accounts and who may call each query. That includes that a viewer can't tell who reported a lift, why a container left, or anyone's email address.
+
+The tests compare random shifts with a plain model, which has every lift and exit, trucks, marks, corrections, height limits, old screens and the history. They also break each rule on purpose, race drivers, inspectors and the clerk, lose replies, crash the server, and fill the largest yard (20,592 containers) through the built server. No browser has been tried on a yard of that size.
 
 ## Stet's parts
 The page uses Stet's look, data_table for every table, and its icons, avatar, dialog, toasts, tabs, menus and relative_time. It leaves out:
