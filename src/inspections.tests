@@ -67,6 +67,23 @@ test "a report of damage stays with its container while the list is reordered"
   })
 }
 
+test "a report of damage outlasts someone else's passing that container" with scenarios, test_tabs {
+  play(() => {
+    (manager, tab) = (stocked_depot(), hired("ines", :inspector).open_tab("/inspect"))
+    tab.click("Mark {painted(4)} damaged")
+    tab.type("What's wrong with it?", "Bent door")
+    _ = manager.send(Server.inspections.mark(mark_on(manager, 4), :ready, "Swept out"))
+    wait(3s)
+    expect tab.texts(css("dialog .mark-note")) == ["Ready Swept out"]
+    tab.click("Mark damaged")
+    expect mark_on(manager, 4).value.mark.condition is :ready
+
+    wait(1s)
+    tab.click("Mark damaged")
+    expect mark_on(manager, 4).value.mark.note == "Bent door" and not tab.is_visible("Mark damaged")
+  })
+}
+
 test "a driver sees the list, but can't mark anything" with scenarios, test_tabs {
   play(() => {
     (_, dev) = (stocked_depot(), hired("dev", :driver))
