@@ -38,6 +38,7 @@ Nobody gets in without the manager's invitation, and a visitor sees nothing but 
 - An inspector may mark a container at any depth, and may give it any mark. Undo is a new mark, so the history shows both.
 - In the inspection list, a tie goes to the container that's nearer the top, and then to the one that arrived first.
 - The inspection list shows an unchecked container's note, since a new mark replaces that too.
+- A report of damage stays open if someone else marks that container meanwhile. It shows their mark, and takes a second press to replace it.
 - Drivers are offered the three stacks where a container would bury the fewest ready ones, among those that are empty or topped by one of its length. They may report any stack that has room, even with lengths mixed.
 - Nothing is reserved for a truck, so the board's counts include what waiting trucks will take. Each truck in turn is matched with the easiest ready container that's left, the oldest first, and a driver may load any other of that line and size.
 - A truck can be checked in when nothing is ready for it. One that takes two containers is checked in twice.

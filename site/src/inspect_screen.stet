@@ -9,6 +9,7 @@ import ../../share/container_numbers { spaced }
 import ../../share/containers { Condition, Note }
 import ../../src/account
 import ../../src/inspections { Candidate, Marked }
+import ../../src/yard
 import ./drawing { ContainerLink }
 import ./layout { Field }
 import ./shell { Shell }
@@ -26,6 +27,7 @@ view InspectScreen() at "/inspect" in Shell {
     data_table.actions_column("Mark", width: 250),
   ]
   live table = data_table.table(@candidates, it => it.placed.number, @columns)
+  var describing: Marked? = none
 
   <title>"To inspect"</title>
   <header>
@@ -54,12 +56,18 @@ view InspectScreen() at "/inspect" in Shell {
         "placed.stack" => <Position candidate={candidate}/>
         "placed.arrived" => <RelativeTime at={placed.arrived} is_past={true}/>
         else => if @me.duties.has(:inspect) {
-          <Verdict marked={Marked { number: placed.number, mark: placed.mark }}/>
+          marked = Marked { number: placed.number, mark: placed.mark }
+          <Verdict marked={marked} on.damaged={@describing = marked}/>
         }
       }
     }
   </data_table.Table>
   <data_table.Footer table={@table}/>
+
+  // This isn't in its container's row, which someone else's mark or lift can take off the screen.
+  if @describing is some(listed) {
+    <DamageDialog listed={listed} on.close={@describing = none}/>
+  }
 }
 
 view Position(candidate: Candidate) {
@@ -79,31 +87,45 @@ view Position(candidate: Candidate) {
   </div>
 }
 
-view Verdict(marked: Marked) {
+view Verdict(marked: Marked, on.damaged) {
   live decision = calls.deciding_on(marked)
   live number = spaced(marked.number)
-  var is_describing = false
 
   <div class="verdict">
     <button aria-label="Mark {@number} ready" on.click={await save(@decision.seen, :ready, "")}>
       <Icon name={icons.check} class="success"/>"Ready"
     </button>
-    <button aria-label="Mark {@number} damaged" on.click={@is_describing = true}>
+    <button aria-label="Mark {@number} damaged" on.click={on.damaged()}>
       <Icon name={icons.triangle_alert} class="danger"/>"Damaged"
     </button>
   </div>
-  if @is_describing {
-    <dialog.Dialog aria-label="Damage to {@number}" on.close={@is_describing = false}>
-      <form on.submit={await save(@decision.seen, :damaged, form)}>
-        <h2>{@number}</h2>
-        <Field label="What's wrong with it?" name="note" autocomplete="off" autofocus/>
-        <footer>
-          <button type="button" on.click={@is_describing = false}>"Cancel"</button>
-          <button class="danger">"Mark damaged"</button>
-        </footer>
-      </form>
-    </dialog.Dialog>
-  }
+}
+
+view DamageDialog(listed: Marked, on.close) {
+  live stack = Server.yard.stack_with(listed.number)
+  live placed = (@stack else none)?.containers.first_where(it => it.number == listed.number)
+  live mark = @placed?.mark else listed.mark
+  live decision = calls.deciding_on(Marked { ..listed, mark: @mark })
+
+  <dialog.Dialog aria-label="Damage to {spaced(listed.number)}" on.close={on.close()}>
+    <form
+      key={listed.number}
+      on.submit={
+        await save(@decision.seen, :damaged, form)
+        await on.close()
+      }
+    >
+      <h2>{spaced(listed.number)}</h2>
+      <p class="mark-note">
+        <span class="tag {@mark.condition.name}">{@mark.condition.label}</span> " {@mark.note}"
+      </p>
+      <Field label="What's wrong with it?" name="note" autocomplete="off" autofocus/>
+      <footer>
+        <button type="button" on.click={on.close()}>"Cancel"</button>
+        <button class="danger">"Mark damaged"</button>
+      </footer>
+    </form>
+  </dialog.Dialog>
 }
 
 fn save(seen: Seen<Marked>, condition: Condition, note: Note) {

@@ -9,7 +9,6 @@
 }
 .mini-pile > .this { width: 100%; background: #f0b429 }
 .mark-note { max-width: 20rem; margin: .25rem 0 0; white-space: normal; overflow-wrap: anywhere }
-td dialog { text-align: start; white-space: normal }
 
 .close-up { display: flex; flex-wrap: wrap; align-items: start; gap: 1.5rem 2.5rem }
 .close-up > .pile { flex: 0 0 10rem }
