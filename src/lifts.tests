@@ -53,6 +53,15 @@ test "a container can't arrive twice, however it's spelled, or for a line that i
   })
 }
 
+test "a container can't arrive again with K for its U, though the check digit is the same" {
+  play(() => {
+    dev = empty_depot()
+    dev.send(Server.lifts.put_on("CSQU 305438 3", norvik_20, seen(dev, "A01")))
+    expect dev.send(Server.lifts.put_on("CSQK 305438 3", norvik_20, seen(dev, "A02"))) fails e
+      and e.field == "number"
+  })
+}
+
 test "no stack goes over its limit" {
   play(() => {
     manager = empty_depot()
