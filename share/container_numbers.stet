@@ -19,7 +19,8 @@ pub fn parse(typed: Str) -> Text {
 
 pub spec fn is_valid(number: Str) -> Bool {
   number.size == 11
-    and number.bytes[..4].all(it => it is 'A'..='Z')
+    and number.bytes[..3].all(it => it is 'A'..='Z')
+    and number.bytes[3] is 'U' | 'J' | 'Z'
     and number.bytes[4..].all(it => it is '0'..='9')
     and with_check_digit(number.first_bytes(10)) == number
 }
