@@ -4,7 +4,7 @@
 - **Does an inspection change a stack?** It's taken to, since a driver chooses where to put a container by what's ready there. So a new mark, a correction or a new height limit refuses an older move, just as a lift does.
 - **When is a screen "loaded", if the board is live?** The driver's screen for a move holds still from the moment that it opens. It's loaded again after a refusal.
 - **May a container that isn't ready leave?** Yes, for repair, back to its line, or because it was entered by mistake. It can't be *released*.
-- **What about a container whose painted number has a wrong check digit?** It's refused, since a slip of the thumb is far likelier.
+- **What about a container whose painted number has a wrong check digit, or a fourth letter other than U, J or Z?** It's refused, since a slip of the thumb is far likelier.
 
 ## Rules that must always hold
 ### The yard

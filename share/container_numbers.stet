@@ -3,6 +3,7 @@
 
 pub table NumberProblem | advice: Str {
   malformed             | "Enter four letters and seven digits, as in CSQU 305438 3."
+  wrong_category        | "The fourth letter has to be U, J or Z."
   wrong_check_digit     | "The last digit doesn't fit the rest. Read the number off the doors again."
 }
 
@@ -13,6 +14,9 @@ pub fn parse(typed: Str) -> Text {
 
   number = compact(typed)
   if not is_well_formed(number) { fail NumberProblem.malformed }
+
+  // The check digit can't tell an A or a K from a U.
+  if number[3] is not 'U' | 'J' | 'Z' { fail NumberProblem.wrong_category }
   if with_check_digit(number.first_bytes(10)) != number { fail NumberProblem.wrong_check_digit }
   number
 }
