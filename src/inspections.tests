@@ -93,6 +93,15 @@ test "a driver sees the list, but can't mark anything" with scenarios, test_tabs
   })
 }
 
+test "the search finds a number that's typed with a hyphen" with scenarios, test_tabs {
+  play(() => {
+    tab = stocked_depot().open_tab("/inspect")
+    tab.type("Search", "tstu 000004-0")
+    wait(1s)
+    expect tab.texts(css("td .serial")) == [painted(4)]
+  })
+}
+
 test "an empty list says so" with scenarios, test_tabs {
   play(() => {
     expect empty_depot()
