@@ -29,7 +29,18 @@ pub spec fn is_valid(number: Str) -> Bool {
     and with_check_digit(number.first_bytes(10)) == number
 }
 
-pub fn compact(typed: Str) -> Text { typed.trim().replace(" ", "").replace("-", "").upper_ascii() }
+pub fn compact(typed: Str) -> Text {
+  with_plain_spaces(typed).trim().replace(" ", "").upper_ascii()
+}
+
+// A pasted number may have a tab, a no-break space, or a typesetter's hyphen or dash.
+const separators: List<Text> = ["-", "\t", "\u{a0}", "\u{2010}", "\u{2011}", "\u{2013}"]
+
+pub fn with_plain_spaces(typed: Str) -> Text {
+  var plain = Text(typed)
+  for separator in separators { plain = plain.replace(separator, " ") }
+  plain
+}
 
 // Spaces a number as it's painted on the doors.
 pub fn spaced(number: Str) -> Text {

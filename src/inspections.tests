@@ -95,8 +95,13 @@ test "a driver sees the list, but can't mark anything" with scenarios, test_tabs
 
 test "the search finds a number that's typed with a hyphen" with scenarios, test_tabs {
   play(() => {
-    tab = stocked_depot().open_tab("/inspect")
-    tab.type("Search", "tstu 000004-0")
+    (tab, pause) = (stocked_depot().open_tab("/inspect"), each(50ms, 1s))
+    tab.focus("Search")
+    for key in "tstu-000004-0".chars {
+      tab.press("{key}")
+      wait(pause)
+    }
+
     wait(1s)
     expect tab.texts(css("td .serial")) == [painted(4)]
   })

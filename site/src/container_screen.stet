@@ -1,7 +1,7 @@
 // One container: where it lies, and what's known about it.
 import icons { Icon }
 import widgets/relative_time { RelativeTime }
-import ../../share/container_numbers { spaced }
+import ../../share/container_numbers { compact, spaced }
 import ../../src/account
 import ../../src/inspections { Marked }
 import ../../src/lines { Line }
@@ -13,28 +13,29 @@ import ./inspection_forms { KindForm, MarkForm }
 import ./shell { Shell }
 import ./wording
 
-view ContainerScreen(number: Text) at "/containers/{number}" in Shell {
+view ContainerScreen(typed: Text) at "/containers/{typed}" in Shell {
+  live number = compact(typed)
   live me = await Server.account.me()
   live shipping_lines = await Server.lines.list()
-  live stack = await Server.yard.stack_with(number)
-  live placed = @stack?.containers.first_where(it => it.number == number)
+  live stack = await Server.yard.stack_with(compact(typed))
+  live placed = @stack?.containers.first_where(it => it.number == @number)
 
-  <title>{spaced(number)}</title>
+  <title>{spaced(@number)}</title>
   <header>
-    <h1>{spaced(number)}</h1>
+    <h1>{spaced(@number)}</h1>
     if @me.duties.has(:lift) and @placed?.lifts == 0 {
-      <a class="button" href="/yard/lift/{number}">
+      <a class="button" href="/yard/lift/{@number}">
         <Icon name={icons.arrow_up_from_line}/>"Lift it"
       </a>
     }
   </header>
   if @stack is some(stack) and @placed is some(placed) {
     <div class="close-up">
-      <StackDrawing stack={stack} lit={Set.of([number])}/>
+      <StackDrawing stack={stack} lit={Set.of([@number])}/>
       <Facts placed={placed} shipping_lines={@shipping_lines}/>
       if @me.duties.has(:inspect) {
         <div class="card stack">
-          <MarkForm marked={Marked { number, mark: placed.mark }}/>
+          <MarkForm marked={Marked { number: @number, mark: placed.mark }}/>
           <KindForm placed={placed} shipping_lines={@shipping_lines}/>
         </div>
       }
@@ -42,7 +43,7 @@ view ContainerScreen(number: Text) at "/containers/{number}" in Shell {
   } else {
     <p class="empty">"This container isn't in the yard."</p>
   }
-  if @me.duties.has(:read_history) { <ContainerHistory number={number}/> }
+  if @me.duties.has(:read_history) { <ContainerHistory number={@number}/> }
 }
 
 view Facts(placed: Placed, shipping_lines: List<Line>) {

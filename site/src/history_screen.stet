@@ -1,19 +1,21 @@
 // Every lift and mark, newest first.
 import locale
 import extra/data_table
-import ../../share/container_numbers { spaced }
+import ../../share/container_numbers { compact, spaced }
 import ../../src/history { Entry }
 import ./drawing { ContainerLink }
 import ./shell { Shell }
 
 view HistoryScreen(number: Text = "", before: Text? = none) at "/history" in Shell {
-  live page = await Server.history.latest(if number.is_empty() { none } else { number }, before)
+  live page =
+    await Server.history.latest(if number.is_empty() { none } else { compact(number) }, before)
 
   <title>"History"</title>
   <hgroup>
     <h1>"History"</h1>
     <p>
-      if number.is_empty() { "Every lift and mark" } else { "{spaced(number)}" } ", newest first"
+      if number.is_empty() { "Every lift and mark" } else { "{spaced(compact(number))}" }
+      ", newest first"
     </p>
   </hgroup>
   <EntryTable entries={@page.entries}/>

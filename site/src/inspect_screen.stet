@@ -5,7 +5,7 @@ import extra/data_table
 import widgets/dialog
 import widgets/relative_time { RelativeTime }
 import widgets/toasts
-import ../../share/container_numbers { spaced }
+import ../../share/container_numbers { spaced, with_plain_spaces }
 import ../../share/containers { Condition, Note }
 import ../../src/account
 import ../../src/inspections { Candidate, Marked }
@@ -19,6 +19,7 @@ view InspectScreen() at "/inspect" in Shell {
   live me = await Server.account.me()
   live candidates = await Server.inspections.to_check()
   live in_the_way = @candidates.count(it => it.placed.ready_below > 0)
+  var describing: Marked? = none
   live columns = [
     data_table.column("placed.number", "Container", also_shows: ["placed.kind.line"]),
     data_table.column("placed.ready_below", "Ready beneath it"),
@@ -26,8 +27,16 @@ view InspectScreen() at "/inspect" in Shell {
     data_table.column("placed.arrived", "Arrived", cell_class: "wide-only"),
     data_table.actions_column("Mark", width: 250),
   ]
-  live table = data_table.table(@candidates, it => it.placed.number, @columns)
-  var describing: Marked? = none
+
+  // The table looks for each word of a search, so a hyphen has to become a space.
+  var query = data_table.Query {}
+  live table = data_table.table(
+    @candidates,
+    it => it.placed.number,
+    @columns,
+    @query,
+    on.query: @query = data_table.Query { ..value, search: with_plain_spaces(value.search) },
+  )
 
   <title>"To inspect"</title>
   <header>

@@ -2,7 +2,7 @@
 import router
 import widgets/tabs
 import widgets/toasts
-import ../../share/container_numbers { spaced }
+import ../../share/container_numbers { compact, spaced }
 import ../../src/lifts
 import ../../src/survey { ShownStack }
 import ../../src/trucks
@@ -19,10 +19,11 @@ table Destination | label: Str {
 
 // `truck` is the id of the one that the driver is working for, if they came from that list.
 view LiftScreen(
-  number: Text,
+  typed: Text,
   edit to: Destination = :stack,
   truck: Text? = none,
-) at "/yard/lift/{number}" in Shell {
+) at "/yard/lift/{typed}" in Shell {
+  live number = compact(typed)
   live current = await Server.lifts.stacks()
   live waiting = await Server.trucks.waiting()
 
@@ -30,18 +31,19 @@ view LiftScreen(
   var loaded = @current
 
   fn finish(news: Str) {
-    toasts.show("{spaced(number)} {news}.", kind: :success)
+    toasts.show("{spaced(@number)} {news}.", kind: :success)
     if truck is none { router.replace("/yard") } else { router.replace("/trucks") }
   }
 
-  <title>"Lift {spaced(number)}"</title>
-  <h1>"Lift {spaced(number)}"</h1>
-  if @loaded.first_where(stack => stack.containers.any(it => it.number == number)) is some(source) {
+  <title>"Lift {spaced(@number)}"</title>
+  <h1>"Lift {spaced(@number)}"</h1>
+  if @loaded.first_where(stack => stack.containers.any(it => it.number == @number))
+      is some(source) {
     <div class="lifting">
-      <div class="close-up"><StackDrawing stack={source} lit={Set.of([number])}/></div>
+      <div class="close-up"><StackDrawing stack={source} lit={Set.of([@number])}/></div>
       <div class="stack">
         <ChangeWarning loaded={source} current={@current} on.reload={@loaded = @current}/>
-        if source.containers.last() is some(top) and top.number == number {
+        if source.containers.last() is some(top) and top.number == @number {
           <tabs.Tabs
             id="destination"
             aria-label="Where it goes"
