@@ -2,7 +2,7 @@
 import test_tabs { BrowserTab, css }
 import server/scenarios { becomes_true }
 import ./account { joined }
-import ./depot { empty_depot, inspect, painted, shift, stocked_depot }
+import ./depot { check_in, empty_depot, inspect, painted, shift, stocked_depot }
 import ./main { play }
 
 with scenarios
@@ -58,5 +58,14 @@ test "the board of an empty yard says so" with test_tabs {
     tab = empty_depot().open_tab("/")
     expect tab.texts(css(".totals dd")) == ["0", "0", "0", "0"]
     expect tab.has_text(css(".empty"), "The yard is empty.")
+  })
+}
+
+test "the board shows a truck that's waiting for a size that has run out" with test_tabs {
+  play(() => {
+    manager = stocked_depot()
+    _ = check_in(manager, "T1", Kind { line: "NOR", size: :reefer_40 })
+    expect cell(manager.open_tab("/"), "NOR/reefer_40")
+      == ["0 on top", "0 buried", "None ready", "1 truck waiting"]
   })
 }
