@@ -4,6 +4,7 @@ import server/scenarios { becomes_true }
 import ./account { joined }
 import ./depot { check_in, empty_depot, inspect, painted, shift, stocked_depot }
 import ./main { play }
+import ./trucks
 
 with scenarios
 
@@ -67,5 +68,21 @@ test "the board shows a truck that's waiting for a size that has run out" with t
     _ = check_in(manager, "T1", Kind { line: "NOR", size: :reefer_40 })
     expect cell(manager.open_tab("/"), "NOR/reefer_40")
       == ["0 on top", "0 buried", "None ready", "1 truck waiting"]
+  })
+}
+
+test "every waiting truck is on the board, under its own line and size, whatever is in stock"
+    with test_tabs {
+  play(() => {
+    manager = if each(true, false) { stocked_depot() } else { empty_depot() }
+    tab = manager.open_tab("/")
+    for line in ["AZM", "NOR"] {
+      for size in ContainerSize.all {
+        id = check_in(manager, "T1", Kind { line, size })
+        expect becomes_true(3s, () => cell(tab, "{line}/{size.name}").has("1 truck waiting"))
+        expect tab.count(css(".tally .badge")) == 1
+        manager.send(Server.trucks.cancel(id))
+      }
+    }
   })
 }
