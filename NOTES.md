@@ -41,6 +41,7 @@ Nobody gets in without the manager's invitation, and a visitor sees nothing but 
 - A report of damage stays open if someone else marks that container meanwhile. It shows their mark, and takes a second press to replace it.
 - Drivers are offered the three stacks where a container would bury the fewest ready ones, among those that are empty or topped by one of its length. They may report any stack that has room, even with lengths mixed.
 - Nothing is reserved for a truck, so the board's counts include what waiting trucks will take. Each truck in turn is matched with the easiest ready container that's left, the oldest first, and a driver may load any other of that line and size.
+- The board has a column for a size only while the yard has a container of that size, or a truck is waiting for one.
 - A truck can be checked in when nothing is ready for it. One that takes two containers is checked in twice.
 - A container can be released without a truck on the list. That takes no truck off the list.
 - A line can be removed only while it has no containers and no trucks.

@@ -37,19 +37,21 @@ view Totals(tallies: List<Tally>) {
   </dl>
 }
 
-// A size gets a column only while the yard has a container of that size.
-fn columns_for(rows: [BoardRow]) -> List<data_table.Column> {
+// A size gets a column only while the yard has a container of that size, or a truck wants one.
+fn columns_for(rows: [BoardRow], wanted: [Kind]) -> List<data_table.Column> {
   stocked = rows
     .flat_map(it => it.tallies)
     .filter(it => it.on_top + it.buried + it.unchecked + it.damaged > 0)
-  sizes = ContainerSize.all.filter(size => stocked.any(it => it.kind.size == size))
+    .map(it => it.kind)
+  kinds = stocked + wanted
+  sizes = ContainerSize.all.filter(size => kinds.any(it => it.size == size))
   [data_table.column("line.name", "Shipping line")]
     + sizes.map(size => data_table.column(size.name, size.label, has_data: false))
 }
 
 // `wanted` is what each waiting truck came for.
 view Grid(rows: List<BoardRow>, wanted: List<Kind>) {
-  live columns = columns_for(rows)
+  live columns = columns_for(rows, wanted)
   live table = data_table.table(rows, row => row.line.code, @columns, default_sort: "line.name")
 
   if @columns.size == 1 {
