@@ -9,7 +9,8 @@ import time
 from concurrent.futures import ThreadPoolExecutor
 
 BLOCKS, STACKS, HEIGHT = string.ascii_uppercase, 99, 8
-TRUCKS = 100
+TRUCKS, LONG_QUEUE = 100, 1000
+MOST_SECONDS = 3
 KIND = {"line": "NOR", "size": "dry_20"}
 MANAGER = {"email": "manager@example.com", "password": "a-long-test-password"}
 headers = {"content-type": "application/json", "origin": os.environ["URL"]}
@@ -81,6 +82,7 @@ def check_largest_yard():
     assert timed("board/rows")[0]["tallies"][0]["unchecked"] == count * HEIGHT
     assert len(timed("inspections/to_check")) == count * HEIGHT
     check_busy_gate(stacks)
+    check_long_queue()
 
 
 def check_busy_gate(stacks):
@@ -100,6 +102,22 @@ def check_busy_gate(stacks):
     assert [it["plate"] for it in waiting] == [f"T{nth}" for nth in range(TRUCKS)]
     assert [it["suggested"]["lifts"] for it in waiting] == [0] + [7] * (TRUCKS - 1)
     assert len({it["suggested"]["number"] for it in waiting}) == TRUCKS
+
+
+def check_long_queue():
+    """Every container is passed, so each truck has the whole yard to choose from."""
+    unchecked = [it["placed"] for it in call(connect(), "inspections/to_check")]
+    with ThreadPoolExecutor(13) as inspectors:
+        list(inspectors.map(pass_all, [unchecked[first::13] for first in range(13)]))
+    clerk = connect()
+    for nth in range(TRUCKS, LONG_QUEUE):
+        call(clerk, "trucks/check_in", plate=f"T{nth}", wants=KIND)
+
+    start = time.monotonic()
+    waiting = timed("trucks/waiting")
+    assert time.monotonic() - start < MOST_SECONDS
+    assert [it["suggested"]["lifts"] for it in waiting] == [0] * LONG_QUEUE
+    assert len({it["suggested"]["number"] for it in waiting}) == LONG_QUEUE
 
 
 settings = {"ADMIN_EMAIL": MANAGER["email"], "ADMIN_PASSWORD": MANAGER["password"]}
