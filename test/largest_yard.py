@@ -1,6 +1,7 @@
 #!/usr/bin/env python3
 """Fills the largest yard that the app allows through the built server, and reads it back."""
 import http.client
+import itertools
 import json
 import os
 import string
@@ -10,7 +11,11 @@ from concurrent.futures import ThreadPoolExecutor
 
 BLOCKS, STACKS, HEIGHT = string.ascii_uppercase, 99, 8
 TRUCKS, LONG_QUEUE = 100, 1000
-MOST_SECONDS = 3
+MOST_SECONDS = 3  # Every open screen runs its queries again after each save.
+QUERIES = [
+    "board/rows", "ground/plots", "history/latest", "inspections/to_check", "lifts/stacks",
+    "lines/list", "yard/stacks",
+]
 KIND = {"line": "NOR", "size": "dry_20"}
 MANAGER = {"email": "manager@example.com", "password": "a-long-test-password"}
 headers = {"content-type": "application/json", "origin": os.environ["URL"]}
@@ -64,7 +69,9 @@ def pass_all(containers):
 def timed(name):
     start = time.monotonic()
     result = call(connect(), name)
-    print(f"{name}: {time.monotonic() - start:.2f} s")
+    seconds = time.monotonic() - start
+    print(f"{name}: {seconds:.2f} s")
+    assert seconds < MOST_SECONDS, name
     return result
 
 
@@ -112,10 +119,12 @@ def check_long_queue():
     clerk = connect()
     for nth in range(TRUCKS, LONG_QUEUE):
         call(clerk, "trucks/check_in", plate=f"T{nth}", wants=KIND)
+    for first, second in itertools.product(BLOCKS, repeat=2):
+        call(clerk, "lines/add", code=first + second, name="Another line")
 
-    start = time.monotonic()
+    for name in QUERIES:
+        timed(name)
     waiting = timed("trucks/waiting")
-    assert time.monotonic() - start < MOST_SECONDS
     assert [it["suggested"]["lifts"] for it in waiting] == [0] * LONG_QUEUE
     assert len({it["suggested"]["number"] for it in waiting}) == LONG_QUEUE
 
