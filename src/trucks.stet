@@ -47,6 +47,15 @@ spec fn is_matched(queue: [WaitingTruck], yard: [Placed]) -> Bool {
   }
 }
 
+spec fn is_in_order(choices: [Placed]) -> Bool {
+  every i, first in choices {
+    every second in choices[i..] {
+      first.lifts < second.lifts
+        or (first.lifts == second.lifts and first.arrived.ms() <= second.arrived.ms())
+    }
+  }
+}
+
 // The truck that came first is first.
 export query waiting(user: User, db: State) -> List<WaitingTruck> {
   claim succeeds and result.size == db.trucks.entries().size
@@ -63,14 +72,33 @@ export query waiting(user: User, db: State) -> List<WaitingTruck> {
     }
   }
 
-  yard = access.containers(db, user)
-  var queue = List<WaitingTruck>()
+  // The search for each kind goes on from where it stopped, so a long queue costs little more.
+  choices = easiest_first(access.containers(db, user))
+  var queue = List<WaitingTruck>(), taken = Set<Text>(), searched = Map<Kind, Size>()
   for (id, truck) in access.trucks(db, user) {
-    suggested = easiest(yard, truck.wants, taken: queue.filter_map(it => it.suggested?.number))
-    stack = if suggested is some(placed) {
-      access.stack_with(db, user, placed.number)
-    } else {
-      none
+    invariant is_matched(queue, whole_yard(db))
+    invariant every number: Text {
+      taken.has(number) == queue.filter_map(it => it.suggested?.number).has(number)
+    }
+
+    invariant every kind, end in searched {
+      end <= choices.size and every at in 0..end { not is_left(choices[at], kind, taken) }
+    }
+
+    found = next_free(choices, searched.get(truck.wants) else 0, truck.wants, taken)
+    searched[truck.wants] = found
+    suggested = choices.get(found)
+    prove is_easiest(
+      suggested,
+      whole_yard(db),
+      truck.wants,
+      queue.filter_map(it => it.suggested?.number),
+    )
+
+    var stack: ShownStack? = none
+    if suggested is some(placed) {
+      taken.add(placed.number)
+      stack = access.stack_with(db, user, placed.number)
     }
 
     queue.push(WaitingTruck {
@@ -87,11 +115,26 @@ export query waiting(user: User, db: State) -> List<WaitingTruck> {
 }
 
 // Of two that are as easy to reach, the one that has been here longer goes first.
-fn easiest(yard: [Placed], kind: Kind, taken: [Text]) -> Placed? {
-  claim is_easiest(result, yard, kind, taken)
+fn easiest_first(yard: [Placed]) -> List<Placed> {
+  claim is_permutation(result, yard) and is_in_order(result)
 
-  free = yard.filter(it => it.kind == kind and it.is_ready() and not taken.has(it.number))
-  free.min_by(it => (it.lifts, it.arrived.ms()))
+  yard.sorted_by(it => (it.lifts, it.arrived.ms()))
+}
+
+// Returns the position of the first that's free, or the list's size if none is.
+fn next_free(choices: [Placed], start: Size, kind: Kind, taken: Set<Text>) -> Size {
+  require start <= choices.size
+
+  claim start <= result <= choices.size
+  claim every at in start..result { not is_left(choices[at], kind, taken) }
+  claim if result < choices.size { is_left(choices[result], kind, taken) }
+
+  skipped = choices[start..].find_where(it => is_left(it, kind, taken)) else return choices.size
+  start + skipped
+}
+
+fn is_left(placed: Placed, kind: Kind, taken: Set<Text>) -> Bool {
+  placed.kind == kind and placed.is_ready() and not taken.has(placed.number)
 }
 
 export mutation check_in(edit db: State, edit tx: Tx, plate: Plate, wants: Kind) {
