@@ -28,6 +28,10 @@ spec fn would_bury(stack: ShownStack) -> Int {
 pub fn best_stacks(stacks: [ShownStack], size: ContainerSize) -> List<ShownStack> {
   claim every stack in result { stacks.has(stack) and suits(stack, size) }
   claim result.size == min(3, stacks.count(it => suits(it, size)))
+  claim every stack in result {
+    result.count(it => it == stack) <= stacks.count(it => it == stack)
+  }
+
   claim every other in stacks {
     if suits(other, size) and not result.has(other) {
       every stack in result { would_bury(stack) <= would_bury(other) }
