@@ -15,7 +15,7 @@ NOTES.md has the rules and who may do what. In src/, start with stack.stet, lift
 - A container leaves only from the top of its stack, and goes only onto the top (2). None ends up in two positions (1).
 - Any change to a stack raises its revision, so one that has changed back still looks changed (4).
 - A container arrives unchecked, and neither a move nor a correction changes its mark (6).
-- Only a ready container is released. A load takes one truck off the list, which came for that line and size (7).
+- Only a ready container is released. A load takes one truck off the list, which came for that line and size (7). A waiting truck is never edited.
 - A lift, a mark or a correction adds one entry to the history. It names the right container, stacks, truck, mark, person and time, and no other container or truck changes with it. No entry is ever altered (11).
 - Lifts, marks, trucks and the setup are changed only by the roles whose job that is.
 

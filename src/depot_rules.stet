@@ -48,6 +48,13 @@ pub fn only_clerks_check_in(before: State, after: State, rank: Int) -> Bool {
   })
 }
 
+// A load and a cancellation name a truck by its id alone, so they wouldn't notice an edit.
+pub fn trucks_are_not_edited(before: State, after: State) -> Bool {
+  after.trucks.all_changes(before.trucks, (_, old_truck, new_truck) => {
+    old_truck is none or new_truck is none
+  })
+}
+
 pub fn only_managers_set_up(before: State, after: State, rank: Int) -> Bool {
   is_manager = roles.may(rank, :manage)
   after.lines.all_changes(before.lines, (_, _, _) => is_manager)

@@ -75,6 +75,7 @@ fn has_happened(event: Event, before: State, after: State) -> Bool {
       and now == Container { ..was, mark: Mark { condition, note, at } }
     :corrected(old_kind) => updated(event, before, after) is some((was, now))
       and was == Container { ..now, kind: old_kind }
+      and old_kind != kind
   }
 }
 

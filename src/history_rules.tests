@@ -99,6 +99,7 @@ test "an entry names the right stacks, truck and mark" {
 
 test "there's no entry for something that didn't happen" {
   expect broken_by(:manager, db => record(edit db, event("high", :moved("A01", "A02")))) == untrue
+  expect broken_by(:manager, db => record(edit db, event("high", :corrected(norvik)))) == untrue
 }
 
 test "nothing else happens under cover of an entry" {

@@ -149,6 +149,12 @@ pub State is saved_state.Stored {
     )
     proved require kept_gate
 
+    kept_trucks = tx.keeps_rule(
+      "a waiting truck isn't edited",
+      depot_rules.trucks_are_not_edited(before, after),
+    )
+    proved require kept_trucks
+
     kept_setup = tx.keeps_rule(
       "only a manager sets up lines and stacks",
       depot_rules.only_managers_set_up(before, after, tx.role),

@@ -169,3 +169,9 @@ test "only the clerk checks a truck in or cancels it, and only a driver sees one
 
   expect may_load == (role is :driver | :manager)
 }
+
+test "a waiting truck isn't edited" {
+  edited =
+    each(Truck { ..truck, plate: "T2" }, Truck { ..truck, wants: Kind { ..norvik, size: :dry_40 } })
+  expect not passes("a waiting truck isn't edited", :clerk, db => db.trucks.put("1", edited))
+}
