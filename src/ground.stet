@@ -32,6 +32,9 @@ export mutation add_stacks(
   count: StackCount,
   limit: Limit,
 ) {
+  // The rules let the yard's first stacks come already filled, which only the sample may use.
+  claim every code: Text { db.held(code) == (old db).held(code) }
+
   access.permit(tx.role, :manage)
   letter = block.upper_ascii()
   existing = db.stacks.all().with_prefix(letter).count()
