@@ -1,6 +1,6 @@
 import calls { Edit }
 import test_tabs { css }
-import server/scenarios { anonymous, kill, start }
+import server/scenarios { anonymous, kill, start, wait }
 import ./account { joined }
 import ./depot {
   arrive, azul_20, box, check_in, empty_depot, hired, inspect, norvik_20, painted, seen, shift,
@@ -9,6 +9,7 @@ import ./history
 import ./inspections
 import ./lifts
 import ./main { play }
+import ./people { invited }
 
 with scenarios
 
@@ -63,5 +64,25 @@ test "a viewer isn't offered the history, and can't ask for it" with test_tabs {
       and not tab.is_visible("Its history")
     expect wall.send(asking) fails e and e.kind is :forbidden
     expect anonymous().send(asking) fails e and e.kind is :signed_out
+  })
+}
+
+test "an open screen gets no more of the history once its owner is demoted or disabled"
+    with test_tabs {
+  play(() => {
+    (manager, (dev, id)) = (empty_depot(), invited("dev", :driver))
+    tab = dev.open_tab("/history")
+    arrive(manager, 1, "A01")
+    wait(3s)
+    manager.send(
+      if each(true, false) {
+        Server.people.set_disabled(id, true)
+      } else {
+        Server.people.set_role(id, :viewer)
+      }
+    )
+    arrive(manager, 2, "A01")
+    wait(1m)
+    expect tab.received_text().contains(box(1)) and not tab.received_text().contains(box(2))
   })
 }

@@ -1,3 +1,4 @@
+import tasks
 import test_tabs { open_tab }
 import server/scenarios { TestClient, anonymous, checkpoint, wait }
 import ./account { mailed_code, signed_in }
@@ -68,6 +69,28 @@ test "a manager can't demote themselves, even by inviting their own address" wit
     expect ann.send(Server.people.invite("ann", "ann@example.com", :viewer)) fails e
       and e.kind is :invalid
     expect ann.send(Server.account.me()).role is :manager
+  })
+}
+
+test "when two managers remove each other at once, one of them is left" with scenarios {
+  play(() => {
+    (managers, is_disabling) =
+      (["ann", "bo"].map(name => invited(name, :manager)), each(true, false))
+    simulate(only: [], () => {
+      statuses = tasks.map_index(2, i => {
+        other = managers[1 - i].1
+        removal = if is_disabling {
+          Server.people.set_disabled(other, true)
+        } else {
+          Server.people.set_role(other, :viewer)
+        }
+
+        managers[i].0.post_call(removal).status()
+      })
+
+      expect statuses.count(it => it == 200) == 1
+      expect managers.count(it => it.0.post_call(Server.people.list()).status() == 200) == 1
+    })
   })
 }
 
