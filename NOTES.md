@@ -5,6 +5,11 @@
 - **When is a screen "loaded", if the board is live?** The driver's screen for a move holds still from the moment that it opens. It's loaded again after a refusal.
 - **May a container that isn't ready leave?** Yes, for repair, back to its line, or because it was entered by mistake. It can't be *released*.
 - **What about a container whose painted number has a wrong check digit, or a fourth letter other than U, J or Z?** It's refused, since a slip of the thumb is far likelier.
+- **Should a release have to name the truck, if one is waiting for that line and size?** It doesn't. So if a driver loads a listed truck but reports it under "Out of the yard", the truck stays on the list, and can be given a second container.
+- **Should correcting a ready container's line or size make it unchecked?** It stays ready, so a box that was passed as a dry one is offered at once as a reefer.
+- **Should a manager be able to clear the sample yard?** Nobody can. On a real server, its made-up containers count as ready until each is taken off, and its stacks stay for good.
+- **How is a mistaken entry put right once it's buried?** Only by reporting lifts that didn't happen, since a container leaves only from the top.
+- **Should a screen on a wall stay signed in?** Everyone is signed out 30 days after they signed in.
 
 ## Rules that must always hold
 ### The yard
@@ -42,6 +47,8 @@ Nobody gets in without the manager's invitation, and a visitor sees nothing but 
 - Drivers are offered the three stacks where a container would bury the fewest ready ones, among those that are empty or topped by one of its length. They may report any stack that has room, even with lengths mixed.
 - Nothing is reserved for a truck, so the board's counts include what waiting trucks will take. Each truck in turn is matched with the easiest ready container that's left, the oldest first, and a driver may load any other of that line and size.
 - The board has a column for a size only while the yard has a container of that size, or a truck is waiting for one.
+- If two trucks' containers are in one stack, Dig offers to move the upper one aside, though loading it first would save a lift.
+- A stack that was full when a driver's screen opened can't be chosen until that screen is loaded again.
 - A truck can be checked in when nothing is ready for it. One that takes two containers is checked in twice.
 - A container can be released without a truck on the list. That takes no truck off the list.
 - A line can be removed only while it has no containers and no trucks.

@@ -19,7 +19,7 @@ NOTES.md has the rules and who may do what. In src/, start with stack.stet, lift
 - A lift, a mark or a correction adds one entry to the history. It names the right container, stacks, truck, mark, person and time, and no other container or truck changes with it. No entry is ever altered (11).
 - Lifts, marks, trucks and the setup are changed only by the roles whose job that is.
 
-The change that gives the yard its first stacks is left out of 1, 6 and 11, since the sample's come already filled. Nor do these say anything of rows that an earlier release saved.
+The change that gives the yard its first stacks is left out of 1, 6 and 11, since the sample's come already filled. The only other mutation that can do that, adding stacks, is proved to change no container. Nor do these say anything of rows that an earlier release saved.
 
 **Of each report:**
 - An arrival, a move, a departure and a load are refused unless each stack is still at the revision that the report names (4). Otherwise a driver's is accepted exactly when it's possible. It changes only the stacks that it names, by just that container, and an arrival has the number, line and size that were reported.
@@ -28,7 +28,7 @@ The change that gives the yard its first stacks is left out of 1, 6 and 11, sinc
 
 **Of the queries that the screens call,** from the saved stacks to the reply:
 - The yard has every stack and container, and a digging count is exactly the number of containers above (3).
-- The board has every listed line and every size. It counts each of their ready containers once, as on top or buried, and gives the fewest lifts that reach one. Its unchecked and damaged counts are exact too (9).
+- The board's query has every listed line and every size. It counts each of their ready containers once, as on top or buried, and gives the fewest lifts that reach one. Its unchecked and damaged counts are exact too (9).
 - The inspection list has every unchecked container and no other, with those above the most ready ones first, and ties broken as NOTES.md says (10).
 - Each waiting truck is matched with the easiest ready container that the trucks listed before it have left, and no two with the same one.
 
@@ -38,12 +38,12 @@ The change that gives the yard its first stacks is left out of 1, 6 and 11, sinc
 
 **Only tested,** by `stet test --thorough --scripts`:
 - All that the screens draw, including the board's totals, and that they send the revisions and the marks that the person saw. Rules 4 and 8 depend on that.
-- Tidying a typed number, and working out its check digit. The claims call the same two functions as the code.
+- Tidying a typed number, and working out its check digit. The claims call the same two functions as the code. The check digit is compared with a model that's written from the standard.
 - How a history entry is worded, found and paged, and that it's saved with the driver's reason for a departure.
-- That trucks are listed in the order that they came, and the small stacks drawn beside a truck or an unchecked container.
-- What the setup's mutations do, and invitations, accounts and who may call each query. That includes that a viewer can't tell who reported a lift, why a container left, or anyone's email address.
+- That trucks are listed in the order that they came, and the small stacks drawn beside a truck or an unchecked container. A truck's Dig or Load button goes by its small stack.
+- The rest of what the setup's mutations do, and invitations, accounts and who may call each query. That includes that a viewer can't tell who reported a lift, which reason a driver gave for a departure, or anyone's email address. A viewer can tell when a container goes onto a listed truck, since they see both leave.
 
-The tests compare random shifts with a plain model, which has every lift and exit, trucks, marks, corrections, height limits, old screens and the history. They also break each rule on purpose, race drivers, inspectors and the clerk, lose replies, crash the server, and fill the largest yard (20,592 containers) through the built server. No browser has been tried on a yard of that size.
+The tests compare random shifts with a plain model, which has every lift and exit, trucks, marks, corrections, height limits, old screens and the history. They also break each rule on purpose, race drivers, inspectors, managers and the clerk, lose replies, crash the server, and fill the largest yard (20,592 containers) through the built server, with 1,000 trucks waiting and a time limit on the queries. A yard of that size has only been opened by hand, in a desktop Chromium, where its screens took up to about a second. No phone has been tried on it.
 
 ## Stet's parts
 The page uses Stet's look, data_table for every table, and its icons, avatar, dialog, toasts, tabs, menus and relative_time. It leaves out:
