@@ -43,7 +43,7 @@ The change that gives the yard its first stacks is left out of 1, 6 and 11, sinc
 - That trucks are listed in the order that they came, and the small stacks drawn beside a truck or an unchecked container. A truck's Dig or Load button goes by its small stack.
 - The rest of what the setup's mutations do, and invitations, accounts and who may call each query. That includes that a viewer can't tell who reported a lift, which reason a driver gave for a departure, or anyone's email address. A viewer can tell when a container goes onto a listed truck, since they see both leave.
 
-The tests compare random shifts with a plain model, which has every lift and exit, trucks, marks, corrections, height limits, old screens and the history. They also break each rule on purpose, race drivers, inspectors, managers and the clerk, lose replies, crash the server, and fill the largest yard (20,592 containers) through the built server, with 1,000 trucks waiting and a time limit on the queries. A yard of that size has only been opened by hand, in a desktop Chromium, where its screens took up to about a second. No phone has been tried on it.
+The tests compare random shifts with a plain model, which has every lift and exit, trucks, marks, corrections, height limits, old screens and the history. They also break each rule on purpose, race drivers, inspectors, managers and the clerk, lose replies, crash the server, and fill the largest yard (20,592 containers) through the built server, with 1,000 trucks waiting and a time limit on the queries. No test opens a yard of that size in a browser. When that was measured, in a headless Chromium, its screens took up to 1.3 seconds. No phone has been tried on it.
 
 ## Stet's parts
 The page uses Stet's look, data_table for every table, and its icons, avatar, dialog, toasts, tabs, menus and relative_time. It leaves out:
