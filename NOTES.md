@@ -1,15 +1,8 @@
 # Notes
 
 ## Open questions about the spec
-- **Does an inspection change a stack?** It's taken to, since a driver chooses where to put a container by what's ready there. So a new mark, a correction or a new height limit refuses an older move, just as a lift does.
-- **When is a screen "loaded", if the board is live?** The driver's screen for a move holds still from the moment that it opens. It's loaded again after a refusal.
-- **May a container that isn't ready leave?** Yes, for repair, back to its line, or because it was entered by mistake. It can't be *released*.
-- **What about a container whose painted number has a wrong check digit, or a fourth letter other than U, J or Z?** It's refused, since a slip of the thumb is far likelier.
 - **Should a release have to name the truck, if one is waiting for that line and size?** It doesn't. So if a driver loads a listed truck but reports it under "Out of the yard", the truck stays on the list, and can be given a second container.
 - **Should correcting a ready container's line or size make it unchecked?** It stays ready, so a box that was passed as a dry one is offered at once as a reefer.
-- **Should a manager be able to clear the sample yard?** Nobody can. On a real server, its made-up containers count as ready until each is taken off, and its stacks stay for good.
-- **How is a mistaken entry put right once it's buried?** Only by reporting lifts that didn't happen, since a container leaves only from the top.
-- **Should a screen on a wall stay signed in?** Everyone is signed out 30 days after they signed in.
 
 ## Rules that must always hold
 ### The yard
@@ -24,6 +17,7 @@
 9. The board counts each ready container once, under its own line and size, as either on top or buried.
 10. Inspectors see every unchecked container, with those above the most ready ones first.
 11. Every lift and every mark is in the history, which is never altered.
+12. A server that was started without SAMPLE_YARD=1 never loads the sample.
 
 ### Who may see and do what
 Nobody gets in without the manager's invitation, and a visitor sees nothing but the sign-in form.
@@ -38,7 +32,11 @@ Nobody gets in without the manager's invitation, and a visitor sees nothing but 
 
 ## Other rules that a user would notice
 - A stack is named by its block's letter and a number up to 99, and may be up to 8 high. It can be closed when it's empty, but never deleted or renamed.
-- A container's number follows ISO 6346. Its case, spaces and hyphens don't matter.
+- A container's number follows ISO 6346. Its case, spaces and hyphens don't matter. One with a wrong check digit, or a fourth letter other than U, J or Z, is refused.
+- A mark, a correction or a new height limit is a change to the stack, so it refuses an older move just as a lift does.
+- A driver's screen is loaded when it opens, and again after a refusal. Its stacks hold still in between.
+- A container that isn't ready may leave, for repair, back to its line or as a mistake, but is never released.
+- A mistaken entry leaves only from the top, like any container. Until then an inspector can mark it damaged, with a note, so that it's never offered.
 - A container that comes back starts unchecked again, and keeps its history.
 - An inspector may mark a container at any depth, and may give it any mark. Undo is a new mark, so the history shows both.
 - In the inspection list, a tie goes to the container that's nearer the top, and then to the one that arrived first.
@@ -53,4 +51,6 @@ Nobody gets in without the manager's invitation, and a visitor sees nothing but 
 - A container can be released without a truck on the list. That takes no truck off the list.
 - A line can be removed only while it has no containers and no trucks.
 - The sample yard only goes into a depot that has no lines or stacks. It has no history, and its stacks stay.
+- Unless SAMPLE_YARD is exactly 1, no screen mentions the sample. A depot that has already loaded it keeps it.
 - A manager can demote or disable any other manager, but not themselves.
+- Everyone, a wall screen included, is signed out 30 days after they signed in.
