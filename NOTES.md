@@ -1,7 +1,6 @@
 # Notes
 
 ## Open questions about the spec
-- **Should a release have to name the truck, if one is waiting for that line and size?** It doesn't. So if a driver loads a listed truck but reports it under "Out of the yard", the truck stays on the list, and can be given a second container.
 - **Should correcting a ready container's line or size make it unchecked?** It stays ready, so a box that was passed as a dry one is offered at once as a reefer.
 
 ## Rules that must always hold
@@ -12,7 +11,7 @@
 4. A driver's move is refused if either stack changed after the screen was loaded, even if it has changed back.
 5. No stack is higher than its limit, and a closed stack is empty.
 6. A container arrives unchecked, and moving it never changes its mark.
-7. Only a ready container is released, and a truck gets one container, of the line and size that it came for.
+7. Only a ready container is released, and a truck gets one container, of the line and size that it came for. While a truck waits for a line and size, every release of that line and size takes one such truck off the list.
 8. Nobody's mark replaces one that they haven't seen.
 9. The board counts each ready container once, under its own line and size, as either on top or buried.
 10. Inspectors see every unchecked container, with those above the most ready ones first.
@@ -48,7 +47,7 @@ Nobody gets in without the manager's invitation, and a visitor sees nothing but 
 - If two trucks' containers are in one stack, Dig offers to move the upper one aside, though loading it first would save a lift.
 - A stack that was full when a driver's screen opened can't be chosen until that screen is loaded again.
 - A truck can be checked in when nothing is ready for it. One that takes two containers is checked in twice.
-- A container can be released without a truck on the list. That takes no truck off the list.
+- A release that names no truck is refused if any truck is waiting for that line and size when it's reported. Meanwhile the driver's screen doesn't offer it, says why, and points to loading a truck. The other reasons for leaving ignore the trucks.
 - A line can be removed only while it has no containers and no trucks.
 - The sample yard only goes into a depot that has no lines or stacks. It has no history, and its stacks stay.
 - Unless SAMPLE_YARD is exactly 1, no screen mentions the sample. A depot that has already loaded it keeps it.

@@ -43,6 +43,16 @@ pub fn is_complete(before: State, after: State, reader: Reader) -> Bool {
   })
 }
 
+// A truck that stayed on the list after it was loaded would be given a second container. `is_true`
+// has a load take its truck off, so this only has to rule out the other way to release one.
+pub fn names_the_truck(before: State, after: State, reader: Reader) -> Bool {
+  after.history.all_changes(before.history, (_, _, stored) => {
+    entry = stored else return true
+    event = entry.read(reader) else return false
+    event.happening is not :left(_, :released) or not before.has_truck_for(event.kind)
+  })
+}
+
 fn is_about(event: Event, code: Str, before: State) -> Bool {
   match event.happening {
     :arrived(named) | :left(named, _) | :loaded(named, _) => code == named

@@ -1,12 +1,13 @@
 // A manager may do every job, so only the rules on the history can refuse these edits.
 import ../share/containers { Exit, Kind }
-import ./state { broken_by, event, fill, norvik, ready, record, restack, unchecked }
+import ./state { broken_by, event, fill, norvik, ready, record, restack, unchecked, unwanted }
 
 const altered = "the history is never altered"
 const unrecorded = "every lift and every mark adds one entry to the history"
 const unsigned = "an entry says who made the change, and when"
 const untrue = "an entry says what happened"
 const incomplete = "an entry leaves nothing out"
+const truckless = "a release names a truck, if one is waiting for that line and size"
 
 const reefer = Kind { line: "NOR", size: :reefer_20 }
 
@@ -25,8 +26,8 @@ fn Job.carry_out(self, edit db: State) -> Event {
       event("high", :moved("A01", "A02"))
     }
     :release => {
-      restack(edit db, "A03", [])
-      event("fit", :left("A03", :released))
+      restack(edit db, "B01", [])
+      Event { ..event("spare", :left("B01", :released)), kind: unwanted }
     }
     :load => {
       restack(edit db, "A03", [])
@@ -86,7 +87,7 @@ test "an entry names the right stacks, truck and mark" {
     (:move, :moved("A02", "A01")),
     (:move, :moved("A01", "A03")),
     (:release, :left("A01", :released)),
-    (:release, :loaded("A03", "T1")),
+    (:release, :loaded("B01", "T1")),
     (:load, :loaded("A03", "T2")),
     (:mark, :marked(:damaged, "")),
     (:mark, :marked(:ready, "Swept out")),
@@ -126,6 +127,16 @@ test "a container that isn't ready may leave, but isn't released" {
   })
 
   expect if exit is :released { broken == untrue } else { broken is none }
+}
+
+test "a container that a truck is waiting for may leave, but isn't released without one" {
+  exit = each(Exit.all)
+  broken = broken_by(:manager, db => {
+    restack(edit db, "A03", [])
+    record(edit db, event("fit", :left("A03", exit)))
+  })
+
+  expect if exit is :released { broken == truckless } else { broken is none }
 }
 
 test "a load is one ready container, for one truck that came for its kind" {

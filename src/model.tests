@@ -164,7 +164,8 @@ fn Model.move(edit self, spot: Spot, stack: Int) {
 
 fn Model.take_off(edit self, spot: Spot, exit: Exit) {
   call = Server.lifts.take_off(spot.number, @seen(spot.stack), exit)
-  may_leave = spot.condition is :ready or exit is not :released
+  is_awaited = @visits.any(it => it.is_waiting and it.wants == spot.kind)
+  may_leave = (spot.condition is :ready and not is_awaited) or exit is not :released
   if not @report(:take_off, call, @can_lift(spot) and may_leave) { return }
   @lift(spot)
   @log.push((spot.number, spot.kind, "{exit.label}, and taken off {codes[spot.stack]}", "dev"))

@@ -63,6 +63,12 @@ pub fn State.is_line_in_use(self, code: Str) -> Bool {
     or @trucks.all().values().any(it => it.wants.line == code)
 }
 
+pub fn State.has_truck_for(self, kind: Kind) -> Bool {
+  claim result == any id: Text { @trucks.row(id)?.wants == kind }
+
+  @trucks.all().values().any(it => it.wants == kind)
+}
+
 // The containers in a stack, from the ground up.
 pub spec fn State.held(self, code: Str) -> [Container] {
   if @stacks.row(code) is some(stack) { stack.containers } else { [] }
@@ -185,6 +191,12 @@ pub State is saved_state.Stored {
     kept_complete =
       tx.keeps_rule("an entry leaves nothing out", history_rules.is_complete(before, after, reader))
     proved require kept_complete
+
+    kept_releases = tx.keeps_rule(
+      "a release names a truck, if one is waiting for that line and size",
+      history_rules.names_the_truck(before, after, reader),
+    )
+    proved require kept_releases
 
     // No change puts a container in two positions. This leaves out the yard's first stacks, since
     // the sample's numbers are random. The index and the invariants below check those.

@@ -4,16 +4,20 @@
 import ./events { Happening }
 
 pub const norvik = Kind { line: "NOR", size: :dry_20 }
+pub const unwanted = Kind { line: "NOR", size: :high_cube_45 }
 pub const truck = Truck { plate: "T1", wants: norvik, since: Moment.epoch() }
 
 // Returns the first rule that Ann would break by making this edit to a yard where stack A01 has
-// "low" under "high", A02 is empty, A03 has "fit", which alone is ready, and three trucks wait.
+// "low" under "high", A02 is empty, A03 has "fit" and B01 has "spare". Only the last two are ready.
+// Three trucks wait, and none of them wants one like "spare".
 pub fn broken_by(role: Role, make_edit: fn(edit State)) -> Text? {
   var before = State {}
   before.lines.put("NOR", "Norvik Line")
   before.stacks.put("A01", Stack { limit: 4, containers: [unchecked("low"), unchecked("high")] })
   before.stacks.put("A02", Stack { limit: 4 })
   before.stacks.put("A03", Stack { limit: 4, containers: [ready("fit")] })
+  spare = Container { ..ready("spare"), kind: unwanted }
+  before.stacks.put("B01", Stack { limit: 4, containers: [spare] })
   before.trucks.put("1", truck)
   before.trucks.put("twin", truck)
   before.trucks.put("long", Truck { ..truck, wants: Kind { ..norvik, size: :dry_40 } })
