@@ -16,6 +16,7 @@ import ./yard
 
 pub const norvik_20 = Kind { line: "NOR", size: :dry_20 }
 pub const norvik_40 = Kind { line: "NOR", size: :high_cube_40 }
+pub const norvik_dry_40 = Kind { line: "NOR", size: :dry_40 }
 pub const azul_20 = Kind { line: "AZM", size: :dry_20 }
 
 // Sets up two lines, and the empty stacks A01 to A04, which may be four high. Returns the manager.

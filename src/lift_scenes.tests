@@ -1,8 +1,9 @@
 // Drivers move containers and take them off, through the page.
 import test_tabs { BrowserTab, css }
 import server/scenarios { wait }
+import ../share/containers { Kind }
 import ./depot {
-  box, check_in, hired, inspect, norvik_20, numbers_in, painted, shift, stocked_depot,
+  azul_20, box, check_in, hired, inspect, norvik_20, numbers_in, painted, shift, stocked_depot,
 }
 import ./main { play }
 import ./people { invited }
@@ -49,9 +50,10 @@ test "a move is refused if either stack changed after the screen was loaded" wit
   })
 }
 
-table Departure | form: Str         | choice: Str | button: Str {
-  by_truck      | "Onto a truck"    | "T1"        | "Report it loaded"
-  by_exit       | "Out of the yard" | "Released"  | "Report that it left"
+// `wanted` is what truck T1 can be waiting for, if container 7 is to leave that way.
+table Departure | form: Str         | choice: Str | button: Str           | wanted: Kind {
+  by_truck      | "Onto a truck"    | "T1"        | "Report it loaded"    | norvik_20
+  by_exit       | "Out of the yard" | "Released"  | "Report that it left" | azul_20
 }
 
 fn Departure.fill_in(self, tab: BrowserTab) {
@@ -63,7 +65,7 @@ test "a departure is refused if its stack changed after the screen was loaded" w
   play(() => {
     (manager, tab) = (stocked_depot(), hired("dev", :driver).open_tab("/yard"))
     (departure, is_filled_in_first) = (each(Departure.all), each(true, false))
-    _ = check_in(manager, "T1", norvik_20)
+    _ = check_in(manager, "T1", departure.wanted)
     tab.click("Lift from A02")
     if is_filled_in_first { departure.fill_in(tab) }
     shift(manager, 4, "A01", "A02")
@@ -91,7 +93,7 @@ test "a driver who was about to release a container that's now damaged is no lon
     with test_tabs {
   play(() => {
     (manager, departure) = (stocked_depot(), each(Departure.all))
-    _ = check_in(manager, "T1", norvik_20)
+    _ = check_in(manager, "T1", departure.wanted)
     tab = hired("dev", :driver).open_tab("/yard/lift/{box(7)}")
     departure.fill_in(tab)
     inspect(manager, 7, :damaged)

@@ -102,11 +102,15 @@ export mutation move(edit db: State, edit tx: Tx, number: Text, from: SeenStack,
 }
 
 export mutation take_off(edit db: State, edit tx: Tx, number: Text, from: SeenStack, exit: Exit) {
-  // Any container on top may leave, but only a ready one is released.
+  // Any container on top may leave, but only a ready one is released, and not this way while a
+  // truck is waiting for its kind.
   claim succeeds
     == (roles.may(old tx.role, :lift)
       and can_lift(old db, number, from)
-      and (exit is not :released or (old db).held(from.code).last()?.mark.condition == :ready))
+      and (old db).held(from.code).last() is some(lifted)
+      and if exit is :released {
+        lifted.mark.condition is :ready and not (old db).has_truck_for(lifted.kind)
+      })
 
   claim if succeeds { was_lifted(number, from, old db, db) }
   claim db.differs_only_in(old db, [from.code]) and identical(db.trucks, old db.trucks)
@@ -116,7 +120,11 @@ export mutation take_off(edit db: State, edit tx: Tx, number: Text, from: SeenSt
 
   access.permit(tx.role, :lift)
   (source, container) = topped_by(db, from, number)
-  if exit is :released { check_ready(container) }
+  if exit is :released {
+    check_ready(container)
+    check_no_truck_for(db, container.kind)
+  }
+
   db.stacks.put(from.code, source.without_top())
   history.record(edit db, edit tx, container, :left(from.code, exit))
 }
@@ -165,6 +173,14 @@ fn check_ready(container: Container) {
   condition = container.mark.condition
   if condition is not :ready {
     fail calls.invalid("{spaced(container.number)} is {condition.name}, so it can't be released.")
+  }
+}
+
+fn check_no_truck_for(db: State, kind: Kind) {
+  if db.has_truck_for(kind) {
+    fail calls.invalid(
+      "A truck is waiting for {kind.label()}, so nothing was saved. Choose the truck that you loaded, or have the clerk check it in."
+    )
   }
 }
 

@@ -87,13 +87,22 @@ pub view TruckForm(
   </form>
 }
 
-pub view ExitForm(top: Placed, source: ShownStack, on.reload, on.done: Text) {
+// `has_truck` is whether a truck that could take it is waiting.
+pub view ExitForm(
+  top: Placed,
+  source: ShownStack,
+  has_truck: Bool,
+  on.choose_truck,
+  on.reload,
+  on.done: Text,
+) {
   live is_ready = top.mark.condition is :ready
+  live can_release = @is_ready and not has_truck
 
   <form
     on.submit={
       await Server.lifts.take_off(top.number, as_seen(source), form) catch refusal {
-        if refusal.code == "stack_changed" { await on.reload() }
+        if refusal.kind is :invalid { await on.reload() }
         fail refusal
       }
 
@@ -102,12 +111,19 @@ pub view ExitForm(top: Placed, source: ShownStack, on.reload, on.done: Text) {
   >
     <fieldset name="exit" class="choices one-a-line">
       <legend>"Why is it leaving?"</legend>
-      for exit in Exit.all if @is_ready or exit is not :released {
+      for exit in Exit.all if @can_release or exit is not :released {
         <label><input type="radio" name="exit" value={exit.name} required/>{exit.label}</label>
       }
     </fieldset>
     if not @is_ready {
       <p class="muted">"It's {top.mark.condition.name}, so it can't be released."</p>
+    } else if has_truck {
+      <p class="alert" role="status">
+        <span>
+          "A truck is waiting for {top.kind.label()}, so a release has to name its truck. If yours isn't listed, have the clerk check it in. "
+          <button type="button" class="link" on.click={on.choose_truck()}>"Load a truck"</button>
+        </span>
+      </p>
     }
     <button class="primary">"Report that it left"</button>
   </form>

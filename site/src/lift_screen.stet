@@ -44,6 +44,7 @@ view LiftScreen(
       <div class="stack">
         <ChangeWarning loaded={source} current={@current} on.reload={@loaded = @current}/>
         if source.containers.last() is some(top) and top.number == @number {
+          takers = @waiting.filter(it => it.wants == top.kind and top.mark.condition is :ready)
           <tabs.Tabs
             id="destination"
             aria-label="Where it goes"
@@ -66,9 +67,7 @@ view LiftScreen(
               :truck => <TruckForm
                 top={top}
                 source={source}
-                waiting={@waiting.filter(
-                  it => it.wants == top.kind and top.mark.condition is :ready
-                )}
+                waiting={takers}
                 expected={truck}
                 on.reload={@loaded = @current}
                 on.done={finish(value)}
@@ -76,6 +75,8 @@ view LiftScreen(
               :out => <ExitForm
                 top={top}
                 source={source}
+                has_truck={not takers.is_empty()}
+                on.choose_truck={@to = :truck}
                 on.reload={@loaded = @current}
                 on.done={finish(value)}
               />
