@@ -1,7 +1,7 @@
 # Notes
 
 ## Open questions about the spec
-- **Should correcting a ready container's line or size make it unchecked?** It stays ready, so a box that was passed as a dry one is offered at once as a reefer.
+None.
 
 ## Rules that must always hold
 ### The yard
@@ -12,11 +12,12 @@
 5. No stack is higher than its limit, and a closed stack is empty.
 6. A container arrives unchecked, and moving it never changes its mark.
 7. Only a ready container is released, and a truck gets one container, of the line and size that it came for. While a truck waits for a line and size, every release of that line and size takes one such truck off the list.
-8. Nobody's mark replaces one that they haven't seen.
+8. Nobody's mark replaces one that they haven't seen, or goes on a container whose line or size isn't what they saw. That includes Undo.
 9. The board counts each ready container once, under its own line and size, as either on top or buried.
 10. Inspectors see every unchecked container, with those above the most ready ones first.
 11. Every lift and every mark is in the history, which is never altered.
 12. A server that was started without SAMPLE_YARD=1 never loads the sample.
+13. No change leaves a container ready under a line or size that an inspector didn't pass it as, apart from loading the sample's made-up ones.
 
 ### Who may see and do what
 Nobody gets in without the manager's invitation, and a visitor sees nothing but the sign-in form.
@@ -38,9 +39,13 @@ Nobody gets in without the manager's invitation, and a visitor sees nothing but 
 - A mistaken entry leaves only from the top, like any container. Until then an inspector can mark it damaged, with a note, so that it's never offered.
 - A container that comes back starts unchecked again, and keeps its history.
 - An inspector may mark a container at any depth, and may give it any mark. Undo is a new mark, so the history shows both.
+- Correcting a ready container's line or size makes it unchecked as of that moment, and its form warns of that. It keeps its note, its position and its time of arrival. Only a new mark makes it ready again, even if it's corrected back.
+- A damaged or unchecked container keeps its mark when it's corrected. A correction that changes nothing does nothing.
+- A correction is one entry in the history, which says if the container became unchecked.
+- A mark that's refused because of a correction is answered with the line and size that the container has now.
 - In the inspection list, a tie goes to the container that's nearer the top, and then to the one that arrived first.
 - The inspection list shows an unchecked container's note, since a new mark replaces that too.
-- A report of damage stays open if someone else marks that container meanwhile. It shows their mark, and takes a second press to replace it.
+- A report of damage stays open if someone else marks or corrects that container meanwhile. It shows their change, and takes a second press to save.
 - Drivers are offered the three stacks where a container would bury the fewest ready ones, among those that are empty or topped by one of its length. They may report any stack that has room, even with lengths mixed.
 - Nothing is reserved for a truck, so the board's counts include what waiting trucks will take. Each truck in turn is matched with the easiest ready container that's left, the oldest first, and a driver may load any other of that line and size.
 - The board has a column for a size only while the yard has a container of that size, or a truck is waiting for one.

@@ -53,6 +53,28 @@ pub fn names_the_truck(before: State, after: State, reader: Reader) -> Bool {
   })
 }
 
+// A container is ready only if it already was, with that line and size, or is just being passed.
+pub fn is_ready_only_as_passed(before: State, after: State, reader: Reader) -> Bool {
+  after.history.all_changes(before.history, (_, _, stored) => {
+    entry = stored else return true
+    event = entry.read(reader) else return false
+    after.stacks.all_changes(before.stacks, (code, _, new_stack) => {
+      contents(new_stack)
+        .all(it => it.mark.condition is not :ready or was_passed(it, code, event, before))
+    })
+  })
+}
+
+fn was_passed(container: Container, code: Str, event: Event, before: State) -> Bool {
+  earlier = contents(before.stacks.get(code))
+  earlier.has(container) or match event.happening {
+    :moved(from, _) => contents(before.stacks.get(from)).has(container)
+    :marked(:ready, _) => event.number == container.number
+      and earlier.any(it => it.number == container.number and it.kind == container.kind)
+    else => false
+  }
+}
+
 fn is_about(event: Event, code: Str, before: State) -> Bool {
   match event.happening {
     :arrived(named) | :left(named, _) | :loaded(named, _) => code == named

@@ -8,6 +8,7 @@ const unsigned = "an entry says who made the change, and when"
 const untrue = "an entry says what happened"
 const incomplete = "an entry leaves nothing out"
 const truckless = "a release names a truck, if one is waiting for that line and size"
+const unpassed = "a container is ready only under the line and size that it was passed as"
 
 const reefer = Kind { line: "NOR", size: :reefer_20 }
 
@@ -39,8 +40,8 @@ fn Job.carry_out(self, edit db: State) -> Event {
       event("low", :marked(:ready, ""))
     }
     :correct => {
-      fill(edit db, "A03", [Container { ..ready("fit"), kind: reefer }])
-      Event { ..event("fit", :corrected(norvik)), kind: reefer }
+      fill(edit db, "A01", [unchecked("low"), Container { ..unchecked("high"), kind: reefer }])
+      Event { ..event("high", :corrected(norvik)), kind: reefer }
     }
   }
 }
@@ -112,11 +113,21 @@ test "nothing else happens under cover of an entry" {
   expect Job.arrive.broken_with((db, _) => restack(edit db, "A02", ["extra", "new"])) == untrue
 }
 
-test "not even a manager's arrival, move or correction changes a mark" {
+test "not even a manager's arrival, move or correction makes a container ready" {
   expect Job.arrive.broken_with((db, _) => fill(edit db, "A02", [ready("new")])) == untrue
   expect Job.move.broken_with((db, _) => fill(edit db, "A02", [ready("high")])) == untrue
-  unmarked = Container { ..unchecked("fit"), kind: reefer }
-  expect Job.correct.broken_with((db, _) => fill(edit db, "A03", [unmarked])) == untrue
+  passed = Container { ..ready("high"), kind: reefer }
+  expect Job.correct.broken_with((db, _) => fill(edit db, "A01", [unchecked("low"), passed]))
+    == untrue
+}
+
+test "a container doesn't stay ready under another line or size" {
+  kind = each(reefer, Kind { ..norvik, line: "AZM" })
+  expect unpassed == broken_by(:manager, db => {
+    db.lines.put("AZM", "Azul Mar")
+    fill(edit db, "A03", [Container { ..ready("fit"), kind }])
+    record(edit db, Event { ..event("fit", :corrected(norvik)), kind })
+  })
 }
 
 test "a container that isn't ready may leave, but isn't released" {

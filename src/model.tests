@@ -188,7 +188,8 @@ fn Model.mark(edit self, spot: Spot, condition: Condition) {
     condition,
     "",
   )
-  if not @report(:mark, call, true, is_outdated: @remarked.has(spot.number)) { return }
+  is_outdated = @remarked.has(spot.number) or shown.kind != spot.kind
+  if not @report(:mark, call, true, is_outdated: is_outdated) { return }
   @lift(spot)
   @set_down(Spot { ..spot, condition })
   @remarked.push(spot.number)
@@ -201,8 +202,16 @@ fn Model.correct(edit self, spot: Spot, kind: Kind) {
   if not @report(:correct, call, true, is_outdated: shown.kind != spot.kind) { return }
   if kind == spot.kind { return }
   @lift(spot)
-  @set_down(Spot { ..spot, kind })
-  @log.push((spot.number, kind, "Corrected from {spot.kind.label()}", "ines"))
+  var what: Text = "Corrected from {spot.kind.label()}"
+  if spot.condition is :ready {
+    @set_down(Spot { ..spot, kind, condition: :unchecked })
+    @remarked.push(spot.number)
+    what += ", and became unchecked"
+  } else {
+    @set_down(Spot { ..spot, kind })
+  }
+
+  @log.push((spot.number, kind, what, "ines"))
 }
 
 fn Model.set_limit(edit self, stack: Int, limit: Limit) {

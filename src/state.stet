@@ -198,6 +198,12 @@ pub State is saved_state.Stored {
     )
     proved require kept_releases
 
+    kept_passes = tx.keeps_rule(
+      "a container is ready only under the line and size that it was passed as",
+      history_rules.is_ready_only_as_passed(before, after, reader),
+    )
+    proved require kept_passes
+
     // No change puts a container in two positions. This leaves out the yard's first stacks, since
     // the sample's numbers are random. The index and the invariants below check those.
     proved require if before.stacks.size() > 0 and before.has_no_doubles() {
