@@ -70,7 +70,12 @@ test "a viewer can't tell why a container left" with scenarios {
 
 // These calls have arguments that the tests above can't make up.
 fn try_everything(outsider: TestClient) {
-  marked = Marked { number: box(1), mark: Mark { condition: :ready, note: "", at: Moment.epoch() } }
+  marked = Marked {
+    number: box(1),
+    kind: norvik_20,
+    mark: Mark { condition: :ready, note: "", at: Moment.epoch() },
+  }
+
   _ = outsider.post_call(Server.inspections.mark(Seen.of(marked), :damaged, ""))
   _ = outsider.post_call(Server.inspections.correct(box(1), Edit.of(norvik_20, norvik_20)))
   _ = outsider.post_call(Server.trucks.check_in("T1", norvik_20))

@@ -29,13 +29,13 @@ fn Screen.describe_damage(self) -> BrowserTab {
 }
 
 // All that others can do to container 1, or to its place on the list, while it's in the yard.
-table Meanwhile           | is_new_mark: Bool {
+table Meanwhile           | stops_a_mark: Bool {
   passed                  | true
   failed                  | true
   noted                   | true
   moved                   | false
   buried                  | false
-  corrected               | false
+  corrected               | true
   pushed_to_the_next_page | false
 }
 
@@ -55,7 +55,7 @@ fn Meanwhile.carry_out(self, manager: TestClient) {
   }
 }
 
-test "a report of damage is saved as typed, and only someone else's mark makes it take two presses"
+test "a report of damage is saved as typed, and only someone else's mark or correction makes it take two presses"
     with test_tabs {
   play(() => {
     (manager, screen, meanwhile) = (empty_depot(), each(Screen.all), each(Meanwhile.all))
@@ -63,7 +63,7 @@ test "a report of damage is saved as typed, and only someone else's mark makes i
     tab = screen.describe_damage()
     meanwhile.carry_out(manager)
     wait(3s)
-    if meanwhile.is_new_mark {
+    if meanwhile.stops_a_mark {
       theirs = mark_on(manager, 1).value
       tab.click(screen.button)
       expect mark_on(manager, 1).value == theirs

@@ -60,7 +60,7 @@ pub fn shift(driver: TestClient, nth: Int, from: Str, onto: Str) {
 pub fn mark_on(client: TestClient, nth: Int) -> Seen<Marked> {
   stack = client.send(Server.yard.stack_with(box(nth))) else panic("it isn't in the yard")
   placed = stack.containers.first_where(it => it.number == box(nth)) else panic("it's in its stack")
-  Seen.of(Marked { number: placed.number, mark: placed.mark })
+  Seen.of(Marked { number: placed.number, kind: placed.kind, mark: placed.mark })
 }
 
 pub fn inspect(inspector: TestClient, nth: Int, condition: Condition) {

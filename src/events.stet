@@ -10,6 +10,7 @@ pub type Happening =
   | loaded(from: Text, plate: Text)
   | marked(condition: Condition, note: Note)
   | corrected(was: Kind)
+  | corrected_and_unchecked(was: Kind)
 
 pub data Event { number: Text, kind: Kind, happening: Happening, user_id: Text, at: Moment }
 

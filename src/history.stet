@@ -53,5 +53,6 @@ fn describe(happening: Happening) -> Text {
     :marked(condition, note) if note.is_blank() => "Marked {condition.name}"
     :marked(condition, note) => "Marked {condition.name}: {note}"
     :corrected(was) => "Corrected from {was.label()}"
+    :corrected_and_unchecked(was) => "Corrected from {was.label()}, and became unchecked"
   }
 }

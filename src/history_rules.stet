@@ -79,7 +79,7 @@ fn is_about(event: Event, code: Str, before: State) -> Bool {
   match event.happening {
     :arrived(named) | :left(named, _) | :loaded(named, _) => code == named
     :moved(from, onto) => code == from or code == onto
-    :marked(_, _) | :corrected(_) =>
+    :marked(_, _) | :corrected(_) | :corrected_and_unchecked(_) =>
       before.stack_with(event.number) is some((own, _)) and code == own
   }
 }
@@ -107,6 +107,11 @@ fn has_happened(event: Event, before: State, after: State) -> Bool {
       and now == Container { ..was, mark: Mark { condition, note, at } }
     :corrected(old_kind) => updated(event, before, after) is some((was, now))
       and was == Container { ..now, kind: old_kind }
+      and old_kind != kind
+    :corrected_and_unchecked(old_kind) => updated(event, before, after) is some((was, now))
+      and now == Container { ..was, kind, mark: Mark { ..was.mark, condition: :unchecked, at } }
+      and was.mark.condition is :ready
+      and was.kind == old_kind
       and old_kind != kind
   }
 }

@@ -12,7 +12,7 @@ const unpassed = "a container is ready only under the line and size that it was 
 
 const reefer = Kind { line: "NOR", size: :reefer_20 }
 
-type Job = arrive | move | release | load | mark | correct
+type Job = arrive | move | release | load | mark | correct | correct_ready
 
 // Does the job, and returns the entry that it should have.
 fn Job.carry_out(self, edit db: State) -> Event {
@@ -42,6 +42,10 @@ fn Job.carry_out(self, edit db: State) -> Event {
     :correct => {
       fill(edit db, "A01", [unchecked("low"), Container { ..unchecked("high"), kind: reefer }])
       Event { ..event("high", :corrected(norvik)), kind: reefer }
+    }
+    :correct_ready => {
+      fill(edit db, "A03", [Container { ..unchecked("fit"), kind: reefer }])
+      Event { ..event("fit", :corrected_and_unchecked(norvik)), kind: reefer }
     }
   }
 }
@@ -93,6 +97,8 @@ test "an entry names the right stacks, truck and mark" {
     (:mark, :marked(:damaged, "")),
     (:mark, :marked(:ready, "Swept out")),
     (:correct, :corrected(reefer)),
+    (:correct, :corrected_and_unchecked(norvik)),
+    (:correct_ready, :corrected(norvik)),
   ]
 
   (job, happening) = each(misreports)
@@ -111,6 +117,9 @@ test "nothing else happens under cover of an entry" {
   expect Job.release.broken_with((db, _) => db.trucks.remove("1")) == incomplete
   expect Job.mark.broken_with((db, _) => fill(edit db, "A01", ["low", "high"].map(ready))) == untrue
   expect Job.arrive.broken_with((db, _) => restack(edit db, "A02", ["extra", "new"])) == untrue
+  var noted = Container { ..unchecked("fit"), kind: reefer }
+  noted.mark.note = "Swept"
+  expect Job.correct_ready.broken_with((db, _) => fill(edit db, "A03", [noted])) == untrue
 }
 
 test "not even a manager's arrival, move or correction makes a container ready" {

@@ -5,6 +5,7 @@ import server/backend { Tx, User }
 import ../share/container_numbers { spaced }
 import ../share/containers { Condition, Kind, Note }
 import ./access
+import ./events { Happening }
 import ./history
 import ./lines
 import ./roles
@@ -17,8 +18,8 @@ pub data Candidate { placed: Placed, pile: List<Condition> }
 
 pub Candidate is fields.Fields
 
-// A container and the mark that the inspector saw on it.
-pub data Marked { number: Text, mark: Mark }
+// A container as the inspector saw it. What it takes to pass depends on its line and size.
+pub data Marked { number: Text, kind: Kind, mark: Mark }
 
 spec fn may_precede(first: Placed, second: Placed) -> Bool {
   if first.ready_below != second.ready_below { return first.ready_below > second.ready_below }
@@ -86,11 +87,13 @@ export mutation mark(
   condition: Condition,
   note: Note,
 ) -> Marked {
-  // Only the named container's mark changes, and only if it's the one that the inspector saw.
+  // Only the named container's mark changes, and only if its line, size and mark are those that the
+  // inspector saw.
   claim if succeeds {
     any code: Text {
       any tier, was in (old db).held(code) {
         was.number == seen.value.number
+          and was.kind == seen.value.kind
           and was.mark == seen.value.mark
           and was_updated(code, tier, Container { ..was, mark: result.mark }, old db, db)
       }
@@ -98,16 +101,17 @@ export mutation mark(
   }
 
   claim if succeeds {
-    result == Marked { number: seen.value.number, mark: Mark { condition, note, at: old tx.now } }
+    result == Marked { ..seen.value, mark: Mark { condition, note, at: old tx.now } }
   }
 
-  // An inspector is refused only if it has left or has another mark, however deep it lies.
+  // An inspector is refused only if it has left or isn't as they saw it, however deep it lies.
   claim if fails
       and roles.may(old tx.role, :inspect)
       and (old db).has_container(seen.value.number) {
     any code: Text {
       any was in (old db).held(code) {
-        was.number == seen.value.number and was.mark != seen.value.mark
+        was.number == seen.value.number
+          and (was.kind != seen.value.kind or was.mark != seen.value.mark)
       }
     }
   }
@@ -115,15 +119,22 @@ export mutation mark(
   access.permit(tx.role, :inspect)
   number = seen.value.number
   Found { code, stack, tier, container } = find(db, number)
+  kind = container.kind
+  news: Text = if kind != seen.value.kind {
+    "corrected to {kind.label()}"
+  } else {
+    "marked {container.mark.condition.name}"
+  }
+
   seen.check_unchanged(
-    Marked { number, mark: container.mark },
-    message: "{spaced(number)} has been marked {container.mark.condition.name} since you saw it, so your mark wasn't saved.",
+    Marked { number, kind, mark: container.mark },
+    message: "{spaced(number)} has been {news} since you saw it, so your mark wasn't saved.",
   )
 
   new_mark = Mark { condition, note, at: tx.now }
   db.stacks.put(code, stack.with_updated(tier, Container { ..container, mark: new_mark }))
   history.record(edit db, edit tx, container, :marked(condition, note))
-  Marked { number, mark: new_mark }
+  Marked { number, kind, mark: new_mark }
 }
 
 // Whether the form showed `was`, and the inspector made it `now`.
@@ -135,13 +146,20 @@ spec fn asks_for(change: Edit<Kind>, was: Kind, now: Kind) -> Bool {
 
 // A driver's slip can be put right without digging the container out.
 export mutation correct(edit db: State, edit tx: Tx, number: Text, change: Edit<Kind>) -> Kind {
-  // Only the named container's line and size change, so it keeps its mark and its position.
+  // Only the named container's line and size change, and its mark if that was ready and is now for
+  // the wrong kind. It keeps its note, its position and its time of arrival.
   claim if succeeds {
     any code: Text {
       any tier, was in (old db).held(code) {
+        new_mark = if was.mark.condition is :ready and result != was.kind {
+          Mark { condition: :unchecked, note: was.mark.note, at: old tx.now }
+        } else {
+          was.mark
+        }
+
         was.number == number
           and asks_for(change, was.kind, result)
-          and was_updated(code, tier, Container { ..was, kind: result }, old db, db)
+          and was_updated(code, tier, Container { ..was, kind: result, mark: new_mark }, old db, db)
       }
     }
   }
@@ -162,9 +180,14 @@ export mutation correct(edit db: State, edit tx: Tx, number: Text, change: Edit<
   kind = change.over(container.kind)
   if kind == container.kind { return kind }
   lines.check_listed(db, kind.line)
-  corrected = Container { ..container, kind }
+  var corrected = Container { ..container, kind }, happening = Happening.corrected(container.kind)
+  if container.mark.condition is :ready {
+    corrected.mark = Mark { ..container.mark, condition: :unchecked, at: tx.now }
+    happening = :corrected_and_unchecked(container.kind)
+  }
+
   db.stacks.put(code, stack.with_updated(tier, corrected))
-  history.record(edit db, edit tx, corrected, :corrected(container.kind))
+  history.record(edit db, edit tx, corrected, happening)
   kind
 }
 

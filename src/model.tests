@@ -184,7 +184,7 @@ fn Model.load(edit self, spot: Spot, nth: Int) {
 fn Model.mark(edit self, spot: Spot, condition: Condition) {
   shown = @on_screen(spot) else return
   call = Server.inspections.mark(
-    Seen.of(Marked { number: spot.number, mark: shown.mark }),
+    Seen.of(Marked { number: spot.number, kind: shown.kind, mark: shown.mark }),
     condition,
     "",
   )

@@ -62,7 +62,7 @@ def fill(block):
 def pass_all(containers):
     connection = connect()
     for placed in containers:
-        seen = {"number": placed["number"], "mark": placed["mark"]}
+        seen = {"number": placed["number"], "kind": placed["kind"], "mark": placed["mark"]}
         call(connection, "inspections/mark", seen=seen, condition="ready", note="")
 
 

@@ -35,7 +35,7 @@ view ContainerScreen(typed: Text) at "/containers/{typed}" in Shell {
       <Facts placed={placed} shipping_lines={@shipping_lines}/>
       if @me.duties.has(:inspect) {
         <div class="card stack">
-          <MarkForm marked={Marked { number: @number, mark: placed.mark }}/>
+          <MarkForm marked={Marked { number: @number, kind: placed.kind, mark: placed.mark }}/>
           <KindForm placed={placed} shipping_lines={@shipping_lines}/>
         </div>
       }

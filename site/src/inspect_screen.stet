@@ -11,6 +11,7 @@ import ../../src/account
 import ../../src/inspections { Candidate, Marked }
 import ../../src/yard
 import ./drawing { ContainerLink }
+import ./inspection_forms { send_mark }
 import ./layout { Field }
 import ./shell { Shell }
 import ./wording
@@ -65,7 +66,7 @@ view InspectScreen() at "/inspect" in Shell {
         "placed.stack" => <Position candidate={candidate}/>
         "placed.arrived" => <RelativeTime at={placed.arrived} is_past={true}/>
         else => if @me.duties.has(:inspect) {
-          marked = Marked { number: placed.number, mark: placed.mark }
+          marked = Marked { number: placed.number, kind: placed.kind, mark: placed.mark }
           <Verdict marked={marked} on.damaged={@describing = marked}/>
         }
       }
@@ -113,8 +114,9 @@ view Verdict(marked: Marked, on.damaged) {
 view DamageDialog(listed: Marked, on.close) {
   live stack = Server.yard.stack_with(listed.number)
   live placed = (@stack else none)?.containers.first_where(it => it.number == listed.number)
+  live kind = @placed?.kind else listed.kind
   live mark = @placed?.mark else listed.mark
-  live decision = calls.deciding_on(Marked { ..listed, mark: @mark })
+  live decision = calls.deciding_on(Marked { ..listed, kind: @kind, mark: @mark })
 
   <dialog.Dialog aria-label="Damage to {spaced(listed.number)}" on.close={on.close()}>
     <form
@@ -124,7 +126,7 @@ view DamageDialog(listed: Marked, on.close) {
         await on.close()
       }
     >
-      <h2>{spaced(listed.number)}</h2>
+      <hgroup><h2>{spaced(listed.number)}</h2><p>{@kind.label()}</p></hgroup>
       <p class="mark-note">
         <span class="tag {@mark.condition.name}">{@mark.condition.label}</span> " {@mark.note}"
       </p>
@@ -138,7 +140,7 @@ view DamageDialog(listed: Marked, on.close) {
 }
 
 fn save(seen: Seen<Marked>, condition: Condition, note: Note) {
-  saved = await Server.inspections.mark(seen, condition, note)
+  saved = await send_mark(seen, condition, note)
   offer_undo(seen.value, saved)
 }
 

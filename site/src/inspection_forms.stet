@@ -1,20 +1,33 @@
 // What an inspector can change on a container's own screen.
-import calls
+import calls { CallError, Seen }
 import editing { Draft }
 import widgets/toasts
-import ../../share/containers { Condition }
+import ../../share/containers { Condition, Note }
 import ../../src/inspections { Marked }
 import ../../src/lines { Line }
 import ../../src/survey { Placed }
 import ./kind_fields { LineOptions, SizeOptions }
 import ./layout { Field }
 
+// If the screen has already shown someone's change, the page stops the mark before it's sent. That
+// refusal has no status, and doesn't say what changed.
+pub fn send_mark(seen: Seen<Marked>, condition: Condition, note: Note) -> Marked {
+  await Server.inspections.mark(seen, condition, note) catch refusal {
+    if refusal.code != "changed_elsewhere" or refusal.status is not none { fail refusal }
+    Marked { kind, mark, .. } = seen.value
+    fail CallError {
+      ..refusal,
+      message: "{refusal.message} It's now {kind.label()}, marked {mark.condition.name}.",
+    }
+  }
+}
+
 pub view MarkForm(marked: Marked) {
   live decision = calls.deciding_on(marked)
 
   <form
     on.submit={
-      _ = await Server.inspections.mark(@decision.seen, form)
+      _ = await send_mark(@decision.seen, form)
       form.reset()
     }
   >
@@ -36,6 +49,11 @@ pub view KindForm(placed: Placed, shipping_lines: List<Line>) {
 
   <details>
     <summary>"Wrong line or size?"</summary>
+    if placed.mark.condition is :ready {
+      <p class="alert warning">
+        "Correcting its line or size makes it unchecked, until it's marked ready again."
+      </p>
+    }
     <form
       class="form-row"
       edits={edit @draft}
