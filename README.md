@@ -2,7 +2,7 @@
 
 A live status board for an empty container depot. Lift drivers report each container that they put on or take off a stack, and inspectors mark it unchecked, damaged or ready. The app draws the stacks, and tells the gate clerk how many ready containers of each line and size are on top and how many are buried. Inspectors get the unchecked containers that sit above the most ready ones. The clerk can check a truck in, and drivers are then shown the easiest container to dig out for it.
 
-    ADMIN_EMAIL=you@example.com ADMIN_PASSWORD=a-long-password stet run --watch
+    SAMPLE_YARD=1 ADMIN_EMAIL=you@example.com ADMIN_PASSWORD=a-long-password stet run --watch
 
 Open http://127.0.0.1:8081 and sign in with those, as the manager. Set up the depot or load the sample yard, and invite the crew on the People screen. `stet run` prints the mail that it would send. It needs Node 22.15 or later, and so do the tests.
 
@@ -60,4 +60,5 @@ For a hosting service, run `stet release --verify --target x86_64-linux-gnu` and
 - STET_BEHIND_PROXY=https says that a proxy in front of it handles TLS. With no proxy, as on a local network, set it to `none`. Passwords and cookies then travel unencrypted.
 - DATA is the folder that it saves in, which has to be on a disk that lasts. After the first start, set DATA_THERE=1, so that it won't start empty if that disk is missing. Back it up with `out/backup --from FOLDER --to NEW_FOLDER`, and never with cp.
 - ADMIN_EMAIL and ADMIN_PASSWORD add a manager. Use an address that's yours, since its mail can reset the password. If no manager can sign in, a new address adds another.
+- Leave SAMPLE_YARD out. Setting it to 1 lets a manager load a made-up yard, whose stacks can't be deleted.
 - SMTP is the mail relay's HOST:PORT, and SMTP_LOGIN is user:password@HOST if it needs a login. MAIL_FROM is the sender's address, and SITE_URL is where a mail's links lead.

@@ -4,7 +4,7 @@ import server/scenarios { TestClient, anonymous }
 import server/two_worlds
 import ../share/containers { Kind }
 import ./account { joined, signed_in }
-import ./main { play }
+import ./main { play, play_with }
 import ./people { invited }
 import ./sample
 import ./stack { Mark }
@@ -15,10 +15,13 @@ import ./inspections { Marked }
 import ./lifts { SeenStack }
 import ./lines
 
+// The sample is turned on, so that only a role can be why it's refused.
+fn play_with_sample(scene: fn()) { play_with(["SAMPLE_YARD=1"], scene) }
+
 // The crew share one yard, so this tests their roles. It finds each export by itself.
 test "each role is refused everything that isn't its job" with scenarios {
   set_time_limit(5m)
-  access_test.run(play, set_up_users, [:shared("/*")])
+  access_test.run(play_with_sample, set_up_users, [:shared("/*")])
 }
 
 // This plays a scene twice, changing only a secret, and fails if any route then sends an outsider

@@ -1,8 +1,8 @@
 // Starts the server, which embeds the built page. Its settings are HOST, PORT, HOSTS, DATA,
-// STET_BEHIND_PROXY, ADMIN_EMAIL, ADMIN_PASSWORD and those in mail_settings.stet.
+// STET_BEHIND_PROXY, ADMIN_EMAIL, ADMIN_PASSWORD, SAMPLE_YARD and those in mail_settings.stet.
 
 import cores
-import settings
+import settings { Given }
 import system
 import server/backend
 import server/built_page
@@ -16,6 +16,7 @@ import server/saved_state_disk
 import ./access
 import ./people
 import ./routes
+import ./sample { SampleSetting }
 import ./state { database }
 
 // Only access.event can show what's in the history. The rules look at a new entry to check it.
@@ -27,7 +28,9 @@ fn main() {
   port = settings.port("PORT") else 8080
   routes.config().validate(host)  // so that a bad setting stops it before it upgrades the data
   var page = built_page.load()
-  with saved_state.Store = saved_state_disk.open(database, state.store_options) {
+  sample_setting = SampleSetting { is_on: Env.get("SAMPLE_YARD") == "1" }
+  with saved_state.Store = saved_state_disk.open(database, state.store_options),
+      Given = settings.give(sample_setting) {
     // After a deploy, a returning visitor then downloads only what has changed in the scripts.
     earlier_pages.remember(edit page, database.upload_folder().path)
     people.add_first_manager()

@@ -1,7 +1,8 @@
 // A made-up yard, for trying the app.
 import calls
 import random
-import server/backend { Tx }
+import settings { Given }
+import server/backend { Tx, User }
 import ../share/container_numbers { with_check_digit }
 import ../share/containers { ContainerSize, Kind }
 import ./access
@@ -28,8 +29,24 @@ const damages: List<Text> = [
   "Corner post is bent",
 ]
 
+// The sample can't be cleared, so main offers it only if the server was started with SAMPLE_YARD=1.
+pub data SampleSetting { is_on: Bool }
+
+fn is_turned_on() -> Bool { Given<SampleSetting>.get().is_on }
+
+export query is_offered(user: User) -> Bool {
+  access.permit(user.role, :manage)
+  is_turned_on()
+}
+
 export mutation load(edit db: State, edit tx: Tx) {
+  claim if succeeds { is_turned_on() returned true }
+
   access.permit(tx.role, :manage)
+  if not is_turned_on() {
+    fail calls.invalid("The sample is only for a server that was started with SAMPLE_YARD=1.")
+  }
+
   if db.stacks.size() > 0 or db.lines.size() > 0 {
     fail calls.invalid("The sample can only go into a depot that hasn't been set up.")
   }

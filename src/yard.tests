@@ -2,11 +2,11 @@ import test_tabs { BrowserTab, css }
 import server/scenarios { becomes_true }
 import ./account { joined, signed_in }
 import ./depot { box, hired, painted, stocked_depot }
-import ./main { play }
+import ./main { play, play_with }
 
 test "an empty yard offers its manager the sample, which everyone then sees"
     with scenarios, test_tabs {
-  play(() => {
+  play_with(["SAMPLE_YARD=1"], () => {
     (office, wall) = (signed_in("admin").open_tab("/yard"), joined("wall").open_tab("/yard"))
     expect wall.is_visible("The depot isn't set up yet")
       and not wall.is_visible("Load a sample yard")
