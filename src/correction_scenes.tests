@@ -1,5 +1,6 @@
 // Inspectors correct a container's line or size, before and after it's marked.
 import calls { Edit, Seen }
+import tasks
 import test_tabs { css }
 import server/scenarios { TestClient, wait }
 import ../share/containers { Condition, Kind }
@@ -170,5 +171,28 @@ test "Undo doesn't bring back a pass from before a correction" with test_tabs {
     expect tab.has_text(css("body"), "has been corrected to NOR 40′ reefer since you saw it")
     kept = mark_on(manager, 3).value.mark
     expect kept.condition is :damaged and kept.note == "Hole in the roof"
+  })
+}
+
+test "a container that's passed just as it's corrected ends up unchecked, whichever comes first" {
+  play(() => {
+    (manager, ines) = (one_dry_box(), hired("ines", :inspector))
+    passing = Server.inspections.mark(mark_on(ines, 3), :ready, "")
+    correcting = Server.inspections.correct(box(3), Edit.of(norvik_dry_40, reefer))
+    simulate(only: [], () => {
+      statuses = tasks.map_index(2, i => {
+        if i == 0 {
+          ines.post_call(passing).status()
+        } else {
+          manager.post_call(correcting).status()
+        }
+      })
+
+      saved = mark_on(manager, 3).value
+      expect saved.kind == reefer and saved.mark.condition is :unchecked
+      newest = manager.send(Server.history.latest(none, none)).entries[0]
+      expect statuses
+        == if newest.what.ends_with("became unchecked") { [200, 200] } else { [400, 200] }
+    })
   })
 }

@@ -25,11 +25,11 @@ def connect():
     return http.client.HTTPConnection("127.0.0.1", int(os.environ["PORT"]), timeout=60)
 
 
-def call(connection, name, /, **arguments):
+def call(connection, name, /, status=200, **arguments):
     connection.request("POST", f"/_calls/{name}", json.dumps(arguments), headers)
     reply = connection.getresponse()
     body = reply.read()
-    assert reply.status == 200, (name, reply.status, body)
+    assert reply.status == status, (name, reply.status, body)
     if cookie := reply.getheader("set-cookie"):
         headers["cookie"] = cookie.split(";")[0]
     return json.loads(body)
@@ -66,9 +66,9 @@ def pass_all(containers):
         call(connection, "inspections/mark", seen=seen, condition="ready", note="")
 
 
-def timed(name):
+def timed(name, /, **arguments):
     start = time.monotonic()
-    result = call(connect(), name)
+    result = call(connect(), name, **arguments)
     seconds = time.monotonic() - start
     print(f"{name}: {seconds:.2f} s")
     assert seconds < MOST_SECONDS, name
@@ -90,6 +90,7 @@ def check_largest_yard():
     assert len(timed("inspections/to_check")) == count * HEIGHT
     check_busy_gate(stacks)
     check_long_queue()
+    check_correction_and_release()
 
 
 def check_busy_gate(stacks):
@@ -127,6 +128,25 @@ def check_long_queue():
     waiting = timed("trucks/waiting")
     assert [it["suggested"]["lifts"] for it in waiting] == [0] * LONG_QUEUE
     assert len({it["suggested"]["number"] for it in waiting}) == LONG_QUEUE
+
+
+def check_correction_and_release():
+    """No truck wants a reefer, so one can be released once it's been corrected and passed again."""
+    def top():
+        stack = call(connect(), "yard/stacks")[-1]
+        return stack["containers"][-1], {"code": stack["code"], "revision": stack["revision"]}
+
+    def release(status):
+        placed, seen = top()
+        timed("lifts/take_off", status=status, number=placed["number"], exit="released", **{"from": seen})
+
+    release(400)
+    change = {"was": KIND, "now": KIND | {"size": "reefer_20"}}
+    timed("inspections/correct", number=top()[0]["number"], change=change)
+    release(400)
+    pass_all([top()[0]])
+    release(200)
+    assert len(timed("trucks/waiting")) == LONG_QUEUE
 
 
 settings = {"ADMIN_EMAIL": MANAGER["email"], "ADMIN_PASSWORD": MANAGER["password"]}
