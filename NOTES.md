@@ -34,7 +34,7 @@ Nobody gets in without the manager's invitation, and a visitor sees nothing but 
 - A stack is named by its block's letter and a number up to 99, and may be up to 8 high. It can be closed when it's empty, but never deleted or renamed.
 - A container's number follows ISO 6346. Its case, spaces and hyphens don't matter. One with a wrong check digit, or a fourth letter other than U, J or Z, is refused.
 - A mark, a correction or a new height limit is a change to the stack, so it refuses an older move just as a lift does.
-- A driver's screen is loaded when it opens, and again after a refusal. Its stacks hold still in between.
+- A driver's screen is loaded when it opens, and again after a refusal. Its stacks hold still in between, and when an arrival or a load is refused for something other than a changed stack, such as a mistyped number.
 - A container that isn't ready may leave, for repair, back to its line or as a mistake, but is never released.
 - A mistaken entry leaves only from the top, like any container. Until then an inspector can mark it damaged, with a note, so that it's never offered.
 - A container that comes back starts unchecked again, and keeps its history.

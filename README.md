@@ -14,17 +14,19 @@ NOTES.md has the rules and who may do what. In src/, start with stack.stet, lift
 **Of every change,** including a mutation that's added later:
 - A container leaves only from the top of its stack, and goes only onto the top (2). None ends up in two positions (1).
 - Any change to a stack raises its revision, so one that has changed back still looks changed (4).
-- A container arrives unchecked, and neither a move nor a correction changes its mark (6).
-- Only a ready container is released. A load takes one truck off the list, which came for that line and size (7). A waiting truck is never edited.
+- A container arrives unchecked, and a move never changes its mark (6).
+- A container is ready afterwards only if it already was, with that line and size, or that change is its mark of ready (13).
+- Only a ready container is released. A load takes one truck off the list, which came for that line and size, and while such a truck waits there's no other way to release one (7). A waiting truck is never edited.
 - A lift, a mark or a correction adds one entry to the history. It names the right container, stacks, truck, mark, person and time, and no other container or truck changes with it. No entry is ever altered (11).
 - Lifts, marks, trucks and the setup are changed only by the roles whose job that is.
 
-The change that gives the yard its first stacks is left out of 1, 6 and 11, since the sample's come already filled. The only other mutation that can do that, adding stacks, is proved to change no container. Nor do these say anything of rows that an earlier release saved.
+The change that gives the yard its first stacks is left out of 1, 6, 11 and 13, since the sample's come already filled. The only other mutation that can do that, adding stacks, is proved to change no container. Nor do these say anything of rows that an earlier release saved, so a container that stayed ready through a correction there is still ready.
 
 **Of each report:**
 - An arrival, a move, a departure and a load are refused unless each stack is still at the revision that the report names (4). Otherwise a driver's is accepted exactly when it's possible. It changes only the stacks that it names, by just that container, and an arrival has the number, line and size that were reported.
-- A mark changes only the named container's mark, and only if that's still the one that the report says was seen (8). A correction changes only the named container's line and size. An inspector is refused only if the container has left, the report is out of date, or the line isn't listed.
+- A mark changes only the named container's mark, and only if its mark, line and size are still those that the report says were seen (8). A correction changes only the named container's line and size, and if that changes a ready one, makes it unchecked with the same note. An inspector is refused only if the container has left, the report is out of date, or the line isn't listed.
 - The clerk can check in a truck for any listed line, and cancel any that's waiting. No other truck changes.
+- The sample is loaded only if the server's switch for it is on (12). That SAMPLE_YARD=1 turns that on, and nothing else does, is only tested.
 
 **Of the queries that the screens call,** from the saved stacks to the reply:
 - The yard has every stack and container, and a digging count is exactly the number of containers above (3).
@@ -37,8 +39,9 @@ The change that gives the yard its first stacks is left out of 1, 6 and 11, sinc
 **Checked at run time,** on every change, the sample included: a container's number is in one stack, once (1); no stack is over its limit, so a closed one is empty (5); each container's line is listed, without which the board would miss it; and only a manager sets someone else's name.
 
 **Only tested,** by `stet test --thorough --scripts`:
-- All that the screens draw, including the board's totals, and that they send the revisions and the marks that the person saw. Rules 4 and 8 depend on that.
+- All that the screens draw, including the board's totals, and that they send the revisions, marks, lines and sizes that the person saw. Rules 4, 8 and 13 depend on that.
 - Tidying a typed number, and working out its check digit. The claims call the same two functions as the code. The check digit is compared with a model that's written from the standard.
+- How a refusal is worded.
 - How a history entry is worded, found and paged, and that it's saved with the driver's reason for a departure.
 - That trucks are listed in the order that they came, and the small stacks drawn beside a truck or an unchecked container. A truck's Dig or Load button goes by its small stack.
 - The rest of what the setup's mutations do, and invitations, accounts and who may call each query. That includes that a viewer can't tell who reported a lift, which reason a driver gave for a departure, or anyone's email address. A viewer can tell when a container goes onto a listed truck, since they see both leave.
