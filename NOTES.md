@@ -19,15 +19,23 @@ None.
 12. A server that was started without SAMPLE_YARD=1 never loads the sample.
 13. No change leaves a container ready under a line or size that an inspector didn't pass it as, apart from loading the sample's made-up ones.
 
+### Orders and the digging plan
+14. An order's loads plus its waiting trucks never exceed its quantity.
+15. Each load counts once and for good, on its own truck's order. Nothing else counts against an order.
+16. No two orders have the same line, size and reference, even if one is finished. Only an order's quantity can change, and not if someone else changed it meanwhile.
+17. A line with an unfinished order is listed.
+18. No container is picked twice, and a cost is exactly the containers that its plan has to move aside.
+19. A viewer never learns a reference.
+
 ### Who may see and do what
 Nobody gets in without the manager's invitation, and a visitor sees nothing but the sign-in form.
 
 | Role | Sees | Does |
 |-|-|-|
 | Viewer, such as a screen on a wall | The board, the yard, the trucks and the inspection list | Nothing |
-| Lift driver | Those, and the history | Puts containers on stacks, moves them and takes them off |
+| Lift driver | Those, the history and the orders | Puts containers on stacks, moves them and takes them off |
 | Inspector | The same | Marks containers, and corrects their line and size |
-| Gate clerk | The same | Checks trucks in, and cancels them |
+| Gate clerk | The same | Checks trucks in, and cancels them. Enters orders, and changes their quantities |
 | Manager | The same, and people's email addresses | All of that. Sets up stacks and lines, invites people, gives roles and disables accounts |
 
 ## Other rules that a user would notice
@@ -47,13 +55,23 @@ Nobody gets in without the manager's invitation, and a visitor sees nothing but 
 - The inspection list shows an unchecked container's note, since a new mark replaces that too.
 - A report of damage stays open if someone else marks or corrects that container meanwhile. It shows their change, and takes a second press to save.
 - Drivers are offered the three stacks where a container would bury the fewest ready ones, among those that are empty or topped by one of its length. They may report any stack that has room, even with lengths mixed.
-- Nothing is reserved for a truck, so the board's counts include what waiting trucks will take. Each truck in turn is matched with the easiest ready container that's left, the oldest first, and a driver may load any other of that line and size.
-- The board has a column for a size only while the yard has a container of that size, or a truck is waiting for one.
-- If two trucks' containers are in one stack, Dig offers to move the upper one aside, though loading it first would save a lift.
+- An order has a line, a size, a reference and a quantity from 1 to 999. A reference has 1 to 20 digits or letters A to Z. Its case, spaces and hyphens don't matter, and it's shown in capitals without them.
+- What an order has left is its quantity, less its loads and its waiting trucks. It's finished when none are left or waiting.
+- The Orders screen lists the unfinished orders, oldest first. A search takes a whole reference, and finds every order that has it, finished or not.
+- A quantity can go up to 999, which reopens a finished order, or down to loaded plus waiting, even 0. A change is refused if the line is no longer listed, or if the quantity was changed meanwhile, even if it has changed back.
+- A truck that's checked in on an order comes for its line and size, and is refused if none are left. Canceling it gives its place back. The history's entry for its load names the reference.
+- Each line and size has a digging plan of its own. Waiting trucks pick first, in turn, and then each order, oldest first, picks as many as it has left. Once no ready container remains, the rest are short.
+- A pick is the ready container with the fewest still above it, which is its cost in lifts. That plan's earlier picks, and everything above them, count as gone. A tie goes to the lower digging count, then to the earlier arrival, and then to the stack whose code comes first.
+- Nothing is reserved, so the board's counts include what's promised, and a driver may load any other ready container of a truck's line and size.
+- A truck's card shows its pick, with its true digging count. If the top of that stack is another truck's pick, the driver is offered that load in place of Dig.
+- An order shows what those left will cost in lifts, and how many of them are short. Its waiting trucks are in neither figure.
+- What's promised is the waiting trucks plus what orders have left. If any are, a board cell adds how many, their cost in lifts, and how many ready ones are free or short.
+- The board has a column for a size only while the yard has a container of that size, a truck is waiting for one, or an order for one is unfinished.
+- The inspection list tags a container whose line and size is short.
 - A stack that was full when a driver's screen opened can't be chosen until that screen is loaded again.
 - A truck can be checked in when nothing is ready for it. One that takes two containers is checked in twice.
 - A release that names no truck is refused if any truck is waiting for that line and size when it's reported. Meanwhile the driver's screen doesn't offer it, says why, and points to loading a truck. The other reasons for leaving ignore the trucks.
-- A line can be removed only while it has no containers and no trucks.
+- A line can be removed only while it has no containers, no trucks and no unfinished order.
 - The sample yard only goes into a depot that has no lines or stacks. It has no history, and its stacks stay.
 - Unless SAMPLE_YARD is exactly 1, no screen mentions the sample. A depot that has already loaded it keeps it.
 - A manager can demote or disable any other manager, but not themselves.
