@@ -4,6 +4,7 @@ import calls
 import server/backend { User }
 import server/private_rows { Private }
 import ./events { Event, crew }
+import ./order { Order }
 import ./roles { Duty }
 import ./state { State, Truck }
 import ./survey { Placed, ShownStack, shows_every_stack, survey, whole_yard }
@@ -20,7 +21,9 @@ table refusal(duty: Duty) -> Str {
   :lift         => "Only a lift driver can report a lift."
   :inspect      => "Only an inspector can mark or correct a container."
   :run_gate     => "Only the gate clerk can check a truck in, or cancel one."
+  :keep_orders  => "Only the gate clerk can enter an order, or change one."
   :read_history => "Only the depot's crew can read the history."
+  :read_orders  => "Only the depot's crew can read the orders."
   :manage       => "Only a manager can set up the depot."
 }
 
@@ -49,4 +52,11 @@ pub fn event(user: User, stored: Private<Event>) -> read Event? {
 
   if not roles.may(user.role, :read_history) { return none }
   stored.read(private_rows.read_as(crew))
+}
+
+pub fn reference(user: User, order: Order) -> Text {
+  claim if succeeds { roles.with_rank(user.role) is not :viewer }
+
+  permit(user.role, :read_orders)
+  order.reference.read(private_rows.read_as(crew)) else panic("the crew own every reference")
 }

@@ -9,11 +9,12 @@ import ./people { invited }
 import ./sample
 import ./stack { Mark }
 import ./trucks
-import ./depot { arrive, box, check_in, empty_depot, hired, inspect, norvik_20, seen, shift }
+import ./depot { arrive, box, check_in, empty_depot, enter, hired, inspect, norvik_20, seen, shift }
 import ./ground
 import ./inspections { Marked }
 import ./lifts { SeenStack }
 import ./lines
+import ./orders
 
 // The sample is turned on, so that only a role can be why it's refused.
 fn play_with_sample(scene: fn()) { play_with(["SAMPLE_YARD=1"], scene) }
@@ -83,6 +84,8 @@ fn try_everything(outsider: TestClient) {
   _ = outsider.post_call(Server.inspections.correct(box(1), Edit.of(norvik_20, norvik_20)))
   _ = outsider.post_call(Server.trucks.check_in("T1", norvik_20))
   _ = outsider.post_call(Server.trucks.cancel("t1"))
+  _ = outsider.post_call(Server.orders.enter(norvik_20, "BK77", 1))
+  _ = outsider.post_call(Server.orders.find("BK77"))
   _ = outsider.post_call(Server.sample.load())
   _ = outsider.post_call(Server.ground.add_stacks("A", 2, 3))
   _ = outsider.post_call(Server.lifts.put_on(box(1), norvik_20, SeenStack {
@@ -98,6 +101,10 @@ const all_but_looking = """
   /_calls/board/rows /_calls/trucks/waiting
   """
 
+const all_but_reading = """
+  {all_but_looking} /_calls/history/* /_calls/orders/unfinished /_calls/orders/find
+  """
+
 fn set_up_users(name: Str) -> Customer {
   (viewer, signed_out, manager) = (joined(name), joined("old-{name}"), signed_in("admin"))
   (driver, inspector) = (hired("driver-{name}", :driver), hired("inspector-{name}", :inspector))
@@ -109,9 +116,9 @@ fn set_up_users(name: Str) -> Customer {
     refused: [
       (signed_out, "/_calls/account/me"),
       (viewer, all_but_looking),
-      (driver, "{all_but_looking} /_calls/history/* /_calls/lifts/*"),
-      (inspector, "{all_but_looking} /_calls/history/* /_calls/inspections/*"),
-      (clerk, "{all_but_looking} /_calls/history/* /_calls/trucks/*"),
+      (driver, "{all_but_reading} /_calls/lifts/*"),
+      (inspector, "{all_but_reading} /_calls/inspections/*"),
+      (clerk, "{all_but_reading} /_calls/trucks/* /_calls/orders/*"),
     ],
   }
 }
@@ -129,6 +136,7 @@ fn work_a_shift(manager: TestClient, name: Str) {
   shift(manager, nth, first, second)
   manager.send(Server.lifts.take_off(box(nth), seen(manager, second), :repair))
   inspect(manager, nth + 1, :ready)
+  _ = enter(manager, name, 9, kind)
   truck_id = check_in(manager, name, kind)
   manager.send(Server.lifts.load_truck(box(nth + 1), seen(manager, first), truck_id))
   _ = check_in(manager, name, kind)

@@ -8,6 +8,7 @@ import ./ground
 import ./inspections { Marked }
 import ./lifts { SeenStack }
 import ./lines
+import ./orders { NewQuantity }
 import ./people { invited }
 import ./roles { Role }
 import ./survey { ShownStack }
@@ -71,6 +72,11 @@ pub fn inspect(inspector: TestClient, nth: Int, condition: Condition) {
 pub fn check_in(clerk: TestClient, plate: Str, wants: Kind) -> Text {
   clerk.send(Server.trucks.check_in(plate, wants))
   clerk.send(Server.trucks.waiting()).last()?.id else panic("it isn't waiting")
+}
+
+// Returns the order's id.
+pub fn enter(clerk: TestClient, reference: Str, quantity: NewQuantity, kind: Kind = norvik_20) -> Text {
+  clerk.send(Server.orders.enter(kind, reference, quantity))
 }
 
 // Fills the empty depot like this, and returns its manager. A04 stays empty.

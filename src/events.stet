@@ -15,7 +15,7 @@ pub type Happening =
 pub data Event { number: Text, kind: Kind, happening: Happening, user_id: Text, at: Moment }
 
 // The history shows how each person spent their day, so its rows are private, and this owns them
-// all.
+// all. It owns the orders' references too.
 pub const crew = "crew"
 
 pub data EventIndexes { container: store.Index<Text> }

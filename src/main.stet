@@ -19,8 +19,9 @@ import ./routes
 import ./sample { SampleSetting }
 import ./state { database }
 
-// Only access.event can show what's in the history. The rules look at a new entry to check it.
-claim never uses private_rows.read_as except [access.event, state.State.rules]
+// Only access.event can show what's in the history, and only access.reference an order's reference.
+// The rules look at a new entry to check it.
+claim never uses private_rows.read_as except [access.event, access.reference, state.State.rules]
 
 fn main() {
   system.private_file_modes()  // so that this machine's other users can't read what it saves

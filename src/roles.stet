@@ -28,7 +28,7 @@ pub table with_rank(rank: Int) -> Role {
 
 claim every role: Role { with_rank(role.rank()) == role }
 
-pub type Duty = lift | inspect | run_gate | read_history | manage
+pub type Duty = lift | inspect | run_gate | keep_orders | read_history | read_orders | manage
 
 pub table has_duty(role: Role, duty: Duty) -> Bool {
   :viewer    | _             => false
@@ -36,7 +36,9 @@ pub table has_duty(role: Role, duty: Duty) -> Bool {
   :driver    | :lift         => true
   :inspector | :inspect      => true
   :clerk     | :run_gate     => true
+  :clerk     | :keep_orders  => true
   _          | :read_history => true
+  _          | :read_orders  => true
   _          | _             => false
 }
 
@@ -46,17 +48,17 @@ pub fn may(rank: Int, duty: Duty) -> Bool {
     match duty {
       :lift => rank == Role.driver.rank()
       :inspect => rank == Role.inspector.rank()
-      :run_gate => rank == Role.clerk.rank()
-      :read_history => rank != Role.viewer.rank()
+      :run_gate | :keep_orders => rank == Role.clerk.rank()
+      :read_history | :read_orders => rank != Role.viewer.rank()
       :manage => false
     }
   }
 
   // Nor is anyone refused their own job.
   claim if rank == Role.manager.rank() { result }
-  claim if rank == Role.driver.rank() and duty is :lift | :read_history { result }
-  claim if rank == Role.inspector.rank() and duty is :inspect | :read_history { result }
-  claim if rank == Role.clerk.rank() and duty is :run_gate | :read_history { result }
+  claim if rank == Role.driver.rank() and duty is :lift | :read_history | :read_orders { result }
+  claim if rank == Role.inspector.rank() and duty is :inspect | :read_history | :read_orders { result }
+  claim if rank == Role.clerk.rank() and duty is :run_gate | :keep_orders | :read_history | :read_orders { result }
 
   has_duty(with_rank(rank), duty)
 }

@@ -9,6 +9,7 @@ import ./history
 import ./inspections
 import ./lifts
 import ./lines
+import ./orders
 import ./people
 import ./reset
 import ./sample
@@ -32,6 +33,7 @@ pub fn add(edit router: backend.Router) {
   inspections.add_routes(edit router)
   lifts.add_routes(edit router)
   lines.add_routes(edit router)
+  orders.add_routes(edit router)
   people.add_routes(edit router)
   reset.add_routes(edit router)
   sample.add_routes(edit router)

@@ -8,6 +8,7 @@ import ../share/containers { Kind }
 import ./depot_rules
 import ./events { Event, EventIndexes }
 import ./history_rules
+import ./order { Order, OrderIndexes }
 import ./roles { Role }
 import ./stack { Container, Stack }
 
@@ -46,6 +47,7 @@ pub type State {
   pub lines: store.Table<Text, LineName> = store.Table(),  // by code
   pub stacks: store.Table<Text, Stack, store.InMemory, StackIndexes> = store.Table(),  // by code
   pub trucks: store.Table<Text, Truck> = store.Table(),  // by id, while they wait
+  pub orders: store.Table<Text, Order, store.InMemory, OrderIndexes> = store.Table(),  // by id
 
   // This only grows, so it's kept on disk.
   pub history: store.Table<Text, Private<Event>, store.OnDisk, EventIndexes> = store.Table(),
@@ -67,6 +69,11 @@ pub fn State.has_truck_for(self, kind: Kind) -> Bool {
   claim result == any id: Text { @trucks.row(id)?.wants == kind }
 
   @trucks.all().values().any(it => it.wants == kind)
+}
+
+// The oldest is first.
+pub fn State.unfinished_orders(self) -> List<(Text, Order)> {
+  @orders.all_by(it => it.unfinished).to_list().sorted_by(((id, _)) => id[..])
 }
 
 // The containers in a stack, from the ground up.
