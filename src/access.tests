@@ -9,7 +9,9 @@ import ./people { invited }
 import ./sample
 import ./stack { Mark }
 import ./trucks
-import ./depot { arrive, box, check_in, empty_depot, enter, hired, inspect, norvik_20, seen, shift }
+import ./depot {
+  arrive, box, check_in, check_in_on, empty_depot, enter, hired, inspect, norvik_20, seen, shift,
+}
 import ./ground
 import ./inspections { Marked }
 import ./lifts { SeenStack }
@@ -83,6 +85,7 @@ fn try_everything(outsider: TestClient) {
   _ = outsider.post_call(Server.inspections.mark(Seen.of(marked), :damaged, ""))
   _ = outsider.post_call(Server.inspections.correct(box(1), Edit.of(norvik_20, norvik_20)))
   _ = outsider.post_call(Server.trucks.check_in("T1", norvik_20))
+  _ = outsider.post_call(Server.trucks.check_in_on_order("bk77", "T1"))
   _ = outsider.post_call(Server.trucks.cancel("t1"))
   _ = outsider.post_call(Server.orders.enter(norvik_20, "BK77", 1))
   _ = outsider.post_call(Server.orders.find("BK77"))
@@ -103,6 +106,7 @@ const all_but_looking = """
 
 const all_but_reading = """
   {all_but_looking} /_calls/history/* /_calls/orders/unfinished /_calls/orders/find
+  /_calls/orders/loads
   """
 
 fn set_up_users(name: Str) -> Customer {
@@ -136,8 +140,8 @@ fn work_a_shift(manager: TestClient, name: Str) {
   shift(manager, nth, first, second)
   manager.send(Server.lifts.take_off(box(nth), seen(manager, second), :repair))
   inspect(manager, nth + 1, :ready)
-  _ = enter(manager, name, 9, kind)
-  truck_id = check_in(manager, name, kind)
+  order_id = enter(manager, name, 9, kind)
+  truck_id = check_in_on(manager, order_id, name)
   manager.send(Server.lifts.load_truck(box(nth + 1), seen(manager, first), truck_id))
   _ = check_in(manager, name, kind)
 }

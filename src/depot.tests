@@ -74,9 +74,39 @@ pub fn check_in(clerk: TestClient, plate: Str, wants: Kind) -> Text {
   clerk.send(Server.trucks.waiting()).last()?.id else panic("it isn't waiting")
 }
 
+// Returns the truck's id.
+pub fn check_in_on(clerk: TestClient, order_id: Str, plate: Str) -> Text {
+  clerk.send(Server.trucks.check_in_on_order(order_id, plate))
+  clerk.send(Server.trucks.waiting()).last()?.id else panic("it isn't waiting")
+}
+
+pub fn load(driver: TestClient, nth: Int, from: Str, truck_id: Str) {
+  driver.send(Server.lifts.load_truck(box(nth), seen(driver, from), truck_id))
+}
+
 // Returns the order's id.
-pub fn enter(clerk: TestClient, reference: Str, quantity: NewQuantity, kind: Kind = norvik_20) -> Text {
+pub fn enter(
+  clerk: TestClient,
+  reference: Str,
+  quantity: NewQuantity,
+  kind: Kind = norvik_20,
+) -> Text {
   clerk.send(Server.orders.enter(kind, reference, quantity))
+}
+
+// Fills the empty depot with ready NOR 20′ dry containers, this many to each stack from A01 on.
+// Returns its manager.
+pub fn ready_depot(heights: [Int]) -> TestClient {
+  manager = empty_depot()
+  for index, height in heights {
+    for tier in 1..=height {
+      nth = heights[..index].sum() + tier
+      arrive(manager, nth, "A0{index + 1}")
+      inspect(manager, nth, :ready)
+    }
+  }
+
+  manager
 }
 
 // Fills the empty depot like this, and returns its manager. A04 stays empty.

@@ -11,6 +11,7 @@ pub type Happening =
   | marked(condition: Condition, note: Note)
   | corrected(was: Kind)
   | corrected_and_unchecked(was: Kind)
+  | loaded_on_order(from: Text, plate: Text, order_id: Text)
 
 pub data Event { number: Text, kind: Kind, happening: Happening, user_id: Text, at: Moment }
 
@@ -18,10 +19,13 @@ pub data Event { number: Text, kind: Kind, happening: Happening, user_id: Text, 
 // all. It owns the orders' references too.
 pub const crew = "crew"
 
-pub data EventIndexes { container: store.Index<Text> }
+pub data EventIndexes { container: store.Index<Text>, order: store.Index<Text> }
 
 pub EventIndexes is store.Indexes<Text, Private<Event>> {
   fn add_keys(edit self, _id: Text, event: Private<Event>) {
     @container.add(event.read_for_index(@container).number)
+    if event.read_for_index(@order).happening is :loaded_on_order(_, _, order_id) {
+      @order.add(order_id)
+    }
   }
 }

@@ -41,15 +41,26 @@ export query latest(user: User, db: State, number: Text?, before: Text?) -> Hist
 
 fn entry(db: State, user: User, id: Str, stored: Private<Event>) -> Entry? {
   Event { number, kind, happening, user_id, at } = try access.event(user, stored)
-  Entry { id, number, kind, what: describe(happening), who: account.name_of(db, user_id), at }
+  Entry {
+    id,
+    number,
+    kind,
+    what: describe(db, user, happening),
+    who: account.name_of(db, user_id),
+    at,
+  }
 }
 
-fn describe(happening: Happening) -> Text {
+fn describe(db: State, user: User, happening: Happening) -> Text {
   match happening {
     :arrived(onto) => "Arrived on {onto}"
     :moved(from, onto) => "Moved from {from} to {onto}"
     :left(from, exit) => "{exit.label}, and taken off {from}"
     :loaded(from, plate) => "Released from {from} onto truck {plate}"
+    :loaded_on_order(from, plate, order_id) => {
+      order = db.orders.get(order_id) else panic("an order is never removed")
+      "Released from {from} onto truck {plate}, on order {access.reference(user, order)}"
+    }
     :marked(condition, note) if note.is_blank() => "Marked {condition.name}"
     :marked(condition, note) => "Marked {condition.name}: {note}"
     :corrected(was) => "Corrected from {was.label()}"

@@ -6,6 +6,7 @@ import ../share/containers { Exit, Kind }
 import ./access
 import ./history
 import ./lines
+import ./order { Order }
 import ./roles
 import ./stack { Container, Stack }
 import ./state { State }
@@ -166,7 +167,13 @@ export mutation load_truck(
 
   db.stacks.put(from.code, source.without_top())
   db.trucks.remove(truck_id)
-  history.record(edit db, edit tx, container, :loaded(from.code, truck.plate))
+  if truck.order is some(order_id) {
+    order = db.orders.get(order_id) else panic("an order is never removed")
+    db.orders.put(order_id, Order { ..order, loaded: order.loaded + 1 })
+    history.record(edit db, edit tx, container, :loaded_on_order(from.code, truck.plate, order_id))
+  } else {
+    history.record(edit db, edit tx, container, :loaded(from.code, truck.plate))
+  }
 }
 
 fn check_ready(container: Container) {

@@ -12,9 +12,22 @@ import ./state { State }
 
 pub type NewQuantity = Int where 1 <= it <= 999, "Enter a quantity from 1 to 999."
 
-pub data ShownOrder { key id: Text, reference: Text, kind: Kind, since: Moment, quantity: Int }
+pub data ShownOrder {
+  key id: Text,
+  reference: Text,
+  kind: Kind,
+  since: Moment,
+  quantity: Int,
+  loaded: Int,
+  waiting: Int,
+  left: Int,
+}
 
 pub ShownOrder is fields.Fields
+
+pub data Load { key id: Text, number: Text, plate: Text, at: Moment }
+
+pub Load is fields.Fields
 
 // The oldest is first.
 export query unfinished(user: User, db: State) -> List<ShownOrder> {
@@ -30,13 +43,31 @@ export query find(user: User, db: State, typed: Text) -> List<ShownOrder> {
   show(db, user, found.sorted_by(((id, _)) => id[..]))
 }
 
-fn show(_db: State, user: User, orders: [(Text, Order)]) -> List<ShownOrder> {
+// The first to be loaded is first.
+export query loads(user: User, db: State, id: Text) -> List<Load> {
+  access.permit(user.role, :read_orders)
+  _ = saved(db, id)
+  db.history.all_with_key(it => it.order, id).to_list().filter_map(((entry_id, stored)) => {
+    event = try access.event(user, stored)
+    :loaded_on_order(_, plate, _) = event.happening else return none
+    Load { id: entry_id, number: event.number, plate, at: event.at }
+  })
+}
+
+pub fn saved(db: State, id: Str) -> Order {
+  db.orders.get(id) else fail calls.not_found("There's no such order.")
+}
+
+fn show(db: State, user: User, orders: [(Text, Order)]) -> List<ShownOrder> {
   orders.map(((id, order)) => ShownOrder {
     id,
     reference: access.reference(user, order),
     kind: order.kind,
     since: order.since,
     quantity: order.quantity,
+    loaded: order.loaded,
+    waiting: db.waiting_on(id),
+    left: db.left_on(id, order),
   })
 }
 

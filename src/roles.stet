@@ -57,8 +57,14 @@ pub fn may(rank: Int, duty: Duty) -> Bool {
   // Nor is anyone refused their own job.
   claim if rank == Role.manager.rank() { result }
   claim if rank == Role.driver.rank() and duty is :lift | :read_history | :read_orders { result }
-  claim if rank == Role.inspector.rank() and duty is :inspect | :read_history | :read_orders { result }
-  claim if rank == Role.clerk.rank() and duty is :run_gate | :keep_orders | :read_history | :read_orders { result }
+  claim if rank == Role.inspector.rank() and duty is :inspect | :read_history | :read_orders {
+    result
+  }
+
+  claim if rank == Role.clerk.rank()
+      and duty is :run_gate | :keep_orders | :read_history | :read_orders {
+    result
+  }
 
   has_duty(with_rank(rank), duty)
 }

@@ -9,6 +9,7 @@ import ./depot_rules
 import ./events { Event, EventIndexes }
 import ./history_rules
 import ./order { Order, OrderIndexes }
+import ./order_rules
 import ./roles { Role }
 import ./stack { Container, Stack }
 
@@ -22,7 +23,16 @@ pub type LineName = Text
 pub type Plate = Text
   where not it.is_blank() and it.char_count() <= 20, "Enter a plate of up to 20 characters."
 
-pub data Truck { plate: Plate, wants: Kind, since: Moment }
+// `order` is the id of the one that it was checked in on, if any.
+pub data Truck { plate: Plate, wants: Kind, since: Moment, order: Text? = none }
+
+pub data TruckIndexes { order: store.Index<Text> }
+
+pub TruckIndexes is store.Indexes<Text, Truck> {
+  fn add_keys(edit self, _id: Text, truck: Truck) {
+    if truck.order is some(order_id) { @order.add(order_id) }
+  }
+}
 
 pub data StackIndexes { container: store.Index<Text>, line: store.Index<Text> }
 
@@ -44,9 +54,11 @@ pub StackIndexes is store.Indexes<Text, Stack> {
 pub type State {
   // By user id. Show these to others, and not email addresses.
   pub names: store.Table<Text, UserName> = store.Table(),
-  pub lines: store.Table<Text, LineName> = store.Table(),  // by code
+  pub lines: store.Table<Text, LineName> = store.Table(),                              // by code
   pub stacks: store.Table<Text, Stack, store.InMemory, StackIndexes> = store.Table(),  // by code
-  pub trucks: store.Table<Text, Truck> = store.Table(),  // by id, while they wait
+
+  // By id, while they wait.
+  pub trucks: store.Table<Text, Truck, store.InMemory, TruckIndexes> = store.Table(),
   pub orders: store.Table<Text, Order, store.InMemory, OrderIndexes> = store.Table(),  // by id
 
   // This only grows, so it's kept on disk.
@@ -74,6 +86,12 @@ pub fn State.has_truck_for(self, kind: Kind) -> Bool {
 // The oldest is first.
 pub fn State.unfinished_orders(self) -> List<(Text, Order)> {
   @orders.all_by(it => it.unfinished).to_list().sorted_by(((id, _)) => id[..])
+}
+
+pub fn State.waiting_on(self, order_id: Str) -> Int { @trucks.count_by(it => it.order, order_id) }
+
+pub fn State.left_on(self, id: Str, order: Order) -> Int {
+  order.quantity - order.loaded - @waiting_on(id)
 }
 
 // The containers in a stack, from the ground up.
@@ -211,6 +229,24 @@ pub State is saved_state.Stored {
     )
     proved require kept_passes
 
+    kept_orders = tx.keeps_rule(
+      "only the clerk enters an order or changes its quantity",
+      order_rules.only_clerks_keep_orders(before, after, tx.role),
+    )
+    proved require kept_orders
+
+    kept_references = tx.keeps_rule(
+      "an order stays, with its line, size and reference",
+      order_rules.orders_last(before, after),
+    )
+    proved require kept_references
+
+    kept_counts = tx.keeps_rule(
+      "each load counts once, on its own truck's order",
+      order_rules.counts_each_load_once(before, after, reader),
+    )
+    proved require kept_counts
+
     // No change puts a container in two positions. This leaves out the yard's first stacks, since
     // the sample's numbers are random. The index and the invariants below check those.
     proved require if before.stacks.size() > 0 and before.has_no_doubles() {
@@ -235,5 +271,15 @@ pub State is saved_state.Stored {
     })
 
     checks.guard_rule("every container belongs to a listed line", lines_exist and lines_stay)
+
+    checks.guard_rule(
+      "a truck comes for its order's line and size",
+      order_rules.trucks_match_their_orders(before, after),
+    )
+
+    checks.guard_rule(
+      "an order's loads and waiting trucks don't exceed its quantity",
+      order_rules.none_is_overdrawn(before, after),
+    )
   }
 }

@@ -6,10 +6,20 @@ import ./events { Happening }
 pub const norvik = Kind { line: "NOR", size: :dry_20 }
 pub const unwanted = Kind { line: "NOR", size: :high_cube_45 }
 pub const truck = Truck { plate: "T1", wants: norvik, since: Moment.epoch() }
+pub const booked_truck = Truck { ..truck, order: "bk1" }
+
+pub const booking = Order {
+  kind: norvik,
+  reference: Private(events.crew, "BK1"),
+  quantity: 3,
+  loaded: 1,
+  since: Moment.epoch(),
+}
 
 // Returns the first rule that Ann would break by making this edit to a yard where stack A01 has
 // "low" under "high", A02 is empty, A03 has "fit" and B01 has "spare". Only the last two are ready.
-// Three trucks wait, and none of them wants one like "spare".
+// Four trucks wait, and none of them wants one like "spare". Orders "bk1" and "bk2" are each for
+// three, with one loaded, and truck "booked" waits on the first.
 pub fn broken_by(role: Role, make_edit: fn(edit State)) -> Text? {
   var before = State {}
   before.lines.put("NOR", "Norvik Line")
@@ -21,6 +31,9 @@ pub fn broken_by(role: Role, make_edit: fn(edit State)) -> Text? {
   before.trucks.put("1", truck)
   before.trucks.put("twin", truck)
   before.trucks.put("long", Truck { ..truck, wants: Kind { ..norvik, size: :dry_40 } })
+  before.trucks.put("booked", booked_truck)
+  before.orders.put("bk1", booking)
+  before.orders.put("bk2", Order { ..booking, reference: Private(events.crew, "BK2") })
   record(edit before, event("low", :arrived("A01")), id: "1")
   var after = copy before, tx = saved_state.fake_tx("ann", Moment.epoch(), role.rank())
   make_edit(edit after)

@@ -5,6 +5,7 @@ import server/backend { Tx, User }
 import ../share/containers { Kind }
 import ./access
 import ./lines
+import ./orders
 import ./roles
 import ./state { State, Truck }
 import ./survey { Placed, ShownStack, whole_yard }
@@ -151,6 +152,16 @@ export mutation check_in(edit db: State, edit tx: Tx, plate: Plate, wants: Kind)
   access.permit(tx.role, :run_gate)
   lines.check_listed(db, wants.line)
   db.trucks.insert(tx.new_id(), Truck { plate, wants, since: tx.now })
+}
+
+export mutation check_in_on_order(edit db: State, edit tx: Tx, order_id: Text, plate: Plate) {
+  access.permit(tx.role, :run_gate)
+  order = orders.saved(db, order_id)
+  if db.left_on(order_id, order) <= 0 {
+    fail calls.invalid("None are left on that order, so the truck wasn't checked in.")
+  }
+
+  db.trucks.insert(tx.new_id(), Truck { plate, wants: order.kind, since: tx.now, order: order_id })
 }
 
 // A truck is never edited, so its id says all that the clerk saw.

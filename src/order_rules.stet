@@ -1,0 +1,67 @@
+// The conditions that `State.rules` and `State.invariants` put on orders.
+import server/private_rows { Reader }
+import ./order { Order }
+import ./roles
+import ./state { State }
+
+// A driver changes an order only by loading one of its trucks.
+pub fn only_clerks_keep_orders(before: State, after: State, rank: Int) -> Bool {
+  roles.may(rank, :keep_orders)
+    or after.orders.all_changes(before.orders, (_, old_order, new_order) => {
+      old_order is some(earlier)
+        and new_order is some(later)
+        and later == Order { ..earlier, loaded: later.loaded }
+    })
+}
+
+// The history names an order by its id alone, so an order has to stay, with its reference.
+pub fn orders_last(before: State, after: State) -> Bool {
+  after.orders.all_changes(before.orders, (_, old_order, new_order) => {
+    earlier = old_order else return true
+    new_order is some(later)
+      and later.kind == earlier.kind
+      and later.reference == earlier.reference
+      and later.since == earlier.since
+  })
+}
+
+// That an entry names its own truck's order is part of `history_rules.is_true`.
+pub fn counts_each_load_once(before: State, after: State, reader: Reader) -> Bool {
+  if after.history.size() == before.history.size() { return counts_only(none, before, after) }
+  after.history.all_changes(before.history, (_, _, stored) => {
+    entry = stored else return true
+    event = entry.read(reader) else return false
+    :loaded_on_order(_, _, id) = event.happening else return counts_only(none, before, after)
+    loaded(after.orders.get(id)) - 1 == loaded(before.orders.get(id))
+      and counts_only(id, before, after)
+  })
+}
+
+fn counts_only(counted_id: Text?, before: State, after: State) -> Bool {
+  after.orders.all_changes(before.orders, (id, old_order, new_order) => {
+    counted_id == id or loaded(old_order) == loaded(new_order)
+  })
+}
+
+fn loaded(order: Order?) -> Int { order?.loaded else 0 }
+
+pub fn trucks_match_their_orders(before: State, after: State) -> Bool {
+  after.trucks.all_changes(before.trucks, (_, _, new_truck) => {
+    truck = new_truck else return true
+    truck.order is not some(id) or after.orders.get(id)?.kind == truck.wants
+  })
+}
+
+pub fn none_is_overdrawn(before: State, after: State) -> Bool {
+  after.orders.all_changes(before.orders, (id, _, _) => is_within_quantity(after, id))
+    and after.trucks.all_changes(before.trucks, (_, _, new_truck) => {
+      id = new_truck?.order else return true
+      is_within_quantity(after, id)
+    })
+}
+
+fn is_within_quantity(db: State, id: Str) -> Bool {
+  waiting = db.trucks.count_by(it => it.order, id)
+  order = db.orders.get(id) else return waiting == 0
+  order.loaded + waiting <= order.quantity
+}
