@@ -10,13 +10,14 @@ import ./sample
 import ./stack { Mark }
 import ./trucks
 import ./depot {
-  arrive, box, check_in, check_in_on, empty_depot, enter, hired, inspect, norvik_20, seen, shift,
+  arrive, box, check_in, check_in_on, empty_depot, enter, hired, inspect, load, norvik_20,
+  ready_depot, seen, set_quantity, shift,
 }
 import ./ground
 import ./inspections { Marked }
 import ./lifts { SeenStack }
 import ./lines
-import ./orders
+import ./orders { Allowance }
 
 // The sample is turned on, so that only a role can be why it's refused.
 fn play_with_sample(scene: fn()) { play_with(["SAMPLE_YARD=1"], scene) }
@@ -74,6 +75,23 @@ test "a viewer can't tell why a container left" with scenarios {
   })
 }
 
+test "a viewer can't tell an order's reference" with scenarios {
+  set_time_limit(5m)
+  two_worlds.run(play, worlds => {
+    (manager, wall) = (ready_depot([2]), joined("wall"))
+    _ = worlds.secretly_either(
+      owner: manager,
+      outsiders: [wall, anonymous()],
+      () => manager.post_call(Server.orders.enter(norvik_20, "BK77", 3)),
+      () => manager.post_call(Server.orders.enter(norvik_20, "ZZ9", 3)),
+    )
+    id = manager.send(Server.orders.unfinished())[0].id
+    load(manager, 2, "A01", check_in_on(manager, id, "T1"))
+    _ = check_in_on(manager, id, "T2")
+    for outsider in [wall, anonymous()] { try_everything(outsider) }
+  })
+}
+
 // These calls have arguments that the tests above can't make up.
 fn try_everything(outsider: TestClient) {
   marked = Marked {
@@ -88,6 +106,8 @@ fn try_everything(outsider: TestClient) {
   _ = outsider.post_call(Server.trucks.check_in_on_order("bk77", "T1"))
   _ = outsider.post_call(Server.trucks.cancel("t1"))
   _ = outsider.post_call(Server.orders.enter(norvik_20, "BK77", 1))
+  allowance = Allowance { quantity: 1, revision: 0 }
+  _ = outsider.post_call(Server.orders.set_quantity("bk77", Edit.of(allowance, allowance)))
   _ = outsider.post_call(Server.orders.find("BK77"))
   _ = outsider.post_call(Server.sample.load())
   _ = outsider.post_call(Server.ground.add_stacks("A", 2, 3))
@@ -106,7 +126,7 @@ const all_but_looking = """
 
 const all_but_reading = """
   {all_but_looking} /_calls/history/* /_calls/orders/unfinished /_calls/orders/find
-  /_calls/orders/loads
+  /_calls/orders/get /_calls/orders/loads
   """
 
 fn set_up_users(name: Str) -> Customer {
@@ -141,6 +161,7 @@ fn work_a_shift(manager: TestClient, name: Str) {
   manager.send(Server.lifts.take_off(box(nth), seen(manager, second), :repair))
   inspect(manager, nth + 1, :ready)
   order_id = enter(manager, name, 9, kind)
+  set_quantity(manager, order_id, 8)
   truck_id = check_in_on(manager, order_id, name)
   manager.send(Server.lifts.load_truck(box(nth + 1), seen(manager, first), truck_id))
   _ = check_in(manager, name, kind)

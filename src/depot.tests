@@ -1,5 +1,5 @@
 // What the scenes share: a small depot, and short ways to work in it.
-import calls { Seen }
+import calls { Edit, Seen }
 import server/scenarios { TestClient }
 import ../share/container_numbers { spaced, with_check_digit }
 import ../share/containers { Condition, Kind }
@@ -8,7 +8,7 @@ import ./ground
 import ./inspections { Marked }
 import ./lifts { SeenStack }
 import ./lines
-import ./orders { NewQuantity }
+import ./orders { Allowance, NewQuantity, Quantity }
 import ./people { invited }
 import ./roles { Role }
 import ./survey { ShownStack }
@@ -92,6 +92,16 @@ pub fn enter(
   kind: Kind = norvik_20,
 ) -> Text {
   clerk.send(Server.orders.enter(kind, reference, quantity))
+}
+
+// A change to an order's quantity, from a form that was loaded just now.
+pub fn change_to(clerk: TestClient, order_id: Str, quantity: Quantity) -> Edit<Allowance> {
+  was = clerk.send(Server.orders.get(order_id)).allowance
+  Edit.of(was, Allowance { ..was, quantity })
+}
+
+pub fn set_quantity(clerk: TestClient, order_id: Str, quantity: Quantity) {
+  _ = clerk.send(Server.orders.set_quantity(order_id, change_to(clerk, order_id, quantity)))
 }
 
 // Fills the empty depot with ready NOR 20′ dry containers, this many to each stack from A01 on.

@@ -31,7 +31,9 @@ export mutation add(edit db: State, edit tx: Tx, code: LineCode, name: LineName)
 export mutation remove(edit db: State, edit tx: Tx, code: Text) {
   access.permit(tx.role, :manage)
   if db.is_line_in_use(code) {
-    fail calls.invalid("That line still has containers in the yard, or a truck waiting.")
+    fail calls.invalid(
+      "That line still has containers in the yard, a truck waiting or an unfinished order."
+    )
   }
 
   db.lines.remove(code)

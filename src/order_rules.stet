@@ -25,6 +25,14 @@ pub fn orders_last(before: State, after: State) -> Bool {
   })
 }
 
+pub fn revisions_rise(before: State, after: State) -> Bool {
+  after.orders.all_changes(before.orders, (_, old_order, new_order) => {
+    (some(earlier), some(later)) = (old_order, new_order) else return true
+    later.revision > earlier.revision
+      or (later.revision == earlier.revision and later.quantity == earlier.quantity)
+  })
+}
+
 // That an entry names its own truck's order is part of `history_rules.is_true`.
 pub fn counts_each_load_once(before: State, after: State, reader: Reader) -> Bool {
   if after.history.size() == before.history.size() { return counts_only(none, before, after) }
@@ -44,6 +52,14 @@ fn counts_only(counted_id: Text?, before: State, after: State) -> Bool {
 }
 
 fn loaded(order: Order?) -> Int { order?.loaded else 0 }
+
+// Another invariant keeps a line from being removed while it's in use.
+pub fn lines_are_listed(before: State, after: State) -> Bool {
+  after.orders.all_changes(before.orders, (_, _, new_order) => {
+    order = new_order else return true
+    order.is_finished() or after.lines.has(order.kind.line)
+  })
+}
 
 pub fn trucks_match_their_orders(before: State, after: State) -> Bool {
   after.trucks.all_changes(before.trucks, (_, _, new_truck) => {

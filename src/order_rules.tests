@@ -1,5 +1,6 @@
 // These break each rule on orders on purpose, in the yard that `broken_by` describes.
 import server/private_rows { Private }
+import ../share/containers { Kind }
 import ./events { crew }
 import ./roles { Role }
 import ./state { Truck, booked_truck, booking, broken_by, event, norvik, record, restack, unwanted }
@@ -109,4 +110,16 @@ test "an order's loads and waiting trucks don't exceed its quantity" {
     quantity: 1,
     revision: 1,
   })) == overdrawn
+}
+
+test "every change to an order's quantity can be noticed" {
+  expect broken_by(:clerk, db => db.orders.put("bk1", Order { ..booking, quantity: 9 }))
+    == "every change to an order's quantity can be noticed"
+}
+
+test "an unfinished order's line is listed" {
+  stray = Order { ..new_order, kind: Kind { ..norvik, line: "AZM" } }
+  expect broken_by(:clerk, db => db.orders.put("bk9", stray))
+    == "an unfinished order's line is listed"
+  expect broken_by(:clerk, db => db.orders.put("bk9", Order { ..stray, quantity: 0 })) is none
 }

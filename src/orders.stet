@@ -1,5 +1,5 @@
 // The lines' release orders, which the clerk keeps and all of the crew may read.
-import calls
+import calls { Edit }
 import fields
 import server/backend { Tx, User }
 import server/private_rows { Private }
@@ -10,14 +10,18 @@ import ./lines
 import ./order { Order, full_name, parse_reference }
 import ./state { State }
 
+pub type Quantity = order.Quantity
 pub type NewQuantity = Int where 1 <= it <= 999, "Enter a quantity from 1 to 999."
+
+// With `revision`, a quantity that has changed and changed back still looks changed.
+pub data Allowance { quantity: Quantity, revision: Int }
 
 pub data ShownOrder {
   key id: Text,
   reference: Text,
   kind: Kind,
   since: Moment,
-  quantity: Int,
+  allowance: Allowance,
   loaded: Int,
   waiting: Int,
   left: Int,
@@ -43,6 +47,11 @@ export query find(user: User, db: State, typed: Text) -> List<ShownOrder> {
   show(db, user, found.sorted_by(((id, _)) => id[..]))
 }
 
+export query get(user: User, db: State, id: Text) -> ShownOrder {
+  access.permit(user.role, :read_orders)
+  show(db, user, [(id, saved(db, id))])[0]
+}
+
 // The first to be loaded is first.
 export query loads(user: User, db: State, id: Text) -> List<Load> {
   access.permit(user.role, :read_orders)
@@ -64,11 +73,15 @@ fn show(db: State, user: User, orders: [(Text, Order)]) -> List<ShownOrder> {
     reference: access.reference(user, order),
     kind: order.kind,
     since: order.since,
-    quantity: order.quantity,
+    allowance: allowance_of(order),
     loaded: order.loaded,
     waiting: db.waiting_on(id),
     left: db.left_on(id, order),
   })
+}
+
+fn allowance_of(order: Order) -> Allowance {
+  Allowance { quantity: order.quantity, revision: order.revision }
 }
 
 // Returns the order's id.
@@ -90,4 +103,28 @@ export mutation enter(
   id = tx.new_id()
   db.orders.insert(id, Order { kind, reference: Private(crew, tidy), quantity, since: tx.now })
   id
+}
+
+export mutation set_quantity(
+  edit db: State,
+  edit tx: Tx,
+  id: Text,
+  change: Edit<Allowance>,
+) -> Allowance {
+  access.permit(tx.role, :keep_orders)
+  order = saved(db, id)
+  if not db.lines.has(order.kind.line) {
+    fail calls.invalid("{order.kind.line} is no longer one of the depot's lines.")
+  }
+
+  quantity = change.over(allowance_of(order)).quantity
+  least = order.loaded + db.waiting_on(id)
+  if quantity < least {
+    fail calls.invalid("With those that are loaded or waiting, it can't be less than {least}.")
+  }
+
+  if quantity == order.quantity { return allowance_of(order) }
+  changed = Order { ..order, quantity, revision: order.revision + 1 }
+  db.orders.put(id, changed)
+  allowance_of(changed)
 }

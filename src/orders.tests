@@ -1,11 +1,12 @@
 import tasks
 import server/scenarios { TestClient, kill, start }
 import ./depot {
-  arrive, azul_20, box, check_in, check_in_on, empty_depot, enter, hired, load, norvik_20,
-  norvik_dry_40, ready_depot, seen,
+  arrive, azul_20, box, change_to, set_quantity, check_in, check_in_on, empty_depot, enter, hired,
+  load, norvik_20, norvik_dry_40, ready_depot, seen,
 }
 import ./history
 import ./lifts
+import ./lines
 import ./trucks
 import ./main { play }
 
@@ -33,7 +34,7 @@ test "a reference is used once for each line and size, however it's typed" {
     _ = enter(gus, "BK1", 999, azul_20)
     expect listed(gus)
       == ["BK1 NOR 20′ dry", "BK1 NOR 40′ dry", "BK10 NOR 20′ dry", "BK1 AZM 20′ dry"]
-    expect gus.send(Server.orders.find("b-k 1")).map(it => (it.kind, it.quantity))
+    expect gus.send(Server.orders.find("b-k 1")).map(it => (it.kind, Int(it.allowance.quantity)))
       == [(norvik_20, 4), (norvik_dry_40, 1), (azul_20, 999)]
     expect gus.send(Server.orders.find(each("BK", "", "BK/1"))).is_empty()
   })
@@ -95,6 +96,9 @@ test "an order takes only as many trucks as it's for, and their loads count for 
       == [(box(3), "T1"), (box(2), "T3")]
     expect check_in_on(gus, id, "T4") fails e and e.kind is :invalid
     expect enter(gus, "BK100A", 1) fails e and e.field == "reference"
+
+    set_quantity(gus, id, 3)
+    expect figures(gus, "BK100A") == [2, 0, 1] and listed(gus) == ["BK100A NOR 20′ dry"]
   })
 }
 
@@ -127,5 +131,76 @@ test "when two drivers load an order's truck just as the clerk cancels it, it co
       expect manager.send(Server.orders.loads(id)).map(it => it.number) == loaded
       expect figures(manager, "BK1") == [loaded.size, 0, 2 - loaded.size]
     })
+  })
+}
+
+test "a quantity stays at or above loaded plus waiting, and two clerks can't both take its last place" {
+  play(() => {
+    (manager, clerks) = (ready_depot([1]), [hired("gus", :clerk), hired("hal", :clerk)])
+    id = enter(manager, "BK1", 5)
+    truck_ids = ["T1", "T2", "T3"].map(plate => check_in_on(manager, id, plate))
+    load(manager, 1, "A01", truck_ids[0])
+    expect set_quantity(clerks[0], id, 2) fails e and e.message.ends_with("can't be less than 3.")
+    set_quantity(clerks[0], id, 3)
+    expect figures(manager, "BK1") == [1, 2, 0]
+
+    late = change_to(clerks[1], id, 6)
+    set_quantity(clerks[0], id, 4)
+    expect clerks[1].send(Server.orders.set_quantity(id, late)) fails e
+      and e.code == "changed_elsewhere"
+    simulate(only: [], () => {
+      checking_in = Server.trucks.check_in_on_order(id, "T4")
+      expect tasks.map_index(2, i => clerks[i].post_call(checking_in).status()).sorted()
+        == [200, 400]
+      expect figures(manager, "BK1") == [1, 3, 0]
+    })
+  })
+}
+
+test "a change is refused if the quantity has changed and changed back, but not for a truck or a load" {
+  play(() => {
+    manager = ready_depot([1])
+    id = enter(manager, "BK1", 3)
+    late = change_to(manager, id, 6)
+    set_quantity(manager, id, 4)
+    set_quantity(manager, id, 3)
+    expect manager.send(Server.orders.set_quantity(id, late)) fails e
+      and e.code == "changed_elsewhere"
+
+    timely = change_to(manager, id, 999)
+    load(manager, 1, "A01", check_in_on(manager, id, "T1"))
+    set_quantity(manager, id, 3)
+    expect manager.send(Server.orders.set_quantity(id, timely)).quantity == 999
+  })
+}
+
+test "when an order is cut to 0 just as a truck is checked in on it, one of the two succeeds" {
+  play(() => {
+    (manager, gus) = (empty_depot(), hired("gus", :clerk))
+    id = enter(manager, "BK1", 1)
+    requests = [
+      manager.new_call(Server.orders.set_quantity(id, change_to(manager, id, 0))),
+      gus.new_call(Server.trucks.check_in_on_order(id, "T1")),
+    ]
+
+    simulate(only: [], () => {
+      statuses = tasks.map_index(2, i => requests[i].send().status())
+      expect statuses.sorted() == [200, 400]
+      expect figures(gus, "BK1") == if statuses[0] == 200 { [0, 0, 0] } else { [0, 1, 0] }
+    })
+  })
+}
+
+test "a line stays listed until its orders are finished, and they can't be reopened without it" {
+  play(() => {
+    manager = empty_depot()
+    id = enter(manager, "BK1", 4, azul_20)
+    expect manager.send(Server.lines.remove("AZM")) fails e
+      and e.message.ends_with("unfinished order.")
+    set_quantity(manager, id, 0)
+    manager.send(Server.lines.remove("AZM"))
+    expect set_quantity(manager, id, 1) fails e
+      and e.message == "AZM is no longer one of the depot's lines."
+    expect figures(manager, "BK1") == [0, 0, 0] and listed(manager).is_empty()
   })
 }

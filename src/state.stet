@@ -75,6 +75,7 @@ pub fn State.stack_with(self, number: Str) -> (Text, Stack)? {
 pub fn State.is_line_in_use(self, code: Str) -> Bool {
   @stacks.count_by(it => it.line, code) > 0
     or @trucks.all().values().any(it => it.wants.line == code)
+    or @orders.count_by(it => it.unfinished, code) > 0
 }
 
 pub fn State.has_truck_for(self, kind: Kind) -> Bool {
@@ -241,6 +242,12 @@ pub State is saved_state.Stored {
     )
     proved require kept_references
 
+    kept_quantities = tx.keeps_rule(
+      "every change to an order's quantity can be noticed",
+      order_rules.revisions_rise(before, after),
+    )
+    proved require kept_quantities
+
     kept_counts = tx.keeps_rule(
       "each load counts once, on its own truck's order",
       order_rules.counts_each_load_once(before, after, reader),
@@ -271,6 +278,11 @@ pub State is saved_state.Stored {
     })
 
     checks.guard_rule("every container belongs to a listed line", lines_exist and lines_stay)
+
+    checks.guard_rule(
+      "an unfinished order's line is listed",
+      order_rules.lines_are_listed(before, after),
+    )
 
     checks.guard_rule(
       "a truck comes for its order's line and size",
