@@ -58,6 +58,20 @@ fn Model.ready_below(self, spot: Spot) -> Int {
   @spots.count(it => it.stack == spot.stack and it.tier < spot.tier and it.condition is :ready)
 }
 
+// Each pick and its cost, until no ready container of that kind remains.
+fn Model.plan(self, kind: Kind) -> List<(Spot, Int)> {
+  var standing = copy @spots, picks = List<(Spot, Int)>()
+  loop {
+    costed = standing
+      .filter(it => it.kind == kind and it.condition is :ready)
+      .map(spot => (spot, standing.count(it => it.stack == spot.stack and it.tier > spot.tier)))
+    (best, cost) =
+      costed.min_by(((spot, lifts)) => (lifts, @above(spot), spot.arrived)) else return picks
+    picks.push((best, cost))
+    standing.retain(it => it.stack != best.stack or it.tier < best.tier)
+  }
+}
+
 fn Model.height(self, stack: Int) -> Int { @spots.count(it => it.stack == stack) }
 
 fn Model.can_fill(self, stack: Int) -> Bool {
@@ -277,12 +291,12 @@ fn Model.compare_trucks(self) {
   (listed, waiting) =
     (@crew.driver.send(Server.trucks.waiting()), @visits.filter(it => it.is_waiting))
   expect listed.map(it => (it.plate, it.wants)) == waiting.map(it => (it.plate, it.wants))
-  var left = @spots.filter(it => it.condition is :ready).sorted_by(it => (@above(it), it.arrived))
-  for truck in listed {
-    best = copy left.first_where(it => it.kind == truck.wants)
-    expect truck.suggested?.number == best?.number
+  for i, truck in listed {
+    ahead = waiting[..i].count(it => it.wants == truck.wants)
+    best = @plan(truck.wants).get(ahead).map(it => it.0)
+    expect truck.suggested.map(it => (it.number, Int(it.lifts)))
+      == best.map(it => (it.number, @above(it)))
     expect truck.stack?.code == best.map(it => codes[it.stack])
-    left.retain(it => it.number != best?.number)
   }
 }
 

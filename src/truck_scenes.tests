@@ -1,7 +1,10 @@
 // The clerk and a driver see a truck through the depot, each on their own page.
 import test_tabs { css }
 import server/scenarios { becomes_true, wait }
-import ./depot { azul_20, box, check_in, hired, norvik_20, numbers_in, painted, stocked_depot }
+import ./depot {
+  arrive, azul_20, box, check_in, hired, inspect, norvik_20, numbers_in, painted, ready_depot,
+  stocked_depot,
+}
 import ./main { play }
 
 with scenarios
@@ -67,5 +70,33 @@ test "a driver can load any truck that came for the container's kind" with test_
     cab.click("Report it loaded")
     cab.click("Trucks")
     expect cab.texts(css(".trucks h2")) == ["T1", "T2", "T4"]
+  })
+}
+
+test "trucks work down one stack, and a driver is sent to load the top one first" with test_tabs {
+  play(() => {
+    manager = ready_depot([3, 1])
+    arrive(manager, 5, "A02", azul_20)
+    inspect(manager, 5, :ready)
+    for plate in ["T1", "T2", "T3"] { _ = check_in(manager, plate, norvik_20) }
+    cab = hired("dev", :driver).open_tab("/trucks")
+    expect cab.texts(css(".trucks .serial")) == [3, 2, 1].map(painted)
+    expect cab.texts(css(".trucks .tag")) == ["on top", "1 lift down", "2 lifts down"]
+    expect cab.texts(css(".trucks .button")) == ["Load", "Load T1 first", "Load T1 first"]
+
+    _ = check_in(manager, "T4", norvik_20)
+    wait(3s)
+    expect cab.texts(css(".trucks .serial"))[3] == painted(4) and cab.is_visible("Dig for T4")
+    _ = check_in(manager, "T5", azul_20)
+    wait(3s)
+    expect cab.texts(css(".trucks .serial")) == [3, 2, 1, 4, 5].map(painted)
+    expect cab.texts(css(".trucks .button"))[3..] == ["Load T5 first", "Load"]
+
+    cab.click(css(".trucks > :nth-child(3) .button"))
+    expect cab.is_visible("Lift {painted(3)}") and cab.is_checked("T1")
+    cab.click("Report it loaded")
+    wait(1s)
+    expect cab.texts(css(".trucks h2")) == ["T2", "T3", "T4", "T5"]
+    expect cab.texts(css(".trucks .button")) == ["Load", "Load T2 first", "Load T5 first", "Load"]
   })
 }

@@ -6,13 +6,14 @@ import ../share/containers { Kind }
 import ./access
 import ./lines
 import ./orders
+import ./plan { Plans }
 import ./roles
 import ./state { State, Truck }
-import ./survey { Placed, ShownStack, whole_yard }
+import ./survey { Placed, ShownStack }
 
 pub type Plate = state.Plate
 
-// `suggested` is the container to dig for, and `stack` is the one that it's in.
+// `suggested` is its pick in the digging plan, and `stack` is the one that it's in.
 pub data WaitingTruck {
   key id: Text,
   plate: Text,
@@ -22,49 +23,12 @@ pub data WaitingTruck {
   stack: ShownStack?,
 }
 
-spec fn is_free(placed: Placed, kind: Kind, taken: [Text]) -> Bool {
-  placed.kind == kind and placed.mark.condition is :ready and not taken.has(placed.number)
-}
-
-spec fn is_easiest(suggested: Placed?, yard: [Placed], kind: Kind, taken: [Text]) -> Bool {
-  best = suggested else return not yard.any(it => is_free(it, kind, taken))
-  yard.has(best) and is_free(best, kind, taken) and every other in yard {
-    if is_free(other, kind, taken) {
-      best.lifts < other.lifts
-        or (best.lifts == other.lifts and best.arrived.ms() <= other.arrived.ms())
-    }
-  }
-}
-
-// Each truck has the easiest container that the trucks ahead of it have left.
-spec fn is_matched(queue: [WaitingTruck], yard: [Placed]) -> Bool {
-  every i, truck in queue {
-    is_easiest(
-      truck.suggested,
-      yard,
-      truck.wants,
-      queue[..i].filter_map(it => it.suggested?.number),
-    )
-  }
-}
-
-spec fn is_in_order(choices: [Placed]) -> Bool {
-  every i, first in choices {
-    every second in choices[i..] {
-      first.lifts < second.lifts
-        or (first.lifts == second.lifts and first.arrived.ms() <= second.arrived.ms())
-    }
-  }
-}
-
 // The truck that came first is first.
 export query waiting(user: User, db: State) -> List<WaitingTruck> {
   claim succeeds and result.size == db.trucks.entries().size
   claim succeeds and every i, (id, truck) in db.trucks.entries() {
     result[i].id == id and result[i].plate == truck.plate and result[i].wants == truck.wants
   }
-
-  claim succeeds and is_matched(result, whole_yard(db))
 
   // Two drivers are never sent to dig for the same container.
   claim succeeds and every i, truck in result {
@@ -73,35 +37,14 @@ export query waiting(user: User, db: State) -> List<WaitingTruck> {
     }
   }
 
-  // The search for each kind goes on from where it stopped, so a long queue costs little more.
-  choices = easiest_first(access.containers(db, user))
-  var queue = List<WaitingTruck>(), taken = Set<Text>(), searched = Map<Kind, Size>()
+  plans = Plans(access.containers(db, user))
+  var queue = List<WaitingTruck>(), served = Map<Kind, Size>()
   for (id, truck) in access.trucks(db, user) {
-    invariant is_matched(queue, whole_yard(db))
-    invariant every number: Text {
-      taken.has(number) == queue.filter_map(it => it.suggested?.number).has(number)
-    }
-
-    invariant every kind, end in searched {
-      end <= choices.size and every at in 0..end { not is_left(choices[at], kind, taken) }
-    }
-
-    found = next_free(choices, searched.get(truck.wants) else 0, truck.wants, taken)
-    searched[truck.wants] = found
-    suggested = choices.get(found)
-    prove is_easiest(
-      suggested,
-      whole_yard(db),
-      truck.wants,
-      queue.filter_map(it => it.suggested?.number),
-    )
-
+    ahead = served.get(truck.wants) else 0
+    served[truck.wants] = ahead + 1
+    suggested = plans.picks(truck.wants).get(ahead)?.placed
     var stack: ShownStack? = none
-    if suggested is some(placed) {
-      taken.add(placed.number)
-      stack = access.stack_with(db, user, placed.number)
-    }
-
+    if suggested is some(placed) { stack = access.stack_with(db, user, placed.number) }
     queue.push(WaitingTruck {
       id,
       plate: truck.plate,
@@ -113,29 +56,6 @@ export query waiting(user: User, db: State) -> List<WaitingTruck> {
   }
 
   queue
-}
-
-// Of two that are as easy to reach, the one that has been here longer goes first.
-fn easiest_first(yard: [Placed]) -> List<Placed> {
-  claim is_permutation(result, yard) and is_in_order(result)
-
-  yard.sorted_by(it => (it.lifts, it.arrived.ms()))
-}
-
-// Returns the position of the first that's free, or the list's size if none is.
-fn next_free(choices: [Placed], start: Size, kind: Kind, taken: Set<Text>) -> Size {
-  require start <= choices.size
-
-  claim start <= result <= choices.size
-  claim every at in start..result { not is_left(choices[at], kind, taken) }
-  claim if result < choices.size { is_left(choices[result], kind, taken) }
-
-  skipped = choices[start..].find_where(it => is_left(it, kind, taken)) else return choices.size
-  start + skipped
-}
-
-fn is_left(placed: Placed, kind: Kind, taken: Set<Text>) -> Bool {
-  placed.kind == kind and placed.is_ready() and not taken.has(placed.number)
 }
 
 export mutation check_in(edit db: State, edit tx: Tx, plate: Plate, wants: Kind) {

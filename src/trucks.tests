@@ -17,7 +17,9 @@ test "each truck in turn is matched with the easiest container that's left" {
     }
 
     suggested = gus.send(Server.trucks.waiting()).map(it => it.suggested?.number else "none")
-    expect suggested == [box(7), box(3), box(2), "none", box(5)]
+
+    // Once 7 has gone, 5 has one container above it, and 2 still has two.
+    expect suggested == [box(7), box(3), box(5), "none", box(2)]
   })
 }
 

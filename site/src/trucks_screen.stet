@@ -18,6 +18,7 @@ view TrucksScreen() at "/trucks" in Shell {
   live me = await Server.account.me()
   live shipping_lines = await Server.lines.list()
   live waiting = await Server.trucks.waiting()
+  live by_pick = Map.of(@waiting.filter_map(it => some((try it.suggested?.number, it))), it => it)
 
   <title>"Trucks"</title>
   <hgroup>
@@ -30,9 +31,20 @@ view TrucksScreen() at "/trucks" in Shell {
   }
   <ol class="trucks" tabindex="-1">
     for truck in @waiting {
-      <TruckCard truck={truck} shipping_lines={@shipping_lines} duties={@me.duties}/>
+      <TruckCard
+        truck={truck}
+        first={first_to_load(truck, @by_pick)}
+        shipping_lines={@shipping_lines}
+        duties={@me.duties}
+      />
     }
   </ol>
+}
+
+// The truck whose pick is on top of this one's stack, which may be this one.
+fn first_to_load(truck: WaitingTruck, by_pick: Map<Text, WaitingTruck>) -> WaitingTruck? {
+  top = try truck.stack?.containers.last()
+  by_pick.get(top.number)
 }
 
 pub view CheckInForm(shipping_lines: List<Line>, kind: Kind? = none) {
@@ -57,7 +69,12 @@ pub view CheckInForm(shipping_lines: List<Line>, kind: Kind? = none) {
   </form>
 }
 
-view TruckCard(truck: WaitingTruck, shipping_lines: List<Line>, duties: List<Duty>) {
+view TruckCard(
+  truck: WaitingTruck,
+  first: WaitingTruck?,
+  shipping_lines: List<Line>,
+  duties: List<Duty>,
+) {
   <li class="card">
     <div class="stack">
       <div class="two-lines">
@@ -79,7 +96,7 @@ view TruckCard(truck: WaitingTruck, shipping_lines: List<Line>, duties: List<Dut
         </a>
       }
       <div class="row">
-        if duties.has(:lift) { <NextLift truck={truck}/> }
+        if duties.has(:lift) { <NextLift truck={truck} first={first}/> }
         if duties.has(:run_gate) { <CancelButton truck={truck}/> }
       </div>
     </div>
@@ -89,7 +106,7 @@ view TruckCard(truck: WaitingTruck, shipping_lines: List<Line>, duties: List<Dut
   </li>
 }
 
-view NextLift(truck: WaitingTruck) {
+view NextLift(truck: WaitingTruck, first: WaitingTruck?) {
   top = truck.stack?.containers.last() else return
 
   if top.number == truck.suggested?.number {
@@ -99,6 +116,10 @@ view NextLift(truck: WaitingTruck) {
       href="/yard/lift/{top.number}?to=truck&truck={truck.id}"
     >
       "Load"
+    </a>
+  } else if first is some(other) {
+    <a class="button" href="/yard/lift/{top.number}?to=truck&truck={other.id}">
+      "Load {other.plate} first"
     </a>
   } else {
     <a
