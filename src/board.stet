@@ -4,11 +4,13 @@ import server/backend { User }
 import ../share/containers { ContainerSize, Kind }
 import ./access
 import ./lines { Line }
+import ./plan { Outlook, Plans }
+import ./promises { Promised }
 import ./state { State }
 import ./survey { Placed, whole_yard }
 
 // `on_top` and `buried` count only ready containers. `fewest_lifts` is none if there's no ready
-// one.
+// one. `outlook` is for all that are `promised`.
 pub data Tally {
   kind: Kind,
   on_top: Int,
@@ -16,6 +18,8 @@ pub data Tally {
   fewest_lifts: Int?,
   unchecked: Int,
   damaged: Int,
+  promised: Int,
+  outlook: Outlook,
 }
 
 pub data BoardRow { line: Line, tallies: List<Tally> }
@@ -53,10 +57,11 @@ export query rows(user: User, db: State) -> List<BoardRow> {
   claim succeeds and every row in result { row.covers(whole_yard(db)) }
 
   yard = access.containers(db, user)
-  lines.list(user, db).map(line => row_for(line, yard))
+  (plans, promised) = (Plans(yard), promises.in_all(db))
+  lines.list(user, db).map(line => row_for(line, yard, plans, promised))
 }
 
-fn row_for(line: Line, yard: [Placed]) -> BoardRow {
+fn row_for(line: Line, yard: [Placed], plans: Plans, promised: Promised) -> BoardRow {
   claim result.line == line and result.covers(yard)
 
   own = yard.filter(it => it.kind.line == line.code)
@@ -68,7 +73,9 @@ fn row_for(line: Line, yard: [Placed]) -> BoardRow {
 
   BoardRow {
     line,
-    tallies: ContainerSize.all.map(size => tally(Kind { line: line.code, size }, own)),
+    tallies: ContainerSize.all.map(
+      size => tally(Kind { line: line.code, size }, own, plans, promised)
+    ),
   }
 }
 
@@ -76,7 +83,7 @@ proof fn other_lines_are_ignored(cell: Tally, yard: [Placed]) {
   claim if cell.counts(yard.filter(it => it.kind.line == cell.kind.line)) { cell.counts(yard) }
 }
 
-fn tally(kind: Kind, yard: [Placed]) -> Tally {
+fn tally(kind: Kind, yard: [Placed], plans: Plans, promised: Promised) -> Tally {
   claim result.kind == kind and result.counts(yard) and result.has_nearest(yard)
 
   ready = yard.filter(it => it.kind == kind and it.is_ready())
@@ -87,5 +94,7 @@ fn tally(kind: Kind, yard: [Placed]) -> Tally {
     fewest_lifts: ready.map(it => Int(it.lifts)).min(),
     unchecked: yard.count(it => it.kind == kind and it.mark.condition is :unchecked),
     damaged: yard.count(it => it.kind == kind and it.mark.condition is :damaged),
+    promised: promised.of(kind),
+    outlook: plans.outlook(kind, 0, promised.of(kind)),
   }
 }

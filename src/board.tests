@@ -2,7 +2,10 @@
 import test_tabs { BrowserTab, css }
 import server/scenarios { becomes_true }
 import ./account { joined }
-import ./depot { check_in, empty_depot, inspect, painted, shift, stocked_depot }
+import ./depot {
+  arrive, azul_20, check_in, empty_depot, enter, inspect, norvik_20, painted, ready_depot,
+  set_quantity, shift, stocked_depot,
+}
 import ./main { play }
 import ./trucks
 
@@ -67,7 +70,7 @@ test "the board shows a truck that's waiting for a size that has run out" with t
     manager = stocked_depot()
     _ = check_in(manager, "T1", Kind { line: "NOR", size: :reefer_40 })
     expect cell(manager.open_tab("/"), "NOR/reefer_40")
-      == ["0 on top", "0 buried", "None ready", "1 truck waiting"]
+      == ["0 on top", "0 buried", "None ready", "1 promised · 0 lifts · 1 short", "1 truck waiting"]
   })
 }
 
@@ -84,5 +87,40 @@ test "every waiting truck is on the board, under its own line and size, whatever
         manager.send(Server.trucks.cancel(id))
       }
     }
+  })
+}
+
+test "a cell adds what's promised, what that will cost, and how many are free" with test_tabs {
+  play(() => {
+    manager = ready_depot([3, 1])
+    arrive(manager, 5, "A02", azul_20)
+    inspect(manager, 5, :ready)
+    for plate in ["T1", "T2", "T3"] { _ = check_in(manager, plate, norvik_20) }
+    tab = manager.open_tab("/")
+    expect cell(tab, "NOR/dry_20")
+      == ["1 on top", "3 buried", "No digging", "3 promised · 0 lifts · 1 free", "3 trucks waiting"]
+    expect cell(tab, "AZM/dry_20") == ["1 on top", "0 buried", "No digging"]
+
+    // AZM's plan takes 5 away, but NOR's still has to move it.
+    _ = check_in(manager, "T4", norvik_20)
+    _ = check_in(manager, "T5", azul_20)
+    expect becomes_true(
+      3s,
+      () => tab.texts(css(".promised"))
+        == ["1 promised · 0 lifts · 0 free", "4 promised · 1 lift · 0 free"],
+    )
+  })
+}
+
+test "an order gives its size a column until it's finished" with test_tabs {
+  play(() => {
+    manager = empty_depot()
+    id = enter(manager, "BK1", 4)
+    tab = manager.open_tab("/")
+    expect tab.texts(css("thead th")) == ["Shipping line", "20′ dry"]
+    expect cell(tab, "NOR/dry_20")
+      == ["0 on top", "0 buried", "None ready", "4 promised · 0 lifts · 4 short"]
+    set_quantity(manager, id, 0)
+    expect becomes_true(3s, () => tab.count(css("thead th")) == 0)
   })
 }

@@ -127,7 +127,7 @@ pub fn ready_depot(heights: [Int]) -> TestClient {
 //     1 NOR 20 ready       5 NOR 20 ready        8 NOR 40 unchecked
 //     A01                  A02                  A03
 pub fn stocked_depot() -> TestClient {
-  stock: List<(Text, Kind, Condition)> = [
+  depot_with([
     ("A01", norvik_20, :ready),
     ("A01", norvik_20, :ready),
     ("A01", azul_20, :ready),
@@ -138,8 +138,30 @@ pub fn stocked_depot() -> TestClient {
     ("A03", norvik_40, :unchecked),
     ("A03", norvik_40, :ready),
     ("A03", norvik_40, :damaged),
-  ]
+  ])
+}
 
+// Fills the empty depot like this, and returns its manager. All but 6 are NOR 20′ dry.
+//
+//     4 unchecked
+//     3 damaged      7 ready
+//     2 ready        6 AZM ready
+//     1 ready        5 ready        8 ready
+//     A01            A02            A03
+pub fn tangled_depot() -> TestClient {
+  depot_with([
+    ("A01", norvik_20, :ready),
+    ("A01", norvik_20, :ready),
+    ("A01", norvik_20, :damaged),
+    ("A01", norvik_20, :unchecked),
+    ("A02", norvik_20, :ready),
+    ("A02", azul_20, :ready),
+    ("A02", norvik_20, :ready),
+    ("A03", norvik_20, :ready),
+  ])
+}
+
+fn depot_with(stock: [(Text, Kind, Condition)]) -> TestClient {
   manager = empty_depot()
   for index, (code, kind, condition) in stock {
     arrive(manager, index + 1, code, kind)

@@ -8,6 +8,8 @@ import ./access
 import ./events { crew }
 import ./lines
 import ./order { Order, full_name, parse_reference }
+import ./plan { Plans }
+import ./promises
 import ./state { State }
 
 pub type Quantity = order.Quantity
@@ -16,6 +18,7 @@ pub type NewQuantity = Int where 1 <= it <= 999, "Enter a quantity from 1 to 999
 // With `revision`, a quantity that has changed and changed back still looks changed.
 pub data Allowance { quantity: Quantity, revision: Int }
 
+// `lifts` and `short` are about those that are left.
 pub data ShownOrder {
   key id: Text,
   reference: Text,
@@ -25,6 +28,8 @@ pub data ShownOrder {
   loaded: Int,
   waiting: Int,
   left: Int,
+  lifts: Int,
+  short: Int,
 }
 
 pub ShownOrder is fields.Fields
@@ -36,7 +41,16 @@ pub Load is fields.Fields
 // The oldest is first.
 export query unfinished(user: User, db: State) -> List<ShownOrder> {
   access.permit(user.role, :read_orders)
-  show(db, user, db.unfinished_orders())
+  plans = Plans(access.containers(db, user))
+  var listed = List<ShownOrder>(), ahead = promises.to_trucks(db)
+  for (id, order) in db.unfinished_orders() {
+    left = db.left_on(id, order)
+    outlook = plans.outlook(order.kind, ahead.of(order.kind), left)
+    listed.push(show(db, user, id, order, outlook.lifts, outlook.short))
+    ahead.add(order.kind, left)
+  }
+
+  listed
 }
 
 // Several lines or sizes may share a reference. The oldest is first.
@@ -44,12 +58,13 @@ export query find(user: User, db: State, typed: Text) -> List<ShownOrder> {
   access.permit(user.role, :read_orders)
   reference = parse_reference(typed) else return []
   found = db.orders.all_by(it => it.reference).under(reference).to_list()
-  show(db, user, found.sorted_by(((id, _)) => id[..]))
+  listed = unfinished(user, db)
+  found.sorted_by(((id, _)) => id[..]).map(((id, order)) => look_up(db, user, id, order, listed))
 }
 
 export query get(user: User, db: State, id: Text) -> ShownOrder {
   access.permit(user.role, :read_orders)
-  show(db, user, [(id, saved(db, id))])[0]
+  look_up(db, user, id, saved(db, id), unfinished(user, db))
 }
 
 // The first to be loaded is first.
@@ -67,8 +82,8 @@ pub fn saved(db: State, id: Str) -> Order {
   db.orders.get(id) else fail calls.not_found("There's no such order.")
 }
 
-fn show(db: State, user: User, orders: [(Text, Order)]) -> List<ShownOrder> {
-  orders.map(((id, order)) => ShownOrder {
+fn show(db: State, user: User, id: Str, order: Order, lifts: Int, short: Int) -> ShownOrder {
+  ShownOrder {
     id,
     reference: access.reference(user, order),
     kind: order.kind,
@@ -77,7 +92,14 @@ fn show(db: State, user: User, orders: [(Text, Order)]) -> List<ShownOrder> {
     loaded: order.loaded,
     waiting: db.waiting_on(id),
     left: db.left_on(id, order),
-  })
+    lifts,
+    short,
+  }
+}
+
+// An order's cost depends on those before it, so it comes from the list. A finished one has none.
+fn look_up(db: State, user: User, id: Str, order: Order, listed: [ShownOrder]) -> ShownOrder {
+  listed.first_where(it => it.id == id) else show(db, user, id, order, 0, 0)
 }
 
 fn allowance_of(order: Order) -> Allowance {

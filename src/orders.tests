@@ -2,8 +2,9 @@ import tasks
 import server/scenarios { TestClient, kill, start }
 import ./depot {
   arrive, azul_20, box, change_to, set_quantity, check_in, check_in_on, empty_depot, enter, hired,
-  load, norvik_20, norvik_dry_40, ready_depot, seen,
+  load, norvik_20, norvik_dry_40, ready_depot, inspect, tangled_depot, seen,
 }
+import ./board
 import ./history
 import ./lifts
 import ./lines
@@ -20,6 +21,29 @@ fn listed(client: TestClient) -> List<Text> {
 fn figures(client: TestClient, reference: Str) -> List<Int> {
   order = client.send(Server.orders.find(reference))[0]
   [order.loaded, order.waiting, order.left]
+}
+
+// The lifts and the shortage of each unfinished order.
+fn costs(client: TestClient) -> List<(Int, Int)> {
+  client.send(Server.orders.unfinished()).map(it => (it.lifts, it.short))
+}
+
+fn picks(client: TestClient) -> List<Text> {
+  client.send(Server.trucks.waiting()).filter_map(it => it.suggested?.number)
+}
+
+// How many of NOR's 20′ dry are on top, buried and promised, their lifts, and how many are short
+// and free.
+fn norvik_cell(client: TestClient) -> List<Int> {
+  cell = client.send(Server.board.rows())[1].tallies[0]
+  [
+    cell.on_top,
+    cell.buried,
+    cell.promised,
+    cell.outlook.lifts,
+    cell.outlook.short,
+    cell.outlook.free,
+  ]
 }
 
 test "a reference is used once for each line and size, however it's typed" {
@@ -202,5 +226,37 @@ test "a line stays listed until its orders are finished, and they can't be reope
     expect set_quantity(manager, id, 1) fails e
       and e.message == "AZM is no longer one of the depot's lines."
     expect figures(manager, "BK1") == [0, 0, 0] and listed(manager).is_empty()
+  })
+}
+
+test "trucks pick before orders, and older orders before newer ones, as the marks now stand" {
+  play(() => {
+    manager = tangled_depot()
+    _ = enter(manager, "BK1", 2)
+    id = enter(manager, "BK2", 3)
+    _ = check_in(manager, "T1", norvik_20)
+    expect picks(manager) == [box(7)] and costs(manager) == [(1, 0), (2, 1)]
+    expect norvik_cell(manager) == [2, 3, 6, 3, 1, 0]
+    listed_order = manager.send(Server.orders.unfinished())[1]
+    expect manager.send(Server.orders.get(id)) == listed_order
+    expect manager.send(Server.orders.find("BK2")) == [listed_order]
+
+    inspect(manager, 4, :ready)
+    expect picks(manager) == [box(4)] and costs(manager) == [(0, 0), (2, 0)]
+    expect norvik_cell(manager) == [3, 3, 6, 2, 0, 0]
+  })
+}
+
+test "nothing is reserved, for a truck or for an order" {
+  play(() => {
+    manager = ready_depot([2, 1])
+    id = enter(manager, "BK1", 3)
+    truck_ids = ["T1", "T2", "T3"].map(plate => check_in_on(manager, id, plate))
+    expect picks(manager) == [2, 3, 1].map(box)
+    load(manager, 3, "A02", truck_ids[2])
+    for truck_id in truck_ids[..2] { manager.send(Server.trucks.cancel(truck_id)) }
+    expect figures(manager, "BK1") == [1, 0, 2] and costs(manager) == [(0, 0)]
+    manager.send(Server.lifts.take_off(box(2), seen(manager, "A01"), :released))
+    expect figures(manager, "BK1") == [1, 0, 2] and costs(manager) == [(0, 1)]
   })
 }

@@ -19,6 +19,23 @@ pub fn Plans.new(yard: [Placed]) -> Plans {
 
 pub fn Plans.picks(self, kind: Kind) -> [Pick] { @by_kind.get(kind) else [] }
 
+// What some picks will cost in lifts, how many of them there's no container for, and how many ready
+// ones they leave.
+pub data Outlook { lifts: Int, short: Int, free: Int }
+
+// The outlook for `count` picks that come after `ahead` others.
+pub fn Plans.outlook(self, kind: Kind, ahead: Int, count: Int) -> Outlook {
+  require ahead >= 0 and count >= 0
+
+  picks = @picks(kind)
+  (start, end) = (min(ahead, picks.size), min(ahead + count, picks.size))
+  Outlook {
+    lifts: picks[start..end].sum(it => it.cost),
+    short: count - (end - start),
+    free: picks.size - end,
+  }
+}
+
 // A container's cost, its digging count, its arrival, and its place in `downward`. The least is
 // picked first.
 type Rank = (Int, Int, Int, Int)

@@ -7,6 +7,7 @@ import ./access
 import ./lines
 import ./orders
 import ./plan { Plans }
+import ./promises { Promised }
 import ./roles
 import ./state { State, Truck }
 import ./survey { Placed, ShownStack }
@@ -38,11 +39,10 @@ export query waiting(user: User, db: State) -> List<WaitingTruck> {
   }
 
   plans = Plans(access.containers(db, user))
-  var queue = List<WaitingTruck>(), served = Map<Kind, Size>()
+  var queue = List<WaitingTruck>(), served = Promised()
   for (id, truck) in access.trucks(db, user) {
-    ahead = served.get(truck.wants) else 0
-    served[truck.wants] = ahead + 1
-    suggested = plans.picks(truck.wants).get(ahead)?.placed
+    suggested = plans.picks(truck.wants).get(served.of(truck.wants))?.placed
+    served.add(truck.wants, 1)
     var stack: ShownStack? = none
     if suggested is some(placed) { stack = access.stack_with(db, user, placed.number) }
     queue.push(WaitingTruck {

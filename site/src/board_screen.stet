@@ -2,6 +2,7 @@
 import extra/data_table
 import ../../share/containers { ContainerSize, Kind }
 import ../../src/board { BoardRow, Tally }
+import ../../src/plan { Outlook }
 import ../../src/trucks
 import ./first_steps { FirstSteps }
 import ./shell { Shell }
@@ -37,13 +38,12 @@ view Totals(tallies: List<Tally>) {
   </dl>
 }
 
-// A size gets a column only while the yard has a container of that size, or a truck wants one.
-fn columns_for(rows: [BoardRow], wanted: [Kind]) -> List<data_table.Column> {
-  stocked = rows
+// A size gets a column only while the yard has a container of that size, or one is promised.
+fn columns_for(rows: [BoardRow]) -> List<data_table.Column> {
+  kinds = rows
     .flat_map(it => it.tallies)
-    .filter(it => it.on_top + it.buried + it.unchecked + it.damaged > 0)
+    .filter(it => it.on_top + it.buried + it.unchecked + it.damaged + it.promised > 0)
     .map(it => it.kind)
-  kinds = stocked + wanted
   sizes = ContainerSize.all.filter(size => kinds.any(it => it.size == size))
   [data_table.column("line.name", "Shipping line")]
     + sizes.map(size => data_table.column(size.name, size.label, has_data: false))
@@ -51,7 +51,7 @@ fn columns_for(rows: [BoardRow], wanted: [Kind]) -> List<data_table.Column> {
 
 // `wanted` is what each waiting truck came for.
 view Grid(rows: List<BoardRow>, wanted: List<Kind>) {
-  live columns = columns_for(rows, wanted)
+  live columns = columns_for(rows)
   live table = data_table.table(rows, row => row.line.code, @columns, default_sort: "line.name")
 
   if @columns.size == 1 {
@@ -77,6 +77,13 @@ view TallyCell(tally: Tally, waiting: Int) {
       <b>"{tally.buried}"</b>" buried"
     </span>
     <small>{remarks(tally).join(" · ")}</small>
+    if tally.promised > 0 {
+      Outlook { lifts, short, free } = tally.outlook
+      <span class="promised">
+        "{tally.promised} promised · {lifts.with_noun("lift", "lifts")} · "
+        if short > 0 { <strong class="danger">"{short} short"</strong> } else { "{free} free" }
+      </span>
+    }
     if waiting > 0 {
       <span class="badge primary">"{waiting.with_noun("truck", "trucks")} waiting"</span>
     }

@@ -22,6 +22,7 @@
   text-decoration: none;
 }
 .tally > small { grid-column: 1 / -1; color: var(--muted-foreground); white-space: normal }
+.tally > .promised { grid-column: 1 / -1; font-size: .875rem; white-space: normal }
 .tally > .badge { grid-column: 1 / -1; justify-self: start }
 .count {
   padding: .15rem .6rem;
