@@ -13,7 +13,7 @@
 .shell > header nav a:is([aria-current], :hover) { background: rgb(255 255 255 / .12) }
 main > header input[type=search] { width: 18rem; max-width: 100% }
 @media (width >= 60rem) { .shell > header { padding-inline: max(2.5rem, 50vw - 42.5rem) } }
-@media (48rem <= width < 70rem) { .shell :is(.brand > span, .me > .wide-only) { display: none } }
+@media (48rem <= width < 75rem) { .shell :is(.brand > span, .me > .wide-only) { display: none } }
 @media (48rem <= width < 56rem) { .shell > header nav svg { display: none } }
 .brand > svg { flex: none }
 .flow section { border-top: 0 }
@@ -33,7 +33,7 @@ main > header input[type=search] { width: 18rem; max-width: 100% }
 .form-row { display: flex; flex-flow: row wrap; align-items: start; gap: .75rem; max-width: none }
 .form-row > :is(div, label) { flex: 1 1 9rem }
 .form-row > button { margin-top: calc(1lh + .3rem) }
-.form-row > .form-error { flex-basis: 100% }
+.form-row > :is(.form-error, p) { flex-basis: 100%; max-width: none }
 
 .filters { display: flex; flex-wrap: wrap; gap: .5rem; max-width: 52rem }
 .filters > input { flex: 2 1 16rem; width: auto }
@@ -59,6 +59,8 @@ main > header input[type=search] { width: 18rem; max-width: 100% }
 }
 .choices.one-a-line > label { flex-basis: 100% }
 .choices > label:has(:checked) { border-color: var(--ring); background: var(--selected) }
+
+.order > .stats { grid-template-columns: repeat(auto-fit, minmax(5.5rem, 1fr)); gap: .75rem; margin: 0 }
 
 .lobby { padding-top: 12vh; max-width: 28rem }
 .lobby > .brand {

@@ -14,7 +14,6 @@ pub data Order {
   quantity: Quantity,
   loaded: Int = 0,
   revision: Int = 0,
-  since: Moment,
 } where 0 <= loaded <= quantity
 
 // With all of them loaded, none can be left or waiting.

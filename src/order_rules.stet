@@ -18,10 +18,7 @@ pub fn only_clerks_keep_orders(before: State, after: State, rank: Int) -> Bool {
 pub fn orders_last(before: State, after: State) -> Bool {
   after.orders.all_changes(before.orders, (_, old_order, new_order) => {
     earlier = old_order else return true
-    new_order is some(later)
-      and later.kind == earlier.kind
-      and later.reference == earlier.reference
-      and later.since == earlier.since
+    new_order is some(later) and later.kind == earlier.kind and later.reference == earlier.reference
   })
 }
 

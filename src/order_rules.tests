@@ -39,11 +39,8 @@ test "only the clerk enters an order or changes its quantity" {
 
 test "an order stays, with its line, size and reference" {
   expect broken_by(:manager, db => db.orders.remove("bk2")) == altered
-  edited = each(
-    Order { ..booking, kind: unwanted },
-    Order { ..booking, reference: new_order.reference },
-    Order { ..booking, since: booking.since + 1s },
-  )
+  edited =
+    each(Order { ..booking, kind: unwanted }, Order { ..booking, reference: new_order.reference })
   expect broken_by(:manager, db => db.orders.put("bk1", edited)) == altered
 }
 

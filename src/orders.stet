@@ -23,7 +23,6 @@ pub data ShownOrder {
   key id: Text,
   reference: Text,
   kind: Kind,
-  since: Moment,
   allowance: Allowance,
   loaded: Int,
   waiting: Int,
@@ -87,7 +86,6 @@ fn show(db: State, user: User, id: Str, order: Order, lifts: Int, short: Int) ->
     id,
     reference: access.reference(user, order),
     kind: order.kind,
-    since: order.since,
     allowance: allowance_of(order),
     loaded: order.loaded,
     waiting: db.waiting_on(id),
@@ -123,7 +121,7 @@ export mutation enter(
   }
 
   id = tx.new_id()
-  db.orders.insert(id, Order { kind, reference: Private(crew, tidy), quantity, since: tx.now })
+  db.orders.insert(id, Order { kind, reference: Private(crew, tidy), quantity })
   id
 }
 

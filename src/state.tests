@@ -13,7 +13,6 @@ pub const booking = Order {
   reference: Private(events.crew, "BK1"),
   quantity: 3,
   loaded: 1,
-  since: Moment.epoch(),
 }
 
 // Returns the first rule that Ann would break by making this edit to a yard where stack A01 has

@@ -9,6 +9,8 @@ import ./container_screen
 import ./history_screen
 import ./inspect_screen
 import ./lift_screen
+import ./order_screen
+import ./orders_screen
 import ./people_screen
 import ./reset_screens
 import ./setup_screen

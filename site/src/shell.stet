@@ -18,6 +18,9 @@ pub view Shell(children: view()) in Layout {
       <nav>
         <NavLink href="/"><Icon name={icons.layout_grid}/>"Board"</NavLink>
         <NavLink href="/trucks"><Icon name={icons.truck}/>"Trucks"</NavLink>
+        if @me.duties.has(:read_orders) {
+          <NavLink href="/orders"><Icon name={icons.ticket}/>"Orders"</NavLink>
+        }
         <NavLink href="/yard"><Icon name={icons.container}/>"Yard"</NavLink>
         <NavLink href="/inspect"><Icon name={icons.clipboard_check}/>"Inspect"</NavLink>
         if @me.duties.has(:read_history) {

@@ -66,6 +66,11 @@ pub view CheckInForm(shipping_lines: List<Line>, kind: Kind? = none) {
     />
     <KindFields shipping_lines={shipping_lines} initial={kind}/>
     <button class="primary">"Check it in"</button>
+    <p class="muted">
+      "Has it come with a reference? "
+      <a href="/orders">"Find its order"</a>
+      ", and check it in there."
+    </p>
   </form>
 }
 

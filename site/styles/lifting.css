@@ -75,6 +75,7 @@ form.lift {
 .trucks > li { display: flex; align-items: start; gap: 1rem; margin: 0 }
 .trucks > li > .stack { flex: 1; min-width: 0 }
 .trucks :is(.button, button) { min-height: 2.75rem; padding-inline: 1.25rem }
+.trucks .button { max-width: 100%; white-space: normal; overflow-wrap: anywhere }
 .trucks .pile { flex: 0 0 7.25rem }
 .trucks h2 {
   display: flex;
