@@ -8,13 +8,15 @@ import ./access
 import ./events { Happening }
 import ./history
 import ./lines
+import ./promises
 import ./roles
 import ./stack { Container, Mark, Stack }
 import ./state { State }
 import ./survey { Placed, ShownStack, whole_yard }
 
-// `pile` is the condition of each container in its stack, from the ground up.
-pub data Candidate { placed: Placed, pile: List<Condition> }
+// `pile` is the condition of each container in its stack, from the ground up. `is_short` is
+// whether more of its line and size are promised than are ready.
+pub data Candidate { placed: Placed, pile: List<Condition>, is_short: Bool }
 
 pub Candidate is fields.Fields
 
@@ -42,14 +44,16 @@ export query to_check(user: User, db: State) -> List<Candidate> {
 fn all_candidates(user: User, db: State) -> List<Candidate> {
   claim result.map(it => it.placed) == whole_yard(db)
 
-  access.stacks(db, user).flat_map(candidates_in)
+  stacks = access.stacks(db, user)
+  short = promises.in_all(db).short_in(stacks.flat_map(it => it.containers))
+  stacks.flat_map(it => candidates_in(it, short))
 }
 
-fn candidates_in(stack: ShownStack) -> List<Candidate> {
+fn candidates_in(stack: ShownStack, short: Set<Kind>) -> List<Candidate> {
   claim result.map(it => it.placed) == stack.containers
 
   pile = stack.containers.map(it => it.mark.condition)
-  stack.containers.map(placed => Candidate { placed, pile })
+  stack.containers.map(placed => Candidate { placed, pile, is_short: short.has(placed.kind) })
 }
 
 // A tie goes to the one that's easier to reach, and then to the one that has waited longer.

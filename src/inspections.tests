@@ -2,7 +2,8 @@ import tasks
 import test_tabs { css }
 import server/scenarios { becomes_true, wait }
 import ./depot {
-  box, empty_depot, hired, inspect, mark_on, norvik_20, painted, seen, shift, stocked_depot,
+  box, check_in, enter, tangled_depot, azul_20, empty_depot, hired, inspect, mark_on, norvik_20,
+  painted, seen, shift, stocked_depot,
 }
 import ./lifts
 import ./main { play }
@@ -16,7 +17,7 @@ test "a tie goes to the container that's nearer the top" {
     surveyed("A02", [ready, unchecked]),
     surveyed("A03", [ready, ready, unchecked, ready, ready]),
   ]
-  expect worst_first(stacks.flat_map(candidates_in)).map(it => it.placed.number)
+  expect worst_first(stacks.flat_map(it => candidates_in(it, Set()))).map(it => it.placed.number)
     == ["A03/3", "A02/2", "A01/2"]
 }
 
@@ -210,5 +211,34 @@ test "a container that's marked damaged just as it's loaded either stays, or has
       is_still_here = depot.numbers_in(manager, "A02").has(box(7))
       expect statuses == if is_still_here { [200, 400] } else { [400, 200] }
     })
+  })
+}
+
+test "the list tags a container whose line and size is short, and keeps its order"
+    with scenarios, test_tabs {
+  play(() => {
+    (manager, tab) = (stocked_depot(), hired("ines", :inspector).open_tab("/inspect"))
+    _ = enter(manager, "BK1", 4)
+    _ = enter(manager, "BK1", 1, azul_20)
+    wait(3s)
+    expect tab.count(css("td .badge")) == 0
+    _ = check_in(manager, "T1", azul_20)
+    wait(3s)
+    expect tab.texts(css("td :is(.serial, .badge)"))
+      == [painted(4), painted(6), "Short", painted(8)]
+  })
+}
+
+test "passing a container that's short can make up the shortage" with scenarios, test_tabs {
+  play(() => {
+    manager = tangled_depot()
+    depot.arrive(manager, 9, "A04")
+    _ = enter(manager, "BK1", 2)
+    _ = enter(manager, "BK2", 3)
+    _ = check_in(manager, "T1", norvik_20)
+    tab = manager.open_tab("/inspect")
+    expect tab.texts(css("td :is(.serial, .badge)")) == [painted(4), "Short", painted(9), "Short"]
+    tab.click("Mark {painted(4)} ready")
+    expect tab.texts(css("td :is(.serial, .badge)")) == [painted(9)]
   })
 }

@@ -1,6 +1,7 @@
 // How many containers of each line and size the depot has promised.
 import ../share/containers { Kind }
 import ./state { State }
+import ./survey { Placed }
 
 pub type Promised { counts: Map<Kind, Int> }
 
@@ -9,6 +10,12 @@ pub fn Promised.new() -> Promised { Promised { counts: Map() } }
 pub fn Promised.of(self, kind: Kind) -> Int { @counts.get(kind) else 0 }
 
 pub fn Promised.add(edit self, kind: Kind, count: Int) { @counts[kind] = @of(kind) + count }
+
+// The lines and sizes of which more are promised than are ready.
+pub fn Promised.short_in(self, yard: [Placed]) -> Set<Kind> {
+  ready = yard.filter(it => it.is_ready()).group_by(it => it.kind)
+  Set.of(@counts.keys().filter(kind => @of(kind) > (ready.get(kind)?.size else 0)))
+}
 
 pub fn to_trucks(db: State) -> Promised {
   var promised = Promised()

@@ -55,11 +55,14 @@ view InspectScreen() at "/inspect" in Shell {
     view cell(candidate, field) {
       placed = candidate.placed
       match field {
-        "placed.number" => <div class="two-lines">
-          <ContainerLink number={placed.number}/><small>{placed.kind.label()}</small>
+        "placed.number" => {
+          <div class="two-lines">
+            <ContainerLink number={placed.number}/><small>{placed.kind.label()}</small>
+            if candidate.is_short { <span class="badge danger">"Short"</span> }
+          </div>
           // A new mark replaces the note too, so the inspector has to have seen it.
           if not placed.mark.note.is_blank() { <p class="mark-note">{placed.mark.note}</p> }
-        </div>
+        }
         "placed.ready_below" => <span class="figure" class.nil={placed.ready_below == 0}>
           "{placed.ready_below}"
         </span>

@@ -9,6 +9,14 @@
 }
 .mini-pile > .this { width: 100%; background: #f0b429 }
 .mark-note { max-width: 20rem; margin: .25rem 0 0; white-space: normal; overflow-wrap: anywhere }
+td > .mark-note { font-weight: 400 }
+
+/* On a phone each row is a card, where a note gets a line of its own. */
+@media (width < 48rem) {
+  td:has(> .mark-note) { display: contents }
+  td:has(> .mark-note) > .two-lines { flex: 1; order: -9 }
+  td > .mark-note { flex-basis: 100%; max-width: none }
+}
 
 .close-up { display: flex; flex-wrap: wrap; align-items: start; gap: 1.5rem 2.5rem }
 .close-up > .pile { flex: 0 0 10rem }
