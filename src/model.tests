@@ -11,6 +11,7 @@ import ./history
 import ./inspections { Marked }
 import ./lifts { SeenStack }
 import ./main { play }
+import ./orders { Allowance, NewQuantity, Quantity }
 import ./survey { Placed, ShownStack }
 import ./trucks
 import ./yard
@@ -28,10 +29,35 @@ data Spot {
   condition: Condition = :unchecked,
 }
 
-data Visit { id: Text, plate: Text, wants: Kind, is_waiting: Bool = true }
+// `booking` is the position of its order, if it has one.
+data Visit { id: Text, plate: Text, wants: Kind, booking: Int? = none, is_waiting: Bool = true }
+
+// `shown` is what a clerk's form has, and `is_stale` whether the quantity was changed after that.
+data Booking {
+  id: Text,
+  reference: Text,
+  kind: Kind,
+  quantity: Int,
+  loads: List<(Text, Text)> = [],
+  shown: Allowance,
+  is_stale: Bool = false,
+}
+
 data Crew { manager: TestClient, driver: TestClient, inspector: TestClient, clerk: TestClient }
 
-type Job = arrive | move | take_off | load | mark | correct | set_limit | cancel
+type Job =
+  | arrive
+  | move
+  | take_off
+  | load
+  | load_on_order
+  | mark
+  | correct
+  | set_limit
+  | cancel
+  | enter
+  | set_quantity
+  | check_in
 
 // `screen` is what the crew last loaded, and only fills in their reports. `changed` has the stacks
 // that were touched since, and `remarked` the containers that got a new mark.
@@ -43,6 +69,7 @@ data Model {
   spots: List<Spot> = [],
   limits: List<Int> = [4, 4, 4],
   visits: List<Visit> = [],
+  bookings: List<Booking> = [],
   // The container, its kind, what happened and who said so.
   log: List<(Text, Kind, Text, Text)> = [],
   steps: Int = 0,
@@ -70,6 +97,28 @@ fn Model.plan(self, kind: Kind) -> List<(Spot, Int)> {
     picks.push((best, cost))
     standing.retain(it => it.stack != best.stack or it.tier < best.tier)
   }
+}
+
+fn Model.waiting_on(self, nth: Int) -> Int {
+  @visits.count(it => it.is_waiting and it.booking == nth)
+}
+
+fn Model.left_on(self, nth: Int) -> Int {
+  @bookings[nth].quantity - @bookings[nth].loads.size - @waiting_on(nth)
+}
+
+// Who gets each pick in turn: none for a truck, or else an order's position.
+fn Model.claimants(self, kind: Kind) -> List<Int?> {
+  var queue = List<Int?>()
+  for visit in @visits {
+    if visit.is_waiting and visit.wants == kind { queue.push(none) }
+  }
+
+  for nth, booking in @bookings {
+    if booking.kind == kind { queue += List<Int?>.filled(@left_on(nth), nth) }
+  }
+
+  queue
 }
 
 fn Model.height(self, stack: Int) -> Int { @spots.count(it => it.stack == stack) }
@@ -113,10 +162,10 @@ fn Model.report<T: Owned>(
   is_outdated: Bool = false,
 ) -> Bool {
   reply = match job {
-    :arrive | :move | :take_off | :load => @crew.driver.post_call(call)
+    :arrive | :move | :take_off | :load | :load_on_order => @crew.driver.post_call(call)
     :mark | :correct => @crew.inspector.post_call(call)
     :set_limit => @crew.manager.post_call(call)
-    :cancel => @crew.clerk.post_call(call)
+    :cancel | :enter | :set_quantity | :check_in => @crew.clerk.post_call(call)
   }
 
   expect reply.status() == if is_possible and not is_outdated { 200 } else { 400 }
@@ -131,10 +180,15 @@ fn Model.step(edit self, edit dice: random.Rng) {
   // Two people often do the same job on the same container, the second from an old screen.
   if @changed.is_empty() or dice.below(2) == 0 { @aim = (dice.below(12), dice.below(10)) }
   (number, stack, kind) = (box(@aim.0), dice.below(codes.size), kinds[dice.below(kinds.size)])
-  match dice.below(16) {
+  match dice.below(20) {
     0 => @set_limit(stack, [0, 2, 4, 5, 8][dice.below(5)])
     1 => @admit(kind)
     2 => if not @visits.is_empty() { @cancel(dice.below(@visits.size)) }
+    3 => @enter("BK{dice.below(4)}", kind, 1 + dice.below(3))
+    4 | 5 => if not @bookings.is_empty() {
+      @set_quantity(dice.below(@bookings.size), dice.below(5))
+    }
+    6 => if not @bookings.is_empty() { @admit_on(dice.below(@bookings.size)) }
     else => if @spots.first_where(it => it.number == number) is some(spot) {
       @handle(copy spot, stack, kind, edit dice)
     } else {
@@ -150,6 +204,11 @@ fn Model.handle(edit self, spot: Spot, stack: Int, kind: Kind, edit dice: random
     3..=5 => {
       // A truck that's picked at random would seldom fit.
       if @visits.is_empty() or dice.below(2) == 0 { @admit(spot.kind) }
+      if spot.condition is :ready and dice.below(2) == 0 {
+        if @open_booking(spot.kind) is none { @enter("LOT{@steps}", spot.kind, 3) }
+        @admit_on(@open_booking(spot.kind) else panic("it was just entered"))
+      }
+
       @load(spot, if dice.below(3) == 0 { dice.below(@visits.size) } else { @visits.size - 1 })
     }
     6 => @correct(spot, kind)
@@ -186,13 +245,20 @@ fn Model.take_off(edit self, spot: Spot, exit: Exit) {
 }
 
 fn Model.load(edit self, spot: Spot, nth: Int) {
-  Visit { id, plate, wants, is_waiting } = copy @visits[nth]
+  Visit { id, plate, wants, booking, is_waiting } = copy @visits[nth]
   call = Server.lifts.load_truck(spot.number, @seen(spot.stack), id)
   fits = is_waiting and wants == spot.kind and spot.condition is :ready
-  if not @report(:load, call, @can_lift(spot) and fits) { return }
+  job: Job = if booking is none { :load } else { :load_on_order }
+  if not @report(job, call, @can_lift(spot) and fits) { return }
   @lift(spot)
   @visits[nth].is_waiting = false
-  @log.push((spot.number, spot.kind, "Released from {codes[spot.stack]} onto truck {plate}", "dev"))
+  var what: Text = "Released from {codes[spot.stack]} onto truck {plate}"
+  if booking is some(position) {
+    @bookings[position].loads.push((spot.number, plate))
+    what += ", on order {@bookings[position].reference}"
+  }
+
+  @log.push((spot.number, spot.kind, what, "dev"))
 }
 
 fn Model.mark(edit self, spot: Spot, condition: Condition) {
@@ -244,6 +310,43 @@ fn Model.admit(edit self, wants: Kind) {
   @visits.push(Visit { id: check_in(@crew.clerk, plate, wants), plate, wants })
 }
 
+fn Model.open_booking(self, kind: Kind) -> Int? {
+  for nth, booking in @bookings {
+    if booking.kind == kind and @left_on(nth) > 0 { return nth }
+  }
+
+  none
+}
+
+fn Model.admit_on(edit self, nth: Int) {
+  plate: Text = "T{@visits.size}"
+  call = Server.trucks.check_in_on_order(@bookings[nth].id, plate)
+  if not @report(:check_in, call, @left_on(nth) > 0) { return }
+  id = @crew.clerk.send(Server.trucks.waiting()).last()?.id else panic("it isn't waiting")
+  @visits.push(Visit { id, plate, wants: @bookings[nth].kind, booking: nth })
+}
+
+fn Model.enter(edit self, reference: Str, kind: Kind, quantity: NewQuantity) {
+  is_new = not @bookings.any(it => it.reference == reference and it.kind == kind)
+  if not @report(:enter, Server.orders.enter(kind, reference, quantity), is_new) { return }
+  order = @crew.clerk.send(Server.orders.unfinished()).last() else panic("it isn't listed")
+  @bookings.push(Booking { id: order.id, reference, kind, quantity, shown: order.allowance })
+}
+
+// The form is only loaded again once it has been refused as out of date.
+fn Model.set_quantity(edit self, nth: Int, quantity: Quantity) {
+  Booking { id, shown, is_stale, .. } = copy @bookings[nth]
+  call = Server.orders.set_quantity(id, Edit.of(shown, Allowance { ..shown, quantity }))
+  is_enough = quantity >= @bookings[nth].loads.size + @waiting_on(nth)
+  if @report(:set_quantity, call, is_enough, is_outdated: is_stale) {
+    @bookings[nth].is_stale = quantity != @bookings[nth].quantity
+    @bookings[nth].quantity = quantity
+  } else if is_stale {
+    @bookings[nth].shown = @crew.clerk.send(Server.orders.get(id)).allowance
+    @bookings[nth].is_stale = false
+  }
+}
+
 fn Model.cancel(edit self, nth: Int) {
   _ = @report(:cancel, Server.trucks.cancel(@visits[nth].id), @visits[nth].is_waiting)
   @visits[nth].is_waiting = false
@@ -271,6 +374,12 @@ fn Model.compare_board(self) {
     expect tally.fewest_lifts == depths.min()
     expect tally.unchecked == own.count(it => it.condition is :unchecked)
     expect tally.damaged == own.count(it => it.condition is :damaged)
+
+    promised = @claimants(tally.kind).size
+    expect tally.promised == promised
+    expect tally.outlook.lifts == @plan(tally.kind)[..min(promised, depths.size)].sum(it => it.1)
+    expect tally.outlook.short == max(promised - depths.size, 0)
+    expect tally.outlook.free == max(depths.size - promised, 0)
   }
 }
 
@@ -284,6 +393,7 @@ fn Model.compare_inspections(self) {
   for i, spot in due {
     pile = @spots.filter(it => it.stack == spot.stack).sorted_by(it => it.tier)
     expect listed[i].pile == pile.map(it => it.condition)
+    expect listed[i].is_short == (@claimants(spot.kind).size > @plan(spot.kind).size)
   }
 }
 
@@ -300,11 +410,43 @@ fn Model.compare_trucks(self) {
   }
 }
 
+fn Model.compare_orders(self) {
+  var expected = List<(Text, Kind, List<Int>)>()
+  for nth, booking in @bookings {
+    (waiting, left, picks) = (@waiting_on(nth), @left_on(nth), @plan(booking.kind))
+    var lifts = 0, short = 0
+    for turn, claimant in @claimants(booking.kind) {
+      if claimant != nth { continue }
+      if picks.get(turn) is some((_, cost)) { lifts += cost } else { short += 1 }
+    }
+
+    figures: List<Int> = [booking.quantity, booking.loads.size, waiting, left, lifts, short]
+    if waiting + left > 0 { expected.push((booking.reference, booking.kind, figures)) }
+  }
+
+  listed = @crew.driver.send(Server.orders.unfinished()).map(it => {
+    figures: List<Int> = [it.allowance.quantity, it.loaded, it.waiting, it.left, it.lifts, it.short]
+    (it.reference, it.kind, figures)
+  })
+
+  expect listed == expected
+}
+
+fn Model.compare_loads(self) {
+  for booking in @bookings {
+    found = @crew.clerk.send(Server.orders.find(booking.reference))
+    expect found.filter(it => it.kind == booking.kind).map(it => it.loaded) == [booking.loads.size]
+    expect @crew.clerk.send(Server.orders.loads(booking.id)).map(it => (it.number, it.plate))
+      == booking.loads
+  }
+}
+
 fn Model.compare(self) {
   @compare_yard()
   @compare_board()
   @compare_inspections()
   @compare_trucks()
+  @compare_orders()
 }
 
 fn whole_history(client: TestClient, number: Text?) -> List<(Text, Kind, Text, Text)> {
@@ -340,6 +482,7 @@ fn work_a_shift(seed: u16, steps: Int) -> Set<(Job, Bool)> {
   kill()
   start([])
   model.compare()
+  model.compare_loads()
   expect whole_history(model.crew.clerk, none) == model.log
   expect whole_history(model.crew.clerk, box(1)) == model.log.filter(it => it.0 == box(1))
   model.outcomes
@@ -347,14 +490,14 @@ fn work_a_shift(seed: u16, steps: Int) -> Set<(Job, Bool)> {
 
 test "the server accepts and shows just what a plain model does" with scenarios {
   set_time_limit(2m)
-  play(() => { _ = work_a_shift(each(1, 2, 3, 4, 5, 6), 240) })
+  play(() => { _ = work_a_shift(each(1, 2, 3, 4, 5, 6), 300) })
 }
 
 // Otherwise a change to the odds could leave the shifts testing next to nothing.
 test "in a long shift, each job is both accepted and refused" with scenarios {
   set_time_limit(5m)
   play(() => {
-    outcomes = work_a_shift(7, 600)
+    outcomes = work_a_shift(7, 750)
     expect Job.all.filter(job => outcomes.has((job, true)) and outcomes.has((job, false)))
       == Job.all
   })
