@@ -1,13 +1,11 @@
 #!/usr/bin/env python3
 """Fills the largest yard that the app allows through the built server, and reads it back."""
-import http.client
 import itertools
-import json
-import os
 import string
-import subprocess
 import time
 from concurrent.futures import ThreadPoolExecutor
+
+from support.server import call, connect, running
 
 BLOCKS, STACKS, HEIGHT = string.ascii_uppercase, 99, 8
 TRUCKS, LONG_QUEUE = 100, 1000
@@ -17,31 +15,6 @@ QUERIES = [
     "lines/list", "yard/stacks",
 ]
 KIND = {"line": "NOR", "size": "dry_20"}
-MANAGER = {"email": "manager@example.com", "password": "a-long-test-password"}
-headers = {"content-type": "application/json", "origin": os.environ["URL"]}
-
-
-def connect():
-    return http.client.HTTPConnection("127.0.0.1", int(os.environ["PORT"]), timeout=60)
-
-
-def call(connection, name, /, status=200, **arguments):
-    connection.request("POST", f"/_calls/{name}", json.dumps(arguments), headers)
-    reply = connection.getresponse()
-    body = reply.read()
-    assert reply.status == status, (name, reply.status, body)
-    if cookie := reply.getheader("set-cookie"):
-        headers["cookie"] = cookie.split(";")[0]
-    return json.loads(body)
-
-
-def wait_for_server():
-    for _ in range(300):
-        try:
-            return connect().connect()
-        except ConnectionRefusedError:
-            time.sleep(0.1)
-    raise TimeoutError("the server didn't start")
 
 
 def number_for(serial):
@@ -76,8 +49,6 @@ def timed(name, /, **arguments):
 
 
 def check_largest_yard():
-    wait_for_server()
-    call(connect(), "account/sign_in", **MANAGER)
     call(connect(), "lines/add", code="NOR", name="Norvik Line")
     with ThreadPoolExecutor(13) as drivers:
         list(drivers.map(fill, BLOCKS))
@@ -149,11 +120,5 @@ def check_correction_and_release():
     assert len(timed("trucks/waiting")) == LONG_QUEUE
 
 
-settings = {"ADMIN_EMAIL": MANAGER["email"], "ADMIN_PASSWORD": MANAGER["password"]}
-with open("server.log", "w") as log:
-    server = subprocess.Popen([os.environ["PROGRAM"]], env=os.environ | settings, stderr=log)
-    try:
-        check_largest_yard()
-    finally:
-        server.terminate()
-        server.wait()
+with running():
+    check_largest_yard()
