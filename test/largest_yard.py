@@ -5,15 +5,27 @@ import string
 import time
 from concurrent.futures import ThreadPoolExecutor
 
-from support.server import call, connect, running
+from support.server import call, connect, running, send
 
 BLOCKS, STACKS, HEIGHT = string.ascii_uppercase, 99, 8
-TRUCKS, LONG_QUEUE = 100, 1000
+TRUCKS, LONG_QUEUE, ORDERS = 100, 1000, 1000
 MOST_SECONDS = 3  # Every open screen runs its queries again after each save.
 QUERIES = [
     "board/rows", "ground/plots", "history/latest", "inspections/to_check", "lifts/stacks",
     "lines/list", "yard/stacks",
 ]
+MOST_SECONDS_FOR_A_SCREEN = 1
+SCREENS = {
+    "board": ["board/rows", "trucks/waiting"],
+    "trucks": ["lines/list", "trucks/waiting"],
+    "orders": ["lines/list", "orders/unfinished", "orders/find", "orders/loads"],
+    "order": ["lines/list", "orders/get", "orders/loads"],
+    "inspect": ["inspections/to_check"],
+    "yard": ["lines/list", "yard/stacks"],
+    "lift": ["lifts/stacks", "trucks/waiting"],
+    "history": ["history/latest"],
+    "setup": ["ground/plots", "lines/list"],
+}
 KIND = {"line": "NOR", "size": "dry_20"}
 
 
@@ -62,6 +74,7 @@ def check_largest_yard():
     check_busy_gate(stacks)
     check_long_queue()
     check_correction_and_release()
+    check_orders()
 
 
 def check_busy_gate(stacks):
@@ -118,6 +131,46 @@ def check_correction_and_release():
     pass_all([top()[0]])
     release(200)
     assert len(timed("trucks/waiting")) == LONG_QUEUE
+
+
+def check_orders():
+    """The first order has 998 loads, and the rest ask for far more than the yard holds."""
+    clerk = connect()
+    ids = [call(clerk, "orders/enter", kind=KIND, reference=f"BK{nth}", quantity=999) for nth in range(ORDERS)]
+    for truck in call(clerk, "trucks/waiting"):
+        call(clerk, "trucks/cancel", id=truck["id"])
+    for nth in range(998):
+        call(clerk, "trucks/check_in_on_order", order_id=ids[0], plate=f"T{nth}")
+    for truck in call(clerk, "trucks/waiting"):
+        seen = {"code": truck["stack"]["code"], "revision": truck["stack"]["revision"]}
+        number = truck["suggested"]["number"]
+        call(clerk, "lifts/load_truck", number=number, truck_id=truck["id"], **{"from": seen})
+    for nth, order_id in enumerate(ids):
+        call(clerk, "trucks/check_in_on_order", order_id=order_id, plate=f"T{nth}")
+
+    ready = len(BLOCKS) * STACKS * HEIGHT - 1 - 998
+    promised = ORDERS * 999 - 998
+    orders = call(clerk, "orders/unfinished")
+    assert [it["id"] for it in orders] == ids
+    assert [it["left"] for it in orders] == [0] + [998] * (ORDERS - 1)
+    assert sum(it["short"] for it in orders) == promised - ready
+    assert len(call(clerk, "orders/loads", id=ids[0])) == 998
+    [tally] = [it for row in call(clerk, "board/rows") for it in row["tallies"] if it["kind"] == KIND]
+    assert (tally["promised"], tally["outlook"]) == (promised, {"lifts": 0, "short": promised - ready, "free": 0})
+
+    arguments = {"orders/find": {"typed": "bk-0"}, "orders/get": {"id": ids[-1]}, "orders/loads": {"id": ids[0]}}
+    for screen, queries in SCREENS.items():
+        # The best of five leaves out what the other tests, which run meanwhile, add to it.
+        seconds = min(seconds_for(["account/me"] + queries, arguments) for _ in range(5))
+        print(f"the {screen} screen: {seconds:.2f} s")
+        assert seconds < MOST_SECONDS_FOR_A_SCREEN, screen
+
+
+def seconds_for(queries, arguments):
+    start = time.monotonic()
+    for name in queries:
+        send(connect(), name, **arguments.get(name, {}))
+    return time.monotonic() - start
 
 
 with running():

@@ -14,7 +14,7 @@ def connect():
     return http.client.HTTPConnection("127.0.0.1", int(os.environ["PORT"]), timeout=60)
 
 
-def call(connection, name, /, status=200, **arguments):
+def send(connection, name, /, status=200, **arguments):
     connection.request("POST", f"/_calls/{name}", json.dumps(arguments), headers)
     reply = connection.getresponse()
     body = reply.read()
@@ -22,7 +22,11 @@ def call(connection, name, /, status=200, **arguments):
     for cookie in reply.headers.get_all("set-cookie", []):
         if cookie.startswith("s="):
             headers["cookie"] = cookie.split(";")[0]
-    return json.loads(body)
+    return body
+
+
+def call(connection, name, /, **arguments):
+    return json.loads(send(connection, name, **arguments))
 
 
 def wait_for_server():
