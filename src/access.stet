@@ -7,7 +7,7 @@ import ./events { Event, crew }
 import ./order { Order }
 import ./roles { Duty }
 import ./state { State, Truck }
-import ./survey { Placed, ShownStack, shows_every_stack, survey, whole_yard }
+import ./survey { Placed, ShownStack, are_apart, shows_every_stack, survey, whole_yard }
 
 pub fn duties_of(user: User) -> List<Duty> { Duty.all.filter(duty => roles.may(user.role, duty)) }
 
@@ -34,7 +34,7 @@ pub fn stacks(db: State, _user: User) -> List<ShownStack> {
 }
 
 pub fn containers(db: State, user: User) -> List<Placed> {
-  claim result == whole_yard(db)
+  claim result == whole_yard(db) and are_apart(result)
 
   stacks(db, user).flat_map(it => it.containers)
 }

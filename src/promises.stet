@@ -1,11 +1,16 @@
 // How many containers of each line and size the depot has promised.
 import ../share/containers { Kind }
+import ./plan { ready_by_kind }
 import ./state { State }
 import ./survey { Placed }
 
 pub type Promised { counts: Map<Kind, Int> }
 
-pub fn Promised.new() -> Promised { Promised { counts: Map() } }
+pub fn Promised.new() -> Promised {
+  claim every kind: Kind { result.of(kind) == 0 }
+
+  Promised { counts: Map() }
+}
 
 pub fn Promised.of(self, kind: Kind) -> Int { @counts.get(kind) else 0 }
 
@@ -13,7 +18,7 @@ pub fn Promised.add(edit self, kind: Kind, count: Int) { @counts[kind] = @of(kin
 
 // The lines and sizes of which more are promised than are ready.
 pub fn Promised.short_in(self, yard: [Placed]) -> Set<Kind> {
-  ready = yard.filter(it => it.is_ready()).group_by(it => it.kind)
+  ready = ready_by_kind(yard)
   Set.of(@counts.keys().filter(kind => @of(kind) > (ready.get(kind)?.size else 0)))
 }
 

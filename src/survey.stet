@@ -40,6 +40,15 @@ pub spec fn whole_yard(db: State) -> List<Placed> {
   db.stacks.entries().flat_map(((code, stack)) => placed_in(code, stack))
 }
 
+// No two are in one position.
+pub spec fn are_apart(yard: [Placed]) -> Bool {
+  every i, first in yard {
+    every j, second in yard {
+      if i < j { first.stack != second.stack or first.lifts != second.lifts }
+    }
+  }
+}
+
 pub spec fn ShownStack.shows(self, code: Text, stack: Stack) -> Bool {
   @code == code
     and @limit == stack.limit

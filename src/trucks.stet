@@ -10,7 +10,7 @@ import ./plan { Plans }
 import ./promises { Promised }
 import ./roles
 import ./state { State, Truck }
-import ./survey { Placed, ShownStack }
+import ./survey { Placed, ShownStack, whole_yard }
 
 pub type Plate = state.Plate
 
@@ -24,6 +24,24 @@ pub data WaitingTruck {
   stack: ShownStack?,
 }
 
+// Each truck has the pick that comes after those of the trucks ahead of it.
+spec fn is_matched(queue: [WaitingTruck], plans: Plans) -> Bool {
+  every i, truck in queue {
+    ahead = queue[..i].count(it => it.wants == truck.wants)
+    truck.suggested == plans.picks(truck.wants).get(ahead)?.placed
+  }
+}
+
+spec fn are_sent_apart(queue: [WaitingTruck]) -> Bool {
+  every i, truck in queue {
+    every ahead in queue[..i] {
+      if truck.suggested is some(placed) and ahead.suggested is some(other) {
+        placed.stack != other.stack or placed.lifts != other.lifts
+      }
+    }
+  }
+}
+
 // The truck that came first is first.
 export query waiting(user: User, db: State) -> List<WaitingTruck> {
   claim succeeds and result.size == db.trucks.entries().size
@@ -31,16 +49,18 @@ export query waiting(user: User, db: State) -> List<WaitingTruck> {
     result[i].id == id and result[i].plate == truck.plate and result[i].wants == truck.wants
   }
 
+  claim succeeds
+    and any plans: Plans { plans.are_for(whole_yard(db)) and is_matched(result, plans) }
+
   // Two drivers are never sent to dig for the same container.
-  claim succeeds and every i, truck in result {
-    every ahead in result[..i] {
-      truck.suggested is none or truck.suggested?.number != ahead.suggested?.number
-    }
-  }
+  claim succeeds and are_sent_apart(result)
 
   plans = Plans(access.containers(db, user))
   var queue = List<WaitingTruck>(), served = Promised()
   for (id, truck) in access.trucks(db, user) {
+    invariant every kind: Kind { served.of(kind) == queue.count(it => it.wants == kind) }
+    invariant is_matched(queue, plans)
+
     suggested = plans.picks(truck.wants).get(served.of(truck.wants))?.placed
     served.add(truck.wants, 1)
     var stack: ShownStack? = none
@@ -55,7 +75,23 @@ export query waiting(user: User, db: State) -> List<WaitingTruck> {
     })
   }
 
+  proof turns_differ(queue, plans)
   queue
+}
+
+proof fn turns_differ(queue: [WaitingTruck], plans: Plans) {
+  require plans.never_repeat() and is_matched(queue, plans)
+
+  claim are_sent_apart(queue)
+
+  prove every i, truck in queue {
+    every j in 0..i {
+      if queue[j].wants == truck.wants {
+        queue[..j].count(it => it.wants == truck.wants)
+          < queue[..i].count(it => it.wants == truck.wants)
+      }
+    }
+  }
 }
 
 export mutation check_in(edit db: State, edit tx: Tx, plate: Plate, wants: Kind) {
