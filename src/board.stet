@@ -4,7 +4,7 @@ import server/backend { User }
 import ../share/containers { ContainerSize, Kind }
 import ./access
 import ./lines { Line }
-import ./plan { Outlook, Plans }
+import ./plan { Outlook, Plans, cost_of }
 import ./promises { Promised }
 import ./state { State }
 import ./survey { Placed, whole_yard }
@@ -46,6 +46,15 @@ spec fn Tally.has_nearest(self, yard: [Placed]) -> Bool {
     and not yard.any(it => is_offered(it, @kind) and it.lifts < fewest)
 }
 
+spec fn Tally.prices(self, plans: Plans, promised: Int) -> Bool {
+  ready = plans.picks(@kind).size
+  @promised == promised
+    and promised >= 0
+    and @outlook.lifts == cost_of(plans.picks(@kind), 0, promised)
+    and @outlook.short == max(promised - ready, 0)
+    and @outlook.free == max(ready - promised, 0)
+}
+
 spec fn BoardRow.covers(self, yard: [Placed]) -> Bool {
   @tallies.map(it => it.kind) == ContainerSize.all.map(size => Kind { line: @line.code, size })
     and every cell in @tallies { cell.counts(yard) and cell.has_nearest(yard) }
@@ -55,6 +64,11 @@ export query rows(user: User, db: State) -> List<BoardRow> {
   claim succeeds
     and result.map(it => it.line) == db.lines.entries().map(((code, name)) => Line { code, name })
   claim succeeds and every row in result { row.covers(whole_yard(db)) }
+  claim succeeds and any plans: Plans {
+    plans.are_for(whole_yard(db)) and every row in result {
+      every cell in row.tallies { cell.prices(plans, promises.total(db, cell.kind)) }
+    }
+  }
 
   yard = access.containers(db, user)
   (plans, promised) = (Plans(yard), promises.in_all(db))
@@ -63,6 +77,7 @@ export query rows(user: User, db: State) -> List<BoardRow> {
 
 fn row_for(line: Line, yard: [Placed], plans: Plans, promised: Promised) -> BoardRow {
   claim result.line == line and result.covers(yard)
+  claim every cell in result.tallies { cell.prices(plans, promised.of(cell.kind)) }
 
   own = yard.filter(it => it.kind.line == line.code)
   prove every cell: Tally {
@@ -85,6 +100,7 @@ proof fn other_lines_are_ignored(cell: Tally, yard: [Placed]) {
 
 fn tally(kind: Kind, yard: [Placed], plans: Plans, promised: Promised) -> Tally {
   claim result.kind == kind and result.counts(yard) and result.has_nearest(yard)
+  claim result.prices(plans, promised.of(kind))
 
   ready = yard.filter(it => it.kind == kind and it.is_ready())
   Tally {

@@ -8,6 +8,7 @@ import ./access
 import ./events { Happening }
 import ./history
 import ./lines
+import ./plan { ready_in }
 import ./promises
 import ./roles
 import ./stack { Container, Mark, Stack }
@@ -29,6 +30,12 @@ spec fn may_precede(first: Placed, second: Placed) -> Bool {
   first.arrived.ms() <= second.arrived.ms()
 }
 
+spec fn is_short_of(db: State, kind: Kind) -> Bool {
+  opaque
+
+  promises.total(db, kind) > ready_in(whole_yard(db), kind).size
+}
+
 export query to_check(user: User, db: State) -> List<Candidate> {
   claim succeeds
     and is_permutation(
@@ -37,20 +44,28 @@ export query to_check(user: User, db: State) -> List<Candidate> {
     )
   claim succeeds
     and every i in 1..result.size { may_precede(result[i - 1].placed, result[i].placed) }
+  claim succeeds
+    and every candidate in result { candidate.is_short == is_short_of(db, candidate.placed.kind) }
 
-  worst_first(all_candidates(user, db))
+  worst_first(all_candidates(user, db, short_kinds(user, db)))
 }
 
-fn all_candidates(user: User, db: State) -> List<Candidate> {
-  claim result.map(it => it.placed) == whole_yard(db)
+fn short_kinds(user: User, db: State) -> Set<Kind> {
+  claim every kind: Kind { result.has(kind) == is_short_of(db, kind) }
 
-  stacks = access.stacks(db, user)
-  short = promises.in_all(db).short_in(stacks.flat_map(it => it.containers))
-  stacks.flat_map(it => candidates_in(it, short))
+  promises.in_all(db).short_in(access.containers(db, user))
+}
+
+fn all_candidates(user: User, db: State, short: Set<Kind>) -> List<Candidate> {
+  claim result.map(it => it.placed) == whole_yard(db)
+  claim every candidate in result { candidate.is_short == short.has(candidate.placed.kind) }
+
+  access.stacks(db, user).flat_map(it => candidates_in(it, short))
 }
 
 fn candidates_in(stack: ShownStack, short: Set<Kind>) -> List<Candidate> {
   claim result.map(it => it.placed) == stack.containers
+  claim every candidate in result { candidate.is_short == short.has(candidate.placed.kind) }
 
   pile = stack.containers.map(it => it.mark.condition)
   stack.containers.map(placed => Candidate { placed, pile, is_short: short.has(placed.kind) })

@@ -16,17 +16,18 @@ pub data Order {
   revision: Int = 0,
 } where 0 <= loaded <= quantity
 
+pub fn Order.left(self, waiting: Int) -> Int { @quantity - @loaded - waiting }
+
 // With all of them loaded, none can be left or waiting.
 pub fn Order.is_finished(self) -> Bool { @loaded == @quantity }
 
-// `unfinished` has each such order under its line.
-pub data OrderIndexes { reference: store.Index<(Text, Text, Text)>, unfinished: store.Index<Text> }
+pub data OrderIndexes { reference: store.Index<(Text, Text, Text)>, is_finished: store.Index<Bool> }
 
 // The store refuses any change that would leave two orders with one reference, line and size.
 pub OrderIndexes is store.Indexes<Text, Order> {
   fn add_keys(edit self, _id: Text, order: Order) {
     @reference.add_unique(full_name(order.reference.read_for_index(@reference), order.kind))
-    if not order.is_finished() { @unfinished.add(order.kind.line) }
+    @is_finished.add(order.is_finished())
   }
 }
 

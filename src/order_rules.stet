@@ -66,15 +66,18 @@ pub fn trucks_match_their_orders(before: State, after: State) -> Bool {
 }
 
 pub fn none_is_overdrawn(before: State, after: State) -> Bool {
-  after.orders.all_changes(before.orders, (id, _, _) => is_within_quantity(after, id))
+  waiting = after.waiting_by_order()
+  after.orders.all_changes(
+    before.orders,
+    (id, _, _) => is_within_quantity(after, id, waiting.get(id) else 0),
+  )
     and after.trucks.all_changes(before.trucks, (_, _, new_truck) => {
       id = new_truck?.order else return true
-      is_within_quantity(after, id)
+      is_within_quantity(after, id, waiting.get(id) else 0)
     })
 }
 
-fn is_within_quantity(db: State, id: Str) -> Bool {
-  waiting = db.trucks.count_by(it => it.order, id)
+fn is_within_quantity(db: State, id: Str, waiting: Int) -> Bool {
   order = db.orders.get(id) else return waiting == 0
   order.loaded + waiting <= order.quantity
 }

@@ -8,9 +8,11 @@ import ./access
 import ./events { crew }
 import ./lines
 import ./order { Order, full_name, parse_reference }
-import ./plan { Plans }
+import ./plan { Plans, cost_of, shortage }
 import ./promises
+import ./roles
 import ./state { State }
+import ./survey { whole_yard }
 
 pub type Quantity = order.Quantity
 pub type NewQuantity = Int where 1 <= it <= 999, "Enter a quantity from 1 to 999."
@@ -37,15 +39,51 @@ pub data Load { key id: Text, number: Text, plate: Text, at: Moment }
 
 pub Load is fields.Fields
 
+spec fn ShownOrder.shows(self, db: State, id: Text, order: Order) -> Bool {
+  @id == id
+    and @kind == order.kind
+    and @allowance.quantity == order.quantity
+    and @allowance.revision == order.revision
+    and @loaded == order.loaded
+    and @waiting == db.trucks_on(id)
+    and @loaded + @waiting + @left == order.quantity
+}
+
+// Each order has the picks that come after those of the trucks and of the orders before it.
+spec fn are_priced(listed: [ShownOrder], db: State, orders: [(Text, Order)], plans: Plans) -> Bool {
+  listed.size <= orders.size and every i, shown in listed {
+    (picks, ahead) = (plans.picks(shown.kind), promises.taken_by(db, orders[..i], shown.kind))
+    shown.shows(db, orders[i].0, orders[i].1)
+      and ahead >= 0
+      and shown.left >= 0
+      and shown.lifts == cost_of(picks, ahead, shown.left)
+      and shown.short == shortage(picks.size, ahead, shown.left)
+  }
+}
+
 // The oldest is first.
 export query unfinished(user: User, db: State) -> List<ShownOrder> {
+  claim succeeds == roles.may(user.role, :read_orders)
+  claim if succeeds {
+    result.size == db.open_orders().size and any plans: Plans {
+      plans.are_for(whole_yard(db)) and are_priced(result, db, db.open_orders(), plans)
+    }
+  }
+
   access.permit(user.role, :read_orders)
   plans = Plans(access.containers(db, user))
   var listed = List<ShownOrder>(), ahead = promises.to_trucks(db)
-  for (id, order) in db.unfinished_orders() {
-    left = db.left_on(id, order)
+  (orders, trucks) = (db.unfinished_orders(), db.waiting_by_order())
+  for done, (id, order) in orders {
+    invariant listed.size == done and are_priced(listed, db, orders, plans)
+    invariant every kind: Kind {
+      ahead.of(kind) == promises.taken_by(db, orders[..done], kind)
+    }
+
+    waiting = trucks.get(id) else 0
+    left = order.left(waiting)
     outlook = plans.outlook(order.kind, ahead.of(order.kind), left)
-    listed.push(show(db, user, id, order, outlook.lifts, outlook.short))
+    listed.push(show(user, id, order, waiting, outlook.lifts, outlook.short))
     ahead.add(order.kind, left)
   }
 
@@ -58,12 +96,12 @@ export query find(user: User, db: State, typed: Text) -> List<ShownOrder> {
   reference = parse_reference(typed) else return []
   found = db.orders.all_by(it => it.reference).under(reference).to_list()
   listed = unfinished(user, db)
-  found.sorted_by(((id, _)) => id[..]).map(((id, order)) => look_up(db, user, id, order, listed))
+  found.sorted_by(((id, _)) => id[..]).map(((id, order)) => look_up(user, id, order, listed))
 }
 
 export query get(user: User, db: State, id: Text) -> ShownOrder {
   access.permit(user.role, :read_orders)
-  look_up(db, user, id, saved(db, id), unfinished(user, db))
+  look_up(user, id, saved(db, id), unfinished(user, db))
 }
 
 // The first to be loaded is first.
@@ -81,23 +119,24 @@ pub fn saved(db: State, id: Str) -> Order {
   db.orders.get(id) else fail calls.not_found("There's no such order.")
 }
 
-fn show(db: State, user: User, id: Str, order: Order, lifts: Int, short: Int) -> ShownOrder {
+fn show(user: User, id: Str, order: Order, waiting: Int, lifts: Int, short: Int) -> ShownOrder {
   ShownOrder {
     id,
     reference: access.reference(user, order),
     kind: order.kind,
     allowance: allowance_of(order),
     loaded: order.loaded,
-    waiting: db.waiting_on(id),
-    left: db.left_on(id, order),
+    waiting,
+    left: order.left(waiting),
     lifts,
     short,
   }
 }
 
-// An order's cost depends on those before it, so it comes from the list. A finished one has none.
-fn look_up(db: State, user: User, id: Str, order: Order, listed: [ShownOrder]) -> ShownOrder {
-  listed.first_where(it => it.id == id) else show(db, user, id, order, 0, 0)
+// An order's cost depends on those before it, so it comes from the list. A finished one has no
+// cost, and no trucks.
+fn look_up(user: User, id: Str, order: Order, listed: [ShownOrder]) -> ShownOrder {
+  listed.first_where(it => it.id == id) else show(user, id, order, 0, 0, 0)
 }
 
 fn allowance_of(order: Order) -> Allowance {
@@ -112,6 +151,13 @@ export mutation enter(
   reference: Text,
   quantity: NewQuantity,
 ) -> Text {
+  claim if succeeds {
+    parse_reference(reference) is some(tidy)
+      and (old db).orders.row(result) is none
+      and db.orders.row(result) == Order { kind, reference: Private(crew, tidy), quantity }
+      and db.orders.differs_only_at(old db.orders, result)
+  }
+
   access.permit(tx.role, :keep_orders)
   lines.check_listed(db, kind.line)
   tidy = parse_reference(reference)
@@ -131,6 +177,22 @@ export mutation set_quantity(
   id: Text,
   change: Edit<Allowance>,
 ) -> Allowance {
+  // The clerk is refused only if the line has gone, the form is out of date, or the quantity is
+  // less than loaded plus waiting.
+  claim succeeds
+    == (roles.may(old tx.role, :keep_orders)
+      and (old db).orders.row(id) is some(was)
+      and (old db).lines.row(was.kind.line) is not none
+      and change.over(Allowance { quantity: was.quantity, revision: was.revision }) returns wanted
+      and wanted.quantity >= was.quantity - (old db).remaining(id, was))
+
+  claim if succeeds {
+    (old db).orders.row(id) is some(was)
+      and change.over(Allowance { quantity: was.quantity, revision: was.revision }) returns wanted
+      and db.orders.row(id)?.quantity == wanted.quantity
+      and db.orders.differs_only_at(old db.orders, id)
+  }
+
   access.permit(tx.role, :keep_orders)
   order = saved(db, id)
   if not db.lines.has(order.kind.line) {

@@ -54,6 +54,12 @@ export mutation load(edit db: State, edit tx: Tx) {
   for (code, name) in sample_lines { db.lines.insert(code, name) }
   for (code, stack) in made_up_stacks(tx.now) { db.stacks.insert(code, stack) }
   for (plate, wants, waited) in sample_trucks {
+    invariant every id: Text {
+      (old db).trucks.row(id) is none or db.trucks.row(id) == (old db).trucks.row(id)
+    }
+
+    invariant every id: Text { db.trucks_on(id) == (old db).trucks_on(id) }
+
     db.trucks.insert(tx.new_id(), Truck { plate, wants, since: tx.now - waited })
   }
 }

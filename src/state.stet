@@ -26,14 +26,6 @@ pub type Plate = Text
 // `order` is the id of the one that it was checked in on, if any.
 pub data Truck { plate: Plate, wants: Kind, since: Moment, order: Text? = none }
 
-pub data TruckIndexes { order: store.Index<Text> }
-
-pub TruckIndexes is store.Indexes<Text, Truck> {
-  fn add_keys(edit self, _id: Text, truck: Truck) {
-    if truck.order is some(order_id) { @order.add(order_id) }
-  }
-}
-
 pub data StackIndexes { container: store.Index<Text>, line: store.Index<Text> }
 
 // The store refuses any change that would leave one number in two stacks.
@@ -54,11 +46,9 @@ pub StackIndexes is store.Indexes<Text, Stack> {
 pub type State {
   // By user id. Show these to others, and not email addresses.
   pub names: store.Table<Text, UserName> = store.Table(),
-  pub lines: store.Table<Text, LineName> = store.Table(),                              // by code
+  pub lines: store.Table<Text, LineName> = store.Table(),  // by code
   pub stacks: store.Table<Text, Stack, store.InMemory, StackIndexes> = store.Table(),  // by code
-
-  // By id, while they wait.
-  pub trucks: store.Table<Text, Truck, store.InMemory, TruckIndexes> = store.Table(),
+  pub trucks: store.Table<Text, Truck> = store.Table(),  // by id, while they wait
   pub orders: store.Table<Text, Order, store.InMemory, OrderIndexes> = store.Table(),  // by id
 
   // This only grows, so it's kept on disk.
@@ -75,7 +65,7 @@ pub fn State.stack_with(self, number: Str) -> (Text, Stack)? {
 pub fn State.is_line_in_use(self, code: Str) -> Bool {
   @stacks.count_by(it => it.line, code) > 0
     or @trucks.all().values().any(it => it.wants.line == code)
-    or @orders.count_by(it => it.unfinished, code) > 0
+    or @unfinished_orders().any(((_, order)) => order.kind.line == code)
 }
 
 pub fn State.has_truck_for(self, kind: Kind) -> Bool {
@@ -86,13 +76,65 @@ pub fn State.has_truck_for(self, kind: Kind) -> Bool {
 
 // The oldest is first.
 pub fn State.unfinished_orders(self) -> List<(Text, Order)> {
-  @orders.all_by(it => it.unfinished).to_list().sorted_by(((id, _)) => id[..])
+  claim result == @open_orders()
+
+  found = @orders.all_with_key(it => it.is_finished, false).to_list()
+  prove every (id, order) in found { @orders.row(id) == order and order.loaded < order.quantity }
+  prove every (id, _) in @open_orders() { found.any(it => it.0 == id) }
+  prove every row in found { @open_orders().has(row) }
+  prove every row in @open_orders() { found.has(row) }
+  prove found.strictly_sorted((a, b) => a.0 < b.0)
+  prove @orders.entries().strictly_sorted((a, b) => a.0 < b.0)
+  prove @open_orders().strictly_sorted((a, b) => a.0 < b.0)
+  proof same_members_sorted(found, @open_orders(), (a, b) => a.0 < b.0)
+  found
 }
 
-pub fn State.waiting_on(self, order_id: Str) -> Int { @trucks.count_by(it => it.order, order_id) }
+pub fn State.waiting_on(self, order_id: Text) -> Int {
+  claim result == @trucks_on(order_id)
 
-pub fn State.left_on(self, id: Str, order: Order) -> Int {
-  order.quantity - order.loaded - @waiting_on(id)
+  @trucks.all().values().count(it => it.order == order_id)
+}
+
+// The same for every order at once. One that has no truck is left out.
+pub fn State.waiting_by_order(self) -> Map<Text, Int> {
+  claim every id: Text { (result.get(id) else 0) == @trucks_on(id) }
+
+  trucks = @trucks.all().to_list()
+  var counts = Map<Text, Int>()
+  for done, (_, truck) in trucks {
+    invariant every id: Text {
+      (counts.get(id) else 0) == trucks[..done].count(((_, it)) => it.order == id)
+    }
+
+    if truck.order is some(id) { counts.get_or_insert(id, 0) += 1 }
+  }
+
+  counts
+}
+
+pub spec fn State.trucks_on(self, order_id: Text) -> Int {
+  @trucks.entries().count(((_, truck)) => truck.order == order_id)
+}
+
+pub spec fn State.open_orders(self) -> [(Text, Order)] {
+  @orders.entries().filter(((_, order)) => order.loaded < order.quantity)
+}
+
+pub spec fn State.remaining(self, id: Text, order: Order) -> Int {
+  order.quantity - order.loaded - @trucks_on(id)
+}
+
+// No truck waits on an order that doesn't exist, either.
+spec fn State.keeps_to_quantities(self) -> Bool {
+  every id: Text {
+    waiting = @trucks_on(id)
+    if @orders.row(id) is some(order) {
+      order.loaded + waiting <= order.quantity
+    } else {
+      waiting == 0
+    }
+  }
 }
 
 // The containers in a stack, from the ground up.
@@ -253,6 +295,9 @@ pub State is saved_state.Stored {
       order_rules.counts_each_load_once(before, after, reader),
     )
     proved require kept_counts
+
+    // No change takes an order's loads plus its waiting trucks past its quantity.
+    proved require if before.keeps_to_quantities() { after.keeps_to_quantities() }
 
     // No change puts a container in two positions. This leaves out the yard's first stacks, since
     // the sample's numbers are random. The index and the invariants below check those.

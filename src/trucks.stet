@@ -111,9 +111,22 @@ export mutation check_in(edit db: State, edit tx: Tx, plate: Plate, wants: Kind)
 }
 
 export mutation check_in_on_order(edit db: State, edit tx: Tx, order_id: Text, plate: Plate) {
+  claim succeeds
+    == (roles.may(old tx.role, :run_gate)
+      and (old db).orders.row(order_id) is some(order)
+      and (old db).remaining(order_id, order) > 0)
+  claim if succeeds {
+    (old db).orders.row(order_id) is some(order) and any id: Text {
+      (old db).trucks.row(id) is none
+        and db.trucks.row(id)
+          == Truck { plate, wants: order.kind, since: old tx.now, order: order_id }
+        and db.trucks.differs_only_at(old db.trucks, id)
+    }
+  }
+
   access.permit(tx.role, :run_gate)
   order = orders.saved(db, order_id)
-  if db.left_on(order_id, order) <= 0 {
+  if order.left(db.waiting_on(order_id)) <= 0 {
     fail calls.invalid("None are left on that order, so the truck wasn't checked in.")
   }
 
