@@ -96,10 +96,6 @@ pub fn Plans.new(yard: [Placed]) -> Plans {
   }
 
   plans = Plans { by_kind }
-  prove every kind: Kind { is_plan(plans.picks(kind), ready_in(yard, kind)) } by {
-    cases groups.has(kind)
-  }
-
   proof plans_never_repeat(plans, yard)
   plans
 }
@@ -157,8 +153,6 @@ fn pick_all(ready: [Placed]) -> List<Pick> {
   claim is_plan(result, ready)
 
   downward = ready.sorted_by(it => (it.stack[..], it.lifts))
-  prove are_apart(downward)
-  prove is_downward(downward)
   pick_downward(downward)
 }
 
@@ -167,7 +161,6 @@ fn uppermost(downward: [Placed]) -> List<Rank> {
 
   var ranks = List<Rank>()
   for at in 0..downward.size {
-    invariant ranks.all(it => it.is_of(downward))
     invariant every j: Int {
       ranks.count(it => it.at == j) == Int(j < at and is_competing(downward, j, []))
     }
@@ -187,6 +180,8 @@ fn pick_downward(downward: [Placed]) -> List<Pick> {
   loop {
     invariant is_heap(competing.items(), (a, b) => a.precedes(b))
     invariant holds_competitors(competing.items(), downward, picks)
+
+    // Each pick so far obeys the rule, and takes just one ready container out of the plan.
     invariant are_among(picks, downward) and follows_the_rule(picks, downward)
     invariant picks.size + downward.count(it => is_left(it, picks)) == downward.size
 

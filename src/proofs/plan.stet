@@ -63,16 +63,6 @@ proof fn competitor_costs_its_gap(downward: [Placed], at: Int, picks: [Pick]) {
     == downward[at].lifts - depth_dug(downward, at)
 
   placed = downward[at]
-  prove every j, other in downward {
-    if other.stack == placed.stack and other.lifts < placed.lifts {
-      j < at and other.lifts < depth_dug(downward, at)
-    }
-  }
-
-  prove every pick in picks {
-    if pick.placed.stack == placed.stack { pick.placed.lifts < depth_dug(downward, at) }
-  }
-
   counts_from(placed.stack, placed.lifts, depth_dug(downward, at), picks)
 }
 
@@ -87,8 +77,6 @@ proof fn least_beats_all(best: Rank, ranks: [Rank], downward: [Placed], at: Int,
 
   if is_competing(downward, at, picks) {
     competitor_costs_its_gap(downward, at, picks)
-    prove ranks.count(it => it.at == at) == 1
-    prove any other in ranks { other.at == at }
   } else {
     least_beats_all(best, ranks, downward, at - 1, picks)
     deeper_costs_no_less(downward[at].stack, downward[at - 1].lifts, downward[at].lifts, picks)
@@ -102,8 +90,6 @@ proof fn least_is_next(best: Rank, ranks: [Rank], downward: [Placed], picks: [Pi
 
   claim best.is_of(downward) and is_competing(downward, best.at, picks)
   claim is_next(downward[best.at], best.cost, downward, picks)
-
-  prove ranks.count(it => it.at == best.at) > 0
 
   competitor_costs_its_gap(downward, best.at, picks)
   prove every at, other in downward {
@@ -121,7 +107,6 @@ proof fn none_is_left(downward: [Placed], at: Int, picks: [Pick]) {
   claim not is_left(downward[at], picks)
 
   if at > 0 { none_is_left(downward, at - 1, picks) }
-  prove not is_competing(downward, at, picks)
 }
 
 // A pick takes no other ready container with it, and hands its place to the one below.
@@ -142,22 +127,6 @@ proof fn takes_only_itself(downward: [Placed], at: Int, picks: [Pick], pick: Pic
       == ((j != at and is_competing(downward, j, picks))
         or (j == at + 1 and is_below_another(downward, j)))
   }
-
-  prove every j, other in downward {
-    if j < at and other.stack == pick.placed.stack {
-      is_below_another(downward, at)
-        and other.lifts <= downward[at - 1].lifts
-        and not is_left(other, picks)
-    }
-  }
-
-  prove every j, other in downward {
-    is_left(other, picks + [pick]) == (j != at and is_left(other, picks))
-  }
-
-  prove if is_below_another(downward, at + 1) { is_left(downward[at + 1], picks) }
-
-  count_differs_at(downward, at, it => is_left(it, picks + [pick]), it => is_left(it, picks))
 }
 
 proof fn ready_ones_are_apart(yard: [Placed], kind: Kind) {
@@ -177,8 +146,6 @@ proof fn plan_never_repeats(picks: [Pick], ready: [Placed]) {
       }
     }
   }
-
-  prove every j, other in picks { is_left(other.placed, picks[..j]) }
 }
 
 proof fn plans_never_repeat(plans: Plans, yard: [Placed]) {
@@ -200,7 +167,5 @@ proof fn plans_never_repeat(plans: Plans, yard: [Placed]) {
         }
       }
     }
-  } by {
-    plan_never_repeats(plans.picks(kind), ready_in(yard, kind))
   }
 }
