@@ -1,4 +1,4 @@
-// Works out where each container lies. Every figure on every screen comes from here. None is saved,
+// Works out where each container lies. Every figure about the yard starts from here. None is saved,
 // so none can fall out of step with the stacks.
 import fields
 import ../share/containers { Kind }

@@ -1,5 +1,5 @@
-// The trucks that are waiting for a container. None is reserved for a truck, since the easiest one
-// to reach changes with every lift.
+// The trucks that are waiting for a container. None is reserved for a truck, since the plan
+// changes with every lift.
 import calls
 import server/backend { Tx, User }
 import ../share/containers { Kind }
