@@ -1,7 +1,7 @@
 # Notes
 
 ## Open questions about the spec
-None.
+- Should a tap in Best places count as loading that stack again? It often offers a stack that has changed since the screen was loaded, and SPEC.md refuses a move onto one of those (rule 4). For now the tap chooses the stack and warns of the change, and the driver presses "Show it as it is now", or else reports twice. An arrival works the same way.
 
 ## Rules that must always hold
 ### The yard
@@ -27,6 +27,10 @@ None.
 18. No container is picked twice, and a cost is exactly the containers that its plan has to move aside.
 19. A viewer never learns a reference.
 
+### Best places
+20. Best places is the first three stacks in its ranking, or all of them if there are fewer, as the yard now stands.
+21. A change in Best places never changes which stack a driver has chosen.
+
 ### Who may see and do what
 Nobody gets in without the manager's invitation, and a visitor sees nothing but the sign-in form.
 
@@ -42,7 +46,7 @@ Nobody gets in without the manager's invitation, and a visitor sees nothing but 
 - A stack is named by its block's letter and a number up to 99, and may be up to 8 high. It can be closed when it's empty, but never deleted or renamed.
 - A container's number follows ISO 6346. Its case, spaces and hyphens don't matter. One with a wrong check digit, or a fourth letter other than U, J or Z, is refused.
 - A mark, a correction or a new height limit is a change to the stack, so it refuses an older move just as a lift does.
-- A driver's screen is loaded when it opens, and again after a refusal. Its stacks hold still in between, and when an arrival or a load is refused for something other than a changed stack, such as a mistyped number.
+- A driver's screen is loaded when it opens, and again after a refusal or "Show it as it is now". Its drawing holds still in between, and when an arrival or a load is refused for something other than a changed stack, such as a mistyped number.
 - A container that isn't ready may leave, for repair, back to its line or as a mistake, but is never released.
 - A mistaken entry leaves only from the top, like any container. Until then an inspector can mark it damaged, with a note, so that it's never offered.
 - A container that comes back starts unchecked again, and keeps its history.
@@ -54,7 +58,10 @@ Nobody gets in without the manager's invitation, and a visitor sees nothing but 
 - In the inspection list, a tie goes to the container that's nearer the top, and then to the one that arrived first.
 - The inspection list shows an unchecked container's note, since a new mark replaces that too.
 - A report of damage stays open if someone else marks or corrects that container meanwhile. It shows their change, and takes a second press to save.
-- Drivers are offered the three stacks where a container would bury the fewest ready ones, among those that are empty or topped by one of its length. They may report any stack that has room, even with lengths mixed.
+- Best places ranks the stacks that have room and are empty or topped by the container's length, apart from the one that it's leaving. The first has the fewest containers unlike it, at any depth. A tie goes to the fewest ready ones, then to the most containers, and then to the code that comes first.
+- Two containers are alike if both are damaged, or if neither is and they have the same line and size. An arrival counts as unchecked, and has no Best places until its line and size are both chosen.
+- Each button in Best places says how many ready ones it buries, and "empty", "all alike" or how many are unlike. One tap chooses its stack. It's only advice, so a driver may report any stack that has room, even with lengths mixed.
+- Best places follows everyone's lifts, marks, corrections and height limits within five seconds, and what the driver has typed stays. That includes the container that's being moved, which is ranked by the mark, line, size and stack that it has now. Once it has left the yard, it has no Best places.
 - An order has a line, a size, a reference and a quantity from 1 to 999. A reference has 1 to 20 digits or letters A to Z. Its case, spaces and hyphens don't matter, and it's shown in capitals without them.
 - What an order has left is its quantity, less its loads and its waiting trucks. It's finished when none are left or waiting.
 - The Orders screen lists the unfinished orders, oldest first. A search takes a whole reference, and finds every order that has it, finished or not.
@@ -66,9 +73,11 @@ Nobody gets in without the manager's invitation, and a visitor sees nothing but 
 - A truck's card shows its pick, with its true digging count. If the top of that stack is another truck's pick, the driver is offered that load in place of Dig.
 - An order shows what those left will cost in lifts, and how many of them are short. Its waiting trucks are in neither figure.
 - What's promised is the waiting trucks plus what orders have left. If any are, a board cell adds how many, their cost in lifts, and how many ready ones are free or short.
+- A board cell says how far down its nearest ready container is, or "Nearest is on top".
 - The board has a column for a size only while the yard has a container of that size, a truck is waiting for one, or an order for one is unfinished.
 - The inspection list tags a container whose line and size is short.
-- A stack that was full when a driver's screen opened can't be chosen until that screen is loaded again.
+- A stack that was full, closed or not yet added when a driver's screen was loaded can be chosen only from Best places, until that screen is loaded again. One that was added since counts as changed only if it has changed since it was added.
+- A driver's choice is dropped only when their screen is loaded again, and shows that the stack has no room or already holds the container.
 - A truck can be checked in when nothing is ready for it. One that takes two containers is checked in twice.
 - A release that names no truck is refused if any truck is waiting for that line and size when it's reported. Meanwhile the driver's screen doesn't offer it, says why, and points to loading a truck. The other reasons for leaving ignore the trucks.
 - A line can be removed only while it has no containers, no trucks and no unfinished order.
