@@ -21,7 +21,7 @@ test "the board counts what's ready on top and what's buried, for each line and 
     expect tab.texts(css("thead th")) == ["Shipping line", "20′ dry", "40′ high cube"]
     expect tab.texts(css("tbody b"))
       == ["Azul Mar", "0", "1", "0", "0", "Norvik Line", "1", "3", "0", "1"]
-    expect cell(tab, "NOR/dry_20") == ["1 on top", "3 buried", "No digging · 1 unchecked"]
+    expect cell(tab, "NOR/dry_20") == ["1 on top", "3 buried", "Nearest is on top · 1 unchecked"]
     expect cell(tab, "NOR/high_cube_40")
       == ["0 on top", "1 buried", "Nearest is 1 lift down · 1 unchecked"]
     expect cell(tab, "AZM/high_cube_40") == ["0 on top", "0 buried", "None ready"]
@@ -97,9 +97,14 @@ test "a cell adds what's promised, what that will cost, and how many are free" w
     inspect(manager, 5, :ready)
     for plate in ["T1", "T2", "T3"] { _ = check_in(manager, plate, norvik_20) }
     tab = manager.open_tab("/")
-    expect cell(tab, "NOR/dry_20")
-      == ["1 on top", "3 buried", "No digging", "3 promised · 0 lifts · 1 free", "3 trucks waiting"]
-    expect cell(tab, "AZM/dry_20") == ["1 on top", "0 buried", "No digging"]
+    expect cell(tab, "NOR/dry_20") == [
+      "1 on top",
+      "3 buried",
+      "Nearest is on top",
+      "3 promised · 0 lifts · 1 free",
+      "3 trucks waiting",
+    ]
+    expect cell(tab, "AZM/dry_20") == ["1 on top", "0 buried", "Nearest is on top"]
 
     // AZM's plan takes 5 away, but NOR's still has to move it.
     _ = check_in(manager, "T4", norvik_20)
@@ -109,6 +114,32 @@ test "a cell adds what's promised, what that will cost, and how many are free" w
       () => tab.texts(css(".promised"))
         == ["1 promised · 0 lifts · 0 free", "4 promised · 1 lift · 0 free"],
     )
+  })
+}
+
+test "a cell whose order needs digging still says that its nearest is on top" with test_tabs {
+  play(() => {
+    manager = ready_depot([1])
+    for (nth, kind) in [(2, azul_20), (3, norvik_20)] { arrive(manager, nth, "A01", kind) }
+    inspect(manager, 3, :ready)
+    _ = enter(manager, "BK1", 2)
+    tab = manager.open_tab("/")
+    expect cell(tab, "NOR/dry_20")
+      == ["1 on top", "1 buried", "Nearest is on top", "2 promised · 1 lift · 0 free"]
+    expect not tab.screen().contains("No digging")
+  })
+}
+
+test "on a phone, a shortage stays on one line" with test_tabs {
+  play(() => {
+    manager = stocked_depot()
+    _ = enter(manager, "BK1", 13, azul_20)
+    tab = manager.open_tab("/")
+    one_line = tab.bounding_box(css(".promised > strong", text: "12 short")).height
+    for width in [360, 375, 390, 414] {
+      tab.resize(width, 800)
+      expect tab.bounding_box(css(".promised > strong")).height == one_line
+    }
   })
 }
 

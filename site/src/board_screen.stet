@@ -94,7 +94,6 @@ fn remarks(tally: Tally) -> List<Text> {
   var said = List<Text>()
   match tally.fewest_lifts {
     none => said.push("None ready")
-    some(0) => said.push("No digging")
     some(lifts) => said.push("Nearest is {wording.depth(lifts)}")
   }
 

@@ -23,6 +23,7 @@
 }
 .tally > small { grid-column: 1 / -1; color: var(--muted-foreground); white-space: normal }
 .tally > .promised { grid-column: 1 / -1; font-size: .875rem; white-space: normal }
+.promised > strong { white-space: nowrap }
 .tally > .badge { grid-column: 1 / -1; justify-self: start }
 .count {
   padding: .15rem .6rem;
