@@ -20,12 +20,13 @@ test "a driver is steered to a stack that fits and buries little, and their slip
     with test_tabs {
   play(() => {
     (manager, tab) = (stocked_depot(), filled_in("csqu 305483 3"))
-    expect tab.texts(css(".suggestions button")) == ["A04 buries 0 ready", "A02 buries 2 ready"]
+    expect tab.texts(css(".suggestions button"))
+      == ["A04 buries 0 ready, empty", "A02 buries 2 ready, 1 unlike"]
     expect tab.texts(css("figcaption > :last-child"))
       == ["Full", "Buries 2", "Buries 1", "Buries 0"]
     expect tab.is_disabled("Report the arrival")
 
-    tab.click("A04 buries 0 ready")
+    tab.click("A04 buries 0 ready, empty")
     tab.click("Report the arrival")
     expect tab.has_text(css(".field-error"), "The last digit doesn't fit the rest.")
     tab.type("Container number", "csqu 305438 3")
@@ -35,7 +36,7 @@ test "a driver is steered to a stack that fits and buries little, and their slip
   })
 }
 
-test "a high stack with nothing ready is a better place than a low one that has some"
+test "a stack that's all alike is a better place than a mixed one with nothing ready"
     with test_tabs {
   play(() => {
     manager = stocked_depot()
@@ -43,7 +44,7 @@ test "a high stack with nothing ready is a better place than a low one that has 
     arrive(manager, 11, "A04")
     inspect(manager, 11, :ready)
     expect filled_in(box(12)).texts(css(".suggestions button"))
-      == ["A02 buries 0 ready", "A04 buries 1 ready"]
+      == ["A04 buries 1 ready, all alike", "A02 buries 0 ready, 3 unlike"]
   })
 }
 
@@ -51,7 +52,7 @@ test "an arrival onto a stack that has changed is refused, and can be sent again
     with test_tabs {
   play(() => {
     (manager, tab) = (stocked_depot(), filled_in(box(12)))
-    tab.click("A04 buries 0 ready")
+    tab.click("A04 buries 0 ready, empty")
     arrive(manager, 11, "A04")
     wait(2s)
     expect tab.is_visible("Stack A04 has changed since this screen was loaded.")

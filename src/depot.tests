@@ -161,8 +161,10 @@ pub fn tangled_depot() -> TestClient {
   ])
 }
 
-fn depot_with(stock: [(Text, Kind, Condition)]) -> TestClient {
+// Puts these into the empty depot in turn, as containers 1, 2 and so on. Returns its manager.
+pub fn depot_with(stock: [(Text, Kind, Condition)], more_stacks: Int = 0) -> TestClient {
   manager = empty_depot()
+  for _ in 0..more_stacks { manager.send(Server.ground.add_stacks("A", 1, 4)) }
   for index, (code, kind, condition) in stock {
     arrive(manager, index + 1, code, kind)
     if condition is not :unchecked { inspect(manager, index + 1, condition) }

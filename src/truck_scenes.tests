@@ -26,7 +26,11 @@ test "the clerk checks a truck in from the board, and a driver digs for it and l
       == ["Azul Mar 20′ dry", painted(3), "1 lift down"]
     expect not cab.is_visible("Check it in") and not cab.is_visible("Cancel KX 41")
     for step in [
-      "Dig for KX 41", "A04 buries 0 ready", "Report the move", "Load KX 41", "Report it loaded",
+      "Dig for KX 41",
+      "A04 buries 0 ready, empty",
+      "Report the move",
+      "Load KX 41",
+      "Report it loaded",
     ] {
       wait(1s)
       cab.click(step)

@@ -7,7 +7,7 @@ import ../../src/lifts
 import ../../src/lines
 import ./kind_fields { KindFields }
 import ./layout { Field }
-import ./placing { as_seen, has_room }
+import ./placing { Lifted, as_seen, has_room }
 import ./shell { Shell }
 import ./stack_picker { ChangeWarning, StackPicker, burying }
 
@@ -18,7 +18,14 @@ view ArrivalScreen() at "/yard/arrival" in Shell {
   // The drawing holds still, so the report is about the stack that the driver saw.
   var loaded = @current
   var chosen = ""
+  var line = ""
   var size: ContainerSize? = none
+  live lifted: Lifted? = if @size is some(size) and @shipping_lines.any(it => it.code == @line) {
+    Lifted { kind: Kind { line: @line, size } }
+  } else {
+    none
+  }
+
   live target = @loaded.first_where(it => it.code == @chosen and has_room(it))
 
   action report(number: Text, kind: Kind) {
@@ -47,9 +54,9 @@ view ArrivalScreen() at "/yard/arrival" in Shell {
         spellcheck="false"
         placeholder="CSQU 305438 3"
       />
-      <KindFields shipping_lines={@shipping_lines} on.size={@size = value}/>
+      <KindFields shipping_lines={@shipping_lines} on.line={@line = value} on.size={@size = value}/>
     </div>
-    <StackPicker stacks={@loaded} size={@size} chosen={edit @chosen}/>
+    <StackPicker stacks={@loaded} lifted={@lifted} chosen={edit @chosen}/>
     <div class="report-bar">
       if @target is some(target) {
         <ChangeWarning loaded={target} current={@current} on.reload={@loaded = @current}/>

@@ -3,11 +3,16 @@ import ../../share/containers { ContainerSize, Kind }
 import ../../src/lines { Line }
 
 // These are named for a call that takes a Kind.
-pub view KindFields(shipping_lines: List<Line>, initial: Kind? = none, on.size: ContainerSize?) {
+pub view KindFields(
+  shipping_lines: List<Line>,
+  initial: Kind? = none,
+  on.line: Text,
+  on.size: ContainerSize?,
+) {
   <div>
     <label>
       "Line"
-      <select name="line" value={initial?.line else ""} required>
+      <select name="line" value={initial?.line else ""} required on.change={on.line(value)}>
         <option value="">"Choose…"</option>
         <LineOptions shipping_lines={shipping_lines}/>
       </select>

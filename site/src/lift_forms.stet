@@ -4,7 +4,7 @@ import ../../share/containers { Exit }
 import ../../src/lifts
 import ../../src/survey { Placed, ShownStack }
 import ../../src/trucks { WaitingTruck }
-import ./placing { as_seen, has_room }
+import ./placing { Lifted, as_seen, has_room }
 import ./stack_picker { ChangeWarning, StackPicker, burying }
 
 pub view MoveForm(
@@ -31,7 +31,11 @@ pub view MoveForm(
       await on.done("is on {onto.code}")
     }
   >
-    <StackPicker stacks={@others} size={top.kind.size} chosen={edit @chosen}/>
+    <StackPicker
+      stacks={@others}
+      lifted={Lifted { kind: top.kind, condition: top.mark.condition, leaving: source.code }}
+      chosen={edit @chosen}
+    />
     <div class="report-bar">
       if @target is some(target) {
         <ChangeWarning loaded={target} current={current} on.reload={on.reload()}/>

@@ -1,7 +1,7 @@
 // Advice on where to put a container.
-import ../../share/containers { ContainerSize }
+import ../../share/containers { Condition, Kind }
 import ../../src/lifts { SeenStack }
-import ../../src/survey { ShownStack }
+import ../../src/survey { Placed, ShownStack }
 
 pub fn as_seen(stack: ShownStack) -> SeenStack {
   SeenStack { code: stack.code, revision: stack.revision }
@@ -14,34 +14,88 @@ pub fn ready_in(stack: ShownStack) -> Int {
   stack.containers.count(it => it.mark.condition is :ready)
 }
 
-spec fn suits(stack: ShownStack, size: ContainerSize) -> Bool {
+// The container that a driver has to put somewhere. `leaving` is its stack, unless it's an arrival.
+pub data Lifted { kind: Kind, condition: Condition = :unchecked, leaving: Text? = none }
+
+pub fn unlike_in(stack: ShownStack, lifted: Lifted) -> Int {
+  claim result == unlike_count(stack, lifted)
+
+  if lifted.condition is :damaged {
+    stack.containers.count(it => it.mark.condition is not :damaged)
+  } else {
+    stack.containers.count(it => it.mark.condition is :damaged or it.kind != lifted.kind)
+  }
+}
+
+// A suitable stack is empty or topped by one of the container's length, so that the corners meet.
+pub fn best_stacks(stacks: [ShownStack], lifted: Lifted) -> List<ShownStack> {
+  // They're the first three suitable stacks in the ranking, in its order.
+  claim every stack in result { stacks.has(stack) and suits(stack, lifted) }
+  claim result.size == min(3, stacks.count(it => suits(it, lifted)))
+  claim every stack in result {
+    result.count(it => it == stack) <= stacks.count(it => it == stack)
+  }
+
+  claim every i in 1..result.size { not outranks(result[i], result[i - 1], lifted) }
+  claim every other in stacks {
+    if suits(other, lifted) and not result.has(other) {
+      every stack in result { not outranks(other, stack, lifted) }
+    }
+  }
+
+  // While a suitable stack is empty, the first offer never puts a sound container over a damaged
+  // one or another line's or size's, and never buries a ready container under a damaged one.
+  claim if stacks.any(it => suits(it, lifted) and it.containers.is_empty()) {
+    result.first() is some(first) and every below in first.containers {
+      if lifted.condition is :damaged {
+        below.mark.condition is not :ready
+      } else {
+        below.kind == lifted.kind and below.mark.condition is not :damaged
+      }
+    }
+  }
+
+  feet = lifted.kind.size.feet
+  var suitable = stacks.filter(
+    it => has_room(it)
+      and it.code != lifted.leaving
+      and (it.containers.last()?.kind.size.feet else feet) == feet
+  )
+  suitable.sort_by(it => (unlike_in(it, lifted), ready_in(it), -it.containers.size, it.code[..]))
+  suitable.truncate(3)
+  suitable
+}
+
+spec fn suits(stack: ShownStack, lifted: Lifted) -> Bool {
   stack.containers.size < stack.limit
-    and if stack.containers.last() is some(top) { top.kind.size.feet == size.feet }
+    and lifted.leaving != stack.code
+    and if stack.containers.last() is some(top) { top.kind.size.feet == lifted.kind.size.feet }
+}
+
+spec fn are_alike(placed: Placed, lifted: Lifted) -> Bool {
+  (placed.mark.condition is :damaged and lifted.condition is :damaged)
+    or (placed.mark.condition is not :damaged
+      and lifted.condition is not :damaged
+      and placed.kind.line == lifted.kind.line
+      and placed.kind.size == lifted.kind.size)
+}
+
+spec fn unlike_count(stack: ShownStack, lifted: Lifted) -> Int {
+  stack.containers.count(it => not are_alike(it, lifted))
 }
 
 spec fn would_bury(stack: ShownStack) -> Int {
   stack.containers.count(it => it.mark.condition is :ready)
 }
 
-// The three stacks where it would bury the fewest ready containers, and of those the lowest.
-// They're empty or topped by one of its own length, so that the corners meet.
-pub fn best_stacks(stacks: [ShownStack], size: ContainerSize) -> List<ShownStack> {
-  claim every stack in result { stacks.has(stack) and suits(stack, size) }
-  claim result.size == min(3, stacks.count(it => suits(it, size)))
-  claim every stack in result {
-    result.count(it => it == stack) <= stacks.count(it => it == stack)
+spec fn outranks(first: ShownStack, second: ShownStack, lifted: Lifted) -> Bool {
+  if unlike_count(first, lifted) != unlike_count(second, lifted) {
+    unlike_count(first, lifted) < unlike_count(second, lifted)
+  } else if would_bury(first) != would_bury(second) {
+    would_bury(first) < would_bury(second)
+  } else if first.containers.size != second.containers.size {
+    first.containers.size > second.containers.size
+  } else {
+    first.code < second.code
   }
-
-  claim every other in stacks {
-    if suits(other, size) and not result.has(other) {
-      every stack in result { would_bury(stack) <= would_bury(other) }
-    }
-  }
-
-  var suitable = stacks.filter(
-    it => has_room(it) and (it.containers.last()?.kind.size.feet else size.feet) == size.feet
-  )
-  suitable.sort_by(it => (ready_in(it), it.containers.size))
-  suitable.truncate(3)
-  suitable
 }

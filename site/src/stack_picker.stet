@@ -1,19 +1,18 @@
 // What the drivers' screens share.
-import ../../share/containers { ContainerSize }
 import ../../src/survey { ShownStack }
 import ./drawing { Blocks, StackDrawing }
-import ./placing { best_stacks, has_room, ready_in }
+import ./placing { Lifted, best_stacks, has_room, ready_in, unlike_in }
 
 // Lets a driver say which stack a container went onto. `chosen` is that stack's code.
-pub view StackPicker(stacks: List<ShownStack>, size: ContainerSize?, edit chosen: Text) {
-  live best = if size is some(known) { best_stacks(stacks, known) } else { [] }
+pub view StackPicker(stacks: List<ShownStack>, lifted: Lifted?, edit chosen: Text) {
+  live best = if lifted is some(known) { best_stacks(stacks, known) } else { [] }
 
-  if not @best.is_empty() {
+  if lifted is some(known) and not @best.is_empty() {
     <div class="suggestions" role="group" aria-label="Best places">
       <h2>"Best places"</h2>
       for stack in @best {
         <button type="button" aria-pressed={@chosen == stack.code} on.click={@chosen = stack.code}>
-          <b>{stack.code}</b> " {burying(stack)}"
+          <b>{stack.code}</b> " {burying(stack)}, {likeness(stack, known)}"
         </button>
       }
     </div>
@@ -40,6 +39,12 @@ pub view StackPicker(stacks: List<ShownStack>, size: ContainerSize?, edit chosen
 }
 
 pub fn burying(stack: ShownStack) -> Text { "buries {ready_in(stack)} ready" }
+
+fn likeness(stack: ShownStack, lifted: Lifted) -> Text {
+  if stack.containers.is_empty() { return "empty" }
+  unlike = unlike_in(stack, lifted)
+  if unlike == 0 { "all alike" } else { "{unlike} unlike" }
+}
 
 // Warns a driver, before they report a lift, that the server is going to refuse it.
 pub view ChangeWarning(loaded: ShownStack, current: List<ShownStack>, on.reload) {
