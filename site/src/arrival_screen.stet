@@ -5,9 +5,10 @@ import ../../share/container_numbers { compact, spaced }
 import ../../share/containers { ContainerSize, Kind }
 import ../../src/lifts
 import ../../src/lines
+import ../../src/survey { ShownStack }
 import ./kind_fields { KindFields }
 import ./layout { Field }
-import ./placing { Lifted, as_seen, has_room }
+import ./placing { Lifted, target_for }
 import ./shell { Shell }
 import ./stack_picker { ChangeWarning, StackPicker, burying }
 
@@ -17,7 +18,7 @@ view ArrivalScreen() at "/yard/arrival" in Shell {
 
   // The drawing holds still, so the report is about the stack that the driver saw.
   var loaded = @current
-  var chosen = ""
+  var tapped: ShownStack? = none
   var line = ""
   var size: ContainerSize? = none
   live lifted: Lifted? = if @size is some(size) and @shipping_lines.any(it => it.code == @line) {
@@ -26,12 +27,12 @@ view ArrivalScreen() at "/yard/arrival" in Shell {
     none
   }
 
-  live target = @loaded.first_where(it => it.code == @chosen and has_room(it))
+  live target = if @tapped is some(tapped) { target_for(tapped, @loaded) } else { none }
 
   action report(number: Text, kind: Kind) {
     skip if running
 
-    onto = as_seen(@target else return)
+    onto = @target?.onto else return
     await Server.lifts.put_on(number, kind, onto) catch refusal {
       if refusal.code == "stack_changed" { @loaded = @current }
       fail refusal
@@ -56,11 +57,17 @@ view ArrivalScreen() at "/yard/arrival" in Shell {
       />
       <KindFields shipping_lines={@shipping_lines} on.line={@line = value} on.size={@size = value}/>
     </div>
-    <StackPicker stacks={@loaded} lifted={@lifted} chosen={edit @chosen}/>
+    <StackPicker
+      stacks={@loaded}
+      current={@current}
+      lifted={@lifted}
+      chosen={@target?.onto.code}
+      on.choose={@tapped = value}
+    />
     <div class="report-bar">
       if @target is some(target) {
-        <ChangeWarning loaded={target} current={@current} on.reload={@loaded = @current}/>
-        <p><b>"Onto {target.code}"</b> ", which {burying(target)}"</p>
+        <ChangeWarning loaded={target.onto} current={@current} on.reload={@loaded = @current}/>
+        <p><b>"Onto {target.onto.code}"</b> ", which {burying(target.shown)}"</p>
       } else {
         <p class="muted">"Tap the stack that it goes on."</p>
       }

@@ -4,7 +4,7 @@ import ../../share/containers { Exit }
 import ../../src/lifts
 import ../../src/survey { Placed, ShownStack }
 import ../../src/trucks { WaitingTruck }
-import ./placing { Lifted, as_seen, has_room }
+import ./placing { as_seen, lifted_from, target_for }
 import ./stack_picker { ChangeWarning, StackPicker, burying }
 
 pub view MoveForm(
@@ -15,14 +15,18 @@ pub view MoveForm(
   on.reload,
   on.done: Text,
 ) {
-  var chosen = ""
+  var tapped: ShownStack? = none
   live others = loaded.filter(it => it.code != source.code)
-  live target = @others.first_where(it => it.code == @chosen and has_room(it))
+  live target = if @tapped is some(tapped) {
+    target_for(tapped, loaded, leaving: source.code)
+  } else {
+    none
+  }
 
   <form
     class="lift"
     on.submit={
-      onto = as_seen(@target else return)
+      onto = @target?.onto else return
       await Server.lifts.move(top.number, as_seen(source), onto) catch refusal {
         if refusal.code == "stack_changed" { await on.reload() }
         fail refusal
@@ -33,13 +37,15 @@ pub view MoveForm(
   >
     <StackPicker
       stacks={@others}
-      lifted={Lifted { kind: top.kind, condition: top.mark.condition, leaving: source.code }}
-      chosen={edit @chosen}
+      current={current}
+      lifted={lifted_from(current, top.number)}
+      chosen={@target?.onto.code}
+      on.choose={@tapped = value}
     />
     <div class="report-bar">
       if @target is some(target) {
-        <ChangeWarning loaded={target} current={current} on.reload={on.reload()}/>
-        <p><b>"{source.code} → {target.code}"</b> ", which {burying(target)}"</p>
+        <ChangeWarning loaded={target.onto} current={current} on.reload={on.reload()}/>
+        <p><b>"{source.code} → {target.onto.code}"</b> ", which {burying(target.shown)}"</p>
       } else {
         <p class="muted">"Tap the stack that it goes on."</p>
       }

@@ -8,6 +8,7 @@ import ../../src/survey { ShownStack }
 import ../../src/trucks
 import ./drawing { StackDrawing }
 import ./lift_forms { ExitForm, MoveForm, TruckForm }
+import ./placing { as_seen }
 import ./shell { Shell }
 import ./stack_picker { ChangeWarning }
 
@@ -42,7 +43,7 @@ view LiftScreen(
     <div class="lifting">
       <div class="close-up"><StackDrawing stack={source} lit={Set.of([@number])}/></div>
       <div class="stack">
-        <ChangeWarning loaded={source} current={@current} on.reload={@loaded = @current}/>
+        <ChangeWarning loaded={as_seen(source)} current={@current} on.reload={@loaded = @current}/>
         if source.containers.last() is some(top) and top.number == @number {
           takers = @waiting.filter(it => it.wants == top.kind and top.mark.condition is :ready)
           <tabs.Tabs

@@ -1,4 +1,4 @@
-// Advice on where to put a container.
+// Advice on where to put a container, and the stack that the driver then chooses.
 import ../../share/containers { Condition, Kind }
 import ../../src/lifts { SeenStack }
 import ../../src/survey { Placed, ShownStack }
@@ -16,6 +16,24 @@ pub fn ready_in(stack: ShownStack) -> Int {
 
 // The container that a driver has to put somewhere. `leaving` is its stack, unless it's an arrival.
 pub data Lifted { kind: Kind, condition: Condition = :unchecked, leaving: Text? = none }
+
+// This is none if the container has left the yard.
+pub fn lifted_from(stacks: [ShownStack], number: Str) -> Lifted? {
+  claim (result is not none) == stacks.any(stack => stack.containers.any(it => it.number == number))
+  claim if result is some(lifted) {
+    any stack in stacks {
+      lifted.leaving == stack.code and any placed in stack.containers {
+        placed.number == number
+          and placed.kind == lifted.kind
+          and placed.mark.condition == lifted.condition
+      }
+    }
+  }
+
+  source = try stacks.first_where(stack => stack.containers.any(it => it.number == number))
+  placed = try source.containers.first_where(it => it.number == number)
+  Lifted { kind: placed.kind, condition: placed.mark.condition, leaving: source.code }
+}
 
 pub fn unlike_in(stack: ShownStack, lifted: Lifted) -> Int {
   claim result == unlike_count(stack, lifted)
@@ -64,6 +82,44 @@ pub fn best_stacks(stacks: [ShownStack], lifted: Lifted) -> List<ShownStack> {
   suitable.sort_by(it => (unlike_in(it, lifted), ready_in(it), -it.containers.size, it.code[..]))
   suitable.truncate(3)
   suitable
+}
+
+// `onto` goes in the report. `shown` is newer than that if it came from Best places after a change.
+pub data Target { onto: SeenStack, shown: ShownStack }
+
+// `tapped` is the stack as its button had it, and `loaded` is the screen's copy of the yard. The
+// live stacks aren't passed in, so that no change to them can alter a driver's choice.
+pub fn target_for(tapped: ShownStack, loaded: [ShownStack], leaving: Text? = none) -> Target? {
+  claim if result is some(target) {
+    target.onto.code == tapped.code and target.shown.code == tapped.code
+  }
+
+  // A tap never passes off a change as one that the screen was loaded with.
+  claim if result is some(target) {
+    if loaded.any(it => it.code == tapped.code) {
+      loaded.any(it => it.code == tapped.code and it.revision == target.onto.revision)
+    } else {
+      target.onto.revision == 0
+    }
+  }
+
+  // A choice is dropped only if the screen has since been loaded with a stack that can't take it.
+  claim if result is none {
+    any stack in loaded {
+      stack.code == tapped.code
+        and stack.revision >= tapped.revision
+        and (stack.containers.size >= stack.limit or leaving == stack.code)
+    }
+  }
+
+  drawn = loaded.first_where(it => it.code == tapped.code) else {
+    // The stack was added after the screen was loaded, and every stack starts at this revision.
+    return Target { onto: SeenStack { code: tapped.code, revision: 0 }, shown: tapped }
+  }
+
+  if tapped.revision > drawn.revision { return Target { onto: as_seen(drawn), shown: tapped } }
+  if not has_room(drawn) or drawn.code == leaving { return none }
+  Target { onto: as_seen(drawn), shown: drawn }
 }
 
 spec fn suits(stack: ShownStack, lifted: Lifted) -> Bool {

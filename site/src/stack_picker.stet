@@ -1,17 +1,25 @@
 // What the drivers' screens share.
+import ../../src/lifts { SeenStack }
 import ../../src/survey { ShownStack }
 import ./drawing { Blocks, StackDrawing }
 import ./placing { Lifted, best_stacks, has_room, ready_in, unlike_in }
 
-// Lets a driver say which stack a container went onto. `chosen` is that stack's code.
-pub view StackPicker(stacks: List<ShownStack>, lifted: Lifted?, edit chosen: Text) {
-  live best = if lifted is some(known) { best_stacks(stacks, known) } else { [] }
+// Lets a driver say which stack a container went onto. `chosen` is that stack's code. The
+// drawing is of `stacks`, which hold still, and Best places follows `current`.
+pub view StackPicker(
+  stacks: List<ShownStack>,
+  current: List<ShownStack>,
+  lifted: Lifted?,
+  chosen: Text?,
+  on.choose: ShownStack,
+) {
+  live best = if lifted is some(known) { best_stacks(current, known) } else { [] }
 
   if lifted is some(known) and not @best.is_empty() {
     <div class="suggestions" role="group" aria-label="Best places">
       <h2>"Best places"</h2>
       for stack in @best {
-        <button type="button" aria-pressed={@chosen == stack.code} on.click={@chosen = stack.code}>
+        <button type="button" aria-pressed={chosen == stack.code} on.click={on.choose(stack)}>
           <b>{stack.code}</b> " {burying(stack)}, {likeness(stack, known)}"
         </button>
       }
@@ -25,8 +33,8 @@ pub view StackPicker(stacks: List<ShownStack>, lifted: Lifted?, edit chosen: Tex
             type="button"
             class="small pick"
             aria-label="Onto {stack.code}, which {burying(stack)}"
-            aria-pressed={@chosen == stack.code}
-            on.click={@chosen = stack.code}
+            aria-pressed={chosen == stack.code}
+            on.click={on.choose(stack)}
           >
             "Buries {ready_in(stack)}"
           </button>
@@ -47,7 +55,7 @@ fn likeness(stack: ShownStack, lifted: Lifted) -> Text {
 }
 
 // Warns a driver, before they report a lift, that the server is going to refuse it.
-pub view ChangeWarning(loaded: ShownStack, current: List<ShownStack>, on.reload) {
+pub view ChangeWarning(loaded: SeenStack, current: List<ShownStack>, on.reload) {
   if current.any(it => it.code == loaded.code and it.revision != loaded.revision) {
     <p class="alert warning changed" role="status">
       <span>"Stack {loaded.code} has changed since this screen was loaded."</span>
