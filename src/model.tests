@@ -2,6 +2,7 @@
 // a position and counts what's above it. Many of the steps should be refused.
 import calls { Edit, ExportCall, Seen }
 import random
+import test_tabs { BrowserTab, css }
 import server/scenarios { TestClient, kill, start, wait }
 import ../share/containers { Condition, Exit, Kind, Limit }
 import ./board
@@ -122,6 +123,35 @@ fn Model.claimants(self, kind: Kind) -> List<Int?> {
 }
 
 fn Model.height(self, stack: Int) -> Int { @spots.count(it => it.stack == stack) }
+
+// The words on each button. The depot's fourth stack is never touched, so it's empty and has room.
+fn Model.best_places(self, kind: Kind, condition: Condition, leaving: Int?) -> List<Text> {
+  var ranked = List<(Int, Int, Int, Int)>()
+  for stack, limit in @limits + [4] {
+    pile = @spots.filter(it => it.stack == stack)
+    fits = pile.all(it => @above(it) > 0 or it.kind.size.feet == kind.size.feet)
+    if pile.size == limit or not fits or leaving == stack { continue }
+    alike = pile.count(it => match (it.condition, condition) {
+      (:damaged, :damaged) => true
+      (:damaged, _) | (_, :damaged) => false
+      else => it.kind == kind
+    })
+
+    ranked.push((pile.size - alike, pile.count(it => it.condition is :ready), -pile.size, stack))
+  }
+
+  ranked.sorted()[..min(3, ranked.size)].map(((unlike, ready, depth, stack)) => {
+    words: Text = if depth == 0 {
+      "empty"
+    } else if unlike == 0 {
+      "all alike"
+    } else {
+      "{unlike} unlike"
+    }
+
+    "A0{stack + 1} buries {ready} ready, {words}"
+  })
+}
 
 fn Model.can_fill(self, stack: Int) -> Bool {
   @height(stack) < @limits[stack] and not @changed.has(stack)
@@ -461,16 +491,18 @@ fn whole_history(client: TestClient, number: Text?) -> List<(Text, Kind, Text, T
   }
 }
 
-// Returns which jobs were accepted, and which were refused.
-fn work_a_shift(seed: u16, steps: Int) -> Set<(Job, Bool)> {
-  crew = Crew {
+fn new_crew() -> Crew {
+  Crew {
     manager: empty_depot(),
     driver: hired("dev", :driver),
     inspector: hired("ines", :inspector),
     clerk: hired("gus", :clerk),
   }
+}
 
-  var model = Model { crew }, dice = random.new(seed)
+// Returns which jobs were accepted, and which were refused.
+fn work_a_shift(seed: u16, steps: Int) -> Set<(Job, Bool)> {
+  var model = Model { crew: new_crew() }, dice = random.new(seed)
   model.reload()
   for _ in 0..steps {
     wait(1s)
@@ -500,5 +532,32 @@ test "in a long shift, each job is both accepted and refused" with scenarios {
     outcomes = work_a_shift(7, 750)
     expect Job.all.filter(job => outcomes.has((job, true)) and outcomes.has((job, false)))
       == Job.all
+  })
+}
+
+fn offers(tab: BrowserTab) -> List<Text> { tab.texts(css(".suggestions button")) }
+
+test "through a shift, two waiting drivers are offered what the model offers"
+    with scenarios, test_tabs {
+  set_time_limit(2m)
+  play(() => {
+    var model = Model { crew: new_crew() }, dice = random.new(each(1, 2, 3))
+    model.reload()
+    model.arrive(Spot { number: box(0), kind: norvik_20, arrived: 0, stack: 0, tier: 0 })
+    mover = hired("mo", :driver).open_tab("/yard/lift/{box(0)}")
+    receiver = hired("al", :driver).open_tab("/yard/arrival")
+    receiver.type("Line", "Azul Mar")
+    receiver.type("Size", "20′ dry")
+    receiver.click("Onto A04, which buries 0 ready")
+    for _ in 0..120 {
+      model.reload()
+      model.step(edit dice)
+      wait(5s)
+      expect offers(receiver) == model.best_places(azul_20, :unchecked, none)
+      expect receiver.is_visible("Onto A04")
+      moved = model.spots.first_where(it => it.number == box(0))
+      expect offers(mover)
+        == (moved.map(it => model.best_places(it.kind, it.condition, it.stack)) else [])
+    }
   })
 }

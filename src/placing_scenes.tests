@@ -296,6 +296,14 @@ test "one tap chooses a stack that was added after the screen was loaded" with t
   })
 }
 
+test "an arrival's list comes back with its typing, after a reload" with test_tabs {
+  play(() => {
+    (_, tab) = (plain_yard(["A05"]), arrival())
+    tab.reload()
+    expect comes_to_offer(tab, ["A05", "A01", "A02"])
+  })
+}
+
 test "an arrival whose line is removed has no Best places" with test_tabs {
   play(() => {
     (manager, tab) = (plain_yard([]), arrival())
