@@ -1,10 +1,10 @@
 # Ready but Buried
 
-A live status board for an empty container depot. Lift drivers report each container that they put on or take off a stack, and inspectors mark it unchecked, damaged or ready. The app draws the stacks, and tells the gate clerk how many ready containers of each line and size are on top and how many are buried. Inspectors get the unchecked containers that sit above the most ready ones. The clerk keeps the lines' release orders and checks trucks in, on an order or without one. A digging plan then shows drivers which container to dig out for each truck, and tells the gate what's promised and what it will cost in lifts.
+A live status board for an empty container depot. Lift drivers report each container that they put on or take off a stack, and inspectors mark it unchecked, damaged or ready. The app draws the stacks, and tells the gate clerk how many ready containers of each line and size are on top and how many are buried. Drivers are offered the best places for a container, like on like. Inspectors get the unchecked containers that sit above the most ready ones. The clerk keeps the lines' release orders and checks trucks in, on an order or without one. A digging plan then shows drivers which container to dig out for each truck, and tells the gate what's promised and what it will cost in lifts.
 
     SAMPLE_YARD=1 ADMIN_EMAIL=you@example.com ADMIN_PASSWORD=a-long-password stet run --watch
 
-Open http://127.0.0.1:8081 and sign in with those, as the manager. Set up the depot or load the sample yard, and invite the crew on the People screen. `stet run` prints the mail that it would send. It needs Node 22.15 or later, and so do the tests.
+Open http://127.0.0.1:8081 and sign in with those, as the manager. Set up the depot or load the sample yard, and invite the crew on the People screen. `stet run` prints the mail that it would send. It needs Node 22.15 or later, and so do the tests. One of those measures the board in Chromium.
 
 NOTES.md has the rules and who may do what. In src/, start with stack.stet, lifts.stet, survey.stet, plan.stet, orders.stet and the three files of rules. The screens are in site/src/.
 
@@ -41,12 +41,19 @@ The change that gives the yard its first stacks is left out of 1, 6, 11 and 13, 
 - The list of orders has every unfinished one, in the order of their ids. Each has its true loaded, waiting and left, and the cost and the shortage of the picks that follow those of the trucks and of the orders before it.
 - Each of the board's cells has how many are promised, their cost, and how many are free or short. The inspection list marks a container as short exactly when more of its line and size are promised than are ready.
 
-**Of the rest:** the function that suggests places gives a driver the three suitable stacks that bury the least, or all of them if there are fewer. Apart from the rules and the indexes, one function can look inside the history's entries, and one can read an order's reference. Neither shows a viewer anything (19). An index's keys aren't private, so that no query gives a reference away through those is only tested.
+**Of Best places,** for the stacks that the screen passes in:
+- The offers are the first three suitable stacks in the ranking, in its order, or all of them if there are fewer (20). A stack's count of unlike containers is exact.
+- While a suitable stack is empty, the first offer never puts a sound container over a damaged one or another line's or size's, and never buries a ready one under a damaged one.
+- A container that's being moved is looked up with the mark, line, size and stack that it has there.
+- A tap gives the stack that was tapped, or nothing if the screen's copy is at least as new and shows that it can't take the container (21). It names the revision in that copy, or a new stack's first, so a tap never hides a change (4).
+
+**Of the rest:** apart from the rules and the indexes, one function can look inside the history's entries, and one can read an order's reference. Neither shows a viewer anything (19). An index's keys aren't private, so that no query gives a reference away through those is only tested.
 
 **Checked at run time,** on every change, the sample included: a container's number is in one stack, once (1); no stack is over its limit, so a closed one is empty (5); each container's line is listed, without which the board would miss it; no order is past its quantity, whatever was saved before (14); no two orders share a line, size and reference (16); an unfinished order's line is listed (17); a truck has its order's line and size; and only a manager sets someone else's name.
 
 **Only tested,** by `stet test --thorough --scripts`:
 - All that the screens draw, including the board's totals, and that they send the revisions, marks, lines and sizes that the person saw. Rules 4, 8 and 13 depend on that.
+- That the screens give Best places the yard as it now stands, within five seconds, and keep what the driver has typed and chosen. Rules 20 and 21 depend on that.
 - Tidying a typed number, and working out its check digit. The claims call the same two functions as the code. The check digit is compared with a model that's written from the standard.
 - Tidying a typed reference and checking its form, and which new orders are refused. Finding an order by its reference or its id, and listing its loads.
 - How a refusal is worded.
@@ -54,7 +61,7 @@ The change that gives the yard its first stacks is left out of 1, 6, 11 and 13, 
 - That trucks and orders are listed in the order that they came, and a plan's last tie, between stacks. The small stacks drawn beside a truck or an unchecked container. A truck's Dig, Load or "Load T1 first" button goes by its small stack.
 - The rest of what the setup's mutations do, and invitations, accounts and who may call each query. That includes that a viewer can't tell who reported a lift, which reason a driver gave for a departure, an order's reference, or anyone's email address. A viewer can tell when a container goes onto a listed truck, since they see both leave.
 
-The tests compare random shifts with a plain model, which has every lift and exit, trucks, orders, the digging plan, marks, corrections, height limits, old screens and the history. They also break each rule on purpose, race drivers, inspectors, managers and the clerk, lose replies, crash the server, open data that was saved before there were orders, and fill the largest yard (20,592 containers) through the built server. With 1,000 trucks waiting and 1,000 unfinished orders, it has to answer each screen within a second. No test opens a yard of that size in a browser. When that was measured, in a headless Chromium and before there were orders, its screens took up to 1.3 seconds. No phone has been tried on it.
+The tests compare random shifts with a plain model, which has every lift and exit, trucks, orders, the digging plan, Best places, marks, corrections, height limits, old screens and the history. They also break each rule on purpose, race drivers, inspectors, managers and the clerk, lose replies, crash the server, open data that was saved before there were orders, and fill the largest yard (20,592 containers) through the built server. With 1,000 trucks waiting and 1,000 unfinished orders, it has to answer each screen within a second. No test opens a yard of that size in a browser. When that was measured, in a headless Chromium and before there were orders, its screens took up to 1.3 seconds. With 18,018 containers in it, Best places followed a lift within 0.7 seconds, or 1.9 with the browser slowed to a quarter of its speed. No phone has been tried on it.
 
 ## Stet's parts
 The page uses Stet's look, data_table for every table, and its icons, avatar, dialog, toasts, tabs, menus and relative_time. It leaves out:
