@@ -13,20 +13,21 @@ NOTES.md has the rules and who may do what. In src/, start with stack.stet, lift
 
 **Of every change,** including a mutation that's added later:
 - A container leaves only from the top of its stack, and goes only onto the top (2). None ends up in two positions (1).
-- Any change to a stack raises its revision, so one that has changed back still looks changed (4).
+- Any change to a stack raises its *revision*, which is a count of its changes, so one that has changed back still looks changed (4).
 - A container arrives unchecked, and a move never changes its mark (6).
 - A container is ready afterwards only if it already was, with that line and size, or that change is its mark of ready (13).
 - Only a ready container is released. A load takes one truck off the list, which came for that line and size, and while such a truck waits there's no other way to release one (7). A waiting truck is never edited.
 - A lift, a mark or a correction adds one entry to the history. It names the right container, stacks, truck, mark, person and time, and no other container or truck changes with it. No entry is ever altered (11).
-- If no order's loads plus waiting trucks exceeded its quantity before, none do afterwards (14).
-- An order's count of loads changes only by one, with the history's entry for loading a truck that was checked in on it, and every such load does that (15).
+- No change takes an order's loads plus its waiting trucks past its quantity (14).
+- Loading a truck that was checked in on an order adds one to that order's loads. Nothing else changes them (15).
 - An order is never removed, and keeps its line, size and reference. Any change to its quantity raises its revision (16).
 - Lifts, marks, trucks, orders and the setup are changed only by the roles whose job that is.
 
-The change that gives the yard its first stacks is left out of 1, 6, 11 and 13, since the sample's come already filled. The only other mutation that can do that, adding stacks, is proved to change no container. Nor do these say anything of rows that an earlier release saved, so a container that stayed ready through a correction there is still ready.
+These have two gaps. The sample's stacks come already filled, so the change that gives a yard its first stacks is left out of 1, 6, 11 and 13. Adding stacks by hand is proved to change no container. And nothing is proved of what an earlier release saved, so a container that stayed ready through a correction there is still ready.
 
 **Of each report:**
-- An arrival, a move, a departure and a load are refused unless each stack is still at the revision that the report names (4). Otherwise a driver's is accepted exactly when it's possible. It changes only the stacks that it names, by just that container, and an arrival has the number, line and size that were reported.
+- An arrival, a move, a departure and a load are refused unless each stack is still at the revision that the report names (4). Otherwise a driver's report is accepted exactly when the other rules allow it: the container is on top, the stack has room, an arrival's number is valid and new, and so on.
+- Such a report changes only the stacks that it names, by just that container. An arrival has the number, line and size that were reported.
 - A mark changes only the named container's mark, and only if its mark, line and size are still those that the report says were seen (8). A correction changes only the named container's line and size, and if that changes a ready one, makes it unchecked with the same note. An inspector is refused only if the container has left, the report is out of date, or the line isn't listed.
 - The clerk can check in a truck for any listed line, and cancel any that's waiting. No other truck changes. On an order, the clerk is refused exactly when none are left, and the truck gets the order's line and size.
 - A new order is saved as it was entered, with nothing loaded. The clerk's change to a quantity is refused exactly when the line isn't listed, the form is out of date, or it's less than loaded plus waiting (16). No other order changes.
@@ -38,24 +39,25 @@ The change that gives the yard its first stacks is left out of 1, 6, 11 and 13, 
 - The inspection list has every unchecked container and no other, with those above the most ready ones first, and ties broken as NOTES.md says (10).
 - Each line and size's plan picks all of its ready containers, each time one with the fewest still above it, and that number is its cost. A tie goes to the lower digging count, and then to the earlier arrival. No container is picked twice (18).
 - The waiting trucks get their plan's first picks, in the order that they're listed, and no two get the same one.
-- The list of orders has every unfinished one, in the order of their ids. Each has its true loaded, waiting and left, and the cost and the shortage of the picks that follow those of the trucks and of the orders before it.
+- The list of orders has every unfinished one, with the right numbers loaded, waiting and left. Its lifts and its shortage are exact, once the trucks and the orders above it have had their picks.
 - Each of the board's cells has how many are promised, their cost, and how many are free or short. The inspection list marks a container as short exactly when more of its line and size are promised than are ready.
 
-**Of Best places,** for the stacks that the screen passes in:
+**Of Best places,** for the stacks as the screen has them. A stack is suitable if it has room, is empty or topped by the container's length, and isn't the one that it's leaving.
 - The offers are the first three suitable stacks in the ranking, in its order, or all of them if there are fewer (20). A stack's count of unlike containers is exact.
-- While a suitable stack is empty, the first offer never puts a sound container over a damaged one or another line's or size's, and never buries a ready one under a damaged one.
-- A container that's being moved is looked up with the mark, line, size and stack that it has there.
-- A tap gives the stack that was tapped, or nothing if the screen's copy is at least as new and shows that it can't take the container (21). It names the revision in that copy, or a new stack's first, so a tap never hides a change (4).
+- While a suitable stack is empty, the first offer never puts an undamaged container over a damaged one or another line's or size's, and never buries a ready one under a damaged one.
+- A container that's being moved is ranked by its own mark, line, size and stack.
+- A tap never chooses a stack other than the one that was tapped. It chooses none only if the screen was loaded with that stack full, closed or already holding the container. That's part of 21. That the screen then keeps the choice is only tested.
+- A tap never hides a change that was made to its stack after the screen was loaded (4).
 
-**Of the rest:** apart from the rules and the indexes, one function can look inside the history's entries, and one can read an order's reference. Neither shows a viewer anything (19). An index's keys aren't private, so that no query gives a reference away through those is only tested.
+**Of what a viewer sees:** no query can open a history entry or an order's saved reference for a viewer. That's part of 19. It leaves out copies of a reference, such as the one in the index that searches use, so that a viewer never learns one is only tested.
 
 **Checked at run time,** on every change, the sample included: a container's number is in one stack, once (1); no stack is over its limit, so a closed one is empty (5); each container's line is listed, without which the board would miss it; no order is past its quantity, whatever was saved before (14); no two orders share a line, size and reference (16); an unfinished order's line is listed (17); a truck has its order's line and size; and only a manager sets someone else's name.
 
 **Only tested,** by `stet test --thorough --scripts`:
 - All that the screens draw, including the board's totals, and that they send the revisions, marks, lines and sizes that the person saw. Rules 4, 8 and 13 depend on that.
-- That the screens give Best places the yard as it now stands, within five seconds, and keep what the driver has typed and chosen. Rules 20 and 21 depend on that.
+- That the screens give Best places the yard as it now stands, within five seconds, and keep what the driver has typed and chosen. Rules 20 and 21 depend on that. REVIEWS.md has cases where they don't, such as a connection that dies silently.
 - Tidying a typed number, and working out its check digit. The claims call the same two functions as the code. The check digit is compared with a model that's written from the standard.
-- Tidying a typed reference and checking its form, and which new orders are refused. Finding an order by its reference or its id, and listing its loads.
+- Tidying a typed reference and checking its form, and which new orders are refused. The reference that's shown for an order. Finding an order by its reference, and the figures and loads that are shown there and on its own screen.
 - How a refusal is worded.
 - How a history entry is worded, found and paged, and that it's saved with the driver's reason for a departure.
 - That trucks and orders are listed in the order that they came, and a plan's last tie, between stacks. The small stacks drawn beside a truck or an unchecked container. A truck's Dig, Load or "Load T1 first" button goes by its small stack.
