@@ -32,3 +32,38 @@ I saw each of these. They may be deliberate, but could hurt a user.
 - **A container that stayed ready through a correction in an early release is still released.** With the program at 7d9ea3f, I passed a 20′ dry and corrected it to a reefer. Today's program opened that data, and loaded it onto a truck as a ready reefer. README.md names this gap. It matters only to a depot that ran that release.
 - **A load that's reported by mistake can't be taken back.** On an order for 1, I reported the load and then put the container back in the yard. The order stayed finished, and its truck was refused. The clerk's only way out is to raise the quantity above what the line allowed.
 - **A buried mistaken entry adds a lift to everything under it,** and its number can't be entered on the stack where it really is, until it's dug out. You've already settled that it leaves only from the top.
+
+## 2027-01-08, at e2bcac8
+A second review of the same code, which looked where the first didn't. I found three more bugs, all on the screens. The first can count a load against the wrong order. The other two are small.
+
+### What I tried
+I ran the built server, called it directly, and used it in headless Chromium with a mouse and at a phone's size with touch. Apart from what's listed further down, all of this held.
+- 600 random lifts, marks, corrections, trucks and orders, from the sample yard. After each, the trucks' picks and every order's figures, as a search and its own screen get them, matched a model that I wrote from NOTES.md. Nine screens stayed open throughout, and matched freshly loaded ones at every hundredth step.
+- Killing the server eight times while eight drivers loaded trucks, which lost none of 726 confirmed loads. A second server on the same data, and a journal cut in half, both refused to start.
+- A viewer signing in on a clerk's browser and pressing Back, and a clerk who is demoted or disabled with Orders open. No reference was shown.
+- Invitations with the mail relay down, a bad address among good ones and a restart; a withdrawn link; a changed password; and restarts with a disabled or another ADMIN_EMAIL.
+- Forms for a quantity, a correction, a mark and a height limit while someone else changes the same thing; Undo from another screen and offline; a session that ends during a move; and the longest names, plates and references on a phone.
+- The largest yard in a browser, with 1,000 trucks and 1,000 orders. Trucks took 2.9 seconds to open, and 1.7 to show a cancellation. The six other screens in the menu that I timed took 0.7 or less.
+
+I didn't try a backup and restore, a full disk, or a clock that goes back.
+
+### Bugs, worst first
+1. **The truck that a driver ticked changes to another one, and the load then counts against the wrong order.**
+   - Input: A01's top container is a ready NOR 20′ dry. T1 is checked in on one order for that, and T2 on another. A driver presses Load on T1's card, but loads T2, and so ticks T2. Then either of these happens, and they press "Report it loaded":
+     - They look at "Out of the yard", and come back by "Load a truck".
+     - The clerk checks in a third such truck, and the driver's page is reloaded.
+   - Right: T2 is still ticked, as it is after a reload when no truck has come. Failing that, no truck is ticked. The driver named T2, and a load counts for good (rule 15).
+   - Seen: T1 was ticked again, with no notice. The history says "Released from A01 onto truck T1", on T1's order, and T1 left the list with no container. The message afterwards names no truck, so it doesn't give the slip away.
+2. **A search says "No results" for words that the rows show.**
+   - Input: nine unchecked containers are listed on Inspect as "AZM 40′ reefer", tagged "Short". Search for "reefer", "AZM 40", "40′ reefer" or "short".
+   - Right: those nine, as for "AZM", which is on the same line of each row. An inspector who is asked for a size that's short would conclude that there's none to inspect.
+   - Seen: "No results" each time. So too for "Lift driver" or "Gate clerk" on People, though "clerk" works, and for "closed" on Setup.
+3. **A link in a note breaks a container's screen on a phone.**
+   - Input: mark a container damaged, with the note `Hole in roof, see https://photos.example.com/share/AF1QipN3xk9Zt7LwQe2RbVd8HcYs5JmUa0GfTo4KpXi6`. Open its screen at 390 by 800.
+   - Right: the note wraps, and the menu stays at the bottom.
+   - Seen: the note runs off the edge, the page becomes 666 wide, and the menu is 500 pixels below the bottom of the screen.
+
+### For the owner to decide
+- **Nothing shows which order a waiting truck is on.** A truck that takes two containers is checked in twice. With KX71 on two orders for one line and size, its two cards name no order, and the driver is asked to choose between "KX71" and "KX71". An order's screen counts its waiting trucks, but doesn't name them. So if the truck takes only one, the driver and the clerk have only the order of check-in to tell which to load and which to cancel.
+- **An arrival's typing survives a reload only while the yard is still.** After someone else's arrival on another stack, a reload emptied the number, the line and the size. A notice quoted the number. In a busy yard that will be the usual case.
+- **A slow second press removes a second line.** Setup removes an unused line without asking, and two presses 0.6 seconds apart removed its neighbor too. It can be added again. This is the first review's slow second tap, on another screen.
