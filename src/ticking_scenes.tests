@@ -1,7 +1,8 @@
 // A driver says which truck they loaded, while trucks come and go.
+import random
 import test_tabs { BrowserTab, css }
 import server/scenarios { TestClient, wait }
-import ./depot { check_in, check_in_on, enter, hired, norvik_20, painted, ready_depot }
+import ./depot { check_in, check_in_on, enter, hired, inspect, norvik_20, painted, ready_depot }
 import ./main { play }
 import ./orders
 import ./trucks
@@ -9,6 +10,10 @@ import ./trucks
 with scenarios, test_tabs
 
 fn choice(truck_id: Str) -> Text { css("[name=truck_id][value='{truck_id}']") }
+
+fn plates(client: TestClient) -> List<Text> {
+  client.send(Server.trucks.waiting()).map(it => it.plate)
+}
 
 // The plates of the waiting trucks that are ticked.
 fn ticked(tab: BrowserTab, client: TestClient) -> List<Text> {
@@ -63,11 +68,62 @@ test "a tick lasts through a new truck and a reload, and ends when its truck is 
     tab.reload()
     expect ticked(tab, manager).is_empty()
     tab.click("Report it loaded")
-    expect manager.send(Server.trucks.waiting()).map(it => it.plate) == ["T1", "T3"]
+    expect plates(manager) == ["T1", "T3"]
 
     wait(1s)
     tab.click(choice(third))
     tab.click("Report it loaded")
-    expect manager.send(Server.trucks.waiting()).map(it => it.plate) == ["T1"]
+    expect plates(manager) == ["T1"]
+  })
+}
+
+type Step = tick | look_at_a_tab | reload | leave_and_go_back | check_in | cancel | change_the_stack
+
+test "whatever happens, only the truck that the driver last chose is ticked, and it gets the load" {
+  set_time_limit(2m)
+  play(() => {
+    var dice = random.new(each(1..=8))
+    (manager, dev) = (ready_depot([2]), hired("dev", :driver))
+    for plate in ["T1", "T2", "T3"] { _ = check_in(manager, plate, norvik_20) }
+    (screen, links, first_choice): (Text, List<Text>, Text?) =
+      each(("/trucks", ["Load T1"], "T1"), ("/yard", ["Lift from A01", "Onto a truck"], none))
+    tab = dev.open_tab(screen)
+    for link in links { tab.click(link) }
+
+    var chosen = first_choice
+    for nth in 4..24 {
+      waiting = manager.send(Server.trucks.waiting())
+      truck = waiting[dice.below(waiting.size)]
+      match Step.all[dice.below(Step.all.size)] {
+        :tick => {
+          tab.click(choice(truck.id))
+          chosen = truck.plate
+        }
+        :look_at_a_tab => {
+          tab.click(["Onto a stack", "Out of the yard"][dice.below(2)])
+          tab.click("Onto a truck")
+        }
+        :reload => tab.reload()
+        :leave_and_go_back => {
+          tab.click("Board")
+          tab.back()
+        }
+        :check_in => _ = check_in(manager, "T{nth}", norvik_20)
+        :cancel => if waiting.size > 1 { manager.send(Server.trucks.cancel(truck.id)) }
+        :change_the_stack => {
+          inspect(manager, 1, :ready)
+          wait(2s)
+          tab.click("Show it as it is now")
+        }
+      }
+
+      wait(2s)
+      expect ticked(tab, manager) == plates(manager).filter(it => it == chosen)
+    }
+
+    before = plates(manager)
+    tab.click("Report it loaded")
+    expect plates(manager) == before.filter(it => it != chosen)
+    expect (tab.address() == screen) == before.any(it => it == chosen)
   })
 }
