@@ -77,6 +77,17 @@ test "a tick lasts through a new truck and a reload, and ends when its truck is 
   })
 }
 
+test "a reload straight after a tick keeps it, and Load on a card chooses afresh" {
+  play(() => {
+    (manager, tab, _) = after_a_change_of_truck()
+    tab.reload()
+    expect ticked(tab, manager) == ["T2"]
+    for step in ["Trucks", "Load T1"] { tab.click(step) }
+    wait(2s)
+    expect ticked(tab, manager) == ["T1"]
+  })
+}
+
 type Step = tick | look_at_a_tab | reload | leave_and_go_back | check_in | cancel | change_the_stack
 
 test "whatever happens, only the truck that the driver last chose is ticked, and it gets the load" {

@@ -54,30 +54,35 @@ pub view MoveForm(
   </form>
 }
 
-// `waiting` are the trucks that could take it, and `expected` is the id of the likeliest.
+// `waiting` are the trucks that could take it, and `ticked` is a truck's id. If that truck isn't
+// among them, none is ticked.
 pub view TruckForm(
   top: Placed,
   source: ShownStack,
   waiting: List<WaitingTruck>,
-  expected: Text?,
+  ticked: Text?,
+  on.tick: Text,
   on.reload,
   on.done: Text,
 ) {
+  fn report(truck_id: Text) {
+    truck = waiting.first_where(it => it.id == truck_id) else panic("only these are offered")
+    await Server.lifts.load_truck(top.number, as_seen(source), truck.id) catch refusal {
+      if refusal.code == "stack_changed" { await on.reload() }
+      fail refusal
+    }
+
+    await on.done("has been released onto {truck.plate}")
+  }
+
   if waiting.is_empty() {
     <p class="empty">"No waiting truck can take this container."</p>
     return
   }
-  <form
-    on.submit={
-      // allow(unchecked-edit): The ticked truck is only a suggestion, and replaces nothing.
-      await Server.lifts.load_truck(top.number, as_seen(source), form) catch refusal {
-        if refusal.code == "stack_changed" { await on.reload() }
-        fail refusal
-      }
 
-      await on.done("has been released")
-    }
-  >
+  // Neither the page nor the browser may put back a tick that it remembers.
+  // allow(unchecked-edit): The ticked truck is the driver's choice, and replaces nothing.
+  <form data-never-store="" autocomplete="off" on.submit={await report(form)}>
     <fieldset name="truck_id" class="choices one-a-line">
       <legend>"Which truck?"</legend>
       for truck in waiting {
@@ -86,7 +91,8 @@ pub view TruckForm(
             type="radio"
             name="truck_id"
             value={truck.id}
-            checked={truck.id == expected}
+            checked={truck.id == ticked}
+            on.change={on.tick(truck.id)}
             required
           />
           {truck.plate}

@@ -18,11 +18,13 @@ table Destination | label: Str {
   out             | "Out of the yard"
 }
 
-// `truck` is the id of the one that the driver is working for, if they came from that list.
+// `truck` is the id of the one that the driver is working for, if they came from that list. It's
+// ticked until they tick one themselves. That's `ticked`, which the address keeps through a reload.
 view LiftScreen(
   typed: Text,
   edit to: Destination = :stack,
   truck: Text? = none,
+  edit ticked: Text? = none,
 ) at "/yard/lift/{typed}" in Shell {
   live number = compact(typed)
   live current = await Server.lifts.stacks()
@@ -69,7 +71,8 @@ view LiftScreen(
                 top={top}
                 source={source}
                 waiting={takers}
-                expected={truck}
+                ticked={@ticked else truck}
+                on.tick={@ticked = value}
                 on.reload={@loaded = @current}
                 on.done={finish(value)}
               />
