@@ -1,8 +1,14 @@
 // How long a driver's choice of a stack lasts.
+import calls { Edit }
+import random
 import test_tabs { BrowserTab, css }
 import server/scenarios { wait }
 import ../share/containers { Condition }
-import ./depot { arrive, box, depot_with, hired, inspect, norvik_20, numbers_in, shift }
+import ./depot {
+  arrive, box, depot_with, hired, inspect, norvik_20, numbers_in, seen, shift, shown,
+}
+import ./ground
+import ./lifts
 import ./main { play }
 
 with scenarios, test_tabs
@@ -66,5 +72,82 @@ test "a choice that a refusal has dropped doesn't come back" {
     wait(2s)
     if job is :move { tab.click("Show it as it is now") }
     expect bar(tab).is_empty() and tab.is_disabled(job.button)
+  })
+}
+
+type Step = tap_the_drawing | tap_an_offer | look_at_a_tab | fill_or_clear | load_again
+
+test "whatever happens, the stack is the last one tapped, unless it was since loaded with no room" {
+  set_time_limit(2m)
+  play(() => {
+    (manager, job, codes) = (depot_with(stock), each(Job.all), ["A01", "A03"])
+    _ = manager.send(Server.ground.set_limit("A01", Edit.of(4, 1)))
+    tab = job.open()
+    var dice = random.new(each(1..=6)), chosen: Text? = none
+    for nth in 30..70 {
+      code = codes[dice.below(2)]
+      stack = shown(manager, code)
+      step = Step.all[dice.below(Step.all.size)]
+      match step {
+        :tap_the_drawing | :tap_an_offer => {
+          button = if step is :tap_an_offer {
+            css(".suggestions b", text: code)
+          } else {
+            css("[data-stack={code}] .pick")
+          }
+
+          if tab.is_visible(button) {
+            tab.click(button)
+            chosen = code
+          }
+        }
+        :look_at_a_tab => if job is :move {
+          for label in ["Onto a truck", "Onto a stack"] { tab.click(label) }
+        }
+        :fill_or_clear => if stack.containers.size == stack.limit {
+          top = stack.containers[stack.limit - 1]
+          manager.send(Server.lifts.take_off(top.number, seen(manager, code), :returned))
+        } else {
+          arrive(manager, nth, code)
+        }
+        :load_again => {
+          if job is :move {
+            inspect(manager, 1, :ready)
+            wait(2s)
+            for label in ["Out of the yard", "Show it as it is now", "Onto a stack"] {
+              tab.click(label)
+            }
+          } else if tab.is_visible("Show it as it is now") {
+            tab.click("Show it as it is now")
+          } else {
+            continue
+          }
+
+          if chosen.map(it => shown(manager, it)) is some(now)
+              and now.containers.size == now.limit {
+            chosen = none
+          }
+        }
+      }
+
+      wait(2s)
+      expect bar(tab).first() == chosen.map(it => "{job.from} {it}")
+    }
+
+    // The first press may be refused, but no press puts the container anywhere else.
+    for _ in 0..2 {
+      if not bar(tab).is_empty() { tab.click(job.button) }
+      wait(2s)
+    }
+
+    for code in codes {
+      stack = shown(manager, code)
+      has_it = stack.containers.any(it => it.number == box(job.nth))
+      expect if code == chosen {
+        has_it or stack.containers.size == stack.limit
+      } else {
+        not has_it
+      }
+    }
   })
 }
