@@ -5,20 +5,16 @@ import ../../share/container_numbers { compact, spaced }
 import ../../share/containers { ContainerSize, Kind }
 import ../../src/lifts
 import ../../src/lines
-import ../../src/survey { ShownStack }
 import ./kind_fields { KindFields }
 import ./layout { Field }
-import ./placing { Lifted, target_for }
+import ./placing { Lifted, Snapshot }
 import ./shell { Shell }
 import ./stack_picker { ChangeWarning, StackPicker, burying }
 
 view ArrivalScreen() at "/yard/arrival" in Shell {
   live current = await Server.lifts.stacks()
   live shipping_lines = await Server.lines.list()
-
-  // The drawing holds still, so the report is about the stack that the driver saw.
-  var loaded = @current
-  var tapped: ShownStack? = none
+  var loaded = Snapshot(@current)
   var line = ""
   var size: ContainerSize? = none
   live lifted: Lifted? = if @size is some(size) and @shipping_lines.any(it => it.code == @line) {
@@ -27,14 +23,12 @@ view ArrivalScreen() at "/yard/arrival" in Shell {
     none
   }
 
-  live target = if @tapped is some(tapped) { target_for(tapped, @loaded) } else { none }
-
   action report(number: Text, kind: Kind) {
     skip if running
 
-    onto = @target?.onto else return
+    onto = @loaded.target?.onto else return
     await Server.lifts.put_on(number, kind, onto) catch refusal {
-      if refusal.code == "stack_changed" { @loaded = @current }
+      if refusal.code == "stack_changed" { @loaded.load_again(@current) }
       fail refusal
     }
 
@@ -58,20 +52,24 @@ view ArrivalScreen() at "/yard/arrival" in Shell {
       <KindFields shipping_lines={@shipping_lines} on.line={@line = value} on.size={@size = value}/>
     </div>
     <StackPicker
-      stacks={@loaded}
+      stacks={@loaded.stacks}
       current={@current}
       lifted={@lifted}
-      chosen={@target?.onto.code}
-      on.choose={@tapped = value}
+      chosen={@loaded.target?.onto.code}
+      on.choose={@loaded.choose(value)}
     />
     <div class="report-bar">
-      if @target is some(target) {
-        <ChangeWarning loaded={target.onto} current={@current} on.reload={@loaded = @current}/>
+      if @loaded.target is some(target) {
+        <ChangeWarning
+          loaded={target.onto}
+          current={@current}
+          on.reload={@loaded.load_again(@current)}
+        />
         <p><b>"Onto {target.onto.code}"</b> ", which {burying(target.shown)}"</p>
       } else {
         <p class="muted">"Tap the stack that it goes on."</p>
       }
-      <button class="primary" disabled={@target is none}>"Report the arrival"</button>
+      <button class="primary" disabled={@loaded.target is none}>"Report the arrival"</button>
     </div>
   </form>
 }

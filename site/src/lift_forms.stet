@@ -4,29 +4,24 @@ import ../../share/containers { Exit }
 import ../../src/lifts
 import ../../src/survey { Placed, ShownStack }
 import ../../src/trucks { WaitingTruck }
-import ./placing { as_seen, lifted_from, target_for }
+import ./placing { Snapshot, as_seen, lifted_from }
 import ./stack_picker { ChangeWarning, StackPicker, burying }
 
 pub view MoveForm(
   top: Placed,
   source: ShownStack,
-  loaded: List<ShownStack>,
+  loaded: Snapshot,
   current: List<ShownStack>,
+  on.choose: ShownStack,
   on.reload,
   on.done: Text,
 ) {
-  var tapped: ShownStack? = none
-  live others = loaded.filter(it => it.code != source.code)
-  live target = if @tapped is some(tapped) {
-    target_for(tapped, loaded, leaving: source.code)
-  } else {
-    none
-  }
+  live others = loaded.stacks.filter(it => it.code != source.code)
 
   <form
     class="lift"
     on.submit={
-      onto = @target?.onto else return
+      onto = loaded.target?.onto else return
       await Server.lifts.move(top.number, as_seen(source), onto) catch refusal {
         if refusal.code == "stack_changed" { await on.reload() }
         fail refusal
@@ -39,17 +34,17 @@ pub view MoveForm(
       stacks={@others}
       current={current}
       lifted={lifted_from(current, top.number)}
-      chosen={@target?.onto.code}
-      on.choose={@tapped = value}
+      chosen={loaded.target?.onto.code}
+      on.choose={on.choose(value)}
     />
     <div class="report-bar">
-      if @target is some(target) {
+      if loaded.target is some(target) {
         <ChangeWarning loaded={target.onto} current={current} on.reload={on.reload()}/>
         <p><b>"{source.code} → {target.onto.code}"</b> ", which {burying(target.shown)}"</p>
       } else {
         <p class="muted">"Tap the stack that it goes on."</p>
       }
-      <button class="primary" disabled={@target is none}>"Report the move"</button>
+      <button class="primary" disabled={loaded.target is none}>"Report the move"</button>
     </div>
   </form>
 }

@@ -8,7 +8,7 @@ import ../../src/survey { ShownStack }
 import ../../src/trucks
 import ./drawing { StackDrawing }
 import ./lift_forms { ExitForm, MoveForm, TruckForm }
-import ./placing { as_seen }
+import ./placing { Snapshot, as_seen, lifted_from }
 import ./shell { Shell }
 import ./stack_picker { ChangeWarning }
 
@@ -29,9 +29,11 @@ view LiftScreen(
   live number = compact(typed)
   live current = await Server.lifts.stacks()
   live waiting = await Server.trucks.waiting()
+  var loaded = Snapshot(@current)
 
-  // The drawing holds still, so the report is about the stacks that the driver saw.
-  var loaded = @current
+  fn load_again() {
+    @loaded.load_again(@current, leaving: lifted_from(@current, @number)?.leaving)
+  }
 
   fn finish(news: Str) {
     toasts.show("{spaced(@number)} {news}.", kind: :success)
@@ -40,12 +42,12 @@ view LiftScreen(
 
   <title>"Lift {spaced(@number)}"</title>
   <h1>"Lift {spaced(@number)}"</h1>
-  if @loaded.first_where(stack => stack.containers.any(it => it.number == @number))
+  if @loaded.stacks.first_where(stack => stack.containers.any(it => it.number == @number))
       is some(source) {
     <div class="lifting">
       <div class="close-up"><StackDrawing stack={source} lit={Set.of([@number])}/></div>
       <div class="stack">
-        <ChangeWarning loaded={as_seen(source)} current={@current} on.reload={@loaded = @current}/>
+        <ChangeWarning loaded={as_seen(source)} current={@current} on.reload={load_again()}/>
         if source.containers.last() is some(top) and top.number == @number {
           takers = @waiting.filter(it => it.wants == top.kind and top.mark.condition is :ready)
           <tabs.Tabs
@@ -64,7 +66,8 @@ view LiftScreen(
                 source={source}
                 loaded={@loaded}
                 current={@current}
-                on.reload={@loaded = @current}
+                on.choose={@loaded.choose(value, leaving: source.code)}
+                on.reload={load_again()}
                 on.done={finish(value)}
               />
               :truck => <TruckForm
@@ -73,7 +76,7 @@ view LiftScreen(
                 waiting={takers}
                 ticked={@ticked else truck}
                 on.tick={@ticked = value}
-                on.reload={@loaded = @current}
+                on.reload={load_again()}
                 on.done={finish(value)}
               />
               :out => <ExitForm
@@ -81,7 +84,7 @@ view LiftScreen(
                 source={source}
                 has_truck={not takers.is_empty()}
                 on.choose_truck={@to = :truck}
-                on.reload={@loaded = @current}
+                on.reload={load_again()}
                 on.done={finish(value)}
               />
             }

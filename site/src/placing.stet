@@ -85,11 +85,46 @@ pub fn best_stacks(stacks: [ShownStack], lifted: Lifted) -> List<ShownStack> {
 }
 
 // `onto` goes in the report. `shown` is newer than that if it came from Best places after a change.
-pub data Target { onto: SeenStack, shown: ShownStack }
+pub data Target { onto: SeenStack, shown: ShownStack } where onto.code == shown.code
+
+// The stacks as a driver's screen was loaded with them, and the one that they've chosen. It holds
+// still, so that a report is about what the driver saw. Only these two methods can change it.
+pub type Snapshot { pub readonly stacks: List<ShownStack>, pub readonly target: Target? }
+
+pub fn Snapshot.new(take stacks: List<ShownStack>) -> Snapshot {
+  claim result.stacks == stacks and result.target is none
+
+  Snapshot { stacks, target: none }
+}
+
+// `leaving` is the stack that holds the container, unless it's an arrival.
+pub fn Snapshot.choose(edit self, tapped: ShownStack, leaving: Text? = none) {
+  claim @stacks == old @stacks and @target == target_for(tapped, @stacks, leaving)
+
+  @target = target_for(tapped, @stacks, leaving)
+}
+
+pub fn Snapshot.load_again(edit self, current: List<ShownStack>, leaving: Text? = none) {
+  claim @stacks == current
+
+  // This never chooses a stack, not even one that was chosen once.
+  claim if @target is some(target) { (old @target)?.onto.code == target.onto.code }
+
+  // It drops a choice only if that stack can't take the container.
+  claim if old @target is some(was) and @target is none {
+    any stack in current {
+      stack.code == was.onto.code
+        and (stack.containers.size >= stack.limit or leaving == stack.code)
+    }
+  }
+
+  @stacks = current
+  if @target is some(was) { @target = target_for(was.shown, current, leaving) }
+}
 
 // `tapped` is the stack as its button had it, and `loaded` is the screen's copy of the yard. The
 // live stacks aren't passed in, so that no change to them can alter a driver's choice.
-pub fn target_for(tapped: ShownStack, loaded: [ShownStack], leaving: Text? = none) -> Target? {
+fn target_for(tapped: ShownStack, loaded: [ShownStack], leaving: Text?) -> Target? {
   claim if result is some(target) {
     target.onto.code == tapped.code and target.shown.code == tapped.code
   }
