@@ -1,10 +1,15 @@
 // Buttons do nothing for a second and a half after a change that the person may not have seen.
-import test_tabs { BrowserTab, css }
+import random
+import test_tabs { BrowserTab, css, in_row }
 import server/scenarios { TestClient, becomes_true, wait }
 import ../share/containers { Condition }
 import ./depot {
-  arrive, box, depot_with, empty_depot, hired, inspect, norvik_20, numbers_in, painted,
+  arrive, box, check_in, depot_with, empty_depot, hired, inspect, mark_on, norvik_20, numbers_in,
+  painted, ready_depot,
 }
+import ./ground
+import ./inspections
+import ./lines
 import ./main { play }
 import ./yard
 
@@ -91,5 +96,213 @@ test "a slow second press doesn't remove a second line" {
 
     wait(10s)
     expect tab.texts(css(".lines li")) == ["Norvik Line NOR"]
+  })
+}
+
+// A row came to `position` at some moment between these two.
+data Arrived { position: Int, after: Moment, by: Moment }
+
+// Watches a list, whose rows are named by the elements that match `names`.
+data Watch { names: Text, last_look: Moment, rows: Map<Text, Arrived> }
+
+fn Watch.new(tab: BrowserTab, names: Str) -> Watch {
+  long_ago = Clock.now() - 1h
+  var rows = Map<Text, Arrived>()
+  for position, name in tab.texts(names) {
+    rows[name] = Arrived { position, after: long_ago, by: long_ago }
+  }
+
+  Watch { names, last_look: Clock.now(), rows }
+}
+
+// A row's buttons have to be disabled for just the second and a half after it comes to a position.
+fn Watch.keep(edit self, tab: BrowserTab, tenths: Int, buttons: fn(Str) -> List<Text>) {
+  for _ in 0..tenths {
+    now = Clock.now()
+    var rows = Map<Text, Arrived>()
+    for position, name in tab.texts(@names) {
+      var arrived = Arrived { position, after: @last_look, by: now }
+      if @rows.get(name) is some(earlier) and earlier.position == position { arrived = earlier }
+      for button in buttons(name) {
+        if now < arrived.after + 1500ms { expect tab.is_disabled(button) }
+        if now > arrived.by + 1500ms { expect tab.is_enabled(button) }
+      }
+
+      rows[name] = arrived
+    }
+
+    (@rows, @last_look) = (rows, now)
+    wait(100ms)
+  }
+}
+
+type Step = arrival | mark_by_another | own_mark | undo | search
+
+test "whatever moves a row on Inspect, it pauses for a second and a half, and the rest don't" {
+  set_time_limit(2m)
+  play(() => {
+    (manager, tab) = three_to_inspect()
+    var dice = random.new(each(1..=4)), watch = Watch(tab, css("td .serial"))
+    for nth in 4..24 {
+      (listed, top) = (manager.send(Server.inspections.to_check()), shown_first(tab))
+      match Step.all[dice.below(Step.all.size)] {
+        :arrival => {
+          stack = manager.send(Server.yard.stacks())[dice.below(4)]
+          if stack.containers.size < stack.limit { arrive(manager, nth, stack.code) }
+        }
+        :mark_by_another => if not listed.is_empty() {
+          number = listed[dice.below(listed.size)].placed.number
+          inspect(manager, number[4..10].to_int() else panic("it has digits"), :damaged)
+        }
+        :own_mark => if top is some(name) and tab.is_enabled("Mark {name} ready") {
+          tab.click("Mark {name} ready")
+        }
+        :undo => if tab.count("Undo") == 1 { tab.click("Undo") }
+        :search => tab.type("Search", ["", "", "A02"][dice.below(3)])
+      }
+
+      watch.keep(tab, [3, 8, 20][dice.below(3)], name => [
+        "Mark {name} ready",
+        "Mark {name} damaged",
+      ])
+    }
+  })
+}
+
+fn shown_first(tab: BrowserTab) -> Text? { tab.texts(css("td .serial")).first() }
+
+test "whatever moves a line in Setup, it pauses for a second and a half, and the rest don't" {
+  set_time_limit(2m)
+  play(() => {
+    (manager, codes) = (empty_depot(), ["AAA", "AZM", "MMM", "NOR", "ZZZ"])
+    tab = manager.open_tab("/setup")
+    var dice = random.new(each(1..=3)), watch = Watch(tab, css(".lines .badge"))
+    for _ in 0..15 {
+      code = codes[dice.below(codes.size)]
+      if manager.send(Server.lines.list()).any(it => it.code == code) {
+        manager.send(Server.lines.remove(code))
+      } else {
+        manager.send(Server.lines.add(code, "Line {code}"))
+      }
+
+      watch.keep(tab, [3, 8, 20][dice.below(3)], name => [in_row(name, css("button"))])
+    }
+  })
+}
+
+// Each of these can shift rows in the window, though they keep their positions in the list.
+type Nudge = last_row_goes | middle_row_goes | first_row_gets_a_note | rows_become_short
+
+test "a row that slides under the finger pauses too, however the list is scrolled" {
+  set_time_limit(2m)
+  play(() => {
+    manager = depot_with(List.filled_by(10, i => ("A0{i % 4 + 1}", norvik_20, Condition.unchecked)))
+    tab = hired("ines", :inspector).open_tab("/inspect")
+    tab.resize(390, 800)
+    tab.scroll_by(css("h1"), 0.0, each(0.0, 5000.0))
+    wait(1s)
+    names = tab.texts(css("td .serial"))
+    heights = names.map(it => tab.bounding_box("Mark {it} ready").y)
+    nths = names.map(it => it[5..11].to_int() else panic("it has digits"))
+    match each(Nudge.all) {
+      :last_row_goes => inspect(manager, nths[9], :ready)
+      :middle_row_goes => inspect(manager, nths[7], :damaged)
+      :first_row_gets_a_note => _ = manager.send(
+        Server.inspections.mark(mark_on(manager, nths[0]), :unchecked, "Smells. ".repeat(25))
+      )
+      :rows_become_short => _ = check_in(manager, "T1", norvik_20)
+    }
+
+    wait(1s)
+    for position, name in tab.texts(css("td .serial")) {
+      button = "Mark {name} ready"
+      has_moved = name != names[position] or tab.bounding_box(button).y != heights[position]
+      expect tab.is_disabled(button) == has_moved
+    }
+  })
+}
+
+test "on a phone, a line pauses when new stacks push it down" {
+  play(() => {
+    manager = empty_depot()
+    tab = manager.open_tab("/setup")
+    tab.resize(390, 2000)
+    before = tab.bounding_box("Remove Azul Mar").y
+    manager.send(Server.ground.add_stacks("B", 1, 4))
+    wait(1s)
+    expect tab.bounding_box("Remove Azul Mar").y > before and tab.is_disabled("Remove Azul Mar")
+    wait(1s)
+    expect tab.is_enabled("Remove Azul Mar")
+  })
+}
+
+// Each is about the ready container 1 on A01, or else puts a new one there.
+table Report | button: Str {
+  arrival    | "Report the arrival"
+  move       | "Report the move"
+  load       | "Report it loaded"
+  exit       | "Report that it left"
+}
+
+fn Report.fill_in(self) -> BrowserTab {
+  tab = hired("dev", :driver)
+    .open_tab(if self is :arrival { "/yard/arrival" } else { "/yard/lift/{box(1)}" })
+  match self {
+    :arrival => {
+      tab.type("Line", "Norvik Line")
+      tab.type("Size", "20′ dry")
+      tab.type("Container number", box(2))
+      tab.click("Onto A01, which buries 1 ready")
+    }
+    :move => tab.click("Onto A02, which buries 0 ready")
+    :load => for step in ["Onto a truck", css("[name=truck_id]")] { tab.click(step) }
+    :exit => for step in ["Out of the yard", "Sent for repair"] { tab.click(step) }
+  }
+
+  tab
+}
+
+test "every report pauses for a second and a half after a refusal for a changed stack" {
+  play(() => {
+    (manager, report) = (ready_depot([1]), each(Report.all))
+    _ = check_in(manager, "T1", norvik_20)
+    tab = report.fill_in()
+    inspect(manager, 1, :ready)
+    wait(2s)
+    tab.click(report.button)
+    wait(600ms)
+    if report is :arrival { tab.press_in("Container number", "enter") }
+    wait(800ms)
+    expect tab.is_disabled(report.button)
+    wait(200ms)
+    expect tab.is_enabled(report.button)
+    wait(10s)
+    expect numbers_in(manager, "A01") == [box(1)]
+    expect tab.has_text(css("body"), "Stack A01 changed after your screen was loaded")
+    tab.click(report.button)
+    expect numbers_in(manager, "A01") != [box(1)]
+  })
+}
+
+test "the pause covers the other tabs, and doesn't follow other refusals or loading again" {
+  play(() => {
+    (manager, tab) = (ready_depot([1]), Report.move.fill_in())
+    inspect(manager, 1, :ready)
+    wait(2s)
+    is_refused = each(true, false)
+    tab.click(if is_refused { "Report the move" } else { "Show it as it is now" })
+    tab.click("Out of the yard")
+    expect tab.is_disabled("Report that it left") == is_refused
+
+    tab.visit("/yard/arrival")
+    for (field, text) in [
+      ("Container number", box(1)), ("Line", "Norvik Line"), ("Size", "20′ dry"),
+    ] {
+      tab.type(field, text)
+    }
+
+    for step in ["Onto A02, which buries 0 ready", "Report the arrival"] { tab.click(step) }
+    expect tab.is_visible("{painted(1)} is already in stack A01.")
+      and tab.is_enabled("Report the arrival")
   })
 }
