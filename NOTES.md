@@ -2,6 +2,7 @@
 
 ## Open questions about the spec
 - Should a tap in Best places count as loading that stack again? It often offers a stack that has changed since the screen was loaded, and SPEC.md refuses a move onto one of those (rule 4). For now the tap chooses the stack and warns of the change, and the driver presses "Show it as it is now", or else reports twice. An arrival works the same way.
+- Should a row on Inspect pause when the inspector's own search, sort or turn of the page has moved it? The pause is meant for "anyone's change", but rule 23 has no exception, so for now it does.
 
 ## Rules that must always hold
 ### The yard
@@ -33,6 +34,7 @@
 
 ### The screens
 22. A report never names a truck or a stack other than the one that its driver last chose.
+23. A press never marks a container whose row moved there less than a second and a half before.
 
 ### Who may see and do what
 Nobody gets in without the manager's invitation, and a visitor sees nothing but the sign-in form.
@@ -60,6 +62,8 @@ Nobody gets in without the manager's invitation, and a visitor sees nothing but 
 - A mark that's refused because of a correction is answered with the line and size that the container has now.
 - In the inspection list, a tie goes to the container that's nearer the top, and then to the one that arrived first.
 - The inspection list shows an unchecked container's note, since a new mark replaces that too.
+- For the pause that README.md describes, a row has moved if it's new to the list, has another position in it, or has been shifted more than two pixels in the window, as by a note above it or by the page getting shorter. Opening a screen and scrolling start no pause.
+- A driver's pause covers all three tabs. "Show it as it is now" and the other refusals don't start one.
 - A report of damage stays open if someone else marks or corrects that container meanwhile. It shows their change, and takes a second press to save.
 - Best places ranks the stacks that have room and are empty or topped by the container's length, apart from the one that it's leaving. The first has the fewest containers unlike it, at any depth. A tie goes to the fewest ready ones, then to the most containers, and then to the code that comes first.
 - Two containers are alike if both are damaged, or if neither is and they have the same line and size. An arrival counts as unchecked, and has no Best places until its line and size are both chosen.

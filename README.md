@@ -8,6 +8,13 @@ Open http://127.0.0.1:8081 and sign in with those, as the manager. Set up the de
 
 NOTES.md has the rules and who may do what. In src/, start with stack.stet, lifts.stet, survey.stet, plan.stet, orders.stet and the three files of rules. The screens are in site/src/.
 
+## The pause after a change
+Nobody can tell whether a tap was meant if it comes just after a change. So these buttons are disabled for a second and a half:
+- a row's buttons on Inspect, and a line's Remove in Setup, once that row has come to a new place
+- a driver's report button, after a refusal for a changed stack.
+
+Such a tap isn't saved for later. Rows that didn't move, and Undo, work at once. That's the limit of the protection: a tap that comes after the second and a half counts, whether or not the person has looked.
+
 ## What's proved, and what's tested
 `stet prove --thorough` proves what follows, for calls that return. It takes Stet's store and sign-in on trust. The numbers are those of the rules in NOTES.md.
 

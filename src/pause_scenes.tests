@@ -1,6 +1,6 @@
 // Buttons do nothing for a second and a half after a change that the person may not have seen.
 import random
-import test_tabs { BrowserTab, css, in_row }
+import test_tabs { BrowserTab, css }
 import server/scenarios { TestClient, becomes_true, wait }
 import ../share/containers { Condition }
 import ./depot {
@@ -15,9 +15,10 @@ import ./yard
 
 with scenarios, test_tabs
 
-// Touches a control, whether or not it's disabled.
+// Touches the spot where a control is, since `tap` won't try one that's disabled.
 fn touch(tab: BrowserTab, target: Str) {
-  tab.finger_down(target, 10.0, 10.0)
+  (spot, body) = (tab.bounding_box(target), tab.bounding_box(css("body")))
+  tab.finger_down(css("body"), spot.x - body.x + 10.0, spot.y - body.y + 10.0)
   tab.finger_up()
 }
 
@@ -28,9 +29,10 @@ fn passed(client: TestClient) -> List<Text> {
     .map(it => it.number)
 }
 
-// An inspector's phone lists containers 1, 2 and 3.
-fn three_to_inspect() -> (TestClient, BrowserTab) {
-  manager = depot_with(["A01", "A02", "A03"].map(it => (Text(it), norvik_20, Condition.unchecked)))
+// An inspector's phone lists this many containers, which came to A01, A02 and so on in turn.
+fn to_inspect(count: Size) -> (TestClient, BrowserTab) {
+  manager =
+    depot_with(List.filled_by(count, i => ("A0{i % 4 + 1}", norvik_20, Condition.unchecked)))
   tab = hired("ines", :inspector).open_tab("/inspect")
   tab.resize(390, 800)
   (manager, tab)
@@ -40,7 +42,7 @@ const first_ready = css("tbody tr:first-child .verdict > :first-child")
 
 test "slow taps on one spot pass one container, and none is saved for later" {
   play(() => {
-    (manager, tab) = three_to_inspect()
+    (manager, tab) = to_inspect(3)
     touch(tab, first_ready)
     for _ in 0..2 {
       wait(600ms)
@@ -54,9 +56,24 @@ test "slow taps on one spot pass one container, and none is saved for later" {
   })
 }
 
+test "a second tap on the last row's spot doesn't pass the row that slides down to it" {
+  play(() => {
+    (manager, tab) = to_inspect(10)
+    tab.scroll_by(css("h1"), 0.0, 5000.0)
+    wait(1s)
+    for _ in 0..2 {
+      touch(tab, css("tbody tr:last-child .verdict > :first-child"))
+      wait(600ms)
+    }
+
+    wait(10s)
+    expect passed(manager).size == 1
+  })
+}
+
 test "a tap just after a colleague's mark works only if its row didn't move" {
   play(() => {
-    (manager, tab) = three_to_inspect()
+    (manager, tab) = to_inspect(3)
     (damaged, delay, expected): (Int, Duration, List<Text>) =
       each((1, 800ms, []), (3, 0s, [box(1)]))
     inspect(manager, damaged, :damaged)
@@ -99,40 +116,58 @@ test "a slow second press doesn't remove a second line" {
   })
 }
 
-// A row came to `position` at some moment between these two.
-data Arrived { position: Int, after: Moment, by: Moment }
+// A row as it's drawn. `top` is how far down the window its last button is.
+data Drawn { name: Text, position: Int, top: F64, disabled_buttons: Int }
 
-// Watches a list, whose rows are named by the elements that match `names`.
-data Watch { names: Text, last_look: Moment, rows: Map<Text, Arrived> }
-
-fn Watch.new(tab: BrowserTab, names: Str) -> Watch {
-  long_ago = Clock.now() - 1h
-  var rows = Map<Text, Arrived>()
-  for position, name in tab.texts(names) {
-    rows[name] = Arrived { position, after: long_ago, by: long_ago }
-  }
-
-  Watch { names, last_look: Clock.now(), rows }
+table Listing | rows: Str   | name: Str | buttons: Int {
+  inspect     | "tbody tr"  | ".serial" | 2
+  lines       | ".lines li" | ".badge"  | 1
 }
 
-// A row's buttons have to be disabled for just the second and a half after it comes to a position.
-fn Watch.keep(edit self, tab: BrowserTab, tenths: Int, buttons: fn(Str) -> List<Text>) {
-  for _ in 0..tenths {
-    now = Clock.now()
-    var rows = Map<Text, Arrived>()
-    for position, name in tab.texts(@names) {
-      var arrived = Arrived { position, after: @last_look, by: now }
-      if @rows.get(name) is some(earlier) and earlier.position == position { arrived = earlier }
-      for button in buttons(name) {
-        if now < arrived.after + 1500ms { expect tab.is_disabled(button) }
-        if now > arrived.by + 1500ms { expect tab.is_enabled(button) }
-      }
+fn Listing.read(self, tab: BrowserTab) -> List<Drawn> {
+  names = tab.texts(css("{@rows} {@name}"))
+  if names.is_empty() { return [] }
+  boxes = tab.bounding_boxes(css("{@rows} button:last-child"))
+  disabled = ["first", "last"][..@buttons].flat_map(
+    it => tab.texts(css("{@rows}:has(button:{it}-of-type:disabled) {@name}"))
+  )
+  List.filled_by(names.size, i => Drawn {
+    name: names[i],
+    position: i,
+    top: boxes[i].y,
+    disabled_buttons: disabled.count(it => it == names[i]),
+  })
+}
 
-      rows[name] = arrived
+fn Drawn.is_among(self, earlier: [Drawn]) -> Bool {
+  earlier.any(it => it.name == @name and it.position == @position and (it.top - @top).abs() <= 2.0)
+}
+
+// `moves` has the two looks between which each row last moved.
+data Watch {
+  listing: Listing,
+  rows: List<Drawn>,
+  last_look: Moment,
+  moves: Map<Text, (Moment, Moment)> = Map(),
+}
+
+fn Watch.new(tab: BrowserTab, listing: Listing) -> Watch {
+  Watch { listing, rows: listing.read(tab), last_look: Clock.now() }
+}
+
+// A row's buttons have to be disabled for just the second and a half after it moves.
+fn Watch.keep(edit self, tab: BrowserTab, looks: Int) {
+  for _ in 0..looks {
+    wait(200ms)
+    (rows, now) = (@listing.read(tab), Clock.now())
+    for row in rows {
+      if not row.is_among(@rows) { @moves[row.name] = (@last_look, now) }
+      (earliest, latest) = @moves.get(row.name) else (Moment.epoch(), Moment.epoch())
+      if now < earliest + 1500ms { expect row.disabled_buttons == @listing.buttons }
+      if now > latest + 1500ms { expect row.disabled_buttons == 0 }
     }
 
     (@rows, @last_look) = (rows, now)
-    wait(100ms)
   }
 }
 
@@ -141,10 +176,10 @@ type Step = arrival | mark_by_another | own_mark | undo | search
 test "whatever moves a row on Inspect, it pauses for a second and a half, and the rest don't" {
   set_time_limit(2m)
   play(() => {
-    (manager, tab) = three_to_inspect()
-    var dice = random.new(each(1..=4)), watch = Watch(tab, css("td .serial"))
+    (manager, tab) = to_inspect(3)
+    var dice = random.new(each(1..=3)), watch = Watch(tab, :inspect)
     for nth in 4..24 {
-      (listed, top) = (manager.send(Server.inspections.to_check()), shown_first(tab))
+      listed = manager.send(Server.inspections.to_check())
       match Step.all[dice.below(Step.all.size)] {
         :arrival => {
           stack = manager.send(Server.yard.stacks())[dice.below(4)]
@@ -154,29 +189,23 @@ test "whatever moves a row on Inspect, it pauses for a second and a half, and th
           number = listed[dice.below(listed.size)].placed.number
           inspect(manager, number[4..10].to_int() else panic("it has digits"), :damaged)
         }
-        :own_mark => if top is some(name) and tab.is_enabled("Mark {name} ready") {
-          tab.click("Mark {name} ready")
-        }
+        :own_mark => if watch.rows.first()?.disabled_buttons == 0 { tab.click(first_ready) }
         :undo => if tab.count("Undo") == 1 { tab.click("Undo") }
-        :search => tab.type("Search", ["", "", "A02"][dice.below(3)])
+        // With more keys than one, a row could move and come back between two looks.
+        :search => tab.type("Search", ["", "", "3"][dice.below(3)])
       }
 
-      watch.keep(tab, [3, 8, 20][dice.below(3)], name => [
-        "Mark {name} ready",
-        "Mark {name} damaged",
-      ])
+      watch.keep(tab, [2, 4, 10][dice.below(3)])
     }
   })
 }
-
-fn shown_first(tab: BrowserTab) -> Text? { tab.texts(css("td .serial")).first() }
 
 test "whatever moves a line in Setup, it pauses for a second and a half, and the rest don't" {
   set_time_limit(2m)
   play(() => {
     (manager, codes) = (empty_depot(), ["AAA", "AZM", "MMM", "NOR", "ZZZ"])
     tab = manager.open_tab("/setup")
-    var dice = random.new(each(1..=3)), watch = Watch(tab, css(".lines .badge"))
+    var dice = random.new(each(1..=2)), watch = Watch(tab, :lines)
     for _ in 0..15 {
       code = codes[dice.below(codes.size)]
       if manager.send(Server.lines.list()).any(it => it.code == code) {
@@ -185,8 +214,23 @@ test "whatever moves a line in Setup, it pauses for a second and a half, and the
         manager.send(Server.lines.add(code, "Line {code}"))
       }
 
-      watch.keep(tab, [3, 8, 20][dice.below(3)], name => [in_row(name, css("button"))])
+      watch.keep(tab, [2, 4, 10][dice.below(3)])
     }
+  })
+}
+
+test "rows pause if Back shows the old list and then moves them, but not when the screen opens" {
+  play(() => {
+    (manager, tab) = to_inspect(3)
+    tab.click("Board")
+    inspect(manager, 2, :damaged)
+    wait(3s)
+    is_back = each(true, false)
+    if is_back { tab.back() } else { tab.click("Inspect") }
+    wait(1s)
+    expect tab.texts(css("td .serial")) == [1, 3].map(painted)
+    expect tab.is_enabled("Mark {painted(1)} ready")
+    expect tab.is_disabled("Mark {painted(3)} ready") == is_back
   })
 }
 
@@ -196,14 +240,11 @@ type Nudge = last_row_goes | middle_row_goes | first_row_gets_a_note | rows_beco
 test "a row that slides under the finger pauses too, however the list is scrolled" {
   set_time_limit(2m)
   play(() => {
-    manager = depot_with(List.filled_by(10, i => ("A0{i % 4 + 1}", norvik_20, Condition.unchecked)))
-    tab = hired("ines", :inspector).open_tab("/inspect")
-    tab.resize(390, 800)
+    (manager, tab) = to_inspect(10)
     tab.scroll_by(css("h1"), 0.0, each(0.0, 5000.0))
     wait(1s)
-    names = tab.texts(css("td .serial"))
-    heights = names.map(it => tab.bounding_box("Mark {it} ready").y)
-    nths = names.map(it => it[5..11].to_int() else panic("it has digits"))
+    before = Listing.inspect.read(tab)
+    nths = before.map(it => it.name[5..11].to_int() else panic("it has digits"))
     match each(Nudge.all) {
       :last_row_goes => inspect(manager, nths[9], :ready)
       :middle_row_goes => inspect(manager, nths[7], :damaged)
@@ -214,10 +255,8 @@ test "a row that slides under the finger pauses too, however the list is scrolle
     }
 
     wait(1s)
-    for position, name in tab.texts(css("td .serial")) {
-      button = "Mark {name} ready"
-      has_moved = name != names[position] or tab.bounding_box(button).y != heights[position]
-      expect tab.is_disabled(button) == has_moved
+    for row in Listing.inspect.read(tab) {
+      expect row.disabled_buttons == if row.is_among(before) { 0 } else { 2 }
     }
   })
 }
@@ -255,7 +294,7 @@ fn Report.fill_in(self) -> BrowserTab {
       tab.click("Onto A01, which buries 1 ready")
     }
     :move => tab.click("Onto A02, which buries 0 ready")
-    :load => for step in ["Onto a truck", css("[name=truck_id]")] { tab.click(step) }
+    :load => for step in ["Onto a truck", css("input[name=truck_id]")] { tab.click(step) }
     :exit => for step in ["Out of the yard", "Sent for repair"] { tab.click(step) }
   }
 

@@ -7,6 +7,7 @@ import ../../src/lifts
 import ../../src/lines
 import ./kind_fields { KindFields }
 import ./layout { Field }
+import ./pauses { report_pause }
 import ./placing { Lifted, Snapshot }
 import ./shell { Shell }
 import ./stack_picker { ChangeWarning, StackPicker, burying }
@@ -15,6 +16,7 @@ view ArrivalScreen() at "/yard/arrival" in Shell {
   live current = await Server.lifts.stacks()
   live shipping_lines = await Server.lines.list()
   var loaded = Snapshot(@current)
+  live pause = report_pause()
   var line = ""
   var size: ContainerSize? = none
   live lifted: Lifted? = if @size is some(size) and @shipping_lines.any(it => it.code == @line) {
@@ -28,7 +30,11 @@ view ArrivalScreen() at "/yard/arrival" in Shell {
 
     onto = @loaded.target?.onto else return
     await Server.lifts.put_on(number, kind, onto) catch refusal {
-      if refusal.code == "stack_changed" { @loaded.load_again(@current) }
+      if refusal.code == "stack_changed" {
+        @loaded.load_again(@current)
+        @pause.start()
+      }
+
       fail refusal
     }
 
@@ -69,7 +75,9 @@ view ArrivalScreen() at "/yard/arrival" in Shell {
       } else {
         <p class="muted">"Tap the stack that it goes on."</p>
       }
-      <button class="primary" disabled={@loaded.target is none}>"Report the arrival"</button>
+      <button class="primary" disabled={@loaded.target is none or @pause.is_on}>
+        "Report the arrival"
+      </button>
     </div>
   </form>
 }

@@ -13,6 +13,7 @@ import ../../src/yard
 import ./drawing { ContainerLink }
 import ./inspection_forms { send_mark }
 import ./layout { Field }
+import ./pauses { moved_rows }
 import ./shell { Shell }
 import ./wording
 
@@ -38,6 +39,7 @@ view InspectScreen() at "/inspect" in Shell {
     @query,
     on.query: @query = data_table.Query { ..value, search: with_plain_spaces(value.search) },
   )
+  live moved = moved_rows("#to-inspect", (@table.positions, @candidates))
 
   <title>"To inspect"</title>
   <header>
@@ -48,6 +50,7 @@ view InspectScreen() at "/inspect" in Shell {
     <data_table.Search table={@table}/>
   </header>
   <data_table.Table
+    id="to-inspect"
     table={@table}
     label="Unchecked containers"
     empty="Every container in the yard has been checked."
@@ -70,7 +73,11 @@ view InspectScreen() at "/inspect" in Shell {
         "placed.arrived" => <RelativeTime at={placed.arrived} is_past={true}/>
         else => if @me.duties.has(:inspect) {
           marked = Marked { number: placed.number, kind: placed.kind, mark: placed.mark }
-          <Verdict marked={marked} on.damaged={@describing = marked}/>
+          <Verdict
+            marked={marked}
+            is_paused={@moved.has(placed.number)}
+            on.damaged={@describing = marked}
+          />
         }
       }
     }
@@ -100,15 +107,19 @@ view Position(candidate: Candidate) {
   </div>
 }
 
-view Verdict(marked: Marked, on.damaged) {
+view Verdict(marked: Marked, is_paused: Bool, on.damaged) {
   live decision = calls.deciding_on(marked)
   live number = spaced(marked.number)
 
-  <div class="verdict">
-    <button aria-label="Mark {@number} ready" on.click={await save(@decision.seen, :ready, "")}>
+  <div class="verdict" data-row={marked.number}>
+    <button
+      aria-label="Mark {@number} ready"
+      disabled={is_paused}
+      on.click={await save(@decision.seen, :ready, "")}
+    >
       <Icon name={icons.check} class="success"/>"Ready"
     </button>
-    <button aria-label="Mark {@number} damaged" on.click={on.damaged()}>
+    <button aria-label="Mark {@number} damaged" disabled={is_paused} on.click={on.damaged()}>
       <Icon name={icons.triangle_alert} class="danger"/>"Damaged"
     </button>
   </div>

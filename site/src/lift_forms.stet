@@ -4,6 +4,7 @@ import ../../share/containers { Exit }
 import ../../src/lifts
 import ../../src/survey { Placed, ShownStack }
 import ../../src/trucks { WaitingTruck }
+import ./pauses { report_pause }
 import ./placing { Snapshot, as_seen, lifted_from }
 import ./stack_picker { ChangeWarning, StackPicker, burying }
 
@@ -12,6 +13,7 @@ pub view MoveForm(
   source: ShownStack,
   loaded: Snapshot,
   current: List<ShownStack>,
+  pause: report_pause,
   on.choose: ShownStack,
   on.reload,
   on.done: Text,
@@ -23,7 +25,11 @@ pub view MoveForm(
     on.submit={
       onto = loaded.target?.onto else return
       await Server.lifts.move(top.number, as_seen(source), onto) catch refusal {
-        if refusal.code == "stack_changed" { await on.reload() }
+        if refusal.code == "stack_changed" {
+          pause.start()
+          await on.reload()
+        }
+
         fail refusal
       }
 
@@ -44,7 +50,9 @@ pub view MoveForm(
       } else {
         <p class="muted">"Tap the stack that it goes on."</p>
       }
-      <button class="primary" disabled={loaded.target is none}>"Report the move"</button>
+      <button class="primary" disabled={loaded.target is none or pause.is_on}>
+        "Report the move"
+      </button>
     </div>
   </form>
 }
@@ -56,6 +64,7 @@ pub view TruckForm(
   source: ShownStack,
   waiting: List<WaitingTruck>,
   ticked: Text?,
+  pause: report_pause,
   on.tick: Text,
   on.reload,
   on.done: Text,
@@ -63,7 +72,11 @@ pub view TruckForm(
   fn report(truck_id: Text) {
     truck = waiting.first_where(it => it.id == truck_id) else panic("only these are offered")
     await Server.lifts.load_truck(top.number, as_seen(source), truck.id) catch refusal {
-      if refusal.code == "stack_changed" { await on.reload() }
+      if refusal.code == "stack_changed" {
+        pause.start()
+        await on.reload()
+      }
+
       fail refusal
     }
 
@@ -94,7 +107,7 @@ pub view TruckForm(
         </label>
       }
     </fieldset>
-    <button class="primary">"Report it loaded"</button>
+    <button class="primary" disabled={pause.is_on}>"Report it loaded"</button>
   </form>
 }
 
@@ -103,6 +116,7 @@ pub view ExitForm(
   top: Placed,
   source: ShownStack,
   has_truck: Bool,
+  pause: report_pause,
   on.choose_truck,
   on.reload,
   on.done: Text,
@@ -113,6 +127,7 @@ pub view ExitForm(
   <form
     on.submit={
       await Server.lifts.take_off(top.number, as_seen(source), form) catch refusal {
+        if refusal.code == "stack_changed" { pause.start() }
         if refusal.kind is :invalid { await on.reload() }
         fail refusal
       }
@@ -136,6 +151,6 @@ pub view ExitForm(
         </span>
       </p>
     }
-    <button class="primary">"Report that it left"</button>
+    <button class="primary" disabled={pause.is_on}>"Report that it left"</button>
   </form>
 }

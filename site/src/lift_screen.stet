@@ -8,6 +8,7 @@ import ../../src/survey { ShownStack }
 import ../../src/trucks
 import ./drawing { StackDrawing }
 import ./lift_forms { ExitForm, MoveForm, TruckForm }
+import ./pauses
 import ./placing { Snapshot, as_seen, lifted_from }
 import ./shell { Shell }
 import ./stack_picker { ChangeWarning }
@@ -30,6 +31,7 @@ view LiftScreen(
   live current = await Server.lifts.stacks()
   live waiting = await Server.trucks.waiting()
   var loaded = Snapshot(@current)
+  live pause = pauses.report_pause()
 
   fn load_again() {
     @loaded.load_again(@current, leaving: lifted_from(@current, @number)?.leaving)
@@ -67,6 +69,7 @@ view LiftScreen(
                 loaded={@loaded}
                 current={@current}
                 on.choose={@loaded.choose(value, leaving: source.code)}
+                pause={@pause}
                 on.reload={load_again()}
                 on.done={finish(value)}
               />
@@ -76,6 +79,7 @@ view LiftScreen(
                 waiting={takers}
                 ticked={@ticked else truck}
                 on.tick={@ticked = value}
+                pause={@pause}
                 on.reload={load_again()}
                 on.done={finish(value)}
               />
@@ -84,6 +88,7 @@ view LiftScreen(
                 source={source}
                 has_truck={not takers.is_empty()}
                 on.choose_truck={@to = :truck}
+                pause={@pause}
                 on.reload={load_again()}
                 on.done={finish(value)}
               />

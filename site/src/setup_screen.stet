@@ -7,11 +7,15 @@ import ../../share/containers { highest_limit }
 import ../../src/ground { Plot }
 import ../../src/lines { Line }
 import ./layout { Field }
+import ./pauses { moved_rows }
 import ./shell { Shell }
 
 view SetupScreen() at "/setup" in Shell {
   live plots = await Server.ground.plots()
   live shipping_lines = await Server.lines.list()
+
+  // On a phone the lines are below the stacks, so a new stack moves them too.
+  live moved = moved_rows(".lines", (@shipping_lines, @plots))
 
   <title>"Setup"</title>
   <h1>"Setup"</h1>
@@ -24,7 +28,7 @@ view SetupScreen() at "/setup" in Shell {
     <section>
       <h2>"Shipping lines"</h2>
       <NewLineForm/>
-      <LineList shipping_lines={@shipping_lines}/>
+      <LineList shipping_lines={@shipping_lines} is_paused={code => @moved.has(code)}/>
     </section>
   </div>
 }
@@ -124,7 +128,7 @@ view NewLineForm() {
   </form>
 }
 
-view LineList(shipping_lines: List<Line>) {
+view LineList(shipping_lines: List<Line>, is_paused: fn(Str) -> Bool) {
   if shipping_lines.is_empty() { <p class="empty">"There are no shipping lines yet."</p> }
   <ul class="list lines" tabindex="-1">
     for line in shipping_lines {
@@ -133,6 +137,8 @@ view LineList(shipping_lines: List<Line>) {
         <button
           class="ghost icon"
           aria-label="Remove {line.name}"
+          data-row={line.code}
+          disabled={is_paused(line.code)}
           on.click={await Server.lines.remove(line.code)}
         >
           <Icon name={icons.x}/>
