@@ -1,11 +1,13 @@
 // The clerk and a driver see a truck through the depot, each on their own page.
 import test_tabs { css }
 import server/scenarios { becomes_true, wait }
+import ./account { joined }
 import ./depot {
-  arrive, azul_20, box, check_in, hired, inspect, norvik_20, numbers_in, painted, ready_depot,
-  stocked_depot,
+  arrive, azul_20, box, check_in, check_in_on, enter, hired, inspect, norvik_20, numbers_in,
+  painted, ready_depot, stocked_depot,
 }
 import ./main { play }
+import ./orders
 
 with scenarios
 
@@ -102,5 +104,37 @@ test "trucks work down one stack, and a driver is sent to load the top one first
     wait(1s)
     expect cab.texts(css(".trucks h2")) == ["T2", "T3", "T4", "T5"]
     expect cab.texts(css(".trucks .button")) == ["Load", "Load T2 first", "Load T5 first", "Load"]
+  })
+}
+
+test "three check-ins of one truck are told apart by their orders, except to a viewer"
+    with test_tabs {
+  play(() => {
+    manager = ready_depot([3])
+    ids = ["AAA1", "BBB2"].map(it => enter(manager, it, 1))
+    for id in ids { _ = check_in_on(manager, id, "KX71") }
+    _ = check_in(manager, "KX71", norvik_20)
+    (cab, gate) =
+      (hired("dev", :driver).open_tab("/trucks"), hired("gus", :clerk).open_tab("/trucks"))
+    wall = joined("wall").open_tab("/trucks")
+    for tab in [cab, gate] {
+      expect tab.texts(css(".trucks :is(h2, .reference)"))
+        == ["KX71", "AAA1", "KX71", "BBB2", "KX71", "No order"]
+    }
+
+    expect wall.texts(css(".trucks :is(h2, .reference)")) == ["KX71", "KX71", "KX71"]
+    cab.click("Load KX71")
+    expect cab.texts(css(".choices label")) == ["KX71 AAA1", "KX71 BBB2", "KX71 No order"]
+
+    gate.click(css(".trucks > :nth-child(3) button"))
+    expect gate.is_visible("Take KX71 (No order) off the list?")
+    gate.click("Keep it")
+    wait(1s)
+    gate.click(css(".trucks > :nth-child(2) button"))
+    expect gate.is_visible("Take KX71 (BBB2) off the list?")
+    gate.click("Take it off")
+    expect ids.map(it => manager.send(Server.orders.get(it)).left) == [0, 1]
+    expect becomes_true(2s, () => wall.count(css(".trucks > li")) == 2)
+    for secret in ["AAA1", "BBB2"] { expect not wall.received_text().contains(secret) }
   })
 }
