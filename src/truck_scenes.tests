@@ -1,4 +1,5 @@
 // The clerk and a driver see a truck through the depot, each on their own page.
+import random
 import test_tabs { css }
 import server/scenarios { becomes_true, wait }
 import ./account { joined }
@@ -8,6 +9,7 @@ import ./depot {
 }
 import ./main { play }
 import ./orders
+import ./roles { Role }
 
 with scenarios
 
@@ -136,5 +138,42 @@ test "three check-ins of one truck are told apart by their orders, except to a v
     expect ids.map(it => manager.send(Server.orders.get(it)).left) == [0, 1]
     expect becomes_true(2s, () => wall.count(css(".trucks > li")) == 2)
     for secret in ["AAA1", "BBB2"] { expect not wall.received_text().contains(secret) }
+  })
+}
+
+test "wherever a role can act on a truck, it's shown that truck's own order" with test_tabs {
+  set_time_limit(2m)
+  play(() => {
+    (manager, role) = (ready_depot([1]), each(Role.all))
+    entered = ["ORDER1", "ORDER2", "ORDER3"].map(it => (enter(manager, it, 9), Text(it)))
+    var dice = random.new(each(1, 2)), expected = List<(Text, Text)>()
+    for _ in 0..6 {
+      plate = ["KX71", "KX72"][dice.below(2)]
+      if entered.get(dice.below(4)) is some((id, reference)) {
+        _ = check_in_on(manager, id, plate)
+        expected.push((plate, reference))
+      } else {
+        _ = check_in(manager, plate, norvik_20)
+        expected.push((plate, "No order"))
+      }
+    }
+
+    tab = hired("sam", role).open_tab("/trucks")
+    expect tab.texts(css(".trucks .reference"))
+      == if role is :viewer { [] } else { expected.map(it => it.1) }
+    expect tab.received_text().contains("ORDER") == (role is not :viewer)
+    if role is :clerk | :manager {
+      for index, (plate, order) in expected {
+        tab.click(css(".trucks > :nth-child({index + 1}) button"))
+        expect tab.is_visible("Take {plate} ({order}) off the list?")
+        tab.click("Keep it")
+        wait(1s)
+      }
+    }
+
+    if role is :driver | :manager {
+      tab.click(css(".trucks > :first-child .button"))
+      expect tab.texts(css(".choices label")) == expected.map(((plate, order)) => "{plate} {order}")
+    }
   })
 }
