@@ -86,6 +86,7 @@ Nobody gets in without the manager's invitation, and a visitor sees nothing but 
 - A stack that was full, closed or not yet added when a driver's screen was loaded can be chosen only from Best places, until that screen is loaded again. One that was added since counts as changed only if it has changed since it was added.
 - A driver's choice of a stack lasts through the tabs. It's dropped only when their screen is loaded again, and shows that the stack has no room or already holds the container. After that, only a tap chooses one.
 - A driver who comes from a truck's card finds that truck ticked, until they tick another. The tick lasts through the tabs, changes to the list, Back and a reload. If its truck stops waiting, none is ticked. The message after a load names the plate.
+- The crew see a truck's reference, or "No order", with its plate on its card, under "Which truck?" and in the question before it's canceled. A viewer sees neither.
 - A truck can be checked in when nothing is ready for it. One that takes two containers is checked in twice.
 - A release that names no truck is refused if any truck is waiting for that line and size when it's reported. Meanwhile the driver's screen doesn't offer it, says why, and points to loading a truck. The other reasons for leaving ignore the trucks.
 - A line can be removed only while it has no containers, no trucks and no unfinished order.

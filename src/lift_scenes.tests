@@ -51,9 +51,9 @@ test "a move is refused if either stack changed after the screen was loaded" wit
 }
 
 // `wanted` is what truck T1 can be waiting for, if container 7 is to leave that way.
-table Departure | form: Str         | choice: Str | button: Str           | wanted: Kind {
-  by_truck      | "Onto a truck"    | "T1"        | "Report it loaded"    | norvik_20
-  by_exit       | "Out of the yard" | "Released"  | "Report that it left" | azul_20
+table Departure | form: Str         | choice: Str   | button: Str           | wanted: Kind {
+  by_truck      | "Onto a truck"    | "T1 No order" | "Report it loaded"    | norvik_20
+  by_exit       | "Out of the yard" | "Released"    | "Report that it left" | azul_20
 }
 
 fn Departure.fill_in(self, tab: BrowserTab) {

@@ -80,7 +80,7 @@ test "while a truck waits, the driver is told why there's no release, and is led
     expect tab.texts(css(".choices label"))
       == ["Sent for repair", "Returned to its line", "Entered by mistake"]
     expect tab.has_text(css("form"), "A truck is waiting for NOR 20′ dry")
-    for step in ["Load a truck", "T1", "Report it loaded"] { tab.click(step) }
+    for step in ["Load a truck", "T1 No order", "Report it loaded"] { tab.click(step) }
     expect numbers_in(manager, "A01") == [box(1)] and plates(manager).is_empty()
   })
 }

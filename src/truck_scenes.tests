@@ -71,8 +71,8 @@ test "a driver can load any truck that came for the container's kind" with test_
 
     cab = manager.open_tab("/trucks")
     cab.click("Load T1")
-    expect cab.texts(css(".choices label")) == ["T1", "T3"]
-    cab.click("T3")
+    expect cab.texts(css(".choices label")) == ["T1 No order", "T3 No order"]
+    cab.click("T3 No order")
     _ = check_in(manager, "T4", norvik_20)
     wait(3s)
     cab.click("Report it loaded")
@@ -101,7 +101,7 @@ test "trucks work down one stack, and a driver is sent to load the top one first
     expect cab.texts(css(".trucks .button"))[3..] == ["Load T5 first", "Load"]
 
     cab.click(css(".trucks > :nth-child(3) .button"))
-    expect cab.is_visible("Lift {painted(3)}") and cab.is_checked("T1")
+    expect cab.is_visible("Lift {painted(3)}") and cab.is_checked("T1 No order")
     cab.click("Report it loaded")
     wait(1s)
     expect cab.texts(css(".trucks h2")) == ["T2", "T3", "T4", "T5"]

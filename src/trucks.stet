@@ -8,16 +8,20 @@ import ./lines
 import ./orders
 import ./plan { Plans }
 import ./promises { Promised }
-import ./roles
+import ./roles { Role }
 import ./state { State, Truck }
 import ./survey { Placed, ShownStack, whole_yard }
 
 pub type Plate = state.Plate
 
+// The order that a truck is on. A viewer isn't told.
+pub type TruckOrder = hidden | no_order | reference(Text)
+
 // `suggested` is its pick in the digging plan, and `stack` is the one that it's in.
 pub data WaitingTruck {
   key id: Text,
   plate: Text,
+  order: TruckOrder,
   wants: Kind,
   since: Moment,
   suggested: Placed?,
@@ -42,6 +46,14 @@ spec fn are_sent_apart(queue: [WaitingTruck]) -> Bool {
   }
 }
 
+spec fn is_order_of(truck: Truck, shown: TruckOrder, user: User, db: State) -> Bool {
+  match shown {
+    :hidden => not roles.may(user.role, :read_orders)
+    :no_order => truck.order is none
+    :reference(text) => truck.order is some(id) and db.orders.row(id) is some(order) and access.reference(user, order) returns saved and saved == text
+  }
+}
+
 // The truck that came first is first.
 export query waiting(user: User, db: State) -> List<WaitingTruck> {
   claim succeeds and result.size == db.trucks.entries().size
@@ -54,6 +66,13 @@ export query waiting(user: User, db: State) -> List<WaitingTruck> {
 
   // Two drivers are never sent to dig for the same container.
   claim succeeds and are_sent_apart(result)
+
+  // The crew get each truck's own order, and a viewer gets none.
+  claim succeeds and every i, (_, truck) in db.trucks.entries() {
+    is_order_of(truck, result[i].order, user, db)
+  }
+
+  claim succeeds and if user.role == Role.viewer.rank() { result.all(it => it.order is :hidden) }
 
   plans = Plans(access.containers(db, user))
   var queue = List<WaitingTruck>(), served = Promised()
@@ -68,6 +87,7 @@ export query waiting(user: User, db: State) -> List<WaitingTruck> {
     queue.push(WaitingTruck {
       id,
       plate: truck.plate,
+      order: order_of(truck, user, db),
       wants: truck.wants,
       since: truck.since,
       suggested,
@@ -77,6 +97,13 @@ export query waiting(user: User, db: State) -> List<WaitingTruck> {
 
   proof turns_differ(queue, plans)
   queue
+}
+
+fn order_of(truck: Truck, user: User, db: State) -> TruckOrder {
+  if not roles.may(user.role, :read_orders) { return :hidden }
+  id = truck.order else return :no_order
+  order = db.orders.get(id) else panic("an order is never removed")
+  :reference(access.reference(user, order))
 }
 
 proof fn turns_differ(queue: [WaitingTruck], plans: Plans) {

@@ -7,6 +7,7 @@ import ../../src/trucks { WaitingTruck }
 import ./pauses { report_pause }
 import ./placing { Snapshot, as_seen, lifted_from }
 import ./stack_picker { ChangeWarning, StackPicker, burying }
+import ./wording
 
 pub view MoveForm(
   top: Placed,
@@ -103,7 +104,10 @@ pub view TruckForm(
             on.change={on.tick(truck.id)}
             required
           />
-          {truck.plate}
+          <span>
+            {truck.plate}
+            if wording.order_name(truck.order) is some(order) { " " <span class="reference">{order}</span> }
+          </span>
         </label>
       }
     </fieldset>

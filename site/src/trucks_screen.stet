@@ -84,6 +84,7 @@ view TruckCard(
     <div class="stack">
       <div class="two-lines">
         <h2><Icon name={icons.truck}/>{truck.plate}</h2>
+        if wording.order_name(truck.order) is some(order) { <p class="reference">{order}</p> }
         <p class="wants">{wording.kind_name(truck.wants, shipping_lines)}</p>
         <small>"Checked in " <RelativeTime at={truck.since} is_past={true}/></small>
       </div>
@@ -141,7 +142,8 @@ view CancelButton(truck: WaitingTruck) {
   <button
     aria-label="Cancel {truck.plate}"
     on.click={
-      question = "Take {truck.plate} off the list?"
+      order = wording.order_name(truck.order).map(it => " ({it})") else ""
+      question = "Take {truck.plate}{order} off the list?"
       if await dialog.confirm(
         question,
         accept: "Take it off",

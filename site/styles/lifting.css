@@ -84,3 +84,6 @@ form.lift {
   font-size: 1.25rem;
   overflow-wrap: anywhere;
 }
+.reference { font-weight: 600; overflow-wrap: anywhere }
+.trucks .reference { margin: 0 }
+.choices .reference { margin-left: .5rem }
