@@ -1,11 +1,18 @@
 // A table's search goes by what its rows show.
 import calls { Edit }
+import random
 import test_tabs { BrowserTab, css }
-import server/scenarios { wait }
+import server/scenarios { TestClient, wait }
+import ../share/container_numbers { compact }
 import ../share/containers { Kind }
-import ./depot { arrive, empty_depot, enter, hired, norvik_20, norvik_dry_40, painted }
+import ./depot {
+  arrive, depot_with, empty_depot, enter, hired, mark_on, norvik_20, norvik_40, norvik_dry_40,
+  painted,
+}
 import ./ground
+import ./inspections
 import ./main { play }
+import ./people { invited }
 import ./roles { Role }
 
 with scenarios, test_tabs
@@ -53,5 +60,90 @@ test "Setup finds a limit as it's shown" {
     manager = empty_depot()
     _ = manager.send(Server.ground.set_limit("A04", Edit.of(4, 0)))
     expect found(manager.open_tab("/setup"), "closed", "tr > :first-child") == ["A04"]
+  })
+}
+
+// `parts` selects what a search has to read in a row, and `name` what tells the rows apart.
+table Listing | address: Str | name: Str        | parts: Str {
+  inspect     | "/inspect"   | ".serial"        | ":is(.serial, small, .badge, .mark-note, .position b)"
+  people      | "/people"    | "> :first-child" | "> *"
+  setup       | "/setup"     | "> :first-child" | "> *"
+}
+
+// These are in a row's data or its other cells, or are other ways to type what it shows.
+const other_words: List<Text> = [
+  "2027",
+  "mar",
+  "top",
+  "down",
+  "unchecked",
+  "dry_20",
+  "true",
+  "false",
+  "norvik",
+  "40hc",
+  "40'",
+  "45\u{2019}",
+  "it\u{2032}s",
+  "0000020",
+  "2",
+]
+
+fn varied_depot() -> TestClient {
+  manager = depot_with([
+    ("A01", norvik_20, :ready),
+    ("A01", Kind { line: "AZM", size: :reefer_20 }, :unchecked),
+    ("A01", norvik_40, :unchecked),
+    ("A02", Kind { line: "AZM", size: :high_cube_45 }, :unchecked),
+    ("A03", norvik_dry_40, :unchecked),
+  ])
+  for (nth, note) in [(3, "It's wet"), (4, "It\u{2019}s dry inside")] {
+    _ = manager.send(Server.inspections.mark(mark_on(manager, nth), :unchecked, note))
+  }
+
+  _ = enter(manager, "BK1", 1, norvik_40)
+  _ = manager.send(Server.ground.set_limit("A04", Edit.of(4, 0)))
+  manager.send(Server.ground.add_stacks("B", 1, 7))
+  manager.send(Server.people.set_disabled(invited("dev", :driver).1, true))
+  manager.send(Server.people.invite("Gus", "gus@example.com", :clerk))
+  manager
+}
+
+fn plain(text: Str) -> Text {
+  text.lower_ascii().replace("′", "'").replace("\u{2019}", "'")
+}
+
+test "a row is found exactly when it shows every word of the search" {
+  set_time_limit(3m)
+  play(() => {
+    listing = each(Listing.all)
+    tab = varied_depot().open_tab(listing.address)
+    names = tab.texts(css("tbody tr {listing.name}"))
+    parts =
+      List.filled_by(names.size, i => tab.texts(css("tbody tr:nth-child({i + 1}) {listing.parts}")))
+    words = Set.of(
+      parts.flat_map(it => it.join(" ").words().list().map(word => Text(word))) + other_words
+    ).keys()
+
+    // A number is read without its spaces, so that it can be typed with any.
+    texts = parts.map(
+      row => plain(
+        row.map(it => if it.starts_with("TSTU") { compact(it) } else { copy it }).join(" ")
+      )
+    )
+    var dice = random.new(1)
+    pairs = List.filled_by(
+      15,
+      _ => "{words[dice.below(words.size)]} {words[dice.below(words.size)]}".upper_ascii(),
+    )
+    for typed in words + pairs {
+      var expected = List<Text>()
+      for index, text in texts {
+        if plain(typed).words().list().all(it => text.contains(it)) { expected.push(names[index]) }
+      }
+
+      expect (typed, found(tab, typed, "tr:has(> :nth-child(2)) {listing.name}"))
+        == (typed, expected)
+    }
   })
 }
