@@ -61,6 +61,8 @@ Nobody gets in without the manager's invitation, and a visitor sees nothing but 
 - A correction is one entry in the history, which says if the container became unchecked.
 - A mark that's refused because of a correction is answered with the line and size that the container has now.
 - In the inspection list, a tie goes to the container that's nearer the top, and then to the one that arrived first.
+- A search on Inspect lists a row exactly when each word is in its number, line's code, size, stack, note or Short tag. Case and accents don't matter, a hyphen counts as a space, and ' or a phone's curly one counts as ′. A number is read without its spaces.
+- A search on People finds a role as it's shown, with "Invited" and "Disabled". One in Setup finds a limit as it's shown.
 - The inspection list shows an unchecked container's note, since a new mark replaces that too.
 - For the pause that README.md describes, a row has moved if it's new to the list, has another position in it, or has been shifted more than two pixels in the window, as by a note above it or by the page getting shorter. Opening a screen and scrolling start no pause.
 - A driver's pause covers all three tabs. "Show it as it is now" and the other refusals don't start one.

@@ -46,12 +46,12 @@ test "Inspect finds a container by its line, size or Short tag, and not by what 
 
 test "People finds a role as it's shown" {
   play(() => {
-    tab = empty_depot().open_tab("/people")
+    manager = empty_depot()
     for (name, role) in [("dev", Role.driver), ("eli", Role.driver), ("gus", Role.clerk)] {
       _ = hired(name, role)
     }
 
-    expect found(tab, "Lift driver", "tr > :first-child") == ["dev", "eli"]
+    expect found(manager.open_tab("/people"), "Lift driver", "tr > :first-child") == ["dev", "eli"]
   })
 }
 

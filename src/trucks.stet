@@ -50,7 +50,10 @@ spec fn is_order_of(truck: Truck, shown: TruckOrder, user: User, db: State) -> B
   match shown {
     :hidden => not roles.may(user.role, :read_orders)
     :no_order => truck.order is none
-    :reference(text) => truck.order is some(id) and db.orders.row(id) is some(order) and access.reference(user, order) returns saved and saved == text
+    :reference(text) => truck.order is some(id)
+      and db.orders.row(id) is some(order)
+      and access.reference(user, order) returns saved
+      and saved == text
   }
 }
 
@@ -68,9 +71,8 @@ export query waiting(user: User, db: State) -> List<WaitingTruck> {
   claim succeeds and are_sent_apart(result)
 
   // The crew get each truck's own order, and a viewer gets none.
-  claim succeeds and every i, (_, truck) in db.trucks.entries() {
-    is_order_of(truck, result[i].order, user, db)
-  }
+  claim succeeds
+    and every i, (_, truck) in db.trucks.entries() { is_order_of(truck, result[i].order, user, db) }
 
   claim succeeds and if user.role == Role.viewer.rank() { result.all(it => it.order is :hidden) }
 

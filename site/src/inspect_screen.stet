@@ -14,6 +14,7 @@ import ./drawing { ContainerLink }
 import ./inspection_forms { send_mark }
 import ./layout { Field }
 import ./pauses { moved_rows }
+import ./searching { Worded, with_plain_apostrophes }
 import ./shell { Shell }
 import ./wording
 
@@ -22,22 +23,32 @@ view InspectScreen() at "/inspect" in Shell {
   live candidates = await Server.inspections.to_check()
   live in_the_way = @candidates.count(it => it.placed.ready_below > 0)
   var describing: Marked? = none
+  live rows = @candidates.map(it => Worded { record: it, wording: details(it) })
   live columns = [
-    data_table.column("placed.number", "Container", also_shows: ["placed.kind.line"]),
-    data_table.column("placed.ready_below", "Ready beneath it"),
-    data_table.column("placed.stack", "Position"),
-    data_table.column("placed.arrived", "Arrived", cell_class: "wide-only"),
+    data_table.column("record.placed.number", "Container", also_shows: ["wording"]),
+    data_table.column("record.placed.ready_below", "Ready beneath it", searchable: false),
+    data_table.column("record.placed.stack", "Position"),
+    data_table.column(
+      "record.placed.arrived",
+      "Arrived",
+      cell_class: "wide-only",
+      searchable: false,
+    ),
     data_table.actions_column("Mark", width: 250),
   ]
 
-  // The table looks for each word of a search, so a hyphen has to become a space.
+  // The table looks for each word of a search, so a hyphen has to become a space. An apostrophe
+  // is spelled as `details` spells it.
   var query = data_table.Query {}
   live table = data_table.table(
-    @candidates,
-    it => it.placed.number,
+    @rows,
+    it => it.record.placed.number,
     @columns,
     @query,
-    on.query: @query = data_table.Query { ..value, search: with_plain_spaces(value.search) },
+    on.query: @query = data_table.Query {
+      ..value,
+      search: with_plain_apostrophes(with_plain_spaces(value.search)),
+    },
   )
   live moved = moved_rows("#to-inspect", (@table.positions, @candidates))
 
@@ -55,10 +66,11 @@ view InspectScreen() at "/inspect" in Shell {
     label="Unchecked containers"
     empty="Every container in the yard has been checked."
   >
-    view cell(candidate, field) {
+    view cell(row, field) {
+      candidate = row.record
       placed = candidate.placed
       match field {
-        "placed.number" => {
+        "record.placed.number" => {
           <div class="two-lines">
             <ContainerLink number={placed.number}/><small>{placed.kind.label()}</small>
             if candidate.is_short { <span class="badge danger">"Short"</span> }
@@ -66,11 +78,11 @@ view InspectScreen() at "/inspect" in Shell {
           // A new mark replaces the note too, so the inspector has to have seen it.
           if not placed.mark.note.is_blank() { <p class="mark-note">{placed.mark.note}</p> }
         }
-        "placed.ready_below" => <span class="figure" class.nil={placed.ready_below == 0}>
+        "record.placed.ready_below" => <span class="figure" class.nil={placed.ready_below == 0}>
           "{placed.ready_below}"
         </span>
-        "placed.stack" => <Position candidate={candidate}/>
-        "placed.arrived" => <RelativeTime at={placed.arrived} is_past={true}/>
+        "record.placed.stack" => <Position candidate={candidate}/>
+        "record.placed.arrived" => <RelativeTime at={placed.arrived} is_past={true}/>
         else => if @me.duties.has(:inspect) {
           marked = Marked { number: placed.number, kind: placed.kind, mark: placed.mark }
           <Verdict
@@ -88,6 +100,12 @@ view InspectScreen() at "/inspect" in Shell {
   if @describing is some(listed) {
     <DamageDialog listed={listed} on.close={@describing = none}/>
   }
+}
+
+// What a row shows with its number.
+fn details(candidate: Candidate) -> Text {
+  tag = if candidate.is_short { "Short" } else { "" }
+  with_plain_apostrophes("{candidate.placed.kind.label()} {tag} {candidate.placed.mark.note}")
 }
 
 view Position(candidate: Candidate) {

@@ -106,7 +106,9 @@ pub view TruckForm(
           />
           <span>
             {truck.plate}
-            if wording.order_name(truck.order) is some(order) { " " <span class="reference">{order}</span> }
+            if wording.order_name(truck.order) is some(order) {
+              " " <span class="reference">{order}</span>
+            }
           </span>
         </label>
       }

@@ -6,17 +6,19 @@ import widgets/toasts
 import ../../src/people { Person }
 import ../../src/roles { Role }
 import ./layout { Field }
+import ./searching { Worded }
 import ./shell { Shell }
 
 view PeopleScreen() at "/people" in Shell {
   live everyone = await Server.people.list()
+  live rows = @everyone.map(it => Worded { record: it, wording: standing(it) })
   live columns = [
-    data_table.column("name", "Name"),
-    data_table.column("email", "Email"),
-    data_table.column("role", "Role"),
+    data_table.column("record.name", "Name"),
+    data_table.column("record.email", "Email"),
+    data_table.column("record.role", "Role", also_shows: ["wording"]),
     data_table.actions_column("Change"),
   ]
-  live table = data_table.table(@everyone, person => person.id, @columns, default_sort: "name")
+  live table = data_table.table(@rows, it => it.record.id, @columns, default_sort: "record.name")
 
   <title>"People"</title>
   <h1>"People"</h1>
@@ -39,15 +41,24 @@ view PeopleScreen() at "/people" in Shell {
     <button class="primary">"Invite"</button>
   </form>
   <data_table.DataTable table={@table} label="People">
-    view cell(person, field) {
+    view cell(row, field) {
+      person = row.record
       match field {
-        "role" => <Standing person={person}/>
+        "record.role" => <Standing person={person}/>
         "actions" => if person.may_change { <PersonMenu person={person}/> }
-        else => "{@table.cell_text(person, field)}"
+        else => "{@table.cell_text(row, field)}"
       }
     }
   </data_table.DataTable>
   <p class="muted">"A manager can demote or disable any other manager, including you."</p>
+}
+
+// The words that Standing draws.
+fn standing(person: Person) -> Text {
+  var words = Text(person.role.label)
+  if person.is_invited { words.add(" Invited") }
+  if person.is_disabled { words.add(" Disabled") }
+  words
 }
 
 view Standing(person: Person) {

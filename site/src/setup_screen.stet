@@ -8,6 +8,7 @@ import ../../src/ground { Plot }
 import ../../src/lines { Line }
 import ./layout { Field }
 import ./pauses { moved_rows }
+import ./searching { Worded }
 import ./shell { Shell }
 
 view SetupScreen() at "/setup" in Shell {
@@ -59,18 +60,20 @@ fn limit_text(limit: Int) -> Text {
 
 view PlotTable(plots: List<Plot>) {
   var editing: Text? = none
+  live rows = plots.map(it => Worded { record: it, wording: limit_text(it.limit) })
   live columns = [
-    data_table.column("code", "Stack"),
-    data_table.column("height", "Containers"),
-    data_table.column("limit", "Limit"),
+    data_table.column("record.code", "Stack"),
+    data_table.column("record.height", "Containers"),
+    data_table.column("record.limit", "Limit", also_shows: ["wording"]),
     data_table.actions_column("Change"),
   ]
-  live table = data_table.table(plots, plot => plot.code, @columns)
+  live table = data_table.table(@rows, it => it.record.code, @columns)
 
   <data_table.DataTable table={@table} label="Stacks" empty="There are no stacks yet.">
-    view cell(plot, field) {
+    view cell(row, field) {
+      plot = row.record
       match field {
-        "limit" => "{limit_text(plot.limit)}"
+        "record.limit" => "{row.wording}"
         "actions" => <button
           class="ghost icon"
           aria-label="Change {plot.code}"
@@ -78,7 +81,7 @@ view PlotTable(plots: List<Plot>) {
         >
           <Icon name={icons.pencil}/>
         </button>
-        else => "{@table.cell_text(plot, field)}"
+        else => "{@table.cell_text(row, field)}"
       }
     }
   </data_table.DataTable>
