@@ -84,6 +84,7 @@ form.lift {
   font-size: 1.25rem;
   overflow-wrap: anywhere;
 }
-.reference { font-weight: 600; overflow-wrap: anywhere }
+.reference { font-weight: 600 }
+.reference, dialog h2 { overflow-wrap: anywhere }
 .trucks .reference { margin: 0 }
-.choices .reference { margin-left: .5rem }
+.choices .reference { display: inline-block; margin-left: .5rem }
