@@ -20,30 +20,31 @@ pub helper report_pause() {
 // move a row, such as by making another one taller or the page shorter. Use this in the screen
 // itself, so that it measures the rows before any part of a change is drawn.
 pub helper moved_rows<T: Owned + Copy + Equal>(list: Text, drawn_from: T) {
-  pub fn has(id: Str) -> Bool { hold.running_for(id) }
+  var moves: List<Set<Text>> = []  // The rows that each recent change moved, oldest first.
+
+  pub fn has(id: Str) -> Bool { @moves.any(it => it.has(id)) }
 
   // This runs just before each change is drawn. The list isn't there yet if its screen is opening,
   // but it is if the screen is starting over, as it may after Back.
   task watch {
     restart on drawn_from
 
-    if page.exists(list) { compare() }
+    if page.exists(list) { pause_moved_rows() }
   }
 
-  action compare() {
+  action pause_moved_rows() {
     overlap if running
 
     before = places(list)
     await next_draw()
+    var moved = Set<Text>()
     for id, place in places(list) {
-      if before.get(id)?.is_near(place) != true { hold(id) }
+      if before.get(id)?.is_near(place) != true { moved.add(id) }
     }
-  }
 
-  action hold(id: Text) {
-    restart if running for id
-
+    @moves.push(moved)
     await sleep(pause)
+    _ = @moves.remove(0)
   }
 }
 
