@@ -1,7 +1,6 @@
 # Notes
 
 ## Open questions about the spec
-- Should a tap in Best places count as loading that stack again? It often offers a stack that has changed since the screen was loaded, and SPEC.md refuses a move onto one of those (rule 4). For now the tap chooses the stack and warns of the change, and the driver presses "Show it as it is now", or else reports twice. An arrival works the same way.
 - Should a row on Inspect pause when the inspector's own search, sort or turn of the page has moved it? The pause is meant for "anyone's change", but rule 23 has no exception, so for now it does.
 
 ## Rules that must always hold
@@ -70,12 +69,15 @@ Nobody gets in without the manager's invitation, and a visitor sees nothing but 
 - Best places ranks the stacks that have room and are empty or topped by the container's length, apart from the one that it's leaving. The first has the fewest containers unlike it, at any depth. A tie goes to the fewest ready ones, then to the most containers, and then to the code that comes first.
 - Two containers are alike if both are damaged, or if neither is and they have the same line and size. An arrival counts as unchecked, and has no Best places until its line and size are both chosen.
 - Each button in Best places says how many ready ones it buries, and "empty", "all alike" or how many are unlike. One tap chooses its stack. It's only advice, so a driver may report any stack that has room, even with lengths mixed.
-- Best places follows everyone's lifts, marks, corrections and height limits within five seconds, and what the driver has typed stays. That includes the container that's being moved, which is ranked by the mark, line, size and stack that it has now. Once it has left the yard, it has no Best places.
+- A tap in Best places doesn't count as loading that stack again. If the stack has changed since the screen was loaded, the tap chooses it and warns of the change. The driver then presses "Show it as it is now", or else is refused once.
+- On a working connection, Best places follows everyone's lifts, marks, corrections and height limits within five seconds, and what the driver has typed stays. That includes the container that's being moved, which is ranked by the mark, line, size and stack that it has now. Once it has left the yard, it has no Best places.
+- A connection that dies silently may leave any screen half a minute behind, with no warning.
 - An order has a line, a size, a reference and a quantity from 1 to 999. A reference has 1 to 20 digits or letters A to Z. Its case, spaces and hyphens don't matter, and it's shown in capitals without them.
 - What an order has left is its quantity, less its loads and its waiting trucks. It's finished when none are left or waiting.
 - The Orders screen lists the unfinished orders, oldest first. A search takes a whole reference, and finds every order that has it, finished or not.
 - A quantity can go up to 999, which reopens a finished order, or down to loaded plus waiting, even 0. A change is refused if the line is no longer listed, or if the quantity was changed meanwhile, even if it has changed back.
 - A truck that's checked in on an order comes for its line and size, and is refused if none are left. Canceling it gives its place back. The history's entry for its load names the reference.
+- A load can't be taken back, even if it was a mistake. Putting the container back in the yard doesn't change its order.
 - Each line and size has a digging plan of its own. Waiting trucks pick first, in turn, and then each order, oldest first, picks as many as it has left. Once no ready container remains, the rest are short.
 - A pick is the ready container with the fewest still above it, which is its cost in lifts. That plan's earlier picks, and everything above them, count as gone. A tie goes to the lower digging count, then to the earlier arrival, and then to the stack whose code comes first.
 - Nothing is reserved, so the board's counts include what's promised, and a driver may load any other ready container of a truck's line and size.

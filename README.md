@@ -4,7 +4,7 @@ A live status board for an empty container depot. Lift drivers report each conta
 
     SAMPLE_YARD=1 ADMIN_EMAIL=you@example.com ADMIN_PASSWORD=a-long-password stet run --watch
 
-Open http://127.0.0.1:8081 and sign in with those, as the manager. Set up the depot or load the sample yard, and invite the crew on the People screen. `stet run` prints the mail that it would send. It needs Node 22.15 or later, and so do the tests. One of those measures the board in Chromium.
+Open http://127.0.0.1:8081 and sign in with those, as the manager. Set up the depot or load the sample yard, and invite the crew on the People screen. `stet run` prints the mail that it would send. It needs Node 22.15 or later, and so do the tests. Some of those need Chromium.
 
 NOTES.md has the rules and who may do what. In src/, start with stack.stet, lifts.stet, survey.stet, plan.stet, orders.stet and the three files of rules. The screens are in site/src/.
 
@@ -46,6 +46,7 @@ These have two gaps. The sample's stacks come already filled, so the change that
 - The inspection list has every unchecked container and no other, with those above the most ready ones first, and ties broken as NOTES.md says (10).
 - Each line and size's plan picks all of its ready containers, each time one with the fewest still above it, and that number is its cost. A tie goes to the lower digging count, and then to the earlier arrival. No container is picked twice (18).
 - The waiting trucks get their plan's first picks, in the order that they're listed, and no two get the same one.
+- The crew get each waiting truck with its own order's reference, or are told that it has no order. That's the reference that the Orders screen's code reads, since both call one function. A viewer gets neither (part of 19).
 - The list of orders has every unfinished one, with the right numbers loaded, waiting and left. Its lifts and its shortage are exact, once the trucks and the orders above it have had their picks.
 - Each of the board's cells has how many are promised, their cost, and how many are free or short. The inspection list marks a container as short exactly when more of its line and size are promised than are ready.
 
@@ -53,7 +54,8 @@ These have two gaps. The sample's stacks come already filled, so the change that
 - The offers are the first three suitable stacks in the ranking, in its order, or all of them if there are fewer (20). A stack's count of unlike containers is exact.
 - While a suitable stack is empty, the first offer never puts an undamaged container over a damaged one or another line's or size's, and never buries a ready one under a damaged one.
 - A container that's being moved is ranked by its own mark, line, size and stack.
-- A tap never chooses a stack other than the one that was tapped. It chooses none only if the screen was loaded with that stack full, closed or already holding the container. That's part of 21. That the screen then keeps the choice is only tested.
+- A tap never chooses a stack other than the one that was tapped. It chooses none only if the screen was loaded with that stack full, closed or already holding the container. That's part of 21.
+- Loading the screen again never chooses a stack, not even one that was chosen before. It drops a choice only if that stack has no room or holds the container. That's part of 22.
 - A tap never hides a change that was made to its stack after the screen was loaded (4).
 
 **Of what a viewer sees:** no query can open a history entry or an order's saved reference for a viewer. That's part of 19. It leaves out copies of a reference, such as the one in the index that searches use, so that a viewer never learns one is only tested.
@@ -62,7 +64,10 @@ These have two gaps. The sample's stacks come already filled, so the change that
 
 **Only tested,** by `stet test --thorough --scripts`:
 - All that the screens draw, including the board's totals, and that they send the revisions, marks, lines and sizes that the person saw. Rules 4, 8 and 13 depend on that.
-- That the screens give Best places the yard as it now stands, within five seconds, and keep what the driver has typed and chosen. Rules 20 and 21 depend on that. REVIEWS.md has cases where they don't, such as a connection that dies silently.
+- That the screens give Best places the yard as it now stands, within five seconds, and keep what the driver has typed and chosen. Rules 20 and 21 depend on that. The five seconds are for a working connection. One that dies silently may leave a screen half a minute behind.
+- That a driver's ticked truck and chosen stack last through the tabs, that a stack with no room is dropped, and that the report names what they chose (22). Nothing checks that afterwards, and a load counts for good.
+- The pause after a change (23). It's on the page alone, since the server can't know what a screen showed.
+- Which rows a table's search finds.
 - Tidying a typed number, and working out its check digit. The claims call the same two functions as the code. The check digit is compared with a model that's written from the standard.
 - Tidying a typed reference and checking its form, and which new orders are refused. The reference that's shown for an order. Finding an order by its reference, and the figures and loads that are shown there and on its own screen.
 - How a refusal is worded.
@@ -70,7 +75,7 @@ These have two gaps. The sample's stacks come already filled, so the change that
 - That trucks and orders are listed in the order that they came, and a plan's last tie, between stacks. The small stacks drawn beside a truck or an unchecked container. A truck's Dig, Load or "Load T1 first" button goes by its small stack.
 - The rest of what the setup's mutations do, and invitations, accounts and who may call each query. That includes that a viewer can't tell who reported a lift, which reason a driver gave for a departure, an order's reference, or anyone's email address. A viewer can tell when a container goes onto a listed truck, since they see both leave.
 
-The tests compare random shifts with a plain model, which has every lift and exit, trucks, orders, the digging plan, Best places, marks, corrections, height limits, old screens and the history. They also break each rule on purpose, race drivers, inspectors, managers and the clerk, lose replies, crash the server, open data that was saved before there were orders, and fill the largest yard (20,592 containers) through the built server. With 1,000 trucks waiting and 1,000 unfinished orders, it has to answer each screen within a second. No test opens a yard of that size in a browser. When that was measured, in a headless Chromium and before there were orders, its screens took up to 1.3 seconds. With 18,018 containers in it, Best places followed a lift within 0.7 seconds, or 1.9 with the browser slowed to a quarter of its speed. No phone has been tried on it.
+The tests compare random shifts with a plain model, which has every lift and exit, trucks, orders, the digging plan, Best places, marks, corrections, height limits, old screens and the history. Others tick trucks, choose stacks, move rows and search tables at random, and read back what the screens then show. They also break each rule on purpose, race drivers, inspectors, managers and the clerk, lose replies, crash the server, open data that was saved before there were orders, and fill the largest yard (20,592 containers) through the built server. With 1,000 trucks waiting and 1,000 unfinished orders, it has to answer each screen within a second. No test opens a yard of that size in a browser. When that was measured, in a headless Chromium and before there were orders, its screens took up to 1.3 seconds. With 18,018 containers in it, Best places followed a lift within 0.7 seconds, or 1.9 with the browser slowed to a quarter of its speed. No phone has been tried on it.
 
 ## Stet's parts
 The page uses Stet's look, data_table for every table, and its icons, avatar, dialog, toasts, tabs, menus and relative_time. It leaves out:
