@@ -46,7 +46,7 @@ These have two gaps. The sample's stacks come already filled, so the change that
 - The inspection list has every unchecked container and no other, with those above the most ready ones first, and ties broken as NOTES.md says (10).
 - Each line and size's plan picks all of its ready containers, each time one with the fewest still above it, and that number is its cost. A tie goes to the lower digging count, and then to the earlier arrival. No container is picked twice (18).
 - The waiting trucks get their plan's first picks, in the order that they're listed, and no two get the same one.
-- The crew get each waiting truck with its own order's reference, or are told that it has no order. That's the reference that the Orders screen's code reads, since both call one function. A viewer gets neither (part of 19).
+- The crew get each waiting truck with its own order's reference, or are told that it has no order. A viewer gets neither (part of 19). The claim and the code read an order's reference with the same function, so that part is only tested.
 - The list of orders has every unfinished one, with the right numbers loaded, waiting and left. Its lifts and its shortage are exact, once the trucks and the orders above it have had their picks.
 - Each of the board's cells has how many are promised, their cost, and how many are free or short. The inspection list marks a container as short exactly when more of its line and size are promised than are ready.
 
@@ -65,7 +65,7 @@ These have two gaps. The sample's stacks come already filled, so the change that
 **Only tested,** by `stet test --thorough --scripts`:
 - All that the screens draw, including the board's totals, and that they send the revisions, marks, lines and sizes that the person saw. Rules 4, 8 and 13 depend on that.
 - That the screens give Best places the yard as it now stands, within five seconds, and keep what the driver has typed and chosen. Rules 20 and 21 depend on that. The five seconds are for a working connection. One that dies silently may leave a screen half a minute behind.
-- That a driver's ticked truck and chosen stack last through the tabs, that a stack with no room is dropped, and that the report names what they chose (22). Nothing checks that afterwards, and a load counts for good.
+- That a driver's ticked truck and chosen stack last through the tabs, that a choice with no room is dropped, and that the report names what they chose (22). A load that names the wrong truck still counts for good.
 - The pause after a change (23). It's on the page alone, since the server can't know what a screen showed.
 - Which rows a table's search finds.
 - Tidying a typed number, and working out its check digit. The claims call the same two functions as the code. The check digit is compared with a model that's written from the standard.
