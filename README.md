@@ -75,7 +75,9 @@ These have two gaps. The sample's stacks come already filled, so the change that
 - That trucks and orders are listed in the order that they came, and a plan's last tie, between stacks. The small stacks drawn beside a truck or an unchecked container. A truck's Dig, Load or "Load T1 first" button goes by its small stack.
 - The rest of what the setup's mutations do, and invitations, accounts and who may call each query. That includes that a viewer can't tell who reported a lift, which reason a driver gave for a departure, an order's reference, or anyone's email address. A viewer can tell when a container goes onto a listed truck, since they see both leave.
 
-The tests compare random shifts with a plain model, which has every lift and exit, trucks, orders, the digging plan, Best places, marks, corrections, height limits, old screens and the history. Others tick trucks, choose stacks, move rows and search tables at random, and read back what the screens then show. They also break each rule on purpose, race drivers, inspectors, managers and the clerk, lose replies, crash the server, open data that was saved before there were orders, and fill the largest yard (20,592 containers) through the built server. With 1,000 trucks waiting and 1,000 unfinished orders, it has to answer each screen within a second. No test opens a yard of that size in a browser. When that was measured, in a headless Chromium and before there were orders, its screens took up to 1.3 seconds. With 18,018 containers in it, Best places followed a lift within 0.7 seconds, or 1.9 with the browser slowed to a quarter of its speed. No phone has been tried on it.
+The tests compare random shifts with a plain model, which has every lift and exit, trucks, orders, the digging plan, Best places, marks, corrections, height limits, old screens and the history. Others tick trucks, choose stacks, move rows and search tables at random, and read back what the screens then show. They also break each rule on purpose, race drivers, inspectors, managers and the clerk, lose replies, crash the server, and open data that was saved before there were orders.
+
+`stet build && slow/largest_yard.py` fills the largest yard (20,592 containers) through the built server. That often takes over a minute, so run it by hand before a release. With 1,000 trucks waiting and 1,000 unfinished orders, it has to answer each screen within a second. No test opens a yard of that size in a browser. When that was measured, in a headless Chromium and before there were orders, its screens took up to 1.3 seconds. With those trucks and orders, Inspect, Setup, Trucks and a driver's screen have since opened within 0.7, and Inspect followed a mark within 0.5. With 18,018 containers in it, Best places followed a lift within 0.7 seconds, or 1.9 with the browser slowed to a quarter of its speed. No phone has been tried on it.
 
 ## Stet's parts
 The page uses Stet's look, data_table for every table, and its icons, avatar, dialog, toasts, tabs, menus and relative_time. It leaves out:

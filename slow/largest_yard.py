@@ -1,9 +1,25 @@
 #!/usr/bin/env python3
-"""Fills the largest yard that the app allows through the built server, and reads it back."""
+"""Fills the largest yard that the app allows through the built server, and reads it back.
+
+This often takes over a minute, so the gate doesn't run it. Run it after `stet build`.
+"""
+import contextlib
 import itertools
+import os
+import pathlib
 import string
+import sys
+import tempfile
 import time
 from concurrent.futures import ThreadPoolExecutor
+
+# These are what `stet test` gives a script in test/.
+PROJECT = pathlib.Path(__file__).resolve().parent.parent
+os.environ.setdefault("PROGRAM", str(PROJECT / "tmp/main"))
+os.environ.setdefault("PORT", "8089")
+os.environ["URL"] = f"http://127.0.0.1:{os.environ['PORT']}"
+sys.path.append(str(PROJECT / "test"))
+sys.dont_write_bytecode = True
 
 from support.server import call, connect, running, send
 
@@ -160,7 +176,7 @@ def check_orders():
 
     arguments = {"orders/find": {"typed": "bk-0"}, "orders/get": {"id": ids[-1]}, "orders/loads": {"id": ids[0]}}
     for screen, queries in SCREENS.items():
-        # The best of five leaves out what the other tests, which run meanwhile, add to it.
+        # The best of five leaves out what the machine's other work adds to it.
         seconds = min(seconds_for(["account/me"] + queries, arguments) for _ in range(5))
         print(f"the {screen} screen: {seconds:.2f} s")
         assert seconds < MOST_SECONDS_FOR_A_SCREEN, screen
@@ -173,5 +189,7 @@ def seconds_for(queries, arguments):
     return time.monotonic() - start
 
 
-with running():
-    check_largest_yard()
+with tempfile.TemporaryDirectory() as folder, contextlib.chdir(folder):
+    os.environ["DATA"] = "data"
+    with running():
+        check_largest_yard()
