@@ -3,8 +3,8 @@ import test_tabs { BrowserTab, css }
 import server/scenarios { becomes_true }
 import ./account { joined }
 import ./depot {
-  arrive, azul_20, check_in, empty_depot, enter, inspect, norvik_20, painted, ready_depot,
-  set_quantity, shift, stocked_depot,
+  arrive, azul_20, check_in, empty_depot, enter, inspect, norvik_20, norvik_reefer_40, painted,
+  ready_depot, set_quantity, shift, stocked_depot,
 }
 import ./main { play }
 import ./trucks
@@ -68,7 +68,7 @@ test "the board of an empty yard says so" with test_tabs {
 test "the board shows a truck that's waiting for a size that has run out" with test_tabs {
   play(() => {
     manager = stocked_depot()
-    _ = check_in(manager, "T1", Kind { line: "NOR", size: :reefer_40 })
+    _ = check_in(manager, "T1", norvik_reefer_40)
     expect cell(manager.open_tab("/"), "NOR/reefer_40")
       == ["0 on top", "0 buried", "None ready", "1 promised · 0 lifts · 1 short", "1 truck waiting"]
   })

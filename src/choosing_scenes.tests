@@ -1,13 +1,11 @@
 // How long a driver's choice of a stack lasts.
-import calls { Edit }
 import random
 import test_tabs { BrowserTab, css }
 import server/scenarios { wait }
 import ../share/containers { Condition }
 import ./depot {
-  arrive, box, depot_with, hired, inspect, norvik_20, numbers_in, seen, shift, shown,
+  arrive, box, depot_with, hired, inspect, norvik_20, numbers_in, seen, set_limit, shift, shown,
 }
-import ./ground
 import ./lifts
 import ./main { play }
 
@@ -81,7 +79,7 @@ test "whatever happens, the stack is the last one tapped, unless it was since lo
   set_time_limit(2m)
   play(() => {
     (manager, job, codes) = (depot_with(stock), each(Job.all), ["A01", "A03"])
-    _ = manager.send(Server.ground.set_limit("A01", Edit.of(4, 1)))
+    set_limit(manager, "A01", 1)
     tab = job.open()
     var dice = random.new(each(1..=6)), chosen: Text? = none
     for nth in 30..70 {

@@ -6,7 +6,8 @@ import server/scenarios { TestClient, wait }
 import ../share/containers { Condition, Kind }
 import ./board
 import ./depot {
-  arrive, box, check_in, empty_depot, hired, inspect, mark_on, norvik_dry_40, painted, seen,
+  arrive, box, check_in, empty_depot, hired, inspect, mark_on, norvik_dry_40, norvik_reefer_40,
+  painted, seen,
 }
 import ./history
 import ./inspections
@@ -15,8 +16,6 @@ import ./main { play }
 import ./trucks
 
 with scenarios
-
-const reefer = Kind { line: "NOR", size: :reefer_40 }
 
 // A02 holds only container 3, an unchecked NOR 40′ dry. Returns the manager.
 fn one_dry_box() -> TestClient {
@@ -33,12 +32,13 @@ test "a box that was passed as dry isn't offered as a reefer until it's passed a
   play(() => {
     (manager, ines) = (one_dry_box(), hired("ines", :inspector))
     _ = ines.send(Server.inspections.mark(mark_on(ines, 3), :ready, "Swept"))
-    truck_id = check_in(manager, "T2", reefer)
+    truck_id = check_in(manager, "T2", norvik_reefer_40)
     wait(1h)
-    correct(ines, norvik_dry_40, reefer)
+    correct(ines, norvik_dry_40, norvik_reefer_40)
 
     tallies = ines.send(Server.board.rows()).flat_map(it => it.tallies)
-    cell = tallies.first_where(it => it.kind == reefer) else panic("the board has every size")
+    cell =
+      tallies.first_where(it => it.kind == norvik_reefer_40) else panic("the board has every size")
     expect (cell.on_top, cell.buried, cell.unchecked) == (0, 0, 1)
     expect ines.send(Server.trucks.waiting())[0].suggested is none
     expect manager.send(Server.lifts.load_truck(box(3), seen(manager, "A02"), truck_id)) fails e
@@ -63,7 +63,7 @@ test "a mark that was meant for a dry box is refused once that's been corrected 
   play(() => {
     (manager, ines) = (one_dry_box(), hired("ines", :inspector))
     passing = Server.inspections.mark(mark_on(ines, 3), :ready, "")
-    correct(manager, norvik_dry_40, reefer)
+    correct(manager, norvik_dry_40, norvik_reefer_40)
     expect ines.send(passing) fails e and e.message.contains("NOR 40′ reefer")
     expect mark_on(ines, 3).value.mark.condition is :unchecked
   })
@@ -74,7 +74,7 @@ test "a damaged container keeps its mark when it's corrected, and that can no lo
     (manager, ines) = (one_dry_box(), hired("ines", :inspector))
     inspect(ines, 3, :ready)
     saved = ines.send(Server.inspections.mark(mark_on(ines, 3), :damaged, "Hole in the roof"))
-    correct(manager, norvik_dry_40, reefer)
+    correct(manager, norvik_dry_40, norvik_reefer_40)
     expect ines.send(Server.inspections.mark(Seen.of(saved), :ready, "")) fails e
       and e.message.contains("NOR 40′ reefer")
     expect mark_on(ines, 3).value.mark == saved.mark
@@ -140,7 +140,7 @@ test "on every screen, a mark is refused with the new line and size, whether or 
       tab.click(button)
     }
 
-    correct(manager, norvik_dry_40, reefer)
+    correct(manager, norvik_dry_40, norvik_reefer_40)
     wait(3s)
     if not is_on_its_way { tab.click(button) }
     expect tab.texts(css("[role=alert]"))
@@ -165,7 +165,7 @@ test "Undo doesn't bring back a pass from before a correction" with test_tabs {
       tab.click("Mark damaged")
     }
 
-    correct(manager, norvik_dry_40, reefer)
+    correct(manager, norvik_dry_40, norvik_reefer_40)
     wait(2s)
     tab.click("Undo")
     expect tab.has_text(css("body"), "has been corrected to NOR 40′ reefer since you saw it")
@@ -178,7 +178,7 @@ test "a container that's passed just as it's corrected ends up unchecked, whiche
   play(() => {
     (manager, ines) = (one_dry_box(), hired("ines", :inspector))
     passing = Server.inspections.mark(mark_on(ines, 3), :ready, "")
-    correcting = Server.inspections.correct(box(3), Edit.of(norvik_dry_40, reefer))
+    correcting = Server.inspections.correct(box(3), Edit.of(norvik_dry_40, norvik_reefer_40))
     simulate(only: [], () => {
       statuses = tasks.map_index(2, i => {
         if i == 0 {
@@ -189,7 +189,7 @@ test "a container that's passed just as it's corrected ends up unchecked, whiche
       })
 
       saved = mark_on(manager, 3).value
-      expect saved.kind == reefer and saved.mark.condition is :unchecked
+      expect saved.kind == norvik_reefer_40 and saved.mark.condition is :unchecked
       newest = manager.send(Server.history.latest(none, none)).entries[0]
       expect statuses
         == if newest.what.ends_with("became unchecked") { [200, 200] } else { [400, 200] }

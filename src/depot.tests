@@ -2,7 +2,7 @@
 import calls { Edit, Seen }
 import server/scenarios { TestClient }
 import ../share/container_numbers { spaced, with_check_digit }
-import ../share/containers { Condition, Kind }
+import ../share/containers { Condition, Exit, Kind, Limit }
 import ./account { signed_in }
 import ./ground
 import ./inspections { Marked }
@@ -15,10 +15,13 @@ import ./survey { ShownStack }
 import ./trucks
 import ./yard
 
+// Most scenes use a 20′ dry, so only the other kinds are named in full.
 pub const norvik_20 = Kind { line: "NOR", size: :dry_20 }
-pub const norvik_40 = Kind { line: "NOR", size: :high_cube_40 }
-pub const norvik_dry_40 = Kind { line: "NOR", size: :dry_40 }
 pub const azul_20 = Kind { line: "AZM", size: :dry_20 }
+pub const norvik_dry_40 = Kind { line: "NOR", size: :dry_40 }
+pub const norvik_high_cube_40 = Kind { line: "NOR", size: :high_cube_40 }
+pub const norvik_reefer_20 = Kind { line: "NOR", size: :reefer_20 }
+pub const norvik_reefer_40 = Kind { line: "NOR", size: :reefer_40 }
 
 // Sets up two lines, and the empty stacks A01 to A04, which may be four high. Returns the manager.
 pub fn empty_depot() -> TestClient {
@@ -58,6 +61,14 @@ pub fn shift(driver: TestClient, nth: Int, from: Str, onto: Str) {
   driver.send(Server.lifts.move(box(nth), seen(driver, from), seen(driver, onto)))
 }
 
+pub fn take_off(driver: TestClient, nth: Int, from: Str, exit: Exit) {
+  driver.send(Server.lifts.take_off(box(nth), seen(driver, from), exit))
+}
+
+pub fn set_limit(manager: TestClient, code: Str, limit: Limit) {
+  _ = manager.send(Server.ground.set_limit(code, Edit.of(Limit(shown(manager, code).limit), limit)))
+}
+
 pub fn mark_on(client: TestClient, nth: Int) -> Seen<Marked> {
   stack = client.send(Server.yard.stack_with(box(nth))) else panic("it isn't in the yard")
   placed = stack.containers.first_where(it => it.number == box(nth)) else panic("it's in its stack")
@@ -78,6 +89,11 @@ pub fn check_in(clerk: TestClient, plate: Str, wants: Kind) -> Text {
 pub fn check_in_on(clerk: TestClient, order_id: Str, plate: Str) -> Text {
   clerk.send(Server.trucks.check_in_on_order(order_id, plate))
   clerk.send(Server.trucks.waiting()).last()?.id else panic("it isn't waiting")
+}
+
+// The waiting trucks, in the order that they came.
+pub fn plates(client: TestClient) -> List<Text> {
+  client.send(Server.trucks.waiting()).map(it => it.plate)
 }
 
 pub fn load(driver: TestClient, nth: Int, from: Str, truck_id: Str) {
@@ -135,9 +151,9 @@ pub fn stocked_depot() -> TestClient {
     ("A02", norvik_20, :ready),
     ("A02", azul_20, :unchecked),
     ("A02", norvik_20, :ready),
-    ("A03", norvik_40, :unchecked),
-    ("A03", norvik_40, :ready),
-    ("A03", norvik_40, :damaged),
+    ("A03", norvik_high_cube_40, :unchecked),
+    ("A03", norvik_high_cube_40, :ready),
+    ("A03", norvik_high_cube_40, :damaged),
   ])
 }
 

@@ -1,5 +1,6 @@
 // A manager may do every job, so only the rules on the history can refuse these edits.
 import ../share/containers { Exit, Kind }
+import ./depot { norvik_reefer_20 }
 import ./state { broken_by, event, fill, norvik, ready, record, restack, unchecked, unwanted }
 
 const altered = "the history is never altered"
@@ -9,8 +10,6 @@ const untrue = "an entry says what happened"
 const incomplete = "an entry leaves nothing out"
 const truckless = "a release names a truck, if one is waiting for that line and size"
 const unpassed = "a container is ready only under the line and size that it was passed as"
-
-const reefer = Kind { line: "NOR", size: :reefer_20 }
 
 type Job = arrive | move | release | load | mark | correct | correct_ready
 
@@ -40,12 +39,15 @@ fn Job.carry_out(self, edit db: State) -> Event {
       event("low", :marked(:ready, ""))
     }
     :correct => {
-      fill(edit db, "A01", [unchecked("low"), Container { ..unchecked("high"), kind: reefer }])
-      Event { ..event("high", :corrected(norvik)), kind: reefer }
+      fill(edit db, "A01", [
+        unchecked("low"),
+        Container { ..unchecked("high"), kind: norvik_reefer_20 },
+      ])
+      Event { ..event("high", :corrected(norvik)), kind: norvik_reefer_20 }
     }
     :correct_ready => {
-      fill(edit db, "A03", [Container { ..unchecked("fit"), kind: reefer }])
-      Event { ..event("fit", :corrected_and_unchecked(norvik)), kind: reefer }
+      fill(edit db, "A03", [Container { ..unchecked("fit"), kind: norvik_reefer_20 }])
+      Event { ..event("fit", :corrected_and_unchecked(norvik)), kind: norvik_reefer_20 }
     }
   }
 }
@@ -96,7 +98,7 @@ test "an entry names the right stacks, truck and mark" {
     (:load, :loaded("A03", "T2")),
     (:mark, :marked(:damaged, "")),
     (:mark, :marked(:ready, "Swept out")),
-    (:correct, :corrected(reefer)),
+    (:correct, :corrected(norvik_reefer_20)),
     (:correct, :corrected_and_unchecked(norvik)),
     (:correct_ready, :corrected(norvik)),
   ]
@@ -117,7 +119,7 @@ test "nothing else happens under cover of an entry" {
   expect Job.release.broken_with((db, _) => db.trucks.remove("1")) == incomplete
   expect Job.mark.broken_with((db, _) => fill(edit db, "A01", ["low", "high"].map(ready))) == untrue
   expect Job.arrive.broken_with((db, _) => restack(edit db, "A02", ["extra", "new"])) == untrue
-  var noted = Container { ..unchecked("fit"), kind: reefer }
+  var noted = Container { ..unchecked("fit"), kind: norvik_reefer_20 }
   noted.mark.note = "Swept"
   expect Job.correct_ready.broken_with((db, _) => fill(edit db, "A03", [noted])) == untrue
 }
@@ -125,13 +127,13 @@ test "nothing else happens under cover of an entry" {
 test "not even a manager's arrival, move or correction makes a container ready" {
   expect Job.arrive.broken_with((db, _) => fill(edit db, "A02", [ready("new")])) == untrue
   expect Job.move.broken_with((db, _) => fill(edit db, "A02", [ready("high")])) == untrue
-  passed = Container { ..ready("high"), kind: reefer }
+  passed = Container { ..ready("high"), kind: norvik_reefer_20 }
   expect Job.correct.broken_with((db, _) => fill(edit db, "A01", [unchecked("low"), passed]))
     == untrue
 }
 
 test "a container doesn't stay ready under another line or size" {
-  kind = each(reefer, Kind { ..norvik, line: "AZM" })
+  kind = each(norvik_reefer_20, Kind { ..norvik, line: "AZM" })
   expect unpassed == broken_by(:manager, db => {
     db.lines.put("AZM", "Azul Mar")
     fill(edit db, "A03", [Container { ..ready("fit"), kind }])

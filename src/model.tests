@@ -6,7 +6,7 @@ import test_tabs { BrowserTab, css }
 import server/scenarios { TestClient, kill, start, wait }
 import ../share/containers { Condition, Exit, Kind, Limit }
 import ./board
-import ./depot { azul_20, box, check_in, empty_depot, hired, norvik_20, norvik_40 }
+import ./depot { azul_20, box, check_in, empty_depot, hired, norvik_20, norvik_high_cube_40 }
 import ./ground
 import ./history
 import ./inspections { Marked }
@@ -18,7 +18,7 @@ import ./trucks
 import ./yard
 
 const codes: List<Text> = ["A01", "A02", "A03"]
-const kinds: List<Kind> = [norvik_20, norvik_40, azul_20]
+const kinds: List<Kind> = [norvik_20, norvik_high_cube_40, azul_20]
 
 // `arrived` is the step in which it came.
 data Spot {

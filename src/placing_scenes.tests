@@ -2,24 +2,19 @@
 import calls { Edit }
 import test_tabs { BrowserTab, css }
 import server/scenarios { TestClient, becomes_true, wait }
-import ../share/containers { Condition, Kind, Limit }
+import ../share/containers { Condition, Kind }
 import ./depot {
-  arrive, azul_20, box, depot_with, hired, inspect, norvik_20, norvik_dry_40, numbers_in, seen,
-  shift, shown,
+  arrive, azul_20, box, depot_with, hired, inspect, norvik_20, norvik_dry_40, norvik_reefer_20,
+  numbers_in, set_limit, shift, take_off,
 }
 import ./ground
 import ./inspections
-import ./lifts
 import ./lines
 import ./main { play }
 
 with scenarios
 
 fn yard_of(stock: [(Text, Kind, Condition)]) -> TestClient { depot_with(stock, more_stacks: 1) }
-
-fn set_limit(manager: TestClient, code: Str, limit: Limit) {
-  _ = manager.send(Server.ground.set_limit(code, Edit.of(Limit(shown(manager, code).limit), limit)))
-}
 
 // The driver has filled in container 20, which is a NOR 20′ dry.
 fn arrival() -> BrowserTab {
@@ -42,10 +37,6 @@ fn comes_to_offer(tab: BrowserTab, codes: [Text]) -> Bool {
 // Each of these stacks gets an unchecked NOR 20′ dry.
 fn plain_yard(codes: [Text]) -> TestClient {
   yard_of(codes.map(it => (copy it, norvik_20, Condition.unchecked)))
-}
-
-fn send_back(driver: TestClient, nth: Int, from: Str) {
-  driver.send(Server.lifts.take_off(box(nth), seen(driver, from), :returned))
 }
 
 test "an arrival is offered its own line's stacks, once its line and size are chosen"
@@ -89,7 +80,7 @@ test "fewer unlike comes before fewer ready, and a closed or longer stack isn't 
       ("A02", norvik_20, :ready),
       ("A02", norvik_20, :ready),
       ("A02", norvik_20, :ready),
-      ("A03", Kind { line: "NOR", size: :reefer_20 }, :unchecked),
+      ("A03", norvik_reefer_20, :unchecked),
       ("A04", norvik_dry_40, :unchecked),
     ])
 
@@ -159,7 +150,7 @@ test "a move's list follows a lift, a mark and a height limit" with test_tabs {
   play(() => {
     (manager, tab) = (plain_yard(["A01", "A01", "A01", "A01", "A05"]), move_of(5))
     expect comes_to_offer(tab, ["A02", "A03", "A04"])
-    send_back(manager, 4, "A01")
+    take_off(manager, 4, "A01", :returned)
     expect comes_to_offer(tab, ["A01", "A02", "A03"])
     inspect(manager, 1, :damaged)
     expect comes_to_offer(tab, ["A02", "A03", "A04"])
@@ -200,7 +191,7 @@ test "a move's list follows its own container's mark, line and stack" with test_
     expect comes_to_offer(tab, ["A05", "A02", "A03"])
     shift(manager, 1, "A01", "A05")
     expect comes_to_offer(tab, ["A01", "A02", "A03"])
-    send_back(manager, 1, "A05")
+    take_off(manager, 1, "A05", :returned)
     expect comes_to_offer(tab, [])
   })
 }
@@ -216,7 +207,7 @@ test "one tap chooses a stack that was full, but the report is still from the ol
       ("Onto A01", "Report the arrival")
     }
 
-    send_back(manager, 4, "A01")
+    take_off(manager, 4, "A01", :returned)
     inspect(manager, 3, :ready)
     set_limit(manager, "A02", 0)
     set_limit(manager, "A03", 0)
@@ -257,7 +248,7 @@ test "a chosen stack that fills up again stays chosen, until the screen is loade
     with test_tabs {
   play(() => {
     (manager, tab) = (plain_yard(["A01", "A01", "A01", "A01", "A05"]), move_of(5))
-    send_back(manager, 4, "A01")
+    take_off(manager, 4, "A01", :returned)
     expect comes_to_offer(tab, ["A01", "A02", "A03"])
     tab.click("A01 buries 0 ready, all alike")
     arrive(manager, 6, "A01")

@@ -1,11 +1,11 @@
 // Drivers release containers without naming a truck, while trucks come and go.
 import tasks
 import test_tabs { BrowserTab, css }
-import server/scenarios { TestClient, wait }
+import server/scenarios { wait }
 import ../share/containers { Exit }
 import ./depot {
-  arrive, azul_20, box, check_in, empty_depot, hired, inspect, norvik_20, norvik_dry_40, numbers_in,
-  seen,
+  arrive, azul_20, box, check_in, hired, inspect, norvik_20, norvik_dry_40, numbers_in, plates,
+  ready_depot, seen, take_off,
 }
 import ./history
 import ./lifts
@@ -14,53 +14,34 @@ import ./trucks
 
 with scenarios
 
-// A01 holds container 1 under container 2, both ready NOR 20′ dry. Returns the manager.
-fn two_ready() -> TestClient {
-  manager = empty_depot()
-  for nth in 1..=2 {
-    arrive(manager, nth, "A01")
-    inspect(manager, nth, :ready)
-  }
-
-  manager
-}
-
-fn release(driver: TestClient, nth: Int) {
-  driver.send(Server.lifts.take_off(box(nth), seen(driver, "A01"), :released))
-}
-
-fn plates(client: TestClient) -> List<Text> {
-  client.send(Server.trucks.waiting()).map(it => it.plate)
-}
-
 const refusal = "A truck is waiting for NOR 20′ dry, so nothing was saved. Choose the truck that you loaded, or have the clerk check it in."
 
 test "while a truck waits for its line and size, a container is released only onto a truck" {
   play(() => {
-    (manager, dev) = (two_ready(), hired("dev", :driver))
+    (manager, dev) = (ready_depot([2]), hired("dev", :driver))
     truck_id = check_in(manager, "T1", norvik_20)
     entries = dev.send(Server.history.latest(none, none))
-    expect release(dev, 2) fails e and e.message == refusal
+    expect take_off(dev, 2, "A01", :released) fails e and e.message == refusal
     expect numbers_in(dev, "A01") == [box(1), box(2)] and plates(dev) == ["T1"]
     expect dev.send(Server.history.latest(none, none)) == entries
 
     dev.send(Server.lifts.load_truck(box(2), seen(dev, "A01"), truck_id))
-    release(dev, 1)
+    take_off(dev, 1, "A01", :released)
     expect numbers_in(dev, "A01").is_empty() and plates(dev).is_empty()
   })
 }
 
 test "trucks for another line or size don't stop a release, and no truck stops another exit" {
   play(() => {
-    manager = two_ready()
+    manager = ready_depot([2])
     _ = check_in(manager, "T2", azul_20)
     _ = check_in(manager, "T3", norvik_dry_40)
-    release(manager, 2)
+    take_off(manager, 2, "A01", :released)
     expect plates(manager) == ["T2", "T3"]
 
     _ = check_in(manager, "T1", norvik_20)
     exit = each(Exit.returned, :repair, :mistake)
-    manager.send(Server.lifts.take_off(box(1), seen(manager, "A01"), exit))
+    take_off(manager, 1, "A01", exit)
     expect numbers_in(manager, "A01").is_empty() and plates(manager) == ["T2", "T3", "T1"]
   })
 }
@@ -74,7 +55,7 @@ fn open_exit_form() -> BrowserTab {
 test "while a truck waits, the driver is told why there's no release, and is led to the truck"
     with test_tabs {
   play(() => {
-    manager = two_ready()
+    manager = ready_depot([2])
     _ = check_in(manager, "T1", norvik_20)
     tab = open_exit_form()
     expect tab.texts(css(".choices label"))
@@ -88,7 +69,7 @@ test "while a truck waits, the driver is told why there's no release, and is led
 test "a release that was chosen before a truck came can't be made until that's canceled"
     with test_tabs {
   play(() => {
-    (manager, tab) = (two_ready(), open_exit_form())
+    (manager, tab) = (ready_depot([2]), open_exit_form())
     tab.click("Released")
     truck_id = check_in(manager, "T1", norvik_20)
     wait(3s)
@@ -106,7 +87,7 @@ test "a release that was chosen before a truck came can't be made until that's c
 test "a release is refused if a truck comes while it's on its way, and the screen is loaded again"
     with test_tabs {
   play(() => {
-    (manager, tab) = (two_ready(), open_exit_form())
+    (manager, tab) = (ready_depot([2]), open_exit_form())
     tab.click("Released")
     tab.set_network(:late_request(2s))
     tab.click("Report that it left")
@@ -122,7 +103,7 @@ test "a release is refused if a truck comes while it's on its way, and the scree
 
 test "a release that's reported just as the only truck is loaded is accepted only after that" {
   play(() => {
-    (manager, dev) = (two_ready(), hired("dev", :driver))
+    (manager, dev) = (ready_depot([2]), hired("dev", :driver))
     depot.shift(manager, 2, "A01", "A02")
     drivers = [copy manager, dev]
     reports = [

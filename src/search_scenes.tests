@@ -1,13 +1,12 @@
 // A table's search goes by what its rows show.
-import calls { Edit }
 import random
 import test_tabs { BrowserTab, css }
 import server/scenarios { TestClient, wait }
 import ../share/container_numbers { compact }
 import ../share/containers { Kind }
 import ./depot {
-  arrive, depot_with, empty_depot, enter, hired, mark_on, norvik_20, norvik_40, norvik_dry_40,
-  painted,
+  arrive, depot_with, empty_depot, enter, hired, mark_on, norvik_20, norvik_dry_40,
+  norvik_high_cube_40, painted, set_limit,
 }
 import ./ground
 import ./inspections
@@ -26,11 +25,11 @@ fn found(tab: BrowserTab, typed: Str, names: Str) -> List<Text> {
 
 test "Inspect finds a container by its line, size or Short tag, and not by what isn't shown" {
   play(() => {
-    (manager, reefer) = (empty_depot(), Kind { line: "AZM", size: :reefer_40 })
-    arrive(manager, 1, "A01", reefer)
+    (manager, azul_reefer_40) = (empty_depot(), Kind { line: "AZM", size: :reefer_40 })
+    arrive(manager, 1, "A01", azul_reefer_40)
     arrive(manager, 3, "A02", norvik_dry_40)
     arrive(manager, 5, "A03", norvik_20)
-    _ = enter(manager, "BK1", 1, reefer)
+    _ = enter(manager, "BK1", 1, azul_reefer_40)
     tab = manager.open_tab("/inspect")
     for typed in ["reefer", "AZM 40", "40' reefer", "40′ reefer", "short", "tstu-000001-4"] {
       expect found(tab, typed, ".serial") == [painted(1)]
@@ -58,7 +57,7 @@ test "People finds a role as it's shown" {
 test "Setup finds a limit as it's shown" {
   play(() => {
     manager = empty_depot()
-    _ = manager.send(Server.ground.set_limit("A04", Edit.of(4, 0)))
+    set_limit(manager, "A04", 0)
     expect found(manager.open_tab("/setup"), "closed", "tr > :first-child") == ["A04"]
   })
 }
@@ -93,7 +92,7 @@ fn varied_depot() -> TestClient {
   manager = depot_with([
     ("A01", norvik_20, :ready),
     ("A01", Kind { line: "AZM", size: :reefer_20 }, :unchecked),
-    ("A01", norvik_40, :unchecked),
+    ("A01", norvik_high_cube_40, :unchecked),
     ("A02", Kind { line: "AZM", size: :high_cube_45 }, :unchecked),
     ("A03", norvik_dry_40, :unchecked),
   ])
@@ -101,8 +100,8 @@ fn varied_depot() -> TestClient {
     _ = manager.send(Server.inspections.mark(mark_on(manager, nth), :unchecked, note))
   }
 
-  _ = enter(manager, "BK1", 1, norvik_40)
-  _ = manager.send(Server.ground.set_limit("A04", Edit.of(4, 0)))
+  _ = enter(manager, "BK1", 1, norvik_high_cube_40)
+  set_limit(manager, "A04", 0)
   manager.send(Server.ground.add_stacks("B", 1, 7))
   manager.send(Server.people.set_disabled(invited("dev", :driver).1, true))
   manager.send(Server.people.invite("Gus", "gus@example.com", :clerk))

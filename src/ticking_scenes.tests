@@ -2,7 +2,9 @@
 import random
 import test_tabs { BrowserTab, css }
 import server/scenarios { TestClient, wait }
-import ./depot { check_in, check_in_on, enter, hired, inspect, norvik_20, painted, ready_depot }
+import ./depot {
+  check_in, check_in_on, enter, hired, inspect, norvik_20, painted, plates, ready_depot,
+}
 import ./main { play }
 import ./orders
 import ./trucks
@@ -10,10 +12,6 @@ import ./trucks
 with scenarios, test_tabs
 
 fn choice(truck_id: Str) -> Text { css("[name=truck_id][value='{truck_id}']") }
-
-fn plates(client: TestClient) -> List<Text> {
-  client.send(Server.trucks.waiting()).map(it => it.plate)
-}
 
 // The plates of the waiting trucks that are ticked.
 fn ticked(tab: BrowserTab, client: TestClient) -> List<Text> {

@@ -1,7 +1,7 @@
 import tasks
 import server/scenarios
 import ./depot {
-  azul_20, box, empty_depot, hired, norvik_20, norvik_40, numbers_in, seen, stocked_depot,
+  azul_20, box, empty_depot, hired, norvik_20, norvik_high_cube_40, numbers_in, seen, stocked_depot,
 }
 import ./lifts
 import ./main { play }
@@ -40,11 +40,11 @@ test "of two containers that are as easy to reach, the one that has been here lo
 test "a truck only gets a ready container of the kind that it came for" {
   play(() => {
     manager = stocked_depot()
-    other_kind = depot.check_in(manager, "T1", each(azul_20, norvik_40))
+    other_kind = depot.check_in(manager, "T1", each(azul_20, norvik_high_cube_40))
     expect manager.send(Server.lifts.load_truck(box(7), seen(manager, "A02"), other_kind)) fails e
       and e.message.ends_with("and this is NOR 20′ dry.")
 
-    same_kind = depot.check_in(manager, "T2", norvik_40)
+    same_kind = depot.check_in(manager, "T2", norvik_high_cube_40)
     expect manager.send(Server.lifts.load_truck(box(10), seen(manager, "A03"), same_kind)) fails e
       and e.message.ends_with("is damaged, so it can't be released.")
   })
