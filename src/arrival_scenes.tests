@@ -1,27 +1,20 @@
 // A driver reports arrivals through the page.
-import test_tabs { BrowserTab, css, role }
+import test_tabs { css, role }
 import server/scenarios { wait }
 import ./depot { arrive, box, hired, inspect, norvik_20, numbers_in, painted, shown, stocked_depot }
+import ./driving { Report, fill_in_arrival, offers }
 import ./main { play }
 import ./ground
 
 with scenarios
 
-fn filled_in(number: Str) -> BrowserTab {
-  tab = hired("dev", :driver).open_tab("/yard")
-  tab.click("New arrival")
-  tab.type("Container number", number)
-  tab.type("Line", "Norvik Line")
-  tab.type("Size", "20′ dry")
-  tab
-}
-
 test "a driver is steered to a stack that fits and buries little, and their slip is caught"
     with test_tabs {
   play(() => {
-    (manager, tab) = (stocked_depot(), filled_in("csqu 305483 3"))
-    expect tab.texts(css(".suggestions button"))
-      == ["A04 buries 0 ready, empty", "A02 buries 2 ready, 1 unlike"]
+    (manager, tab) = (stocked_depot(), hired("dev", :driver).open_tab("/yard"))
+    tab.click("New arrival")
+    fill_in_arrival(tab, "csqu 305483 3")
+    expect offers(tab) == ["A04 buries 0 ready, empty", "A02 buries 2 ready, 1 unlike"]
     expect tab.texts(css("figcaption > :last-child"))
       == ["Full", "Buries 2", "Buries 1", "Buries 0"]
     expect tab.is_disabled("Report the arrival")
@@ -43,7 +36,7 @@ test "a stack that's all alike is a better place than a mixed one with nothing r
     for nth in [5, 7] { inspect(manager, nth, :damaged) }
     arrive(manager, 11, "A04")
     inspect(manager, 11, :ready)
-    expect filled_in(box(12)).texts(css(".suggestions button"))
+    expect offers(Report.arrival.open(12))
       == ["A04 buries 1 ready, all alike", "A02 buries 0 ready, 3 unlike"]
   })
 }
@@ -51,7 +44,7 @@ test "a stack that's all alike is a better place than a mixed one with nothing r
 test "an arrival onto a stack that has changed is refused, and can be sent again as typed"
     with test_tabs {
   play(() => {
-    (manager, tab) = (stocked_depot(), filled_in(box(12)))
+    (manager, tab) = (stocked_depot(), Report.arrival.open(12))
     tab.click("A04 buries 0 ready, empty")
     arrive(manager, 11, "A04")
     wait(2s)
@@ -69,7 +62,7 @@ test "a large yard is shown a block at a time" with test_tabs {
   play(() => {
     manager = stocked_depot()
     manager.send(Server.ground.add_stacks("B", 57, 2))
-    tab = filled_in(box(11))
+    tab = Report.arrival.open(11)
     expect tab.count(css(".pile")) == 4
     tab.click("Onto A04, which buries 0 ready")
     tab.click(role(:tab, "Block B"))

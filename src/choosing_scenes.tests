@@ -4,8 +4,9 @@ import test_tabs { BrowserTab, css }
 import server/scenarios { wait }
 import ../share/containers { Condition }
 import ./depot {
-  arrive, box, depot_with, hired, inspect, norvik_20, numbers_in, seen, set_limit, shift, shown,
+  arrive, box, depot_with, inspect, norvik_20, numbers_in, seen, set_limit, shift, shown,
 }
+import ./driving { Report }
 import ./lifts
 import ./main { play }
 
@@ -14,27 +15,14 @@ with scenarios, test_tabs
 // Container 1 is on A02, and A03 has room for one more.
 const stock = ["A02", "A03", "A03", "A03"].map(it => (Text(it), norvik_20, Condition.unchecked))
 
-// A move is of container 1, and an arrival of container 20.
-table Job | nth: Int | from: Str | button: Str {
-  move    | 1        | "A02 →"   | "Report the move"
-  arrival | 20       | "Onto"    | "Report the arrival"
-}
-
-fn Job.open(self) -> BrowserTab {
-  dev = hired("dev", :driver)
-  if self is :move { return dev.open_tab("/yard/lift/{box(1)}") }
-  tab = dev.open_tab("/yard/arrival")
-  tab.type("Container number", box(20))
-  tab.type("Line", "Norvik Line")
-  tab.type("Size", "20′ dry")
-  tab
-}
+// Each report that names a stack, its container, and how its bar begins.
+const choosers: List<(Report, Int, Text)> = [(:move, 1, "A02 →"), (:arrival, 20, "Onto")]
 
 fn bar(tab: BrowserTab) -> List<Text> { tab.texts(css(".report-bar > p > b")) }
 
 test "a move's stack lasts through the tabs, and once it's dropped only a tap chooses it again" {
   play(() => {
-    (manager, tab) = (depot_with(stock), Job.move.open())
+    (manager, tab) = (depot_with(stock), Report.move.open(1))
     for step in ["Onto A03, which buries 0 ready", "Onto a truck", "Onto a stack"] {
       tab.click(step)
     }
@@ -59,17 +47,17 @@ test "a move's stack lasts through the tabs, and once it's dropped only a tap ch
 
 test "a choice that a refusal has dropped doesn't come back" {
   play(() => {
-    (manager, job) = (depot_with(stock), each(Job.all))
-    tab = job.open()
+    (manager, (report, nth, _)) = (depot_with(stock), each(choosers))
+    tab = report.open(nth)
     tab.click("Onto A03, which buries 0 ready")
     arrive(manager, 5, "A03")
     wait(2s)
-    tab.click(job.button)
+    tab.click(report.button)
     shift(manager, 5, "A03", "A04")
     inspect(manager, 1, :ready)
     wait(2s)
-    if job is :move { tab.click("Show it as it is now") }
-    expect bar(tab).is_empty() and tab.is_disabled(job.button)
+    if report is :move { tab.click("Show it as it is now") }
+    expect bar(tab).is_empty() and tab.is_disabled(report.button)
   })
 }
 
@@ -78,9 +66,10 @@ type Step = tap_the_drawing | tap_an_offer | look_at_a_tab | fill_or_clear | loa
 test "whatever happens, the stack is the last one tapped, unless it was since loaded with no room" {
   set_time_limit(2m)
   play(() => {
-    (manager, job, codes) = (depot_with(stock), each(Job.all), ["A01", "A03"])
+    (manager, codes) = (depot_with(stock), ["A01", "A03"])
+    (report, reported, lead) = each(choosers)
     set_limit(manager, "A01", 1)
-    tab = job.open()
+    tab = report.open(reported)
     var dice = random.new(each(1..=6)), chosen: Text? = none
     for nth in 30..70 {
       code = codes[dice.below(2)]
@@ -99,7 +88,7 @@ test "whatever happens, the stack is the last one tapped, unless it was since lo
             chosen = code
           }
         }
-        :look_at_a_tab => if job is :move {
+        :look_at_a_tab => if report is :move {
           for label in ["Onto a truck", "Onto a stack"] { tab.click(label) }
         }
         :fill_or_clear => if stack.containers.size == stack.limit {
@@ -109,7 +98,7 @@ test "whatever happens, the stack is the last one tapped, unless it was since lo
           arrive(manager, nth, code)
         }
         :load_again => {
-          if job is :move {
+          if report is :move {
             inspect(manager, 1, :ready)
             wait(2s)
             for label in ["Out of the yard", "Show it as it is now", "Onto a stack"] {
@@ -129,18 +118,18 @@ test "whatever happens, the stack is the last one tapped, unless it was since lo
       }
 
       wait(2s)
-      expect bar(tab).first() == chosen.map(it => "{job.from} {it}")
+      expect bar(tab).first() == chosen.map(it => "{lead} {it}")
     }
 
     // The first press may be refused, but no press puts the container anywhere else.
     for _ in 0..2 {
-      if not bar(tab).is_empty() { tab.click(job.button) }
+      if not bar(tab).is_empty() { tab.click(report.button) }
       wait(2s)
     }
 
     for code in codes {
       stack = shown(manager, code)
-      has_it = stack.containers.any(it => it.number == box(job.nth))
+      has_it = stack.containers.any(it => it.number == box(reported))
       expect if code == chosen {
         has_it or stack.containers.size == stack.limit
       } else {

@@ -5,6 +5,7 @@ import ../share/containers { Kind }
 import ./depot {
   azul_20, box, check_in, hired, inspect, norvik_20, numbers_in, painted, shift, stocked_depot,
 }
+import ./driving { Report }
 import ./main { play }
 import ./people { invited }
 import ./trucks
@@ -50,24 +51,22 @@ test "a move is refused if either stack changed after the screen was loaded" wit
   })
 }
 
-// `wanted` is what truck T1 can be waiting for, if container 7 is to leave that way.
-table Departure | form: Str         | choice: Str   | button: Str           | wanted: Kind {
-  by_truck      | "Onto a truck"    | "T1 No order" | "Report it loaded"    | norvik_20
-  by_exit       | "Out of the yard" | "Released"    | "Report that it left" | azul_20
-}
-
-fn Departure.fill_in(self, tab: BrowserTab) {
-  tab.click(@form)
-  tab.click(@choice)
-}
+// Each way to release container 7, what the driver ticks, and what truck T1 can be waiting for.
+const releases: List<(Report, Text, Kind)> = [
+  (:load, "T1 No order", norvik_20),
+  (:exit, "Released", azul_20),
+]
 
 test "a departure is refused if its stack changed after the screen was loaded" with test_tabs {
   play(() => {
     (manager, tab) = (stocked_depot(), hired("dev", :driver).open_tab("/yard"))
-    (departure, is_filled_in_first) = (each(Departure.all), each(true, false))
-    _ = check_in(manager, "T1", departure.wanted)
+    ((report, choice, wanted), is_filled_in_first) = (each(releases), each(true, false))
+    _ = check_in(manager, "T1", wanted)
     tab.click("Lift from A02")
-    if is_filled_in_first { departure.fill_in(tab) }
+    if is_filled_in_first {
+      for step in [report.tab, choice] { tab.click(step) }
+    }
+
     shift(manager, 4, "A01", "A02")
     shift(manager, 4, "A02", "A01")
 
@@ -75,32 +74,35 @@ test "a departure is refused if its stack changed after the screen was loaded" w
     wait(5s)
     tab.hide()
     tab.show()
-    if not is_filled_in_first { departure.fill_in(tab) }
+    if not is_filled_in_first {
+      for step in [report.tab, choice] { tab.click(step) }
+    }
+
     expect tab.is_visible("Stack A02 has changed since this screen was loaded.")
-    tab.click(departure.button)
+    tab.click(report.button)
     expect tab.has_text(css("body"), "Stack A02 changed after your screen was loaded")
     expect numbers_in(manager, "A02") == [5, 6, 7].map(box)
     expect manager.send(Server.trucks.waiting()).size == 1
 
     wait(1s)
-    tab.click(departure.button)
+    tab.click(report.button)
     expect numbers_in(manager, "A02") == [5, 6].map(box)
-    expect manager.send(Server.trucks.waiting()).is_empty() == (departure is :by_truck)
+    expect manager.send(Server.trucks.waiting()).is_empty() == (report is :load)
   })
 }
 
 test "a driver who was about to release a container that's now damaged is no longer offered that"
     with test_tabs {
   play(() => {
-    (manager, departure) = (stocked_depot(), each(Departure.all))
-    _ = check_in(manager, "T1", departure.wanted)
-    tab = hired("dev", :driver).open_tab("/yard/lift/{box(7)}")
-    departure.fill_in(tab)
+    (manager, (report, choice, wanted)) = (stocked_depot(), each(releases))
+    _ = check_in(manager, "T1", wanted)
+    tab = report.open(7)
+    tab.click(choice)
     inspect(manager, 7, :damaged)
     wait(5s)
-    tab.click(departure.button)
+    tab.click(report.button)
     expect tab.has_text(css("body"), "Stack A02 changed after your screen was loaded")
-    expect not tab.is_visible(departure.choice)
+    expect not tab.is_visible(choice)
     expect numbers_in(manager, "A02") == [5, 6, 7].map(box)
   })
 }

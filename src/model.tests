@@ -2,11 +2,12 @@
 // a position and counts what's above it. Many of the steps should be refused.
 import calls { Edit, ExportCall, Seen }
 import random
-import test_tabs { BrowserTab, css }
+import test_tabs
 import server/scenarios { TestClient, kill, start, wait }
 import ../share/containers { Condition, Exit, Kind, Limit }
 import ./board
 import ./depot { azul_20, box, check_in, empty_depot, hired, norvik_20, norvik_high_cube_40 }
+import ./driving { offers }
 import ./ground
 import ./history
 import ./inspections { Marked }
@@ -534,8 +535,6 @@ test "in a long shift, each job is both accepted and refused" with scenarios {
       == Job.all
   })
 }
-
-fn offers(tab: BrowserTab) -> List<Text> { tab.texts(css(".suggestions button")) }
 
 test "through a shift, two waiting drivers are offered what the model offers"
     with scenarios, test_tabs {

@@ -7,6 +7,7 @@ import ./depot {
   arrive, box, check_in, depot_with, empty_depot, hired, inspect, mark_on, norvik_20, numbers_in,
   painted, ready_depot,
 }
+import ./driving { Report, fill_in_arrival }
 import ./ground
 import ./inspections
 import ./lines
@@ -275,27 +276,14 @@ test "on a phone, a line pauses when new stacks push it down" {
   })
 }
 
-// Each is about the ready container 1 on A01, or else puts a new one there.
-table Report | button: Str {
-  arrival    | "Report the arrival"
-  move       | "Report the move"
-  load       | "Report it loaded"
-  exit       | "Report that it left"
-}
-
-fn Report.fill_in(self) -> BrowserTab {
-  tab = hired("dev", :driver)
-    .open_tab(if self is :arrival { "/yard/arrival" } else { "/yard/lift/{box(1)}" })
-  match self {
-    :arrival => {
-      tab.type("Line", "Norvik Line")
-      tab.type("Size", "20′ dry")
-      tab.type("Container number", box(2))
-      tab.click("Onto A01, which buries 1 ready")
-    }
+// Each report is about the ready container 1 on A01, or else puts a new one there.
+fn about_to_send(report: Report) -> BrowserTab {
+  tab = report.open(if report is :arrival { 2 } else { 1 })
+  match report {
+    :arrival => tab.click("Onto A01, which buries 1 ready")
     :move => tab.click("Onto A02, which buries 0 ready")
-    :load => for step in ["Onto a truck", css("input[name=truck_id]")] { tab.click(step) }
-    :exit => for step in ["Out of the yard", "Sent for repair"] { tab.click(step) }
+    :load => tab.click(css("input[name=truck_id]"))
+    :exit => tab.click("Sent for repair")
   }
 
   tab
@@ -305,7 +293,7 @@ test "every report pauses for a second and a half after a refusal for a changed 
   play(() => {
     (manager, report) = (ready_depot([1]), each(Report.all))
     _ = check_in(manager, "T1", norvik_20)
-    tab = report.fill_in()
+    tab = about_to_send(report)
     inspect(manager, 1, :ready)
     wait(2s)
     tab.click(report.button)
@@ -325,7 +313,7 @@ test "every report pauses for a second and a half after a refusal for a changed 
 
 test "the pause covers the other tabs, and doesn't follow other refusals or loading again" {
   play(() => {
-    (manager, tab) = (ready_depot([1]), Report.move.fill_in())
+    (manager, tab) = (ready_depot([1]), about_to_send(:move))
     inspect(manager, 1, :ready)
     wait(2s)
     is_refused = each(true, false)
@@ -334,12 +322,7 @@ test "the pause covers the other tabs, and doesn't follow other refusals or load
     expect tab.is_disabled("Report that it left") == is_refused
 
     tab.visit("/yard/arrival")
-    for (field, text) in [
-      ("Container number", box(1)), ("Line", "Norvik Line"), ("Size", "20′ dry"),
-    ] {
-      tab.type(field, text)
-    }
-
+    fill_in_arrival(tab, box(1))
     for step in ["Onto A02, which buries 0 ready", "Report the arrival"] { tab.click(step) }
     expect tab.is_visible("{painted(1)} is already in stack A01.")
       and tab.is_enabled("Report the arrival")

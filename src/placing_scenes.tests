@@ -4,9 +4,10 @@ import test_tabs { BrowserTab, css }
 import server/scenarios { TestClient, becomes_true, wait }
 import ../share/containers { Condition, Kind }
 import ./depot {
-  arrive, azul_20, box, depot_with, hired, inspect, norvik_20, norvik_dry_40, norvik_reefer_20,
-  numbers_in, set_limit, shift, take_off,
+  arrive, azul_20, box, depot_with, inspect, norvik_20, norvik_dry_40, norvik_reefer_20, numbers_in,
+  set_limit, shift, take_off,
 }
+import ./driving { Report, offers }
 import ./ground
 import ./inspections
 import ./lines
@@ -15,19 +16,6 @@ import ./main { play }
 with scenarios
 
 fn yard_of(stock: [(Text, Kind, Condition)]) -> TestClient { depot_with(stock, more_stacks: 1) }
-
-// The driver has filled in container 20, which is a NOR 20′ dry.
-fn arrival() -> BrowserTab {
-  tab = hired("dev", :driver).open_tab("/yard/arrival")
-  tab.type("Container number", box(20))
-  tab.type("Line", "Norvik Line")
-  tab.type("Size", "20′ dry")
-  tab
-}
-
-fn move_of(nth: Int) -> BrowserTab { hired("mo", :driver).open_tab("/yard/lift/{box(nth)}") }
-
-fn offers(tab: BrowserTab) -> List<Text> { tab.texts(css(".suggestions button")) }
 
 // Whether those stacks are offered within five seconds, with nothing touched.
 fn comes_to_offer(tab: BrowserTab, codes: [Text]) -> Bool {
@@ -85,7 +73,7 @@ test "fewer unlike comes before fewer ready, and a closed or longer stack isn't 
     ])
 
     set_limit(manager, "A05", 0)
-    expect offers(arrival()) == [
+    expect offers(Report.arrival.open(20)) == [
       "A02 buries 3 ready, all alike",
       "A03 buries 0 ready, 1 unlike",
       "A01 buries 2 ready, 1 unlike",
@@ -105,12 +93,12 @@ test "damaged containers are like each other, and unlike all the rest" with test
       ("A05", norvik_20, :damaged),
     ])
 
-    expect offers(move_of(2)) == [
+    expect offers(Report.move.open(2)) == [
       "A02 buries 0 ready, all alike",
       "A04 buries 0 ready, empty",
       "A05 buries 0 ready, 1 unlike",
     ]
-    expect offers(arrival()) == [
+    expect offers(Report.arrival.open(20)) == [
       "A04 buries 0 ready, empty",
       "A03 buries 1 ready, all alike",
       "A05 buries 0 ready, 1 unlike",
@@ -122,9 +110,10 @@ test "a move isn't offered its own stack, and a driver with no offers can still 
     with test_tabs {
   play(() => {
     manager = yard_of(List.filled_by(5, i => ("A0{i + 1}", norvik_dry_40, Condition.unchecked)))
-    expect offers(move_of(2)) == ["A01", "A03", "A04"].map(it => "{it} buries 0 ready, all alike")
+    expect offers(Report.move.open(2))
+      == ["A01", "A03", "A04"].map(it => "{it} buries 0 ready, all alike")
 
-    tab = arrival()
+    tab = Report.arrival.open(20)
     expect not tab.is_visible("Best places")
     tab.click("Onto A01, which buries 0 ready")
     tab.click("Report the arrival")
@@ -134,7 +123,7 @@ test "a move isn't offered its own stack, and a driver with no offers can still 
 
 test "a stack that fills up leaves an arrival's list, and what was typed stays" with test_tabs {
   play(() => {
-    (manager, tab) = (plain_yard(["A01", "A01", "A01"]), arrival())
+    (manager, tab) = (plain_yard(["A01", "A01", "A01"]), Report.arrival.open(20))
     expect comes_to_offer(tab, ["A01", "A02", "A03"])
     arrive(manager, 4, "A01")
     expect comes_to_offer(tab, ["A02", "A03", "A04"])
@@ -148,7 +137,7 @@ test "a stack that fills up leaves an arrival's list, and what was typed stays" 
 
 test "a move's list follows a lift, a mark and a height limit" with test_tabs {
   play(() => {
-    (manager, tab) = (plain_yard(["A01", "A01", "A01", "A01", "A05"]), move_of(5))
+    (manager, tab) = (plain_yard(["A01", "A01", "A01", "A01", "A05"]), Report.move.open(5))
     expect comes_to_offer(tab, ["A02", "A03", "A04"])
     take_off(manager, 4, "A01", :returned)
     expect comes_to_offer(tab, ["A01", "A02", "A03"])
@@ -162,7 +151,7 @@ test "a move's list follows a lift, a mark and a height limit" with test_tabs {
 
 test "a chosen stack stays chosen when it leaves the list" with test_tabs {
   play(() => {
-    (manager, tab) = (plain_yard([]), arrival())
+    (manager, tab) = (plain_yard([]), Report.arrival.open(20))
     expect comes_to_offer(tab, ["A01", "A02", "A03"])
     tab.click("A03 buries 0 ready, empty")
     arrive(manager, 1, "A04")
@@ -183,7 +172,7 @@ test "a move's list follows its own container's mark, line and stack" with test_
       ("A05", azul_20, :damaged),
     ])
 
-    tab = move_of(1)
+    tab = Report.move.open(1)
     expect comes_to_offer(tab, ["A03", "A02", "A04"])
     _ = manager.send(Server.inspections.correct(box(1), Edit.of(norvik_20, azul_20)))
     expect comes_to_offer(tab, ["A04", "A02", "A03"])
@@ -199,14 +188,9 @@ test "a move's list follows its own container's mark, line and stack" with test_
 test "one tap chooses a stack that was full, but the report is still from the old screen"
     with test_tabs {
   play(() => {
-    (manager, is_move) = (plain_yard(["A01", "A01", "A01", "A01", "A05"]), each(true, false))
-    (tab, nth) = if is_move { (move_of(5), 5) } else { (arrival(), 20) }
-    (choice, report) = if is_move {
-      ("A05 → A01", "Report the move")
-    } else {
-      ("Onto A01", "Report the arrival")
-    }
-
+    manager = plain_yard(["A01", "A01", "A01", "A01", "A05"])
+    (report, nth, choice) = each((Report.move, 5, "A05 → A01"), (Report.arrival, 20, "Onto A01"))
+    tab = report.open(nth)
     take_off(manager, 4, "A01", :returned)
     inspect(manager, 3, :ready)
     set_limit(manager, "A02", 0)
@@ -219,13 +203,13 @@ test "one tap chooses a stack that was full, but the report is still from the ol
     if each(true, false) {
       tab.click("Show it as it is now")
     } else {
-      tab.click(report)
+      tab.click(report.button)
       expect tab.has_text(css("body"), "Stack A01 changed after your screen was loaded")
       expect numbers_in(manager, "A01").size == 3
       wait(1s)
     }
 
-    tab.click(report)
+    tab.click(report.button)
     expect numbers_in(manager, "A01") == [1, 2, 3, nth].map(box)
   })
 }
@@ -233,7 +217,7 @@ test "one tap chooses a stack that was full, but the report is still from the ol
 test "a tap in Best places doesn't hide a change to the stack that a container is leaving"
     with test_tabs {
   play(() => {
-    (manager, tab) = (plain_yard(["A01", "A05"]), move_of(2))
+    (manager, tab) = (plain_yard(["A01", "A05"]), Report.move.open(2))
     shift(manager, 1, "A01", "A05")
     shift(manager, 1, "A05", "A02")
     expect comes_to_offer(tab, ["A02", "A01", "A03"])
@@ -247,7 +231,7 @@ test "a tap in Best places doesn't hide a change to the stack that a container i
 test "a chosen stack that fills up again stays chosen, until the screen is loaded again"
     with test_tabs {
   play(() => {
-    (manager, tab) = (plain_yard(["A01", "A01", "A01", "A01", "A05"]), move_of(5))
+    (manager, tab) = (plain_yard(["A01", "A01", "A01", "A01", "A05"]), Report.move.open(5))
     take_off(manager, 4, "A01", :returned)
     expect comes_to_offer(tab, ["A01", "A02", "A03"])
     tab.click("A01 buries 0 ready, all alike")
@@ -262,7 +246,7 @@ test "a chosen stack that fills up again stays chosen, until the screen is loade
 test "a choice is dropped if the screen is loaded again with the container on that stack"
     with test_tabs {
   play(() => {
-    (manager, tab) = (plain_yard(["A05"]), move_of(1))
+    (manager, tab) = (plain_yard(["A05"]), Report.move.open(1))
     tab.click("A01 buries 0 ready, empty")
     shift(manager, 1, "A05", "A01")
     expect comes_to_offer(tab, ["A02", "A03", "A04"]) and tab.is_visible("A05 → A01")
@@ -274,7 +258,7 @@ test "a choice is dropped if the screen is loaded again with the container on th
 test "one tap chooses a stack that was added after the screen was loaded" with test_tabs {
   play(() => {
     manager = yard_of(List.filled_by(5, i => ("A0{i + 1}", norvik_dry_40, Condition.unchecked)))
-    (tab, has_changed) = (arrival(), each(false, true))
+    (tab, has_changed) = (Report.arrival.open(20), each(false, true))
     manager.send(Server.ground.add_stacks("B", 1, 4))
     if has_changed { arrive(manager, 6, "B01") }
     wait(5s)
@@ -289,7 +273,7 @@ test "one tap chooses a stack that was added after the screen was loaded" with t
 
 test "an arrival's list comes back with its typing, after a reload" with test_tabs {
   play(() => {
-    (_, tab) = (plain_yard(["A05"]), arrival())
+    (_, tab) = (plain_yard(["A05"]), Report.arrival.open(20))
     tab.reload()
     expect comes_to_offer(tab, ["A05", "A01", "A02"])
   })
@@ -297,7 +281,7 @@ test "an arrival's list comes back with its typing, after a reload" with test_ta
 
 test "an arrival whose line is removed has no Best places" with test_tabs {
   play(() => {
-    (manager, tab) = (plain_yard([]), arrival())
+    (manager, tab) = (plain_yard([]), Report.arrival.open(20))
     manager.send(Server.lines.remove("NOR"))
     expect comes_to_offer(tab, [])
   })

@@ -1,12 +1,13 @@
 // Drivers release containers without naming a truck, while trucks come and go.
 import tasks
-import test_tabs { BrowserTab, css }
+import test_tabs { css }
 import server/scenarios { wait }
 import ../share/containers { Exit }
 import ./depot {
   arrive, azul_20, box, check_in, hired, inspect, norvik_20, norvik_dry_40, numbers_in, plates,
   ready_depot, seen, take_off,
 }
+import ./driving { Report }
 import ./history
 import ./lifts
 import ./main { play }
@@ -46,18 +47,12 @@ test "trucks for another line or size don't stop a release, and no truck stops a
   })
 }
 
-fn open_exit_form() -> BrowserTab {
-  tab = hired("dev", :driver).open_tab("/yard/lift/{box(2)}")
-  tab.click("Out of the yard")
-  tab
-}
-
 test "while a truck waits, the driver is told why there's no release, and is led to the truck"
     with test_tabs {
   play(() => {
     manager = ready_depot([2])
     _ = check_in(manager, "T1", norvik_20)
-    tab = open_exit_form()
+    tab = Report.exit.open(2)
     expect tab.texts(css(".choices label"))
       == ["Sent for repair", "Returned to its line", "Entered by mistake"]
     expect tab.has_text(css("form"), "A truck is waiting for NOR 20′ dry")
@@ -69,7 +64,7 @@ test "while a truck waits, the driver is told why there's no release, and is led
 test "a release that was chosen before a truck came can't be made until that's canceled"
     with test_tabs {
   play(() => {
-    (manager, tab) = (ready_depot([2]), open_exit_form())
+    (manager, tab) = (ready_depot([2]), Report.exit.open(2))
     tab.click("Released")
     truck_id = check_in(manager, "T1", norvik_20)
     wait(3s)
@@ -87,7 +82,7 @@ test "a release that was chosen before a truck came can't be made until that's c
 test "a release is refused if a truck comes while it's on its way, and the screen is loaded again"
     with test_tabs {
   play(() => {
-    (manager, tab) = (ready_depot([2]), open_exit_form())
+    (manager, tab) = (ready_depot([2]), Report.exit.open(2))
     tab.click("Released")
     tab.set_network(:late_request(2s))
     tab.click("Report that it left")
