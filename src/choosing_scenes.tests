@@ -1,12 +1,14 @@
-// How long a driver's choice of a stack lasts.
+// How a driver chooses a stack, and how long that choice lasts.
 import random
-import test_tabs { BrowserTab, css }
+import test_tabs { BrowserTab, css, role }
 import server/scenarios { wait }
 import ../share/containers { Condition }
 import ./depot {
-  arrive, box, depot_with, inspect, norvik_20, numbers_in, seen, set_limit, shift, shown,
+  arrive, box, depot_with, inspect, norvik_20, norvik_dry_40, numbers_in, plain_depot, seen,
+  set_limit, shift, shown, stocked_depot, take_off, wide_depot,
 }
-import ./driving { Report }
+import ./driving { Report, comes_to_offer }
+import ./ground
 import ./lifts
 import ./main { play }
 
@@ -19,6 +21,117 @@ const stock = ["A02", "A03", "A03", "A03"].map(it => (Text(it), norvik_20, Condi
 const choosers: List<(Report, Int, Text)> = [(:move, 1, "A02 →"), (:arrival, 20, "Onto")]
 
 fn bar(tab: BrowserTab) -> List<Text> { tab.texts(css(".report-bar > p > b")) }
+
+test "a large yard is shown a block at a time" {
+  play(() => {
+    manager = stocked_depot()
+    manager.send(Server.ground.add_stacks("B", 57, 2))
+    tab = Report.arrival.open(11)
+    expect tab.count(css(".pile")) == 4
+    tab.click("Onto A04, which buries 0 ready")
+    tab.click(role(:tab, "Block B"))
+    expect tab.count(css(".pile")) == 57
+    tab.click("Onto B57, which buries 0 ready")
+    tab.click("Report the arrival")
+    expect numbers_in(manager, "B57") == [box(11)]
+  })
+}
+
+test "one tap chooses a stack that was full, but the report is still from the old screen" {
+  play(() => {
+    manager = plain_depot(["A01", "A01", "A01", "A01", "A05"])
+    (report, nth, choice) = each((Report.move, 5, "A05 → A01"), (Report.arrival, 20, "Onto A01"))
+    tab = report.open(nth)
+    take_off(manager, 4, "A01", :returned)
+    inspect(manager, 3, :ready)
+    set_limit(manager, "A02", 0)
+    set_limit(manager, "A03", 0)
+    wait(5s)
+    tab.click("A01 buries 1 ready, all alike")
+    expect tab.texts(css(".suggestions [aria-pressed=true] > b")) == ["A01"]
+    expect tab.has_text(css(".report-bar"), "{choice}, which buries 1 ready")
+    expect tab.is_visible("Stack A01 has changed since this screen was loaded.")
+    if each(true, false) {
+      tab.click("Show it as it is now")
+    } else {
+      tab.click(report.button)
+      expect tab.has_text(css("body"), "Stack A01 changed after your screen was loaded")
+      expect numbers_in(manager, "A01").size == 3
+      wait(1s)
+    }
+
+    tab.click(report.button)
+    expect numbers_in(manager, "A01") == [1, 2, 3, nth].map(box)
+  })
+}
+
+test "one tap chooses a stack that was added after the screen was loaded" {
+  play(() => {
+    manager = wide_depot(List.filled_by(5, i => ("A0{i + 1}", norvik_dry_40, Condition.unchecked)))
+    (tab, has_changed) = (Report.arrival.open(20), each(false, true))
+    manager.send(Server.ground.add_stacks("B", 1, 4))
+    if has_changed { arrive(manager, 6, "B01") }
+    wait(5s)
+    tab.click(css(".suggestions button"))
+    expect tab.is_visible("Onto B01")
+    tab.click("Report the arrival")
+    expect tab.has_text(css("body"), "Stack B01 changed after your screen was loaded")
+      == has_changed
+    expect numbers_in(manager, "B01") == [box(if has_changed { 6 } else { 20 })]
+  })
+}
+
+test "a tap in Best places doesn't hide a change to the stack that a container is leaving" {
+  play(() => {
+    (manager, tab) = (plain_depot(["A01", "A05"]), Report.move.open(2))
+    shift(manager, 1, "A01", "A05")
+    shift(manager, 1, "A05", "A02")
+    expect comes_to_offer(tab, ["A02", "A01", "A03"])
+    tab.click("A03 buries 0 ready, empty")
+    tab.click("Report the move")
+    expect tab.has_text(css("body"), "Stack A05 changed after your screen was loaded")
+    expect numbers_in(manager, "A03").is_empty()
+  })
+}
+
+test "a chosen stack stays chosen when it leaves the list" {
+  play(() => {
+    (manager, tab) = (plain_depot([]), Report.arrival.open(20))
+    expect comes_to_offer(tab, ["A01", "A02", "A03"])
+    tab.click("A03 buries 0 ready, empty")
+    arrive(manager, 1, "A04")
+    arrive(manager, 2, "A05")
+    expect comes_to_offer(tab, ["A04", "A05", "A01"])
+    expect tab.is_visible("Onto A03") and tab.count(css(".suggestions [aria-pressed=true]")) == 0
+    tab.click("Report the arrival")
+    expect numbers_in(manager, "A03") == [box(20)]
+  })
+}
+
+test "a chosen stack that fills up again stays chosen, until the screen is loaded again" {
+  play(() => {
+    (manager, tab) = (plain_depot(["A01", "A01", "A01", "A01", "A05"]), Report.move.open(5))
+    take_off(manager, 4, "A01", :returned)
+    expect comes_to_offer(tab, ["A01", "A02", "A03"])
+    tab.click("A01 buries 0 ready, all alike")
+    arrive(manager, 6, "A01")
+    expect comes_to_offer(tab, ["A02", "A03", "A04"])
+    expect tab.is_visible("A05 → A01")
+    tab.click("Show it as it is now")
+    expect tab.is_visible("Tap the stack that it goes on.") and tab.is_disabled("Report the move")
+  })
+}
+
+test "a choice is dropped if the screen is loaded again with the container on that stack" {
+  play(() => {
+    (manager, tab) = (plain_depot(["A05"]), Report.move.open(1))
+    tab.click("A01 buries 0 ready, empty")
+    shift(manager, 1, "A05", "A01")
+    expect comes_to_offer(tab, ["A02", "A03", "A04"]) and tab.is_visible("A05 → A01")
+    tab.click("Report the move")
+    expect tab.is_visible("Tap the stack that it goes on.") and tab.is_disabled("Report the move")
+  })
+}
 
 test "a move's stack lasts through the tabs, and once it's dropped only a tap chooses it again" {
   play(() => {

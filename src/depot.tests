@@ -177,6 +177,16 @@ pub fn tangled_depot() -> TestClient {
   ])
 }
 
+// Like `depot_with`, but the stacks are A01 to A05, so Best places has more to choose from.
+pub fn wide_depot(stock: [(Text, Kind, Condition)]) -> TestClient {
+  depot_with(stock, more_stacks: 1)
+}
+
+// A wide depot in which each of these stacks in turn gets an unchecked NOR 20′ dry.
+pub fn plain_depot(codes: [Text]) -> TestClient {
+  wide_depot(codes.map(it => (copy it, norvik_20, Condition.unchecked)))
+}
+
 // Puts these into the empty depot in turn, as containers 1, 2 and so on. Returns its manager.
 pub fn depot_with(stock: [(Text, Kind, Condition)], more_stacks: Int = 0) -> TestClient {
   manager = empty_depot()

@@ -1,5 +1,6 @@
 // What the scenes on a driver's screens share.
 import test_tabs { BrowserTab, css }
+import server/scenarios { becomes_true }
 import ./depot { box, hired }
 
 // An arrival has a screen of its own, and the other reports are tabs of the one for a lift.
@@ -32,3 +33,8 @@ pub fn fill_in_arrival(tab: BrowserTab, number: Str) {
 
 // The buttons in Best places.
 pub fn offers(tab: BrowserTab) -> List<Text> { tab.texts(css(".suggestions button")) }
+
+// Whether those stacks are offered within five seconds, with nothing touched.
+pub fn comes_to_offer(tab: BrowserTab, codes: [Text]) -> Bool {
+  becomes_true(5s, () => tab.texts(css(".suggestions button > b")) == codes)
+}

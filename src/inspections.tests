@@ -2,8 +2,8 @@ import tasks
 import test_tabs { css }
 import server/scenarios { becomes_true, wait }
 import ./depot {
-  box, check_in, enter, tangled_depot, azul_20, empty_depot, hired, inspect, mark_on, norvik_20,
-  painted, seen, shift, stocked_depot,
+  azul_20, box, check_in, empty_depot, enter, hired, inspect, mark_on, norvik_20, painted, seen,
+  shift, stocked_depot, tangled_depot,
 }
 import ./lifts
 import ./main { play }
@@ -91,20 +91,6 @@ test "a driver sees the list, but can't mark anything" with scenarios, test_tabs
     tab = dev.open_tab("/inspect")
     expect tab.count(css("td .serial")) == 3 and tab.count(css("td button")) == 0
     expect inspect(dev, 4, :ready) fails e and e.kind is :forbidden
-  })
-}
-
-test "the search finds a number that's typed with a hyphen" with scenarios, test_tabs {
-  play(() => {
-    (tab, pause) = (stocked_depot().open_tab("/inspect"), each(50ms, 1s))
-    tab.focus("Search")
-    for key in "tstu-000004-0".chars {
-      tab.press("{key}")
-      wait(pause)
-    }
-
-    wait(1s)
-    expect tab.texts(css("td .serial")) == [painted(4)]
   })
 }
 

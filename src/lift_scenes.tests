@@ -1,16 +1,17 @@
-// Drivers move containers and take them off, through the page.
+// Drivers report arrivals, moves and departures through the page, and some are refused.
 import test_tabs { BrowserTab, css }
 import server/scenarios { wait }
 import ../share/containers { Kind }
 import ./depot {
-  azul_20, box, check_in, hired, inspect, norvik_20, numbers_in, painted, shift, stocked_depot,
+  arrive, azul_20, box, check_in, hired, inspect, norvik_20, numbers_in, painted, shift, shown,
+  stocked_depot,
 }
-import ./driving { Report }
+import ./driving { Report, fill_in_arrival, offers }
 import ./main { play }
 import ./people { invited }
 import ./trucks
 
-with scenarios
+with scenarios, test_tabs
 
 // The driver is about to report that container 7 went from A02 to A04.
 fn about_to_move() -> BrowserTab {
@@ -20,7 +21,43 @@ fn about_to_move() -> BrowserTab {
   tab
 }
 
-test "a move is saved once, whatever the network does" with test_tabs {
+test "a driver is steered to a stack that fits and buries little, and their slip is caught" {
+  play(() => {
+    (manager, tab) = (stocked_depot(), hired("dev", :driver).open_tab("/yard"))
+    tab.click("New arrival")
+    fill_in_arrival(tab, "csqu 305483 3")
+    expect offers(tab) == ["A04 buries 0 ready, empty", "A02 buries 2 ready, 1 unlike"]
+    expect tab.texts(css("figcaption > :last-child"))
+      == ["Full", "Buries 2", "Buries 1", "Buries 0"]
+    expect tab.is_disabled("Report the arrival")
+
+    tab.click("A04 buries 0 ready, empty")
+    tab.click("Report the arrival")
+    expect tab.has_text(css(".field-error"), "The last digit doesn't fit the rest.")
+    tab.type("Container number", "csqu 305438 3")
+    tab.click("Report the arrival")
+    expect tab.address() == "/yard" and tab.is_visible("CSQU 305438 3 is on A04.")
+    expect shown(manager, "A04").containers.map(it => it.kind) == [norvik_20]
+  })
+}
+
+test "an arrival onto a stack that has changed is refused, and can be sent again as typed" {
+  play(() => {
+    (manager, tab) = (stocked_depot(), Report.arrival.open(12))
+    tab.click("A04 buries 0 ready, empty")
+    arrive(manager, 11, "A04")
+    wait(2s)
+    expect tab.is_visible("Stack A04 has changed since this screen was loaded.")
+    tab.click("Report the arrival")
+    expect tab.has_text(css("body"), "Stack A04 changed after your screen was loaded")
+    expect tab.texts(css("[data-stack=A04] small")) == [painted(11)]
+    wait(1s)
+    tab.click("Report the arrival")
+    expect numbers_in(manager, "A04") == [box(11), box(12)]
+  })
+}
+
+test "a move is saved once, whatever the network does" {
   play(() => {
     (manager, tab) = (stocked_depot(), about_to_move())
     tab.set_network(each(:ok, :lost_request(1), :lost_reply(1), :repeat(5s)))
@@ -31,7 +68,7 @@ test "a move is saved once, whatever the network does" with test_tabs {
   })
 }
 
-test "a move is refused if either stack changed after the screen was loaded" with test_tabs {
+test "a move is refused if either stack changed after the screen was loaded" {
   play(() => {
     (manager, tab, changed) = (stocked_depot(), about_to_move(), each("A02", "A04"))
     shift(manager, 4, "A01", changed)
@@ -57,7 +94,7 @@ const releases: List<(Report, Text, Kind)> = [
   (:exit, "Released", azul_20),
 ]
 
-test "a departure is refused if its stack changed after the screen was loaded" with test_tabs {
+test "a departure is refused if its stack changed after the screen was loaded" {
   play(() => {
     (manager, tab) = (stocked_depot(), hired("dev", :driver).open_tab("/yard"))
     ((report, choice, wanted), is_filled_in_first) = (each(releases), each(true, false))
@@ -91,8 +128,7 @@ test "a departure is refused if its stack changed after the screen was loaded" w
   })
 }
 
-test "a driver who was about to release a container that's now damaged is no longer offered that"
-    with test_tabs {
+test "a driver who was about to release a container that's now damaged is no longer offered that" {
   play(() => {
     (manager, (report, choice, wanted)) = (stocked_depot(), each(releases))
     _ = check_in(manager, "T1", wanted)
@@ -107,7 +143,7 @@ test "a driver who was about to release a container that's now damaged is no lon
   })
 }
 
-test "a driver whose container is buried while their report is on its way is told" with test_tabs {
+test "a driver whose container is buried while their report is on its way is told" {
   play(() => {
     (manager, tab) = (stocked_depot(), about_to_move())
     tab.set_network(:late_request(2s))
@@ -119,8 +155,7 @@ test "a driver whose container is buried while their report is on its way is tol
   })
 }
 
-test "a driver sends a damaged container for repair, and releases the ready one beneath"
-    with test_tabs {
+test "a driver sends a damaged container for repair, and releases the ready one beneath" {
   play(() => {
     (manager, tab) = (stocked_depot(), hired("dev", :driver).open_tab("/yard"))
     for reason in ["Sent for repair", "Released"] {
@@ -136,7 +171,7 @@ test "a driver sends a damaged container for repair, and releases the ready one 
   })
 }
 
-test "an inspector is offered no lifts" with test_tabs {
+test "an inspector is offered no lifts" {
   play(() => {
     (_, tab) = (stocked_depot(), hired("ines", :inspector).open_tab("/yard"))
     expect not tab.is_visible("Lift from A02") and not tab.is_visible("New arrival")
@@ -145,7 +180,7 @@ test "an inspector is offered no lifts" with test_tabs {
   })
 }
 
-test "a driver who has lost that role can't report from a screen that's still open" with test_tabs {
+test "a driver who has lost that role can't report from a screen that's still open" {
   play(() => {
     (manager, (dev, id)) = (stocked_depot(), invited("dev", :driver))
     tab = dev.open_tab("/yard/lift/{box(7)}")

@@ -1,36 +1,22 @@
-// What Best places offers a driver, in a depot with the stacks A01 to A05.
+// What Best places offers a driver. choosing_scenes.tests has what happens when they tap an offer.
 import calls { Edit }
-import test_tabs { BrowserTab, css }
-import server/scenarios { TestClient, becomes_true, wait }
-import ../share/containers { Condition, Kind }
+import test_tabs
+import server/scenarios
+import ../share/containers { Condition }
 import ./depot {
-  arrive, azul_20, box, depot_with, inspect, norvik_20, norvik_dry_40, norvik_reefer_20, numbers_in,
-  set_limit, shift, take_off,
+  arrive, azul_20, box, inspect, norvik_20, norvik_dry_40, norvik_reefer_20, numbers_in,
+  plain_depot, set_limit, shift, stocked_depot, take_off, wide_depot,
 }
-import ./driving { Report, offers }
-import ./ground
+import ./driving { Report, comes_to_offer, offers }
 import ./inspections
 import ./lines
 import ./main { play }
 
-with scenarios
+with scenarios, test_tabs
 
-fn yard_of(stock: [(Text, Kind, Condition)]) -> TestClient { depot_with(stock, more_stacks: 1) }
-
-// Whether those stacks are offered within five seconds, with nothing touched.
-fn comes_to_offer(tab: BrowserTab, codes: [Text]) -> Bool {
-  becomes_true(5s, () => tab.texts(css(".suggestions button > b")) == codes)
-}
-
-// Each of these stacks gets an unchecked NOR 20′ dry.
-fn plain_yard(codes: [Text]) -> TestClient {
-  yard_of(codes.map(it => (copy it, norvik_20, Condition.unchecked)))
-}
-
-test "an arrival is offered its own line's stacks, once its line and size are chosen"
-    with test_tabs {
+test "an arrival is offered its own line's stacks, once its line and size are chosen" {
   play(() => {
-    manager = yard_of([
+    manager = wide_depot([
       ("A01", azul_20, :unchecked),
       ("A01", azul_20, :unchecked),
       ("A02", norvik_20, :unchecked),
@@ -59,10 +45,9 @@ test "an arrival is offered its own line's stacks, once its line and size are ch
   })
 }
 
-test "fewer unlike comes before fewer ready, and a closed or longer stack isn't offered"
-    with test_tabs {
+test "fewer unlike comes before fewer ready, and a closed or longer stack isn't offered" {
   play(() => {
-    manager = yard_of([
+    manager = wide_depot([
       ("A01", azul_20, :ready),
       ("A01", norvik_20, :ready),
       ("A02", norvik_20, :ready),
@@ -81,9 +66,20 @@ test "fewer unlike comes before fewer ready, and a closed or longer stack isn't 
   })
 }
 
-test "damaged containers are like each other, and unlike all the rest" with test_tabs {
+test "a stack that's all alike is a better place than a mixed one with nothing ready" {
   play(() => {
-    _ = yard_of([
+    manager = stocked_depot()
+    for nth in [5, 7] { inspect(manager, nth, :damaged) }
+    arrive(manager, 11, "A04")
+    inspect(manager, 11, :ready)
+    expect offers(Report.arrival.open(12))
+      == ["A04 buries 1 ready, all alike", "A02 buries 0 ready, 3 unlike"]
+  })
+}
+
+test "damaged containers are like each other, and unlike all the rest" {
+  play(() => {
+    _ = wide_depot([
       ("A01", norvik_20, :ready),
       ("A01", norvik_20, :damaged),
       ("A02", azul_20, :damaged),
@@ -106,10 +102,9 @@ test "damaged containers are like each other, and unlike all the rest" with test
   })
 }
 
-test "a move isn't offered its own stack, and a driver with no offers can still choose"
-    with test_tabs {
+test "a move isn't offered its own stack, and a driver with no offers can still choose" {
   play(() => {
-    manager = yard_of(List.filled_by(5, i => ("A0{i + 1}", norvik_dry_40, Condition.unchecked)))
+    manager = wide_depot(List.filled_by(5, i => ("A0{i + 1}", norvik_dry_40, Condition.unchecked)))
     expect offers(Report.move.open(2))
       == ["A01", "A03", "A04"].map(it => "{it} buries 0 ready, all alike")
 
@@ -121,9 +116,9 @@ test "a move isn't offered its own stack, and a driver with no offers can still 
   })
 }
 
-test "a stack that fills up leaves an arrival's list, and what was typed stays" with test_tabs {
+test "a stack that fills up leaves an arrival's list, and what was typed stays" {
   play(() => {
-    (manager, tab) = (plain_yard(["A01", "A01", "A01"]), Report.arrival.open(20))
+    (manager, tab) = (plain_depot(["A01", "A01", "A01"]), Report.arrival.open(20))
     expect comes_to_offer(tab, ["A01", "A02", "A03"])
     arrive(manager, 4, "A01")
     expect comes_to_offer(tab, ["A02", "A03", "A04"])
@@ -135,9 +130,9 @@ test "a stack that fills up leaves an arrival's list, and what was typed stays" 
   })
 }
 
-test "a move's list follows a lift, a mark and a height limit" with test_tabs {
+test "a move's list follows a lift, a mark and a height limit" {
   play(() => {
-    (manager, tab) = (plain_yard(["A01", "A01", "A01", "A01", "A05"]), Report.move.open(5))
+    (manager, tab) = (plain_depot(["A01", "A01", "A01", "A01", "A05"]), Report.move.open(5))
     expect comes_to_offer(tab, ["A02", "A03", "A04"])
     take_off(manager, 4, "A01", :returned)
     expect comes_to_offer(tab, ["A01", "A02", "A03"])
@@ -149,23 +144,9 @@ test "a move's list follows a lift, a mark and a height limit" with test_tabs {
   })
 }
 
-test "a chosen stack stays chosen when it leaves the list" with test_tabs {
+test "a move's list follows its own container's mark, line and stack" {
   play(() => {
-    (manager, tab) = (plain_yard([]), Report.arrival.open(20))
-    expect comes_to_offer(tab, ["A01", "A02", "A03"])
-    tab.click("A03 buries 0 ready, empty")
-    arrive(manager, 1, "A04")
-    arrive(manager, 2, "A05")
-    expect comes_to_offer(tab, ["A04", "A05", "A01"])
-    expect tab.is_visible("Onto A03") and tab.count(css(".suggestions [aria-pressed=true]")) == 0
-    tab.click("Report the arrival")
-    expect numbers_in(manager, "A03") == [box(20)]
-  })
-}
-
-test "a move's list follows its own container's mark, line and stack" with test_tabs {
-  play(() => {
-    manager = yard_of([
+    manager = wide_depot([
       ("A01", norvik_20, :unchecked),
       ("A03", norvik_20, :unchecked),
       ("A04", azul_20, :unchecked),
@@ -185,103 +166,17 @@ test "a move's list follows its own container's mark, line and stack" with test_
   })
 }
 
-test "one tap chooses a stack that was full, but the report is still from the old screen"
-    with test_tabs {
+test "an arrival's list comes back with its typing, after a reload" {
   play(() => {
-    manager = plain_yard(["A01", "A01", "A01", "A01", "A05"])
-    (report, nth, choice) = each((Report.move, 5, "A05 → A01"), (Report.arrival, 20, "Onto A01"))
-    tab = report.open(nth)
-    take_off(manager, 4, "A01", :returned)
-    inspect(manager, 3, :ready)
-    set_limit(manager, "A02", 0)
-    set_limit(manager, "A03", 0)
-    wait(5s)
-    tab.click("A01 buries 1 ready, all alike")
-    expect tab.texts(css(".suggestions [aria-pressed=true] > b")) == ["A01"]
-    expect tab.has_text(css(".report-bar"), "{choice}, which buries 1 ready")
-    expect tab.is_visible("Stack A01 has changed since this screen was loaded.")
-    if each(true, false) {
-      tab.click("Show it as it is now")
-    } else {
-      tab.click(report.button)
-      expect tab.has_text(css("body"), "Stack A01 changed after your screen was loaded")
-      expect numbers_in(manager, "A01").size == 3
-      wait(1s)
-    }
-
-    tab.click(report.button)
-    expect numbers_in(manager, "A01") == [1, 2, 3, nth].map(box)
-  })
-}
-
-test "a tap in Best places doesn't hide a change to the stack that a container is leaving"
-    with test_tabs {
-  play(() => {
-    (manager, tab) = (plain_yard(["A01", "A05"]), Report.move.open(2))
-    shift(manager, 1, "A01", "A05")
-    shift(manager, 1, "A05", "A02")
-    expect comes_to_offer(tab, ["A02", "A01", "A03"])
-    tab.click("A03 buries 0 ready, empty")
-    tab.click("Report the move")
-    expect tab.has_text(css("body"), "Stack A05 changed after your screen was loaded")
-    expect numbers_in(manager, "A03").is_empty()
-  })
-}
-
-test "a chosen stack that fills up again stays chosen, until the screen is loaded again"
-    with test_tabs {
-  play(() => {
-    (manager, tab) = (plain_yard(["A01", "A01", "A01", "A01", "A05"]), Report.move.open(5))
-    take_off(manager, 4, "A01", :returned)
-    expect comes_to_offer(tab, ["A01", "A02", "A03"])
-    tab.click("A01 buries 0 ready, all alike")
-    arrive(manager, 6, "A01")
-    expect comes_to_offer(tab, ["A02", "A03", "A04"])
-    expect tab.is_visible("A05 → A01")
-    tab.click("Show it as it is now")
-    expect tab.is_visible("Tap the stack that it goes on.") and tab.is_disabled("Report the move")
-  })
-}
-
-test "a choice is dropped if the screen is loaded again with the container on that stack"
-    with test_tabs {
-  play(() => {
-    (manager, tab) = (plain_yard(["A05"]), Report.move.open(1))
-    tab.click("A01 buries 0 ready, empty")
-    shift(manager, 1, "A05", "A01")
-    expect comes_to_offer(tab, ["A02", "A03", "A04"]) and tab.is_visible("A05 → A01")
-    tab.click("Report the move")
-    expect tab.is_visible("Tap the stack that it goes on.") and tab.is_disabled("Report the move")
-  })
-}
-
-test "one tap chooses a stack that was added after the screen was loaded" with test_tabs {
-  play(() => {
-    manager = yard_of(List.filled_by(5, i => ("A0{i + 1}", norvik_dry_40, Condition.unchecked)))
-    (tab, has_changed) = (Report.arrival.open(20), each(false, true))
-    manager.send(Server.ground.add_stacks("B", 1, 4))
-    if has_changed { arrive(manager, 6, "B01") }
-    wait(5s)
-    tab.click(css(".suggestions button"))
-    expect tab.is_visible("Onto B01")
-    tab.click("Report the arrival")
-    expect tab.has_text(css("body"), "Stack B01 changed after your screen was loaded")
-      == has_changed
-    expect numbers_in(manager, "B01") == [box(if has_changed { 6 } else { 20 })]
-  })
-}
-
-test "an arrival's list comes back with its typing, after a reload" with test_tabs {
-  play(() => {
-    (_, tab) = (plain_yard(["A05"]), Report.arrival.open(20))
+    (_, tab) = (plain_depot(["A05"]), Report.arrival.open(20))
     tab.reload()
     expect comes_to_offer(tab, ["A05", "A01", "A02"])
   })
 }
 
-test "an arrival whose line is removed has no Best places" with test_tabs {
+test "an arrival whose line is removed has no Best places" {
   play(() => {
-    (manager, tab) = (plain_yard([]), Report.arrival.open(20))
+    (manager, tab) = (plain_depot([]), Report.arrival.open(20))
     manager.send(Server.lines.remove("NOR"))
     expect comes_to_offer(tab, [])
   })

@@ -1,4 +1,4 @@
-// A table's search goes by what its rows show.
+// What the searches find. A table's goes by what its rows show.
 import random
 import test_tabs { BrowserTab, css }
 import server/scenarios { TestClient, wait }
@@ -6,7 +6,7 @@ import ../share/container_numbers { compact }
 import ../share/containers { Kind }
 import ./depot {
   arrive, depot_with, empty_depot, enter, hired, mark_on, norvik_20, norvik_dry_40,
-  norvik_high_cube_40, painted, set_limit,
+  norvik_high_cube_40, painted, set_limit, stocked_depot,
 }
 import ./ground
 import ./inspections
@@ -40,6 +40,53 @@ test "Inspect finds a container by its line, size or Short tag, and not by what 
     expect found(tab, "dry", ".serial") == [painted(3), painted(5)]
     expect found(tab, "NOR reefer", ".serial").is_empty()
       and tab.has_text(css("main"), "No results")
+  })
+}
+
+test "the search finds a number that's typed with a hyphen" {
+  play(() => {
+    (tab, pause) = (stocked_depot().open_tab("/inspect"), each(50ms, 1s))
+    tab.focus("Search")
+    for key in "tstu-000004-0".chars {
+      tab.press("{key}")
+      wait(pause)
+    }
+
+    wait(1s)
+    expect tab.texts(css("td .serial")) == [painted(4)]
+  })
+}
+
+// A number's case, spaces and hyphens don't matter. The last two are what a mail program or a
+// spreadsheet makes of a space and a hyphen.
+const spellings: List<Text> = [
+  "TSTU0000040",
+  "tstu0000040",
+  " TSTU 000 004 0 ",
+  "Tstu-000004-0",
+  "TSTU\u{a0}000004\u{2011}0",
+  "TSTU\t000\u{2010}004 \u{2013} 0",
+]
+
+test "every search and address finds a container, however its number is spelled" {
+  play(() => {
+    (tab, typed) = (stocked_depot().open_tab("/yard"), each(spellings))
+    tab.type("Number", typed)
+    expect tab.texts(css("li:not(.faded) > .box small")) == [painted(4)]
+
+    tab.visit("/inspect")
+    tab.type("Search", typed)
+    wait(1s)
+    expect tab.texts(css("td .serial")) == [painted(4)]
+
+    (own, lift, history): (Href, Href, Href) =
+      ("/containers/{typed}", "/yard/lift/{typed}", "/history?number={typed}")
+    tab.visit("{own}")
+    expect tab.is_visible("Stack A01, on top") and tab.is_visible("Arrived on A01")
+    tab.visit("{lift}")
+    expect tab.is_visible("Lift {painted(4)}") and tab.is_visible("Report the move")
+    tab.visit("{history}")
+    expect tab.texts(css("td .serial")) == [painted(4)]
   })
 }
 
