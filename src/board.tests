@@ -1,10 +1,11 @@
 // The figures here are worked out from the drawing above `stocked_depot`.
 import test_tabs { BrowserTab, css }
 import server/scenarios { becomes_true }
+import ../share/containers { Condition }
 import ./account { joined }
 import ./depot {
-  arrive, azul_20, check_in, empty_depot, enter, inspect, norvik_20, norvik_reefer_40, painted,
-  ready_depot, set_quantity, shift, stocked_depot,
+  arrive, azul_20, check_in, depot_with, empty_depot, enter, hired, inspect, norvik_20,
+  norvik_reefer_40, painted, plates, ready_depot, set_quantity, shift, stocked_depot,
 }
 import ./main { play }
 import ./trucks
@@ -54,6 +55,27 @@ test "a cell leads to its ready containers, with the easiest first" with test_ta
     expect tab.texts(css("figcaption")) == ["A01", "A02"]
     tab.visit("/stock/AZM/high_cube_40")
     expect tab.is_visible("None is ready.")
+  })
+}
+
+test "a cell's screen lists the easiest 25, and keeps its line and size after a check-in"
+    with test_tabs {
+  play(() => {
+    manager = depot_with(
+      List.filled_by(26, i => ("A0{i / 4 + 1}", norvik_20, Condition.ready)),
+      more_stacks: 3,
+    )
+    tab = hired("gus", :clerk).open_tab("/")
+    tab.click(css("[href='/stock/NOR/dry_20']"))
+    expect tab.is_visible("26 ready, with the easiest to reach first. Only 25 are listed here.")
+    depths = [(7, "on top"), (7, "1 lift down"), (6, "2 lifts down"), (5, "3 lifts down")]
+    expect tab.texts(css(".stock .tag"))
+      == depths.flat_map(((count, depth)) => List.filled(count, Text(depth)))
+
+    tab.type("Truck's plate", "T1")
+    tab.click("Check it in")
+    expect plates(manager) == ["T1"]
+    expect ["Truck's plate", "Line", "Size"].map(it => tab.value(it)) == ["", "NOR", "dry_20"]
   })
 }
 

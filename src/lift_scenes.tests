@@ -1,10 +1,10 @@
 // Drivers report arrivals, moves and departures through the page, and some are refused.
 import test_tabs { BrowserTab, css }
-import server/scenarios { wait }
+import server/scenarios { TestClient, becomes_true, wait }
 import ../share/containers { Kind }
 import ./depot {
-  arrive, azul_20, box, check_in, hired, inspect, norvik_20, numbers_in, painted, shift, shown,
-  stocked_depot,
+  arrive, azul_20, box, check_in, empty_depot, hired, inspect, norvik_20, numbers_in, painted,
+  ready_depot, shift, shown, stocked_depot,
 }
 import ./driving { Report, fill_in_arrival, offers }
 import ./main { play }
@@ -152,6 +152,69 @@ test "a driver whose container is buried while their report is on its way is tol
     wait(10s)
     expect tab.has_text(css("body"), "Stack A02 changed after your screen was loaded")
     expect tab.is_visible("Lift {painted(4)} first") and not tab.is_visible("Report the move")
+  })
+}
+
+// Someone else changes a stack that the report doesn't name.
+fn put_a_ready_one_on_a02(manager: TestClient) {
+  arrive(manager, 2, "A02")
+  inspect(manager, 2, :ready)
+}
+
+fn drawn_on_a02(tab: BrowserTab) -> List<Text> { tab.texts(css("[data-stack=A02] small")) }
+
+test "a load that's refused for a canceled truck neither pauses nor loads the screen again" {
+  play(() => {
+    manager = ready_depot([1])
+    ids = ["T1", "T2"].map(it => check_in(manager, it, norvik_20))
+    tab = hired("dev", :driver).open_tab("/trucks")
+    tab.click("Load T1")
+    put_a_ready_one_on_a02(manager)
+    tab.set_network(:late_request(2s))
+    tab.click("Report it loaded")
+    manager.send(Server.trucks.cancel(ids[0]))
+    expect becomes_true(5s, () => tab.is_visible("That truck has already been loaded or canceled."))
+    tab.set_network(:ok)
+    expect tab.is_enabled("Report it loaded")
+    wait(3s)
+    expect not tab.is_checked("T2 No order")
+
+    tab.click("Onto a stack")
+    expect drawn_on_a02(tab).is_empty()
+    expect offers(tab)
+      == ["A03 buries 0 ready, empty", "A04 buries 0 ready, empty", "A02 buries 1 ready, all alike"]
+  })
+}
+
+test "a release that's refused for a new truck loads the screen again, but doesn't pause" {
+  play(() => {
+    (manager, tab) = (ready_depot([1]), Report.exit.open(1))
+    tab.click("Released")
+    put_a_ready_one_on_a02(manager)
+    tab.set_network(:late_request(2s))
+    tab.click("Report that it left")
+    _ = check_in(manager, "T1", norvik_20)
+    expect becomes_true(5s, () => tab.has_text(css("form"), "so nothing was saved"))
+    expect tab.is_enabled("Report that it left") and numbers_in(manager, "A01") == [box(1)]
+
+    tab.click("Onto a stack")
+    expect drawn_on_a02(tab) == [painted(2)]
+    expect tab.texts(css("[data-stack=A02] .pick")) == ["Buries 1"]
+  })
+}
+
+test "an arrival that's refused for its number neither pauses nor loads the screen again" {
+  play(() => {
+    (manager, tab) = (empty_depot(), hired("dev", :driver).open_tab("/yard/arrival"))
+    fill_in_arrival(tab, "TSTU 000001 5")
+    tab.click("Onto A01, which buries 0 ready")
+    arrive(manager, 2, "A02")
+    wait(3s)
+    tab.click("Report the arrival")
+    expect tab.has_text(css(".field-error"), "The last digit doesn't fit the rest.")
+    expect tab.attribute("Container number", "aria-invalid") == "true"
+    expect tab.is_enabled("Report the arrival") and tab.is_visible("Onto A01")
+    expect drawn_on_a02(tab).is_empty() and offers(tab)[0] == "A02 buries 0 ready, all alike"
   })
 }
 

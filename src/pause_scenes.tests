@@ -86,6 +86,20 @@ test "a tap just after a colleague's mark works only if its row didn't move" {
   })
 }
 
+test "a row pauses if the inspector's own search moves it, and not if that leaves it in place" {
+  play(() => {
+    (_, tab) = to_inspect(3)
+    (typed, nth, has_moved) = each(("A03", 3, true), ("A01", 1, false))
+    buttons = ["ready", "damaged"].map(it => "Mark {painted(nth)} {it}")
+    tab.type("Search", typed)
+    wait(700ms)
+    expect tab.texts(css("td .serial")) == [painted(nth)]
+    for button in buttons { expect tab.is_disabled(button) == has_moved }
+    wait(2s)
+    for button in buttons { expect tab.is_enabled(button) }
+  })
+}
+
 test "a slow second tap doesn't get a move past its refusal" {
   play(() => {
     manager = depot_with([("A01", norvik_20, :unchecked)])

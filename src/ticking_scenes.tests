@@ -3,7 +3,8 @@ import random
 import test_tabs { BrowserTab, css }
 import server/scenarios { TestClient, wait }
 import ./depot {
-  check_in, check_in_on, enter, hired, inspect, norvik_20, painted, plates, ready_depot,
+  box, check_in, check_in_on, enter, hired, inspect, norvik_20, numbers_in, painted, plates,
+  ready_depot,
 }
 import ./main { play }
 import ./orders
@@ -83,6 +84,29 @@ test "a reload straight after a tick keeps it, and Load on a card chooses afresh
     for step in ["Trucks", "Load T1"] { tab.click(step) }
     wait(2s)
     expect ticked(tab, manager) == ["T1"]
+  })
+}
+
+test "where a driver came from decides where they end up, whatever they tick or report" {
+  play(() => {
+    (manager, tab) = (ready_depot([2]), hired("dev", :driver).open_tab("/yard"))
+    ids = ["T1", "T2"].map(it => check_in(manager, it, norvik_20))
+    for step in ["Lift from A01", "Onto a truck"] { tab.click(step) }
+    expect ticked(tab, manager).is_empty()
+    tab.click(choice(ids[1]))
+    expect tab.address() == "/yard/lift/{box(2)}?to=truck&ticked={ids[1]}"
+    tab.reload()
+    tab.click("Report it loaded")
+    expect tab.address() == "/yard" and plates(manager) == ["T1"]
+
+    for step in ["Trucks", "Load T1"] { tab.click(step) }
+    expect tab.address() == "/yard/lift/{box(1)}?to=truck&truck={ids[0]}"
+    for step in ["Onto a stack", "Onto A02, which buries 0 ready", "Report the move"] {
+      tab.click(step)
+    }
+
+    expect tab.address() == "/trucks" and tab.texts(css(".trucks h2")) == ["T1"]
+    expect numbers_in(manager, "A02") == [box(1)]
   })
 }
 

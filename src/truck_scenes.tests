@@ -4,11 +4,12 @@ import test_tabs { css }
 import server/scenarios { becomes_true, wait }
 import ./account { joined }
 import ./depot {
-  arrive, azul_20, box, check_in, check_in_on, enter, hired, inspect, norvik_20, numbers_in,
-  painted, ready_depot, stocked_depot,
+  arrive, azul_20, box, check_in, check_in_on, empty_depot, enter, hired, inspect, norvik_20,
+  numbers_in, painted, ready_depot, stocked_depot,
 }
 import ./main { play }
 import ./orders
+import ./people { invited }
 import ./roles { Role }
 
 with scenarios
@@ -44,6 +45,31 @@ test "the clerk checks a truck in from the board, and a driver digs for it and l
     expect numbers_in(manager, "A01") == [box(1), box(2)] and numbers_in(manager, "A04") == [box(4)]
     expect becomes_true(2s, () => gate.texts(css(".totals dd")) == ["2", "3", "3", "1"])
     expect gate.count(css(".tally .badge")) == 0
+  })
+}
+
+test "both forms for a check-in keep a plate that's refused, and are emptied by one that isn't"
+    with test_tabs {
+  play(() => {
+    (manager, gus) = (ready_depot([2]), hired("gus", :clerk))
+    id = enter(manager, "AAA1", 2)
+    (on_order, on_trucks) = (gus.open_tab("/orders/{id}"), gus.open_tab("/trucks"))
+    on_trucks.type("Line", "Norvik Line")
+    on_trucks.type("Size", "20′ dry")
+    for (tab, plate) in [(on_order, "T1"), (on_trucks, "T2")] {
+      tab.type("Truck's plate", "X".repeat(21))
+      tab.click("Check it in")
+      expect tab.is_visible("Enter a plate of up to 20 characters.")
+      expect tab.value("Truck's plate") == "X".repeat(21)
+      tab.type("Truck's plate", plate)
+      tab.click("Check it in")
+      expect tab.is_visible("The truck is on the drivers' list.")
+      expect tab.value("Truck's plate") == ""
+    }
+
+    expect on_order.texts(css(".order :is(dt, dd)"))[4..8] == ["Waiting", "1", "Left", "1"]
+    expect ["Line", "Size"].map(it => on_trucks.value(it)) == ["", ""]
+    expect on_trucks.texts(css(".trucks :is(h2, .reference)")) == ["T1", "AAA1", "T2", "No order"]
   })
 }
 
@@ -138,6 +164,22 @@ test "three check-ins of one truck are told apart by their orders, except to a v
     expect ids.map(it => manager.send(Server.orders.get(it)).left) == [0, 1]
     expect becomes_true(2s, () => wall.count(css(".trucks > li")) == 2)
     for secret in ["AAA1", "BBB2"] { expect not wall.received_text().contains(secret) }
+  })
+}
+
+test "a clerk who is made a viewer with Trucks open is shown and sent no more references"
+    with test_tabs {
+  play(() => {
+    (manager, (gus, id)) = (empty_depot(), invited("gus", :clerk))
+    _ = check_in_on(manager, enter(manager, "AAA1", 1), "T1")
+    (tab, cards) = (gus.open_tab("/trucks"), css(".trucks :is(h2, .reference)"))
+    expect tab.texts(cards) == ["T1", "AAA1"]
+    manager.send(Server.people.set_role(id, :viewer))
+    expect becomes_true(5s, () => tab.texts(cards) == ["T1"])
+
+    _ = check_in_on(manager, enter(manager, "BBB2", 1), "T2")
+    expect becomes_true(5s, () => tab.texts(cards) == ["T1", "T2"])
+    expect not tab.received_text().contains("BBB2")
   })
 }
 
