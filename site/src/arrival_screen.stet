@@ -7,16 +7,16 @@ import ../../src/lifts
 import ../../src/lines
 import ./kind_fields { KindFields }
 import ./layout { Field }
-import ./pauses { report_pause }
 import ./placing { Lifted, Snapshot }
+import ./reporting { ReportBar, reporter }
 import ./shell { Shell }
-import ./stack_picker { ChangeWarning, StackPicker, burying }
+import ./stack_picker { StackPicker }
 
 view ArrivalScreen() at "/yard/arrival" in Shell {
   live current = await Server.lifts.stacks()
   live shipping_lines = await Server.lines.list()
   var loaded = Snapshot(@current)
-  live pause = report_pause()
+  live reports = reporter(on.reload: @loaded.load_again(@current))
   var line = ""
   var size: ContainerSize? = none
   live lifted: Lifted? = if @size is some(size) and @shipping_lines.any(it => it.code == @line) {
@@ -29,14 +29,7 @@ view ArrivalScreen() at "/yard/arrival" in Shell {
     skip if running
 
     onto = @loaded.target?.onto else return
-    await Server.lifts.put_on(number, kind, onto) catch refusal {
-      if refusal.code == "stack_changed" {
-        @loaded.load_again(@current)
-        @pause.start()
-      }
-
-      fail refusal
-    }
+    await Server.lifts.put_on(number, kind, onto) catch refusal { await @reports.refuse(refusal) }
 
     toasts.show("{spaced(compact(number))} is on {onto.code}.", kind: :success)
     router.replace("/yard")
@@ -64,20 +57,12 @@ view ArrivalScreen() at "/yard/arrival" in Shell {
       chosen={@loaded.target?.onto.code}
       on.choose={@loaded.choose(value)}
     />
-    <div class="report-bar">
-      if @loaded.target is some(target) {
-        <ChangeWarning
-          loaded={target.onto}
-          current={@current}
-          on.reload={@loaded.load_again(@current)}
-        />
-        <p><b>"Onto {target.onto.code}"</b> ", which {burying(target.shown)}"</p>
-      } else {
-        <p class="muted">"Tap the stack that it goes on."</p>
-      }
-      <button class="primary" disabled={@loaded.target is none or @pause.is_on}>
-        "Report the arrival"
-      </button>
-    </div>
+    <ReportBar
+      target={@loaded.target}
+      current={@current}
+      reports={@reports}
+      lead="Onto"
+      button="Report the arrival"
+    />
   </form>
 }

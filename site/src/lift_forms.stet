@@ -4,9 +4,9 @@ import ../../share/containers { Exit }
 import ../../src/lifts
 import ../../src/survey { Placed, ShownStack }
 import ../../src/trucks { WaitingTruck }
-import ./pauses { report_pause }
 import ./placing { Snapshot, as_seen, lifted_from }
-import ./stack_picker { ChangeWarning, StackPicker, burying }
+import ./reporting { ReportBar, reporter }
+import ./stack_picker { StackPicker }
 import ./wording
 
 pub view MoveForm(
@@ -14,9 +14,8 @@ pub view MoveForm(
   source: ShownStack,
   loaded: Snapshot,
   current: List<ShownStack>,
-  pause: report_pause,
+  reports: reporter,
   on.choose: ShownStack,
-  on.reload,
   on.done: Text,
 ) {
   live others = loaded.stacks.filter(it => it.code != source.code)
@@ -26,12 +25,7 @@ pub view MoveForm(
     on.submit={
       onto = loaded.target?.onto else return
       await Server.lifts.move(top.number, as_seen(source), onto) catch refusal {
-        if refusal.code == "stack_changed" {
-          pause.start()
-          await on.reload()
-        }
-
-        fail refusal
+        await reports.refuse(refusal)
       }
 
       await on.done("is on {onto.code}")
@@ -44,17 +38,13 @@ pub view MoveForm(
       chosen={loaded.target?.onto.code}
       on.choose={on.choose(value)}
     />
-    <div class="report-bar">
-      if loaded.target is some(target) {
-        <ChangeWarning loaded={target.onto} current={current} on.reload={on.reload()}/>
-        <p><b>"{source.code} → {target.onto.code}"</b> ", which {burying(target.shown)}"</p>
-      } else {
-        <p class="muted">"Tap the stack that it goes on."</p>
-      }
-      <button class="primary" disabled={loaded.target is none or pause.is_on}>
-        "Report the move"
-      </button>
-    </div>
+    <ReportBar
+      target={loaded.target}
+      current={current}
+      reports={reports}
+      lead="{source.code} →"
+      button="Report the move"
+    />
   </form>
 }
 
@@ -65,20 +55,14 @@ pub view TruckForm(
   source: ShownStack,
   waiting: List<WaitingTruck>,
   ticked: Text?,
-  pause: report_pause,
+  reports: reporter,
   on.tick: Text,
-  on.reload,
   on.done: Text,
 ) {
   fn report(truck_id: Text) {
     truck = waiting.first_where(it => it.id == truck_id) else panic("only these are offered")
     await Server.lifts.load_truck(top.number, as_seen(source), truck.id) catch refusal {
-      if refusal.code == "stack_changed" {
-        pause.start()
-        await on.reload()
-      }
-
-      fail refusal
+      await reports.refuse(refusal)
     }
 
     await on.done("has been released onto {truck.plate}")
@@ -113,7 +97,7 @@ pub view TruckForm(
         </label>
       }
     </fieldset>
-    <button class="primary" disabled={pause.is_on}>"Report it loaded"</button>
+    <button class="primary" disabled={reports.is_paused}>"Report it loaded"</button>
   </form>
 }
 
@@ -122,9 +106,8 @@ pub view ExitForm(
   top: Placed,
   source: ShownStack,
   has_truck: Bool,
-  pause: report_pause,
+  reports: reporter,
   on.choose_truck,
-  on.reload,
   on.done: Text,
 ) {
   live is_ready = top.mark.condition is :ready
@@ -133,9 +116,10 @@ pub view ExitForm(
   <form
     on.submit={
       await Server.lifts.take_off(top.number, as_seen(source), form) catch refusal {
-        if refusal.code == "stack_changed" { pause.start() }
-        if refusal.kind is :invalid { await on.reload() }
-        fail refusal
+        // A release is also refused if a truck has just come for that line and size. This form no
+        // longer offers it then, so the driver has to decide afresh, and is shown the yard as it
+        // is now. A refused load or arrival only needs another tick or number, so those hold still.
+        await reports.refuse(refusal, reload_anyway: refusal.kind is :invalid)
       }
 
       await on.done("has left the yard")
@@ -157,6 +141,6 @@ pub view ExitForm(
         </span>
       </p>
     }
-    <button class="primary" disabled={pause.is_on}>"Report that it left"</button>
+    <button class="primary" disabled={reports.is_paused}>"Report that it left"</button>
   </form>
 }

@@ -8,10 +8,9 @@ import ../../src/survey { ShownStack }
 import ../../src/trucks
 import ./drawing { StackDrawing }
 import ./lift_forms { ExitForm, MoveForm, TruckForm }
-import ./pauses
 import ./placing { Snapshot, as_seen, lifted_from }
+import ./reporting { ChangeWarning, reporter }
 import ./shell { Shell }
-import ./stack_picker { ChangeWarning }
 
 table Destination | label: Str {
   stack           | "Onto a stack"
@@ -31,7 +30,7 @@ view LiftScreen(
   live current = await Server.lifts.stacks()
   live waiting = await Server.trucks.waiting()
   var loaded = Snapshot(@current)
-  live pause = pauses.report_pause()
+  live reports = reporter(on.reload: load_again())
 
   fn load_again() {
     @loaded.load_again(@current, leaving: lifted_from(@current, @number)?.leaving)
@@ -49,7 +48,7 @@ view LiftScreen(
     <div class="lifting">
       <div class="close-up"><StackDrawing stack={source} lit={Set.of([@number])}/></div>
       <div class="stack">
-        <ChangeWarning loaded={as_seen(source)} current={@current} on.reload={load_again()}/>
+        <ChangeWarning seen={as_seen(source)} current={@current} on.reload={load_again()}/>
         if source.containers.last() is some(top) and top.number == @number {
           takers = @waiting.filter(it => it.wants == top.kind and top.mark.condition is :ready)
           <tabs.Tabs
@@ -69,8 +68,7 @@ view LiftScreen(
                 loaded={@loaded}
                 current={@current}
                 on.choose={@loaded.choose(value, leaving: source.code)}
-                pause={@pause}
-                on.reload={load_again()}
+                reports={@reports}
                 on.done={finish(value)}
               />
               :truck => <TruckForm
@@ -79,8 +77,7 @@ view LiftScreen(
                 waiting={takers}
                 ticked={@ticked else truck}
                 on.tick={@ticked = value}
-                pause={@pause}
-                on.reload={load_again()}
+                reports={@reports}
                 on.done={finish(value)}
               />
               :out => <ExitForm
@@ -88,8 +85,7 @@ view LiftScreen(
                 source={source}
                 has_truck={not takers.is_empty()}
                 on.choose_truck={@to = :truck}
-                pause={@pause}
-                on.reload={load_again()}
+                reports={@reports}
                 on.done={finish(value)}
               />
             }

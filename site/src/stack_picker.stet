@@ -1,5 +1,4 @@
-// What the drivers' screens share.
-import ../../src/lifts { SeenStack }
+// Where a driver chooses a stack, from Best places or from the drawing.
 import ../../src/survey { ShownStack }
 import ./drawing { Blocks, StackDrawing }
 import ./placing { Lifted, best_stacks, has_room, ready_in, unlike_in }
@@ -52,14 +51,4 @@ fn likeness(stack: ShownStack, lifted: Lifted) -> Text {
   if stack.containers.is_empty() { return "empty" }
   unlike = unlike_in(stack, lifted)
   if unlike == 0 { "all alike" } else { "{unlike} unlike" }
-}
-
-// Warns a driver, before they report a lift, that the server is going to refuse it.
-pub view ChangeWarning(loaded: SeenStack, current: List<ShownStack>, on.reload) {
-  if current.any(it => it.code == loaded.code and it.revision != loaded.revision) {
-    <p class="alert warning changed" role="status">
-      <span>"Stack {loaded.code} has changed since this screen was loaded."</span>
-      <button type="button" class="link" on.click={on.reload()}>"Show it as it is now"</button>
-    </p>
-  }
 }
