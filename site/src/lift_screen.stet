@@ -18,8 +18,9 @@ table Destination | label: Str {
   out             | "Out of the yard"
 }
 
-// `truck` is the id of the one that the driver is working for, if they came from that list. It's
-// ticked until they tick one themselves. That's `ticked`, which the address keeps through a reload.
+// The address can hold two trucks' ids, so that each lasts through Back and a reload. `truck` is the
+// one whose card the driver came from, and `ticked` is the one that they last ticked themselves. A
+// tick can't replace `truck`, since that also says where they go afterwards.
 view LiftScreen(
   typed: Text,
   edit to: Destination = :stack,
@@ -30,6 +31,8 @@ view LiftScreen(
   live current = await Server.lifts.stacks()
   live waiting = await Server.trucks.waiting()
   var loaded = Snapshot(@current)
+  live chosen_truck = @ticked else truck
+  live way_back: Href = if truck is none { "/yard" } else { "/trucks" }
   live reports = reporter(on.reload: load_again())
 
   fn load_again() {
@@ -38,7 +41,7 @@ view LiftScreen(
 
   fn finish(news: Str) {
     toasts.show("{spaced(@number)} {news}.", kind: :success)
-    if truck is none { router.replace("/yard") } else { router.replace("/trucks") }
+    router.replace(@way_back)
   }
 
   <title>"Lift {spaced(@number)}"</title>
@@ -75,7 +78,7 @@ view LiftScreen(
                 top={top}
                 source={source}
                 waiting={takers}
-                ticked={@ticked else truck}
+                ticked={@chosen_truck}
                 on.tick={@ticked = value}
                 reports={@reports}
                 on.done={finish(value)}
