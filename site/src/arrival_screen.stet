@@ -7,16 +7,17 @@ import ../../src/lifts
 import ../../src/lines
 import ./kind_fields { KindFields }
 import ./layout { Field }
-import ./placing { Lifted, Snapshot }
+import ./placing { Lifted }
 import ./reporting { ReportBar, reporter }
 import ./shell { Shell }
+import ./snapshot { Snapshot }
 import ./stack_picker { StackPicker }
 
 view ArrivalScreen() at "/yard/arrival" in Shell {
   live current = await Server.lifts.stacks()
   live shipping_lines = await Server.lines.list()
-  var loaded = Snapshot(@current)
-  live reports = reporter(on.reload: @loaded.load_again(@current))
+  var snapshot = Snapshot(@current)
+  live reports = reporter(on.reload: @snapshot.load_again(@current))
   var line = ""
   var size: ContainerSize? = none
   live lifted: Lifted? = if @size is some(size) and @shipping_lines.any(it => it.code == @line) {
@@ -28,7 +29,7 @@ view ArrivalScreen() at "/yard/arrival" in Shell {
   action report(number: Text, kind: Kind) {
     skip if running
 
-    onto = @loaded.target?.onto else return
+    onto = @snapshot.target?.onto else return
     await Server.lifts.put_on(number, kind, onto) catch refusal { await @reports.refuse(refusal) }
 
     toasts.show("{spaced(compact(number))} is on {onto.code}.", kind: :success)
@@ -51,14 +52,14 @@ view ArrivalScreen() at "/yard/arrival" in Shell {
       <KindFields shipping_lines={@shipping_lines} on.line={@line = value} on.size={@size = value}/>
     </div>
     <StackPicker
-      stacks={@loaded.stacks}
+      stacks={@snapshot.stacks}
       current={@current}
       lifted={@lifted}
-      chosen={@loaded.target?.onto.code}
-      on.choose={@loaded.choose(value)}
+      chosen={@snapshot.target?.onto.code}
+      on.choose={@snapshot.choose(value)}
     />
     <ReportBar
-      target={@loaded.target}
+      target={@snapshot.target}
       current={@current}
       reports={@reports}
       lead="Onto"

@@ -4,26 +4,27 @@ import ../../share/containers { Exit }
 import ../../src/lifts
 import ../../src/survey { Placed, ShownStack }
 import ../../src/trucks { WaitingTruck }
-import ./placing { Snapshot, as_seen, lifted_from }
+import ./placing { lifted_from }
 import ./reporting { ReportBar, reporter }
+import ./snapshot { Snapshot, as_seen }
 import ./stack_picker { StackPicker }
 import ./wording
 
 pub view MoveForm(
   top: Placed,
   source: ShownStack,
-  loaded: Snapshot,
+  snapshot: Snapshot,
   current: List<ShownStack>,
   reports: reporter,
   on.choose: ShownStack,
   on.done: Text,
 ) {
-  live others = loaded.stacks.filter(it => it.code != source.code)
+  live others = snapshot.stacks.filter(it => it.code != source.code)
 
   <form
     class="lift"
     on.submit={
-      onto = loaded.target?.onto else return
+      onto = snapshot.target?.onto else return
       await Server.lifts.move(top.number, as_seen(source), onto) catch refusal {
         await reports.refuse(refusal)
       }
@@ -35,11 +36,11 @@ pub view MoveForm(
       stacks={@others}
       current={current}
       lifted={lifted_from(current, top.number)}
-      chosen={loaded.target?.onto.code}
+      chosen={snapshot.target?.onto.code}
       on.choose={on.choose(value)}
     />
     <ReportBar
-      target={loaded.target}
+      target={snapshot.target}
       current={current}
       reports={reports}
       lead="{source.code} →"

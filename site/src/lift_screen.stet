@@ -8,9 +8,10 @@ import ../../src/survey { ShownStack }
 import ../../src/trucks
 import ./drawing { StackDrawing }
 import ./lift_forms { ExitForm, MoveForm, TruckForm }
-import ./placing { Snapshot, as_seen, lifted_from }
+import ./placing { lifted_from }
 import ./reporting { ChangeWarning, reporter }
 import ./shell { Shell }
+import ./snapshot { Snapshot, as_seen }
 
 table Destination | label: Str {
   stack           | "Onto a stack"
@@ -18,9 +19,9 @@ table Destination | label: Str {
   out             | "Out of the yard"
 }
 
-// The address can hold two trucks' ids, so that each lasts through Back and a reload. `truck` is the
-// one whose card the driver came from, and `ticked` is the one that they last ticked themselves. A
-// tick can't replace `truck`, since that also says where they go afterwards.
+// The address can hold two trucks' ids, so that each lasts through Back and a reload. `truck` is
+// the one whose card the driver came from, and `ticked` is the one that they last ticked
+// themselves. A tick can't replace `truck`, since that also says where they go afterwards.
 view LiftScreen(
   typed: Text,
   edit to: Destination = :stack,
@@ -30,13 +31,13 @@ view LiftScreen(
   live number = compact(typed)
   live current = await Server.lifts.stacks()
   live waiting = await Server.trucks.waiting()
-  var loaded = Snapshot(@current)
+  var snapshot = Snapshot(@current)
   live chosen_truck = @ticked else truck
   live way_back: Href = if truck is none { "/yard" } else { "/trucks" }
   live reports = reporter(on.reload: load_again())
 
   fn load_again() {
-    @loaded.load_again(@current, leaving: lifted_from(@current, @number)?.leaving)
+    @snapshot.load_again(@current, leaving: lifted_from(@current, @number)?.leaving)
   }
 
   fn finish(news: Str) {
@@ -46,7 +47,7 @@ view LiftScreen(
 
   <title>"Lift {spaced(@number)}"</title>
   <h1>"Lift {spaced(@number)}"</h1>
-  if @loaded.stacks.first_where(stack => stack.containers.any(it => it.number == @number))
+  if @snapshot.stacks.first_where(stack => stack.containers.any(it => it.number == @number))
       is some(source) {
     <div class="lifting">
       <div class="close-up"><StackDrawing stack={source} lit={Set.of([@number])}/></div>
@@ -68,9 +69,9 @@ view LiftScreen(
               :stack => <MoveForm
                 top={top}
                 source={source}
-                loaded={@loaded}
+                snapshot={@snapshot}
                 current={@current}
-                on.choose={@loaded.choose(value, leaving: source.code)}
+                on.choose={@snapshot.choose(value, leaving: source.code)}
                 reports={@reports}
                 on.done={finish(value)}
               />

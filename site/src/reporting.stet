@@ -4,7 +4,7 @@ import calls { CallError }
 import ../../src/lifts { SeenStack }
 import ../../src/survey { ShownStack }
 import ./pauses { report_pause }
-import ./placing { Target }
+import ./snapshot { Target }
 import ./stack_picker { burying }
 
 // A screen makes one of these for all of its forms, so that a pause covers each of its tabs.

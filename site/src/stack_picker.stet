@@ -1,7 +1,7 @@
 // Where a driver chooses a stack, from Best places or from the drawing.
 import ../../src/survey { ShownStack }
 import ./drawing { Blocks, StackDrawing }
-import ./placing { Lifted, best_stacks, has_room, ready_in, unlike_in }
+import ./placing { Lifted, best_stacks, has_room, ready_count, unlike_count }
 
 // Lets a driver say which stack a container went onto. `chosen` is that stack's code. The
 // drawing is of `stacks`, which hold still, and Best places follows `current`.
@@ -35,7 +35,7 @@ pub view StackPicker(
             aria-pressed={chosen == stack.code}
             on.click={on.choose(stack)}
           >
-            "Buries {ready_in(stack)}"
+            "Buries {ready_count(stack)}"
           </button>
         } else {
           <span class="muted">"Full"</span>
@@ -45,10 +45,10 @@ pub view StackPicker(
   </Blocks>
 }
 
-pub fn burying(stack: ShownStack) -> Text { "buries {ready_in(stack)} ready" }
+pub fn burying(stack: ShownStack) -> Text { "buries {ready_count(stack)} ready" }
 
 fn likeness(stack: ShownStack, lifted: Lifted) -> Text {
   if stack.containers.is_empty() { return "empty" }
-  unlike = unlike_in(stack, lifted)
+  unlike = unlike_count(stack, lifted)
   if unlike == 0 { "all alike" } else { "{unlike} unlike" }
 }
