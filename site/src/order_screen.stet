@@ -7,9 +7,8 @@ import ../../src/account
 import ../../src/lines { Line }
 import ../../src/orders { ShownOrder }
 import ../../src/roles { Duty }
-import ../../src/trucks
+import ./check_in_forms { OrderCheckInForm }
 import ./drawing { ContainerLink }
-import ./layout { Field }
 import ./shell { Shell }
 import ./wording
 
@@ -42,32 +41,11 @@ pub view OrderCard(order: ShownOrder, shipping_lines: List<Line>, duties: List<D
       <div><dt>"Short"</dt><dd class.danger={order.short > 0}>"{order.short}"</dd></div>
     </dl>
     <div class="columns">
-      if duties.has(:run_gate) { <CheckInForm order_id={order.id}/> }
+      if duties.has(:run_gate) { <OrderCheckInForm order_id={order.id}/> }
       if duties.has(:keep_orders) { <QuantityForm order={order}/> }
     </div>
     <LoadTable order_id={order.id}/>
   </article>
-}
-
-view CheckInForm(order_id: Text) {
-  <form
-    class="form-row"
-    key={order_id}
-    on.submit={
-      await Server.trucks.check_in_on_order(order_id, form)
-      form.reset()
-      toasts.show("The truck is on the drivers' list.", kind: :success)
-    }
-  >
-    <Field
-      label="Truck's plate"
-      name="plate"
-      required
-      autocomplete="off"
-      autocapitalize="characters"
-    />
-    <button class="primary">"Check it in"</button>
-  </form>
 }
 
 view QuantityForm(order: ShownOrder) {

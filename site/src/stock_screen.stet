@@ -3,9 +3,9 @@ import ../../share/containers { ContainerSize, Kind }
 import ../../src/account
 import ../../src/lines
 import ../../src/yard
+import ./check_in_forms { CheckInForm }
 import ./drawing { ContainerLink, StackDrawing }
 import ./shell { Shell }
-import ./trucks_screen { CheckInForm }
 import ./wording
 
 const most_listed = 25

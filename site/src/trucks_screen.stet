@@ -2,15 +2,12 @@
 import icons { Icon }
 import widgets/dialog
 import widgets/relative_time { RelativeTime }
-import widgets/toasts
-import ../../share/containers { Kind }
 import ../../src/account
 import ../../src/lines { Line }
 import ../../src/roles { Duty }
 import ../../src/trucks { WaitingTruck }
+import ./check_in_forms { CheckInForm }
 import ./drawing { ContainerLink, StackDrawing }
-import ./kind_fields { KindFields }
-import ./layout { Field }
 import ./shell { Shell }
 import ./wording
 
@@ -45,33 +42,6 @@ view TrucksScreen() at "/trucks" in Shell {
 fn first_to_load(truck: WaitingTruck, by_pick: Map<Text, WaitingTruck>) -> WaitingTruck? {
   top = try truck.stack?.containers.last()
   by_pick.get(top.number)
-}
-
-pub view CheckInForm(shipping_lines: List<Line>, kind: Kind? = none) {
-  <form
-    class="card form-row"
-    on.submit={
-      // allow(unchecked-edit): This adds a truck, and only suggests its line and size.
-      await Server.trucks.check_in(form)
-      form.reset()
-      toasts.show("The truck is on the drivers' list.", kind: :success)
-    }
-  >
-    <Field
-      label="Truck's plate"
-      name="plate"
-      required
-      autocomplete="off"
-      autocapitalize="characters"
-    />
-    <KindFields shipping_lines={shipping_lines} initial={kind}/>
-    <button class="primary">"Check it in"</button>
-    <p class="muted">
-      "Has it come with a reference? "
-      <a href="/orders">"Find its order"</a>
-      ", and check it in there."
-    </p>
-  </form>
 }
 
 view TruckCard(
