@@ -53,18 +53,31 @@ view PeopleScreen() at "/people" in Shell {
   <p class="muted">"A manager can demote or disable any other manager, including you."</p>
 }
 
-// The words that Standing draws.
+// These follow a person's role, both in their row and in what the search reads of it.
+table Badge | label: Str {
+  invited   | "Invited"
+  disabled  | "Disabled"
+}
+
+fn badges_of(person: Person) -> List<Badge> {
+  Badge.all.filter(badge => match badge {
+    :invited => person.is_invited
+    :disabled => person.is_disabled
+  })
+}
+
+// The words that Standing draws, for the search.
 fn standing(person: Person) -> Text {
   var words = Text(person.role.label)
-  if person.is_invited { words.add(" Invited") }
-  if person.is_disabled { words.add(" Disabled") }
+  for badge in badges_of(person) { words.add(" {badge.label}") }
   words
 }
 
 view Standing(person: Person) {
   "{person.role.label} "
-  if person.is_invited { <span class="badge">"Invited"</span> }
-  if person.is_disabled { <span class="badge danger">"Disabled"</span> }
+  for badge in badges_of(person) {
+    <span class="badge" class.danger={badge is :disabled}>{badge.label}</span>
+  }
 }
 
 view PersonMenu(person: Person) {
