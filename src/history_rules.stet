@@ -1,17 +1,53 @@
-// The conditions that `State.rules` puts on the history. A change that moves or alters a container
+// The rules that `State.rules` puts on the history. A change that moves or alters a container
 // adds one entry, and that entry is true and leaves nothing out. These don't call the methods that
 // the mutations use, or one slip would be in both.
 import server/private_rows { Reader }
+import server/saved_state { Tx }
 import ./events { Event }
 import ./stack { Container, Mark, Stack }
 import ./state { State }
 
-pub fn is_fixed(before: State, after: State) -> Bool {
+pub fn enforce(before: State, after: State, edit tx: Tx, reader: Reader) {
+  kept_fixed = tx.keeps_rule("the history is never altered", is_fixed(before, after))
+  proved require kept_fixed
+
+  kept_recorded = tx.keeps_rule(
+    "every lift and every mark adds one entry to the history",
+    is_recorded(before, after),
+  )
+  proved require kept_recorded
+
+  kept_signed = tx.keeps_rule(
+    "an entry says who made the change, and when",
+    is_signed(before, after, reader, tx.user_id, tx.now),
+  )
+  proved require kept_signed
+
+  kept_true = tx.keeps_rule("an entry says what happened", is_true(before, after, reader))
+  proved require kept_true
+
+  kept_complete = tx.keeps_rule("an entry leaves nothing out", is_complete(before, after, reader))
+  proved require kept_complete
+
+  kept_truck_named = tx.keeps_rule(
+    "a release names a truck, if one is waiting for that line and size",
+    names_the_truck(before, after, reader),
+  )
+  proved require kept_truck_named
+
+  kept_ready_as_passed = tx.keeps_rule(
+    "a container is ready only under the line and size that it was passed as",
+    is_ready_only_as_passed(before, after, reader),
+  )
+  proved require kept_ready_as_passed
+}
+
+fn is_fixed(before: State, after: State) -> Bool {
   after.history.all_old_rows(before.history, _ => false)
 }
 
 // The yard's first stacks are left out, since the sample's come already filled.
-pub fn is_recorded(before: State, after: State) -> Bool {
+fn is_recorded(before: State, after: State) -> Bool {
   added = Int(after.history.size()) - before.history.size()
   if added != 0 { return added == 1 }
   before.stacks.size() == 0
@@ -20,21 +56,21 @@ pub fn is_recorded(before: State, after: State) -> Bool {
     })
 }
 
-pub fn is_signed(before: State, after: State, reader: Reader, user_id: Str, now: Moment) -> Bool {
+fn is_signed(before: State, after: State, reader: Reader, user_id: Str, now: Moment) -> Bool {
   after.history.all_changes(before.history, (_, _, stored) => {
     entry = stored else return true
     entry.read(reader) is some(event) and event.user_id == user_id and event.at == now
   })
 }
 
-pub fn is_true(before: State, after: State, reader: Reader) -> Bool {
+fn is_true(before: State, after: State, reader: Reader) -> Bool {
   after.history.all_changes(before.history, (_, _, stored) => {
     entry = stored else return true
     entry.read(reader) is some(event) and has_happened(event, before, after)
   })
 }
 
-pub fn is_complete(before: State, after: State, reader: Reader) -> Bool {
+fn is_complete(before: State, after: State, reader: Reader) -> Bool {
   after.history.all_changes(before.history, (_, _, stored) => {
     entry = stored else return true
     event = entry.read(reader) else return false
@@ -47,7 +83,7 @@ pub fn is_complete(before: State, after: State, reader: Reader) -> Bool {
 
 // A truck that stayed on the list after it was loaded would be given a second container. `is_true`
 // has a load take its truck off, so this only has to rule out the other way to release one.
-pub fn names_the_truck(before: State, after: State, reader: Reader) -> Bool {
+fn names_the_truck(before: State, after: State, reader: Reader) -> Bool {
   after.history.all_changes(before.history, (_, _, stored) => {
     entry = stored else return true
     event = entry.read(reader) else return false
@@ -56,7 +92,7 @@ pub fn names_the_truck(before: State, after: State, reader: Reader) -> Bool {
 }
 
 // A container is ready only if it already was, with that line and size, or is just being passed.
-pub fn is_ready_only_as_passed(before: State, after: State, reader: Reader) -> Bool {
+fn is_ready_only_as_passed(before: State, after: State, reader: Reader) -> Bool {
   after.history.all_changes(before.history, (_, _, stored) => {
     entry = stored else return true
     event = entry.read(reader) else return false

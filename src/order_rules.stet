@@ -1,11 +1,36 @@
-// The conditions that `State.rules` and `State.invariants` put on orders.
+// The rules that `State.rules` and `State.invariants` put on orders.
 import server/private_rows { Reader }
+import server/saved_state { Tx }
 import ./order { Order }
 import ./roles
 import ./state { State }
 
+pub fn enforce(before: State, after: State, edit tx: Tx, reader: Reader) {
+  kept_orders_to_clerks = tx.keeps_rule(
+    "only the clerk enters an order or changes its quantity",
+    only_clerks_keep_orders(before, after, tx.role),
+  )
+  proved require kept_orders_to_clerks
+
+  kept_orders_lasting =
+    tx.keeps_rule("an order stays, with its line, size and reference", orders_last(before, after))
+  proved require kept_orders_lasting
+
+  kept_revisions_rising = tx.keeps_rule(
+    "every change to an order's quantity can be noticed",
+    revisions_rise(before, after),
+  )
+  proved require kept_revisions_rising
+
+  kept_loads_counted = tx.keeps_rule(
+    "each load counts once, on its own truck's order",
+    counts_each_load_once(before, after, reader),
+  )
+  proved require kept_loads_counted
+}
+
 // A driver changes an order only by loading one of its trucks.
-pub fn only_clerks_keep_orders(before: State, after: State, rank: Int) -> Bool {
+fn only_clerks_keep_orders(before: State, after: State, rank: Int) -> Bool {
   roles.may(rank, :keep_orders)
     or after.orders.all_changes(before.orders, (_, old_order, new_order) => {
       old_order is some(earlier)
@@ -15,14 +40,14 @@ pub fn only_clerks_keep_orders(before: State, after: State, rank: Int) -> Bool {
 }
 
 // The history names an order by its id alone, so an order has to stay, with its reference.
-pub fn orders_last(before: State, after: State) -> Bool {
+fn orders_last(before: State, after: State) -> Bool {
   after.orders.all_changes(before.orders, (_, old_order, new_order) => {
     earlier = old_order else return true
     new_order is some(later) and later.kind == earlier.kind and later.reference == earlier.reference
   })
 }
 
-pub fn revisions_rise(before: State, after: State) -> Bool {
+fn revisions_rise(before: State, after: State) -> Bool {
   after.orders.all_changes(before.orders, (_, old_order, new_order) => {
     (some(earlier), some(later)) = (old_order, new_order) else return true
     later.revision > earlier.revision
@@ -31,7 +56,7 @@ pub fn revisions_rise(before: State, after: State) -> Bool {
 }
 
 // That an entry names its own truck's order is part of `history_rules.is_true`.
-pub fn counts_each_load_once(before: State, after: State, reader: Reader) -> Bool {
+fn counts_each_load_once(before: State, after: State, reader: Reader) -> Bool {
   if after.history.size() == before.history.size() { return counts_only(none, before, after) }
   after.history.all_changes(before.history, (_, _, stored) => {
     entry = stored else return true

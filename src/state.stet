@@ -184,7 +184,8 @@ pub State is saved_state.Stored {
   staff_role = Role.manager.rank()  // The lowest rank for an export that takes `Staff`.
 
   // This runs after every change, whichever mutation, job or sign-up made it. If a rule is broken,
-  // nothing is saved. state.tests breaks each rule on purpose.
+  // nothing is saved, and the first such rule is logged. Each `enforce` lists its own file's rules,
+  // which are proved as well as checked. The tests break each rule on purpose.
   fn rules(before: State, after: State, edit tx: saved_state.Tx) {
     only_own_name =
       after.names.all_changes(before.names, (member_id, _, _) => member_id == tx.user_id)
@@ -193,108 +194,10 @@ pub State is saved_state.Stored {
       only_own_name or tx.role >= Role.manager.rank(),
     )
 
-    kept_order = tx.keeps_rule(
-      "a container leaves only from the top of its stack",
-      depot_rules.lifts_only_at_the_top(before, after),
-    )
-    proved require kept_order
-
-    kept_revisions = tx.keeps_rule(
-      "every change to a stack can be noticed",
-      depot_rules.revisions_rise(before, after),
-    )
-    proved require kept_revisions
-
-    kept_lifts = tx.keeps_rule(
-      "only a driver reports a lift",
-      depot_rules.only_drivers_lift(before, after, tx.role),
-    )
-    proved require kept_lifts
-
-    kept_marks = tx.keeps_rule(
-      "only an inspector marks or corrects a container",
-      depot_rules.only_inspectors_mark(before, after, tx.role),
-    )
-    proved require kept_marks
-
-    kept_gate = tx.keeps_rule(
-      "only the clerk checks a truck in",
-      depot_rules.only_clerks_check_in(before, after, tx.role),
-    )
-    proved require kept_gate
-
-    kept_trucks = tx.keeps_rule(
-      "a waiting truck isn't edited",
-      depot_rules.trucks_are_not_edited(before, after),
-    )
-    proved require kept_trucks
-
-    kept_setup = tx.keeps_rule(
-      "only a manager sets up lines and stacks",
-      depot_rules.only_managers_set_up(before, after, tx.role),
-    )
-    proved require kept_setup
-
-    kept_history =
-      tx.keeps_rule("the history is never altered", history_rules.is_fixed(before, after))
-    proved require kept_history
-
-    kept_records = tx.keeps_rule(
-      "every lift and every mark adds one entry to the history",
-      history_rules.is_recorded(before, after),
-    )
-    proved require kept_records
-
     reader = private_rows.read_as(events.crew)
-    kept_signed = tx.keeps_rule(
-      "an entry says who made the change, and when",
-      history_rules.is_signed(before, after, reader, tx.user_id, tx.now),
-    )
-    proved require kept_signed
-
-    kept_true =
-      tx.keeps_rule("an entry says what happened", history_rules.is_true(before, after, reader))
-    proved require kept_true
-
-    kept_complete =
-      tx.keeps_rule("an entry leaves nothing out", history_rules.is_complete(before, after, reader))
-    proved require kept_complete
-
-    kept_releases = tx.keeps_rule(
-      "a release names a truck, if one is waiting for that line and size",
-      history_rules.names_the_truck(before, after, reader),
-    )
-    proved require kept_releases
-
-    kept_passes = tx.keeps_rule(
-      "a container is ready only under the line and size that it was passed as",
-      history_rules.is_ready_only_as_passed(before, after, reader),
-    )
-    proved require kept_passes
-
-    kept_orders = tx.keeps_rule(
-      "only the clerk enters an order or changes its quantity",
-      order_rules.only_clerks_keep_orders(before, after, tx.role),
-    )
-    proved require kept_orders
-
-    kept_references = tx.keeps_rule(
-      "an order stays, with its line, size and reference",
-      order_rules.orders_last(before, after),
-    )
-    proved require kept_references
-
-    kept_quantities = tx.keeps_rule(
-      "every change to an order's quantity can be noticed",
-      order_rules.revisions_rise(before, after),
-    )
-    proved require kept_quantities
-
-    kept_counts = tx.keeps_rule(
-      "each load counts once, on its own truck's order",
-      order_rules.counts_each_load_once(before, after, reader),
-    )
-    proved require kept_counts
+    depot_rules.enforce(before, after, edit tx)
+    history_rules.enforce(before, after, edit tx, reader)
+    order_rules.enforce(before, after, edit tx, reader)
 
     // No change takes an order's loads plus its waiting trucks past its quantity.
     proved require if before.keeps_to_quantities() { after.keeps_to_quantities() }
