@@ -42,6 +42,19 @@ pub fn enforce(before: State, after: State, edit tx: Tx, reader: Reader) {
   proved require kept_ready_as_passed
 }
 
+// Whether `holds` is true of each entry that a change writes. One that can't be read fails.
+pub fn all_new_entries(
+  before: State,
+  after: State,
+  reader: Reader,
+  holds: fn(Event) -> Bool,
+) -> Bool {
+  after.history.all_changes(before.history, (_, _, stored) => {
+    entry = stored else return true
+    entry.read(reader) is some(event) and holds(event)
+  })
+}
+
 fn is_fixed(before: State, after: State) -> Bool {
   after.history.all_old_rows(before.history, _ => false)
 }
@@ -57,23 +70,15 @@ fn is_recorded(before: State, after: State) -> Bool {
 }
 
 fn is_signed(before: State, after: State, reader: Reader, user_id: Str, now: Moment) -> Bool {
-  after.history.all_changes(before.history, (_, _, stored) => {
-    entry = stored else return true
-    entry.read(reader) is some(event) and event.user_id == user_id and event.at == now
-  })
+  all_new_entries(before, after, reader, event => event.user_id == user_id and event.at == now)
 }
 
 fn is_true(before: State, after: State, reader: Reader) -> Bool {
-  after.history.all_changes(before.history, (_, _, stored) => {
-    entry = stored else return true
-    entry.read(reader) is some(event) and has_happened(event, before, after)
-  })
+  all_new_entries(before, after, reader, event => has_happened(event, before, after))
 }
 
 fn is_complete(before: State, after: State, reader: Reader) -> Bool {
-  after.history.all_changes(before.history, (_, _, stored) => {
-    entry = stored else return true
-    event = entry.read(reader) else return false
+  all_new_entries(before, after, reader, event => {
     after.stacks.all_changes(before.stacks, (code, _, _) => is_about(event, code, before))
       and after.trucks.all_changes(before.trucks, (_, _, _) => {
         event.happening is :loaded(_, _) | :loaded_on_order(_, _, _)
@@ -84,18 +89,14 @@ fn is_complete(before: State, after: State, reader: Reader) -> Bool {
 // A truck that stayed on the list after it was loaded would be given a second container. `is_true`
 // has a load take its truck off, so this only has to rule out the other way to release one.
 fn names_the_truck(before: State, after: State, reader: Reader) -> Bool {
-  after.history.all_changes(before.history, (_, _, stored) => {
-    entry = stored else return true
-    event = entry.read(reader) else return false
+  all_new_entries(before, after, reader, event => {
     event.happening is not :left(_, :released) or not before.has_truck_for(event.kind)
   })
 }
 
 // A container is ready only if it already was, with that line and size, or is just being passed.
 fn is_ready_only_as_passed(before: State, after: State, reader: Reader) -> Bool {
-  after.history.all_changes(before.history, (_, _, stored) => {
-    entry = stored else return true
-    event = entry.read(reader) else return false
+  all_new_entries(before, after, reader, event => {
     after.stacks.all_changes(before.stacks, (code, _, new_stack) => {
       contents(new_stack)
         .all(it => it.mark.condition is not :ready or was_passed(it, code, event, before))

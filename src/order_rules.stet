@@ -1,6 +1,7 @@
 // The rules that `State.rules` and `State.invariants` put on orders.
 import server/private_rows { Reader }
 import server/saved_state { Tx }
+import ./history_rules { all_new_entries }
 import ./order { Order }
 import ./roles
 import ./state { State }
@@ -58,9 +59,7 @@ fn revisions_rise(before: State, after: State) -> Bool {
 // That an entry names its own truck's order is part of `history_rules.is_true`.
 fn counts_each_load_once(before: State, after: State, reader: Reader) -> Bool {
   if after.history.size() == before.history.size() { return counts_only(none, before, after) }
-  after.history.all_changes(before.history, (_, _, stored) => {
-    entry = stored else return true
-    event = entry.read(reader) else return false
+  all_new_entries(before, after, reader, event => {
     :loaded_on_order(_, _, id) = event.happening else return counts_only(none, before, after)
     loaded(after.orders.get(id)) - 1 == loaded(before.orders.get(id))
       and counts_only(id, before, after)
