@@ -45,7 +45,7 @@ spec fn ShownOrder.shows(self, db: State, id: Text, order: Order) -> Bool {
     and @allowance.quantity == order.quantity
     and @allowance.revision == order.revision
     and @loaded == order.loaded
-    and @waiting == db.trucks_on(id)
+    and @waiting == db.waiting_on_spec(id)
     and @loaded + @waiting + @left == order.quantity
 }
 
@@ -65,8 +65,8 @@ spec fn are_priced(listed: [ShownOrder], db: State, orders: [(Text, Order)], pla
 export query unfinished(user: User, db: State) -> List<ShownOrder> {
   claim succeeds == roles.may(user.role, :read_orders)
   claim if succeeds {
-    result.size == db.open_orders().size and any plans: Plans {
-      plans.are_for(whole_yard(db)) and are_priced(result, db, db.open_orders(), plans)
+    result.size == db.unfinished_orders_spec().size and any plans: Plans {
+      plans.are_for(whole_yard(db)) and are_priced(result, db, db.unfinished_orders_spec(), plans)
     }
   }
 
@@ -184,7 +184,7 @@ export mutation set_quantity(
       and (old db).orders.row(id) is some(was)
       and (old db).lines.row(was.kind.line) is not none
       and change.over(Allowance { quantity: was.quantity, revision: was.revision }) returns wanted
-      and wanted.quantity >= was.quantity - (old db).remaining(id, was))
+      and wanted.quantity >= was.quantity - (old db).order_left_spec(id, was))
 
   claim if succeeds {
     (old db).orders.row(id) is some(was)

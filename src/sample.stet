@@ -58,7 +58,7 @@ export mutation load(edit db: State, edit tx: Tx) {
       (old db).trucks.row(id) is none or db.trucks.row(id) == (old db).trucks.row(id)
     }
 
-    invariant every id: Text { db.trucks_on(id) == (old db).trucks_on(id) }
+    invariant every id: Text { db.waiting_on_spec(id) == (old db).waiting_on_spec(id) }
 
     db.trucks.insert(tx.new_id(), Truck { plate, wants, since: tx.now - waited })
   }

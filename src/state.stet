@@ -74,31 +74,41 @@ pub fn State.has_truck_for(self, kind: Kind) -> Bool {
   @trucks.all().values().any(it => it.wants == kind)
 }
 
+// A function whose name ends in `_spec` says plainly, for claims, what its namesake works out. It
+// doesn't call that code, or one slip would be in both.
+pub spec fn State.unfinished_orders_spec(self) -> [(Text, Order)] {
+  @orders.entries().filter(((_, order)) => order.loaded < order.quantity)
+}
+
 // The oldest is first.
 pub fn State.unfinished_orders(self) -> List<(Text, Order)> {
-  claim result == @open_orders()
+  claim result == @unfinished_orders_spec()
 
   found = @orders.all_with_key(it => it.is_finished, false).to_list()
   prove every (id, order) in found { @orders.row(id) == order and order.loaded < order.quantity }
-  prove every (id, _) in @open_orders() { found.any(it => it.0 == id) }
-  prove every row in found { @open_orders().has(row) }
-  prove every row in @open_orders() { found.has(row) }
+  prove every (id, _) in @unfinished_orders_spec() { found.any(it => it.0 == id) }
+  prove every row in found { @unfinished_orders_spec().has(row) }
+  prove every row in @unfinished_orders_spec() { found.has(row) }
   prove found.strictly_sorted((a, b) => a.0 < b.0)
   prove @orders.entries().strictly_sorted((a, b) => a.0 < b.0)
-  prove @open_orders().strictly_sorted((a, b) => a.0 < b.0)
-  proof same_members_sorted(found, @open_orders(), (a, b) => a.0 < b.0)
+  prove @unfinished_orders_spec().strictly_sorted((a, b) => a.0 < b.0)
+  proof same_members_sorted(found, @unfinished_orders_spec(), (a, b) => a.0 < b.0)
   found
 }
 
+pub spec fn State.waiting_on_spec(self, order_id: Text) -> Int {
+  @trucks.entries().count(((_, truck)) => truck.order == order_id)
+}
+
 pub fn State.waiting_on(self, order_id: Text) -> Int {
-  claim result == @trucks_on(order_id)
+  claim result == @waiting_on_spec(order_id)
 
   @trucks.all().values().count(it => it.order == order_id)
 }
 
 // The same for every order at once. One that has no truck is left out.
 pub fn State.waiting_by_order(self) -> Map<Text, Int> {
-  claim every id: Text { (result.get(id) else 0) == @trucks_on(id) }
+  claim every id: Text { (result.get(id) else 0) == @waiting_on_spec(id) }
 
   trucks = @trucks.all().to_list()
   var counts = Map<Text, Int>()
@@ -113,22 +123,15 @@ pub fn State.waiting_by_order(self) -> Map<Text, Int> {
   counts
 }
 
-pub spec fn State.trucks_on(self, order_id: Text) -> Int {
-  @trucks.entries().count(((_, truck)) => truck.order == order_id)
-}
-
-pub spec fn State.open_orders(self) -> [(Text, Order)] {
-  @orders.entries().filter(((_, order)) => order.loaded < order.quantity)
-}
-
-pub spec fn State.remaining(self, id: Text, order: Order) -> Int {
-  order.quantity - order.loaded - @trucks_on(id)
+// The spec of `Order.left`, which is given the count of waiting trucks.
+pub spec fn State.order_left_spec(self, id: Text, order: Order) -> Int {
+  order.quantity - order.loaded - @waiting_on_spec(id)
 }
 
 // No truck waits on an order that doesn't exist, either.
 spec fn State.keeps_to_quantities(self) -> Bool {
   every id: Text {
-    waiting = @trucks_on(id)
+    waiting = @waiting_on_spec(id)
     if @orders.row(id) is some(order) {
       order.loaded + waiting <= order.quantity
     } else {

@@ -143,7 +143,7 @@ export mutation check_in_on_order(edit db: State, edit tx: Tx, order_id: Text, p
   claim succeeds
     == (roles.may(old tx.role, :run_gate)
       and (old db).orders.row(order_id) is some(order)
-      and (old db).remaining(order_id, order) > 0)
+      and (old db).order_left_spec(order_id, order) > 0)
   claim if succeeds {
     (old db).orders.row(order_id) is some(order) and any id: Text {
       (old db).trucks.row(id) is none
