@@ -5,7 +5,7 @@ import server/private_rows { Private }
 import ../share/containers { Kind }
 import ./access
 import ./account
-import ./events { Event, Happening, crew }
+import ./events { Event, Happening, TruckLoad, crew }
 import ./stack { Container }
 import ./state { State }
 
@@ -56,14 +56,17 @@ fn describe(db: State, user: User, happening: Happening) -> Text {
     :arrived(onto) => "Arrived on {onto}"
     :moved(from, onto) => "Moved from {from} to {onto}"
     :left(from, exit) => "{exit.label}, and taken off {from}"
-    :loaded(from, plate) => "Released from {from} onto truck {plate}"
-    :loaded_on_order(from, plate, order_id) => {
-      order = db.orders.get(order_id) else panic("an order is never removed")
-      "Released from {from} onto truck {plate}, on order {access.reference(user, order)}"
-    }
     :marked(condition, note) if note.is_blank() => "Marked {condition.name}"
     :marked(condition, note) => "Marked {condition.name}: {note}"
     :corrected(was) => "Corrected from {was.label()}"
     :corrected_and_unchecked(was) => "Corrected from {was.label()}, and became unchecked"
+    else => describe_load(db, user, happening.as_load() else panic("only a load is left"))
   }
+}
+
+fn describe_load(db: State, user: User, load: TruckLoad) -> Text {
+  released = "Released from {load.from} onto truck {load.plate}"
+  order_id = load.order_id else return released
+  order = db.orders.get(order_id) else panic("an order is never removed")
+  "{released}, on order {access.reference(user, order)}"
 }

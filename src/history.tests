@@ -1,5 +1,6 @@
 import calls { Edit }
 import test_tabs { css }
+import server/backend { fake_user }
 import server/scenarios { anonymous, kill, start, wait }
 import ./account { joined }
 import ./depot {
@@ -12,6 +13,13 @@ import ./main { play }
 import ./people { invited }
 
 with scenarios
+
+// `describe` ends with an `else` for the loads, so the compiler wouldn't miss a new case there.
+test "every kind of entry is put into words" (happening: Happening) {
+  // Only the crew are told a reference, so orders.tests has the words for a load on an order.
+  if happening.as_load()?.order_id is not none { return }
+  expect not describe(State {}, fake_user("ann"), happening).is_blank()
+}
 
 test "a container's history says who did what, and outlasts its stay and a restart" with test_tabs {
   play(() => {

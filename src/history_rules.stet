@@ -3,7 +3,7 @@
 // the mutations use, or one slip would be in both.
 import server/private_rows { Reader }
 import server/saved_state { Tx }
-import ./events { Event }
+import ./events { Event, TruckLoad }
 import ./stack { Container, Mark, Stack }
 import ./state { State }
 
@@ -80,9 +80,10 @@ fn is_true(before: State, after: State, reader: Reader) -> Bool {
 fn is_complete(before: State, after: State, reader: Reader) -> Bool {
   all_new_entries(before, after, reader, event => {
     after.stacks.all_changes(before.stacks, (code, _, _) => is_about(event, code, before))
-      and after.trucks.all_changes(before.trucks, (_, _, _) => {
-        event.happening is :loaded(_, _) | :loaded_on_order(_, _, _)
-      })
+      and after.trucks.all_changes(
+        before.trucks,
+        (_, _, _) => event.happening.as_load() is not none,
+      )
   })
 }
 
@@ -116,11 +117,11 @@ fn was_passed(container: Container, code: Str, event: Event, before: State) -> B
 
 fn is_about(event: Event, code: Str, before: State) -> Bool {
   match event.happening {
-    :arrived(named) | :left(named, _) | :loaded(named, _) | :loaded_on_order(named, _, _) =>
-      code == named
+    :arrived(named) | :left(named, _) => code == named
     :moved(from, onto) => code == from or code == onto
     :marked(_, _) | :corrected(_) | :corrected_and_unchecked(_) =>
       before.stack_with(event.number) is some((own, _)) and code == own
+    else => event.happening.as_load() is some(load) and code == load.from
   }
 }
 
@@ -135,8 +136,6 @@ fn has_happened(event: Event, before: State, after: State) -> Bool {
       lifted(event, from, before, after) is some(top) and was_set_down(top, onto, before, after)
     :left(from, exit) => lifted(event, from, before, after) is some(top)
       and (exit is not :released or top.mark.condition is :ready)
-    :loaded(from, plate) => was_loaded(event, from, plate, none, before, after)
-    :loaded_on_order(from, plate, id) => was_loaded(event, from, plate, id, before, after)
     :marked(condition, note) => updated(event, before, after) is some((was, now))
       and now == Container { ..was, mark: Mark { condition, note, at } }
     :corrected(old_kind) => updated(event, before, after) is some((was, now))
@@ -147,24 +146,18 @@ fn has_happened(event: Event, before: State, after: State) -> Bool {
       and was.mark.condition is :ready
       and was.kind == old_kind
       and old_kind != kind
+    else => event.happening.as_load() is some(load) and was_loaded(event, load, before, after)
   }
 }
 
-fn was_loaded(
-  event: Event,
-  from: Str,
-  plate: Str,
-  order_id: Text?,
-  before: State,
-  after: State,
-) -> Bool {
-  lifted(event, from, before, after)?.mark.condition == :ready
+fn was_loaded(event: Event, load: TruckLoad, before: State, after: State) -> Bool {
+  lifted(event, load.from, before, after)?.mark.condition == :ready
     and after.trucks.size() + 1 == before.trucks.size()
     and after.trucks.all_changes(before.trucks, (_, old_truck, new_truck) => {
       old_truck is some(truck)
-        and truck.plate == plate
+        and truck.plate == load.plate
         and truck.wants == event.kind
-        and truck.order == order_id
+        and truck.order == load.order_id
         and new_truck is none
     })
 }

@@ -4,6 +4,7 @@ import server/backend { Tx, User }
 import ../share/container_numbers { compact, spaced }
 import ../share/containers { Exit, Kind }
 import ./access
+import ./events { TruckLoad }
 import ./history
 import ./lines
 import ./order { Order }
@@ -170,10 +171,10 @@ export mutation load_truck(
   if truck.order is some(order_id) {
     order = db.orders.get(order_id) else panic("an order is never removed")
     db.orders.put(order_id, Order { ..order, loaded: order.loaded + 1 })
-    history.record(edit db, edit tx, container, :loaded_on_order(from.code, truck.plate, order_id))
-  } else {
-    history.record(edit db, edit tx, container, :loaded(from.code, truck.plate))
   }
+
+  load = TruckLoad { from: from.code, plate: truck.plate, order_id: truck.order }
+  history.record(edit db, edit tx, container, load.as_saved())
 }
 
 fn check_ready(container: Container) {

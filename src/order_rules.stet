@@ -60,7 +60,7 @@ fn revisions_rise(before: State, after: State) -> Bool {
 fn counts_each_load_once(before: State, after: State, reader: Reader) -> Bool {
   if after.history.size() == before.history.size() { return counts_only(none, before, after) }
   all_new_entries(before, after, reader, event => {
-    :loaded_on_order(_, _, id) = event.happening else return counts_only(none, before, after)
+    id = event.happening.as_load()?.order_id else return counts_only(none, before, after)
     loaded(after.orders.get(id)) - 1 == loaded(before.orders.get(id))
       and counts_only(id, before, after)
   })

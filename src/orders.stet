@@ -110,8 +110,8 @@ export query loads(user: User, db: State, id: Text) -> List<Load> {
   _ = saved(db, id)
   db.history.all_with_key(it => it.order, id).to_list().filter_map(((entry_id, stored)) => {
     event = try access.event(user, stored)
-    :loaded_on_order(_, plate, _) = event.happening else return none
-    Load { id: entry_id, number: event.number, plate, at: event.at }
+    load = try event.happening.as_load()
+    Load { id: entry_id, number: event.number, plate: load.plate, at: event.at }
   })
 }
 

@@ -8,7 +8,11 @@ import ./survey { Placed }
 // What the waiting trucks and these orders will pick.
 pub spec fn taken_by(db: State, orders: [(Text, Order)], kind: Kind) -> Int {
   db.trucks.entries().count(((_, truck)) => truck.wants == kind)
-    + orders.sum(((id, order)) => if order.kind == kind { db.order_left_spec(id, order) } else { 0 })
+    + orders.sum(((id, order)) => if order.kind == kind {
+      db.order_left_spec(id, order)
+    } else {
+      0
+    })
 }
 
 pub spec fn total(db: State, kind: Kind) -> Int { taken_by(db, db.unfinished_orders_spec(), kind) }
