@@ -84,7 +84,7 @@ NOTES.md has the rules, and AGENTS.md says what to watch for. The server is in s
 
 `stet prove --thorough` checks the proofs, and `stet test --thorough --scripts` runs the tests, some of which need Chromium. The tests compare random days of work with a plain model, and read back what the screens show after random taps. They also break each of the store's rules on purpose, race the crew against each other, lose replies, crash the server, open data from before there were orders, and follow the example above.
 
-Before a release, run `stet build && slow/largest_yard.py` by hand, which takes about a minute. It fills the largest yard through the built server, and fails if the server takes a second to answer any screen.
+Before a release, run `stet build && slow/largest_yard.py` by hand. It fills the largest yard through the built server, and fails if the server takes a second to answer any screen. It took 35 seconds when the times above were measured, but can take over a minute.
 
 ## Stet's parts
 The page uses Stet's look, data_table for every table, and its icons, avatar, dialog, toasts, tabs, menus and relative_time. It leaves out:
